@@ -1,0 +1,19 @@
+// Why a file can't be read. Each of these would leave some reading's depth, curve or value in
+// doubt, so nothing is returned for such a file.
+
+// `line` counts from 1, and is none if the problem is with the file as a whole.
+pub data Problem { line: Int?, reason: Reason }
+
+pub type Reason = repeated_section
+
+pub Problem is Shown {
+  fn text(self) -> Text {
+    if @line is some(number) { "line {number}: {explain(@reason)}" } else { explain(@reason) }
+  }
+}
+
+fn explain(reason: Reason) -> Text {
+  match reason {
+    :repeated_section => "this section appears twice, so the file may hold several logs"
+  }
+}
