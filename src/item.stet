@@ -1,0 +1,104 @@
+// One line of a header, which LAS lays out as `MNEMONIC.UNIT  VALUE : DESCRIPTION`. Real files
+// leave out the dot or the colon, and put more of both in the text around them.
+
+// The fields are the file's own bytes, in whatever encoding it has.
+pub data Item { mnemonic: List<u8>, unit: List<u8>, value: List<u8>, description: List<u8> }
+
+pub fn Item.is_named(self, name: Str) -> Bool { @mnemonic.equals_no_case_ascii(name) }
+
+// Where a line's value is, and whether it can have a colon of its own.
+type Layout = plain_value | free_value | value_after_colon
+
+// The items whose value is a number or a single word in every version of LAS.
+const control_names: List<Text> = ["VERS", "WRAP", "STRT", "STOP", "STEP", "NULL"]
+
+pub fn parse(line: [u8]) -> Item { parse_as(line, :free_value) }
+
+pub fn parse_curve(line: [u8]) -> Item { parse_as(line, :plain_value) }
+
+// LAS 1.2 writes most of its well section as `COMP.  COMPANY: ANY OIL LTD.`
+pub fn parse_old_well(line: [u8]) -> Item { parse_as(line, :value_after_colon) }
+
+fn parse_as(line: [u8], usual_layout: Layout) -> Item {
+  (mnemonic, after_dot) = cut_mnemonic(line)
+  is_control = control_names.any(name => mnemonic.equals_no_case_ascii(name))
+  layout = if is_control { Layout.plain_value } else { usual_layout }
+
+  // In `WELL: AIN DAR 12`, the colon stands for the dot.
+  rest = if after_dot is some(text) { text } else { line[mnemonic.size..] }
+  if after_dot is none and layout is :free_value and rest.trim().strip_prefix(":") is some(text) {
+    return parse_fields(mnemonic, concat([" ", text]), layout)
+  }
+
+  parse_fields(mnemonic, rest, layout)
+}
+
+const spaces = ascii_set_where(byte => byte.is_space())
+const word_ends = ascii_set_where(byte => byte.is_space() or byte == ':')
+const number_starts = ascii_set("+-0123456789")
+
+// Returns the mnemonic, and what follows its dot. With no dot, the mnemonic is the first word.
+fn cut_mnemonic(line: [u8]) -> ([u8], [u8]?) {
+  (before, after) = line.cut('.')
+  if after is some(rest) and not before.has(':') and not is_decimal_point(before, rest) {
+    return (before.trim(), rest)
+  }
+
+  (line[..line.find_in_or_end(word_ends)], none)
+}
+
+// Whether the dot between these two is a number's, as in `NULL  -999.25`.
+fn is_decimal_point(before: [u8], after: [u8]) -> Bool {
+  lead = before.trim_end_chars(number_starts)
+  lead.size < before.size and is_space_at(lead, lead.size - 1) and is_digit_at(after, 0)
+}
+
+// Parses all that follows the mnemonic and its dot.
+fn parse_fields(mnemonic: [u8], text: [u8], layout: Layout) -> Item {
+  colon = if layout is :free_value { last_separator(text) } else { first_separator(text) }
+  (left, right) = if colon is some(at) {
+    (text[..at], text[at + 1..].trim())
+  } else {
+    (text, text[..0])
+  }
+
+  unit = left[..left.find_in_or_end(spaces)]
+  middle = left[unit.size..].trim()
+  if layout is :value_after_colon and colon is not none {
+    Item { mnemonic, unit, value: right, description: middle }
+  } else {
+    Item { mnemonic, unit, value: middle, description: right }
+  }
+}
+
+// Finds the first colon, apart from those inside a unit such as HH:MM.
+fn first_separator(text: [u8]) -> Int? {
+  unit_end = text.find_in_or_end(spaces)
+  last = try text.find_last(':')
+  for at in 0..last {
+    if text[at] == ':' and not (at + 1 < unit_end and text[at + 1].is_letter()) { return at }
+  }
+
+  last
+}
+
+// LAS says that the last colon ends the value, but descriptions have colons too. So one that
+// follows a space is preferred, and one in a time of day never counts.
+fn last_separator(text: [u8]) -> Int? {
+  var unspaced: Int? = none
+  for at in reverse 0..text.size {
+    if text[at] != ':' { continue }
+    if is_space_at(text, at - 1) { return at }
+    if unspaced is none and not is_in_time(text, at) { unspaced = at }
+  }
+
+  unspaced
+}
+
+fn is_in_time(text: [u8], colon: Size) -> Bool {
+  is_digit_at(text, colon - 1) and is_digit_at(text, colon + 1) and is_digit_at(text, colon + 2)
+}
+
+fn is_digit_at(text: [u8], at: Int) -> Bool { text.get(at) is some(byte) and byte.is_digit() }
+
+fn is_space_at(text: [u8], at: Int) -> Bool { text.get(at) is some(byte) and byte.is_space() }
