@@ -4,7 +4,7 @@
 // `line` counts from 1, and is none if the problem is with the file as a whole.
 pub data Problem { line: Int?, reason: Reason }
 
-pub type Reason = repeated_section
+pub type Reason = repeated_section | unsupported_version | no_curves
 
 pub Problem is Shown {
   fn text(self) -> Text {
@@ -15,5 +15,7 @@ pub Problem is Shown {
 fn explain(reason: Reason) -> Text {
   match reason {
     :repeated_section => "this section appears twice, so the file may hold several logs"
+    :unsupported_version => "only LAS 1.2 and 2.0 can be read"
+    :no_curves => "no ~C section lists any curves"
   }
 }

@@ -1,0 +1,63 @@
+// Tests the library as a C program sees it.
+#include <stdio.h>
+#include <stdlib.h>
+#include <string.h>
+
+#include "las.h"
+
+#define EXPECT(condition)                                                  \
+  do {                                                                     \
+    if (!(condition)) {                                                    \
+      fprintf(stderr, "%s:%d: failed: %s\n", __FILE__, __LINE__, #condition); \
+      exit(1);                                                             \
+    }                                                                      \
+  } while (0)
+
+// Compares any of the library's strings with a C string.
+#define EQUALS(string, expected) \
+  ((string).size == strlen(expected) && memcmp((string).data, (expected), (string).size) == 0)
+
+#define HEADER \
+  "~V\nVERS. 2.0 :\nWRAP. YES :\n" \
+  "~W\nSTRT.M 101 :\nSTOP.M 99 :\nSTEP.M -0.5 :\nNULL. -999.25 :\nWELL. \xC8\xC6\xD1 12 : NAME\n" \
+  "~C\nDEPT.M :\nGR.API : Gamma ray\nRHOB.G/C3 : Density\n"
+
+static const char sample[] = HEADER "~A\n101.0\n45.10 2.3\n100.5\n-999.2500 2.4\n100.0\n47.30 2.5\n";
+
+// Reads a copy of the text that's gone when this returns, since a log mustn't point into its file.
+static las_LogOrProblem read_text(const char *text) {
+  size_t size = strlen(text);
+  uint8_t *file = malloc(size);
+  EXPECT(file);
+  memcpy(file, text, size);
+  las_LogOrProblem result = las_read((las_Bytes){file, size});
+  free(file);
+  return result;
+}
+
+static void test_header(const las_Log *log) {
+  las_Header header = las_Log_header(log);
+  EXPECT(header.curves.size == 3);
+  EXPECT(EQUALS(header.curves.data[2].mnemonic, "RHOB") && EQUALS(header.curves.data[2].unit, "G/C3"));
+  EXPECT(EQUALS(header.well.data[4].value, "\xC8\xC6\xD1 12"));
+  las_drop_Header(&header);
+}
+
+static void test_refusal(void) {
+  las_LogOrProblem result = read_text(HEADER "~C\n");
+  EXPECT(result.kind == las_LogOrProblem_failed);
+  EXPECT(result.failed.line.is_some && result.failed.line.value == 14);
+
+  las_Text message = las_problem_message(&result.failed);
+  EXPECT(EQUALS(message, "line 14: this section appears twice, so the file may hold several logs"));
+  las_drop_Text(&message);
+}
+
+int main(void) {
+  las_LogOrProblem result = read_text(sample);
+  EXPECT(result.kind == las_LogOrProblem_ok);
+  test_header(&result.ok);
+  las_drop_Log(&result.ok);
+
+  test_refusal();
+}

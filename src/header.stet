@@ -1,0 +1,60 @@
+// All that a file says apart from its rows.
+
+import ./item { Item }
+import ./problem { Problem }
+import ./sections { Line, Sections }
+
+pub data Header {
+  version: List<Item>,
+  well: List<Item>,
+  // The first curve is the depth.
+  curves: List<Item>,
+  parameters: List<Item>,
+  // The lines of the ~O section, and any text before the first section.
+  other: List<List<u8>>,
+  // The lines of the sections that LAS doesn't define, with their titles.
+  custom: List<List<u8>>,
+} where curves.size > 0
+
+pub fn parse(sections: Sections) -> Header {
+  version = sections.version.map(line => item.parse(line.text))
+  is_old = is_version_1(version)
+  curves = sections.curves.map(line => item.parse_curve(line.text))
+  if curves.is_empty() { fail Problem { line: none, reason: :no_curves } }
+
+  Header {
+    version,
+    well: sections.well.map(line => {
+      if is_old { item.parse_old_well(line.text) } else { item.parse(line.text) }
+    }),
+    curves,
+    parameters: sections.parameters.map(line => item.parse(line.text)),
+    other: texts_of(sections.other),
+    custom: texts_of(sections.custom),
+  }
+}
+
+// Whether a row may run over several lines.
+pub fn Header.is_wrapped(self) -> Bool {
+  setting(@version, "WRAP") is some(word) and word.starts_with_no_case_ascii("Y")
+}
+
+// A file that gives no version is read as LAS 2.0. Version 3 lays out its data in other ways.
+fn is_version_1(version: [Item]) -> Bool {
+  text = setting(version, "VERS") else return false
+  match text.first_where(byte => byte.is_digit()) {
+    some('1') => true
+    some('2') | none => false
+    else => fail Problem { line: none, reason: :unsupported_version }
+  }
+}
+
+// With no space after its dot, as in `WRAP.YES`, a setting stands where a unit would.
+fn setting(items: [Item], name: Str) -> [u8]? {
+  from items
+
+  found = try items.first_where(item => item.is_named(name))
+  if found.value.is_empty() { found.unit } else { found.value }
+}
+
+fn texts_of(lines: [Line]) -> List<List<u8>> { lines.map(line => copy line.text) }

@@ -1,0 +1,9 @@
+#!/bin/sh
+# Builds the library for C, and tests it from there. It runs in the package's folder.
+set -eu
+
+stet build --lib c las.stet -o dist/c
+library="-Idist/c dist/c/las_rt.c dist/c/liblas.a -pthread"
+
+cc -Wall -Wextra -Werror -g -fsanitize=address,undefined hosts/c/test_las.c $library -o dist/test_las
+dist/test_las
