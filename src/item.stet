@@ -12,6 +12,10 @@ type Layout = plain_value | free_value | value_after_colon
 // The items whose value is a number or a single word in every version of LAS.
 const control_names: List<Text> = ["VERS", "WRAP", "STRT", "STOP", "STEP", "NULL"]
 
+fn is_control(mnemonic: [u8]) -> Bool {
+  control_names.any(name => mnemonic.equals_no_case_ascii(name))
+}
+
 pub fn parse(line: [u8]) -> Item { parse_as(line, :free_value) }
 
 pub fn parse_curve(line: [u8]) -> Item { parse_as(line, :plain_value) }
@@ -21,8 +25,7 @@ pub fn parse_old_well(line: [u8]) -> Item { parse_as(line, :value_after_colon) }
 
 fn parse_as(line: [u8], usual_layout: Layout) -> Item {
   (mnemonic, after_dot) = cut_mnemonic(line)
-  is_control = control_names.any(name => mnemonic.equals_no_case_ascii(name))
-  layout = if is_control { Layout.plain_value } else { usual_layout }
+  layout = if is_control(mnemonic) { Layout.plain_value } else { usual_layout }
 
   // In `WELL: AIN DAR 12`, the colon stands for the dot.
   rest = if after_dot is some(text) { text } else { line[mnemonic.size..] }
@@ -47,10 +50,11 @@ fn cut_mnemonic(line: [u8]) -> ([u8], [u8]?) {
   (line[..line.find_in_or_end(word_ends)], none)
 }
 
-// Whether the dot between these two is a number's, as in `NULL  -999.25`.
+// Whether the dot between these two is a number's, as in `BHT  35.5` or `NULL  -999.`
 fn is_decimal_point(before: [u8], after: [u8]) -> Bool {
   lead = before.trim_end_chars(number_starts)
-  lead.size < before.size and is_space_at(lead, lead.size - 1) and is_digit_at(after, 0)
+  ends_with_number = lead.size < before.size and is_space_at(lead, lead.size - 1)
+  ends_with_number and (is_digit_at(after, 0) or is_control(lead.trim()))
 }
 
 // Parses all that follows the mnemonic and its dot.

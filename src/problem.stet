@@ -4,7 +4,12 @@
 // `line` counts from 1, and is none if the problem is with the file as a whole.
 pub data Problem { line: Int?, reason: Reason }
 
-pub type Reason = repeated_section | unsupported_version | no_curves
+pub type Reason =
+  | repeated_section
+  | unsupported_version
+  | no_curves
+  | unreadable_marker
+  | conflicting_markers
 
 pub Problem is Shown {
   fn text(self) -> Text {
@@ -17,5 +22,7 @@ fn explain(reason: Reason) -> Text {
     :repeated_section => "this section appears twice, so the file may hold several logs"
     :unsupported_version => "only LAS 1.2 and 2.0 can be read"
     :no_curves => "no ~C section lists any curves"
+    :unreadable_marker => "NULL isn't one number or one word"
+    :conflicting_markers => "NULL is declared with two different values"
   }
 }

@@ -1,0 +1,40 @@
+fn marker_in(lines: Str) -> Text {
+  marker = find(lines.lines().map(line => item.parse(line))) catch problem {
+    return problem.reason.name
+  }
+
+  marker?.text else "undeclared"
+}
+
+test marker_in {
+  "NULL. -999.25 : NULL VALUE"         => "-999.25"
+  "null.M -9999 : Absent since 1986"   => "-9999"
+  "NULL.-999.25:"                      => "-999.25"
+  "NULL -999.25"                       => "-999.25"
+  "NULL -999. :"                       => "-999."
+  "NULL: -999.25"                      => "-999.25"
+  "NULL. NULL VALUE: -999.25"          => "-999.25"
+  "NULL. NaN : Not a number"           => "NaN"
+  "NULL. -999.25 :\nNULL. -999.2500 :" => "-999.25"
+  "NULL. : NULL VALUE"                 => "undeclared"
+  "STEP.M 0.5 :"                       => "undeclared"
+  "NULL. -999,25 :"                    => "unreadable_marker"
+  "NULL. -999.25 -9999 :"              => "unreadable_marker"
+  "NULL. : Gaps are -9999"             => "unreadable_marker"
+  "NULL. not given :"                  => "unreadable_marker"
+  "NULL. -999.25 :\nNULL. -9999 :"     => "conflicting_markers"
+}
+
+test "a marker matches its value in any spelling, and nothing near it" {
+  marker = Marker.customary()
+  for word in ["-999.25", "-999.2500", "-0999.25", "-9.9925E+02", "-99925e-2"] {
+    expect marker.matches(word)
+  }
+
+  for word in ["999.25", "-999.2", "-9992.5", "-999.250000000000000000000000000000000000001", "x"] {
+    expect not marker.matches(word)
+  }
+}
+
+expect Marker("0").matches("-0.00")
+expect Marker("NaN").matches("nan") and not Marker("NaN").matches("0")
