@@ -10,6 +10,9 @@ pub type Reason =
   | no_curves
   | unreadable_marker
   | conflicting_markers
+  | wrong_row_size
+  | depth_not_alone
+  | not_a_number
 
 pub Problem is Shown {
   fn text(self) -> Text {
@@ -24,5 +27,8 @@ fn explain(reason: Reason) -> Text {
     :no_curves => "no ~C section lists any curves"
     :unreadable_marker => "NULL isn't one number or one word"
     :conflicting_markers => "NULL is declared with two different values"
+    :wrong_row_size => "this row doesn't have one value for each curve"
+    :depth_not_alone => "a depth should be alone on this line, so the row before may be short"
+    :not_a_number => "a value is neither a number nor the missing-value marker"
   }
 }

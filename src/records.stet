@@ -1,0 +1,98 @@
+// Cuts the data section into records, which have one word for each curve, and rebuilds those that
+// are wrapped over several lines. A word that's missing or extra would move the readings after it
+// to another curve or depth, so anything that doesn't add up is refused.
+
+import ./problem { Problem }
+import ./sections { Line }
+
+// The words of one line, or of the row that begins on that line.
+pub data Record { line: Int, words: List<Str> }
+
+pub fn split_words(line: Line) -> Record {
+  from line
+
+  text = line.text.utf8() else fail Problem { line: line.number, reason: :not_a_number }
+  var words = List<Str>()
+  for word in text.words() {
+    var start = 0
+    for at in 1..word.size {
+      if starts_next_number(word, at) {
+        words.push(word[start..at])
+        start = at
+      }
+    }
+
+    words.push(word[start..])
+  }
+
+  Record { line: line.number, words }
+}
+
+const digits = ascii_set("0123456789")
+
+// A negative number that fills its column touches the one before, as in 12.5-999.25. It has to have
+// a point, since Fortran writes 1.5e-100 as 1.5-100.
+fn starts_next_number(word: Str, at: Size) -> Bool {
+  require 1 <= at < word.size
+
+  word[at] == '-'
+    and word[at - 1] is '0'..='9' | '.'
+    and word.get(word.bytes.skip(at + 1, digits)) == '.'
+}
+
+// Checks that each line is a whole row.
+pub fn check_unwrapped(lines: [Record], width: Size) {
+  claim succeeds == lines.all(line => line.words.size == width)
+
+  if lines.first_where(line => line.words.size != width) is some(line) {
+    fail Problem { line: line.line, reason: :wrong_row_size }
+  }
+}
+
+// Joins lines into rows of `width` words.
+pub fn unwrap(lines: [Record], width: Size) -> List<Record> {
+  from lines
+
+  // No word is lost, repeated or moved, and each row has one for each curve.
+  claim if succeeds {
+    result.flat_map(row => row.words) == lines.flat_map(line => line.words)
+  }
+
+  claim if succeeds { result.all(row => row.words.size == width) }
+
+  // LAS puts each depth on a line of its own. A file that begins that way is held to it, which
+  // catches a short row that has swallowed the next depth.
+  has_lone_depths = lines.first()?.words.size == 1
+
+  var rows = List<Record>(), row = Record { line: 0, words: [] }
+  for line in lines {
+    if row.words.is_empty() {
+      row.line = line.line
+      if has_lone_depths and line.words.size != 1 {
+        fail Problem { line: line.line, reason: :depth_not_alone }
+      }
+    }
+
+    row.words.extend(line.words)
+    if row.words.size > width { fail Problem { line: row.line, reason: :wrong_row_size } }
+    if row.words.size == width { rows.push(replace(edit row, Record { line: 0, words: [] })) }
+  }
+
+  if not row.words.is_empty() { fail Problem { line: row.line, reason: :wrong_row_size } }
+  rows
+}
+
+// Whether the lines' shapes alone show where each row begins: it's a whole line, or a lone depth
+// before a line of several readings. Otherwise, two short rows could pass for whole ones.
+pub fn shows_row_starts(lines: [Record], width: Size) -> Bool {
+  var words_before = 0
+  for index, line in lines {
+    if words_before % width == 0 and line.words.size != width {
+      if line.words.size > 1 or lines.get(index + 1)?.words.size == 1 { return false }
+    }
+
+    words_before += line.words.size
+  }
+
+  true
+}
