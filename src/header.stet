@@ -7,27 +7,28 @@ import ./sections { Line, Sections }
 pub data Header {
   version: List<Item>,
   well: List<Item>,
-  // The first curve is the depth.
+  // The first item of the ~C section, which the other curves are measured against.
+  depth: Item,
   curves: List<Item>,
   parameters: List<Item>,
   // The lines of the ~O section, and any text before the first section.
   other: List<List<u8>>,
   // The lines of the sections that LAS doesn't define, with their titles.
   custom: List<List<u8>>,
-} where curves.size > 0
+}
 
 pub fn parse(sections: Sections) -> Header {
   version = sections.version.map(line => item.parse(line.text))
   is_old = is_version_1(version)
-  curves = sections.curves.map(line => item.parse_curve(line.text))
-  if curves.is_empty() { fail Problem { line: none, reason: :no_curves } }
+  depth = sections.curves.first() else fail Problem { line: none, reason: :no_curves }
 
   Header {
     version,
     well: sections.well.map(line => {
       if is_old { item.parse_old_well(line.text) } else { item.parse(line.text) }
     }),
-    curves,
+    depth: item.parse_curve(depth.text),
+    curves: sections.curves[1..].map(line => item.parse_curve(line.text)),
     parameters: sections.parameters.map(line => item.parse(line.text)),
     other: texts_of(sections.other),
     custom: texts_of(sections.custom),

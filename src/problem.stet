@@ -1,8 +1,14 @@
 // Why a file can't be read. Each of these would leave some reading's depth, curve or value in
 // doubt, so nothing is returned for such a file.
 
-// `line` counts from 1, and is none if the problem is with the file as a whole.
-pub data Problem { line: Int?, reason: Reason }
+pub data Problem {
+  // This counts from 1, and is none if the problem is with the file as a whole. For a value in a
+  // wrapped row, it's the line that the row begins on.
+  line: Int?,
+  // Which of a row's values is at fault, if one is. The depth is the first.
+  column: Int? = none,
+  reason: Reason,
+}
 
 pub type Reason =
   | repeated_section
@@ -13,10 +19,17 @@ pub type Reason =
   | wrong_row_size
   | depth_not_alone
   | not_a_number
+  | missing_depth
+  | depth_out_of_range
+  | doubtful_wrapping
+  | undeclared_marker
+  | no_rows
 
 pub Problem is Shown {
   fn text(self) -> Text {
-    if @line is some(number) { "line {number}: {explain(@reason)}" } else { explain(@reason) }
+    line = @line else return explain(@reason)
+    column = @column else return "line {line}: {explain(@reason)}"
+    "line {line}, value {column}: {explain(@reason)}"
   }
 }
 
@@ -30,5 +43,10 @@ fn explain(reason: Reason) -> Text {
     :wrong_row_size => "this row doesn't have one value for each curve"
     :depth_not_alone => "a depth should be alone on this line, so the row before may be short"
     :not_a_number => "a value is neither a number nor the missing-value marker"
+    :missing_depth => "this row's depth is the missing-value marker"
+    :depth_out_of_range => "a depth has over 15 digits before the point, or over 22 after it"
+    :doubtful_wrapping => "this depth is out of order, and may be a reading of a wrapped row"
+    :undeclared_marker => "-999.25 may be a gap or a measurement, since no NULL is declared"
+    :no_rows => "no ~A section has any rows"
   }
 }

@@ -25,7 +25,7 @@ test "a byte order mark and padding at the end are ignored" {
 
 test "two logs in one file are refused" {
   title = each("~V", "~W", "~C", "~A")
-  expect split("{title}\n~O\n{title}") fails Problem { line: 3, reason: :repeated_section }
+  expect split("{title}\n~O\n{title}") fails Problem { line: 3, reason: :repeated_section, .. }
 }
 
 test "parameters may come in several sections" {

@@ -37,8 +37,8 @@ static las_LogOrProblem read_text(const char *text) {
 
 static void test_header(const las_Log *log) {
   las_Header header = las_Log_header(log);
-  EXPECT(header.curves.size == 3);
-  EXPECT(EQUALS(header.curves.data[2].mnemonic, "RHOB") && EQUALS(header.curves.data[2].unit, "G/C3"));
+  EXPECT(EQUALS(header.depth.unit, "M") && header.curves.size == 2);
+  EXPECT(EQUALS(header.curves.data[1].mnemonic, "RHOB") && EQUALS(header.curves.data[1].unit, "G/C3"));
   EXPECT(EQUALS(header.well.data[4].value, "\xC8\xC6\xD1 12"));
   las_drop_Header(&header);
 }
