@@ -49,14 +49,14 @@ pub fn check_unwrapped(lines: [Record], width: Size) {
   }
 }
 
+spec fn words_in(records: [Record]) -> [Str] { records.flat_map(record => record.words) }
+
 // Joins lines into rows of `width` words.
 pub fn unwrap(lines: [Record], width: Size) -> List<Record> {
   from lines
 
   // No word is lost, repeated or moved, and each row has one for each curve.
-  claim if succeeds {
-    result.flat_map(row => row.words) == lines.flat_map(line => line.words)
-  }
+  claim if succeeds { words_in(result) == words_in(lines) }
 
   claim if succeeds { result.all(row => row.words.size == width) }
 
@@ -65,7 +65,9 @@ pub fn unwrap(lines: [Record], width: Size) -> List<Record> {
   has_lone_depths = lines.first()?.words.size == 1
 
   var rows = List<Record>(), row = Record { line: 0, words: [] }
-  for line in lines {
+  for at, line in lines {
+    invariant words_in(rows) + row.words == words_in(lines[..at])
+
     if row.words.is_empty() {
       row.line = line.line
       if has_lone_depths and line.words.size != 1 {
