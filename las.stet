@@ -1,19 +1,47 @@
 // Reads and writes well logs in the LAS format.
 
+import ./src/grid { Curve, Grid }
 import ./src/header { Header }
+import ./src/marker { Marker }
 import ./src/problem { Problem }
+import ./src/rows
 import ./src/sections
 
 // A well log that has been read. It keeps nothing that points into the file.
-pub type Log { header: Header }
+pub type Log { header: Header, grid: Grid }
+  claim @grid.curve_count == @header.curves.size
 
 // Reads the bytes of one file, in LAS 1.2 or 2.0.
 export fn read(file: [u8]) -> Log fails Problem {
-  Log { header: header.parse(sections.split(file)) }
+  parts = sections.split(file)
+  declared = header.parse(parts)
+  declared_marker = marker.find(declared.well)
+  null = declared_marker else Marker.customary()
+
+  in_file_order = rows.parse(parts.rows, declared.curves.size, declared.is_wrapped(), null)
+  if in_file_order.is_empty() { fail Problem { line: none, reason: :no_rows } }
+  if declared_marker is none and in_file_order.first_where(row => row.has_gap()) is some(row) {
+    fail Problem { line: row.line, reason: :undeclared_marker }
+  }
+
+  grid = Grid(in_file_order, declared.curves.size, null)
+  Log { header: declared, grid }
 }
 
 // Returns a copy of the header, as the file declared it.
 export fn Log.header(self) -> Header { @header }
+
+// Returns the curve at this index in the header's `curves`, or none if there isn't one. Its text
+// points into the log, so keep the log for as long as you use it.
+export fn Log.curve(self, index: Int) -> Curve? {
+  if 0 <= index < @header.curves.size { @grid.curve(index) } else { none }
+}
+
+// Returns the float that's nearest to a depth or a reading, or none if it's too large for one.
+export fn nearest_float(number: Str) -> F64? {
+  value = try number.to_float()
+  if value.is_finite() { value } else { none }
+}
 
 // Says what's wrong, in English.
 export fn problem_message(problem: Problem) -> Text { "{problem}" }

@@ -10,8 +10,10 @@ import ./sections { Line }
 // A reading is kept as the file spells it, so it can't be rounded. It's none where there's a gap.
 pub data Row { line: Int, depth: Depth, readings: List<Text?> }
 
+pub fn Row.has_gap(self) -> Bool { @readings.any(reading => reading is none) }
+
 // The row has the record's own depth and readings, with a gap exactly where it has the marker.
-pub spec fn is_row_of(row: Row, record: Record, marker: Marker) -> Bool {
+spec fn is_row_of(row: Row, record: Record, marker: Marker) -> Bool {
   record.words.size == row.readings.size + 1
     and row.depth.text == record.words[0]
     and not marker.matches(record.words[0])
@@ -20,7 +22,7 @@ pub spec fn is_row_of(row: Row, record: Record, marker: Marker) -> Bool {
     }
 }
 
-pub spec fn is_reading_of(reading: Text?, word: Str, marker: Marker) -> Bool {
+spec fn is_reading_of(reading: Text?, word: Str, marker: Marker) -> Bool {
   if reading is some(text) {
     text == word and not marker.matches(word)
   } else {
@@ -28,8 +30,19 @@ pub spec fn is_reading_of(reading: Text?, word: Str, marker: Marker) -> Bool {
   }
 }
 
+// The row has a reading or a gap for each curve, and the marker is nowhere in it.
+pub spec fn fits(row: Row, curve_count: Int, marker: Marker) -> Bool {
+  row.readings.size == curve_count
+    and not marker.matches(row.depth.text)
+    and every reading in row.readings {
+      if reading is some(text) { not marker.matches(text) }
+    }
+}
+
 pub fn parse(lines: [Line], curve_count: Size, is_wrapped: Bool, marker: Marker) -> List<Row> {
-  claim if succeeds { result.all(row => row.readings.size == curve_count) }
+  claim if succeeds {
+    every row in result { fits(row, curve_count, marker) }
+  }
 
   width = curve_count + 1
   split_lines = lines.map(line => records.split_words(line))

@@ -43,6 +43,23 @@ static void test_header(const las_Log *log) {
   las_drop_Header(&header);
 }
 
+static void test_curves(const las_Log *log) {
+  las_CurveOrNone gamma = las_Log_curve(log, 0);
+  EXPECT(gamma.is_some && gamma.value.samples.size == 3);
+
+  const las_Sample *samples = gamma.value.samples.data;
+  EXPECT(EQUALS(samples[0].depth, "100.0") && EQUALS(samples[0].reading.value, "47.30"));
+  EXPECT(EQUALS(samples[1].depth, "100.5") && !samples[1].reading.is_some);
+  EXPECT(EQUALS(samples[2].depth, "101.0") && EQUALS(samples[2].reading.value, "45.10"));
+  EXPECT(las_nearest_float(samples[2].reading.value).value == 45.1);
+
+  las_GapList gaps = gamma.value.gaps;
+  EXPECT(gaps.size == 1 && gaps.data[0].start == 1 && gaps.data[0].end == 2);
+  las_drop_Curve(&gamma.value);
+
+  EXPECT(!las_Log_curve(log, 2).is_some && !las_Log_curve(log, -1).is_some);
+}
+
 static void test_refusal(void) {
   las_LogOrProblem result = read_text(HEADER "~C\n");
   EXPECT(result.kind == las_LogOrProblem_failed);
@@ -57,6 +74,7 @@ int main(void) {
   las_LogOrProblem result = read_text(sample);
   EXPECT(result.kind == las_LogOrProblem_ok);
   test_header(&result.ok);
+  test_curves(&result.ok);
   las_drop_Log(&result.ok);
 
   test_refusal();
