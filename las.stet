@@ -1,5 +1,6 @@
 // Reads and writes well logs in the LAS format.
 
+import ./src/findings { Finding }
 import ./src/grid { Curve, Grid }
 import ./src/header { Header }
 import ./src/marker { Marker }
@@ -8,7 +9,7 @@ import ./src/rows
 import ./src/sections
 
 // A well log that has been read. It keeps nothing that points into the file.
-pub type Log { header: Header, grid: Grid }
+pub type Log { header: Header, grid: Grid, findings: List<Finding> }
   claim @grid.curve_count == @header.curves.size
 
 // Reads the bytes of one file, in LAS 1.2 or 2.0.
@@ -24,12 +25,19 @@ export fn read(file: [u8]) -> Log fails Problem {
     fail Problem { line: row.line, reason: :undeclared_marker }
   }
 
+  var found = findings.check_range(declared, in_file_order)
   grid = Grid(in_file_order, declared.curves.size, null)
-  Log { header: declared, grid }
+  if findings.check_repeats(grid.rows) is some(repeat) { found.push(repeat) }
+  if declared_marker is none { found.push(Finding { kind: :no_marker }) }
+  Log { header: declared, grid, findings: found }
 }
 
 // Returns a copy of the header, as the file declared it.
 export fn Log.header(self) -> Header { @header }
+
+// Returns the ways in which the header and the depths disagree, with at most one of each kind. They
+// belong to the log, so don't free them.
+export fn Log.findings(self) -> [Finding] { @findings }
 
 // Returns the curve at this index in the header's `curves`, or none if there isn't one. Its text
 // points into the log, so keep the log for as long as you use it.
@@ -45,3 +53,6 @@ export fn nearest_float(number: Str) -> F64? {
 
 // Says what's wrong, in English.
 export fn problem_message(problem: Problem) -> Text { "{problem}" }
+
+// Says what was found, in English.
+export fn finding_message(finding: Finding) -> Text { "{finding}" }

@@ -46,3 +46,38 @@ expect read(file_with(null_line, "")) fails Problem { reason: :no_rows, .. }
 
 expect nearest_float("45.10") == 45.1 and nearest_float("+.5") == 0.5 and nearest_float("5.") == 5.0
 expect nearest_float("1e999") is none
+
+fn findings_in(file: Str) -> Text { read(file).findings().map(finding_message).join("; ") }
+
+// The rows begin on line 13.
+fn range_findings(start: Str, stop: Str, step: Str, depths: Str) -> Text {
+  well = "STRT.M {start} :\nSTOP.M {stop} :\nSTEP.M {step} :\n{null_line}"
+  findings_in(file_with(well, depths.words().map(depth => "{depth} 7").join("/")))
+}
+
+test range_findings {
+  "0.10", "3e-1", ".1", "0.1 0.2 0.3" => ""
+  "3", "1", "-1", "3 2 1"             => ""
+  "1", "4", "0", "1 2 4"              => ""
+  "1", "3", "0", "1 2 3"              => ""
+  "1", "1", "0.5", "1"                => ""
+  "0", "3", "1", "1 2 3"              => "line 13: STRT is 0, but the first depth is 1"
+  "top", "3", "1", "1 2 3"            => "line 13: STRT is top, but the first depth is 1"
+  "1", "", "1", "1 2 3"               => "line 15: STOP is not declared, but the last depth is 3"
+  "3", "1", "1", "3 2 1"              => "line 14: STEP is 1, but the step to this depth is -1"
+  "1", "4", "1", "1 2 2.9999 4"       => "line 15: STEP is 1, but the step to this depth is 0.9999"
+  "1", "2", "0", "1 3 2"              => "line 15: depth 2 is out of order"
+  "1", "2", "0", "1 1.0 2"            => "line 14: depth 1.0 is repeated"
+}
+
+test "a range in another unit is reported, but not another spelling of the same one" {
+  rest = "STOP. 1 :\nSTEP.M 0 :\n{null_line}"
+  expect findings_in(file_with("STRT.metres 1 :\n{rest}", "1 7")) == ""
+  expect findings_in(file_with("STRT.FT 1 :\n{rest}", "1 7"))
+    == "the range is in FT, but the depths are in M"
+}
+
+test "an empty well section is reported, and the rows are still read" {
+  kinds = read(file_with("", "1 7/2 8")).findings().map(finding => finding.kind)
+  expect kinds == [:start_differs, :stop_differs, :step_differs, :no_marker]
+}

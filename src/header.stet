@@ -40,6 +40,22 @@ pub fn Header.is_wrapped(self) -> Bool {
   setting(@version, "WRAP") is some(word) and word.starts_with_no_case_ascii("Y")
 }
 
+pub fn Header.well_item(self, name: Str) -> read Item? {
+  from self
+
+  @well.first_where(item => item.is_named(name))
+}
+
+// If the depth curve has no unit, it's the first that the declared range gives.
+pub fn Header.depth_unit(self) -> [u8] {
+  if not @depth.unit.is_empty() { return @depth.unit }
+  for name in ["STRT", "STOP", "STEP"] {
+    if @well_item(name) is some(item) and not item.unit.is_empty() { return item.unit }
+  }
+
+  []
+}
+
 // A file that gives no version is read as LAS 2.0. Version 3 lays out its data in other ways.
 fn is_version_1(version: [Item]) -> Bool {
   text = setting(version, "VERS") else return false

@@ -98,12 +98,19 @@ fn problem_at(record: Record, word: Size, reason: Reason) -> Problem {
   Problem { line: record.line, column: word + 1, reason }
 }
 
+// Returns how much deeper the row at this index is than the one before it.
+pub fn distance_to(rows: [Row], at: Size) -> i128 {
+  require 1 <= at < rows.size
+
+  rows[at].depth.units - rows[at - 1].depth.units
+}
+
 // Returns the first row at which depths that were rising fall, or the reverse.
 pub fn first_turn(rows: [Row]) -> read Row? {
   var has_risen = false, has_fallen = false
   for at in 1..rows.size {
-    has_risen = has_risen or rows[at].depth.units > rows[at - 1].depth.units
-    has_fallen = has_fallen or rows[at].depth.units < rows[at - 1].depth.units
+    has_risen = has_risen or distance_to(rows, at) > 0
+    has_fallen = has_fallen or distance_to(rows, at) < 0
     if has_risen and has_fallen { return rows[at] }
   }
 

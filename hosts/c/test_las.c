@@ -60,6 +60,15 @@ static void test_curves(const las_Log *log) {
   EXPECT(!las_Log_curve(log, 2).is_some && !las_Log_curve(log, -1).is_some);
 }
 
+static void test_findings(const las_Log *log) {
+  las_FindingSlice findings = las_Log_findings(log);
+  EXPECT(findings.size == 1 && findings.data[0].kind == las_FindingKind_stop_differs);
+
+  las_Text message = las_finding_message(&findings.data[0]);
+  EXPECT(EQUALS(message, "line 19: STOP is 99, but the last depth is 100.0"));
+  las_drop_Text(&message);
+}
+
 static void test_refusal(void) {
   las_LogOrProblem result = read_text(HEADER "~C\n");
   EXPECT(result.kind == las_LogOrProblem_failed);
@@ -75,6 +84,7 @@ int main(void) {
   EXPECT(result.kind == las_LogOrProblem_ok);
   test_header(&result.ok);
   test_curves(&result.ok);
+  test_findings(&result.ok);
   las_drop_Log(&result.ok);
 
   test_refusal();
