@@ -1,12 +1,13 @@
 // Reads and writes well logs in the LAS format.
 
 import ./src/findings { Finding }
-import ./src/grid { Curve, Grid }
+import ./src/grid { Curve, Grid, Range }
 import ./src/header { Header }
 import ./src/marker { Marker }
 import ./src/problem { Problem }
 import ./src/rows
 import ./src/sections
+import ./src/writer
 
 // A well log that has been read. It keeps nothing that points into the file.
 pub type Log { header: Header, grid: Grid, findings: List<Finding> }
@@ -39,11 +40,17 @@ export fn Log.header(self) -> Header { @header }
 // belong to the log, so don't free them.
 export fn Log.findings(self) -> [Finding] { @findings }
 
+// Returns the start, stop and step that `write` declares. Its text points into the log.
+export fn Log.range(self) -> Range { @grid.range() }
+
 // Returns the curve at this index in the header's `curves`, or none if there isn't one. Its text
 // points into the log, so keep the log for as long as you use it.
 export fn Log.curve(self, index: Int) -> Curve? {
   if 0 <= index < @header.curves.size { @grid.curve(index) } else { none }
 }
+
+// Returns a clean file: LAS 2.0, with one line for each row, in increasing depth.
+export fn Log.write(self) -> List<u8> { writer.write(@header, @grid) }
 
 // Returns the float that's nearest to a depth or a reading, or none if it's too large for one.
 export fn nearest_float(number: Str) -> F64? {

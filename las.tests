@@ -81,3 +81,34 @@ test "an empty well section is reported, and the rows are still read" {
   kinds = read(file_with("", "1 7/2 8")).findings().map(finding => finding.kind)
   expect kinds == [:start_differs, :stop_differs, :step_differs, :no_marker]
 }
+
+fn written_step(depths: Str) -> Text {
+  log = read(file_with(null_line, depths.words().map(depth => "{depth} 7").join("/")))
+  clean = read(log.write()).header()
+  clean.well_item("STEP")?.value.utf8_lossy() else "missing"
+}
+
+test written_step {
+  "0.3 0.2 0.1"                  => "0.1"
+  "1000.1524 1000 1000.3048"     => "0.1524"
+  "-1 0 1.00 2e0"                => "1"
+  "1 2 3 5"                      => "0"
+  "1 2 2.9 4"                    => "0"
+  "1 2 3.0000000000000000000001" => "0"
+  "1 2 2 3"                      => "0"
+  "1"                            => "0"
+}
+
+const wrapped_sample: [u8] = embed "samples/wrapped.las"
+const clean_sample: [u8] = embed "samples/clean.las"
+
+test "an old wrapped file is written clean" {
+  log = read(wrapped_sample)
+  expect log.write().utf8_lossy() == clean_sample.utf8_lossy()
+  expect log.findings().map(finding => finding.kind) == [:stop_differs]
+}
+
+test "a clean file has no findings, and is written as it was" {
+  log = read(clean_sample)
+  expect log.findings().is_empty() and log.write() == clean_sample
+}

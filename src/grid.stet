@@ -1,7 +1,8 @@
 // A log's rows in increasing depth, and the curves that run down them.
 
+import ./depth { format_units }
 import ./marker { Marker }
-import ./rows { Row, fits }
+import ./rows { Row, distance_to, fits }
 
 pub type Grid {
   pub readonly rows: List<Row>,
@@ -22,6 +23,28 @@ pub fn Grid.new(take rows: List<Row>, curve_count: Size, marker: Marker) -> Grid
 
   rows.sort_with((a, b) => a.depth.units < b.depth.units)
   Grid { rows, curve_count, marker }
+}
+
+// The depths that a log really covers. The step is "0" unless every pair of neighbors has it.
+pub data Range { start: Str, stop: Str, step: Text }
+
+pub fn Grid.range(self) -> Range {
+  Range {
+    start: @rows[0].depth.text,
+    stop: @rows[@rows.size - 1].depth.text,
+    step: format_units(@regular_step()),
+  }
+}
+
+// Returns 0 if there's no regular step, as LAS does.
+fn Grid.regular_step(self) -> i128 {
+  if @rows.size < 2 { return 0 }
+  step = distance_to(@rows, 1)
+  for at in 2..@rows.size {
+    if distance_to(@rows, at) != step { return 0 }
+  }
+
+  step
 }
 
 // One curve at one depth. Both are decimal numbers as the file spells them, such as "45.10" or

@@ -69,6 +69,20 @@ static void test_findings(const las_Log *log) {
   las_drop_Text(&message);
 }
 
+static void test_writing(const las_Log *log) {
+  las_Range range = las_Log_range(log);
+  EXPECT(EQUALS(range.start, "100.0") && EQUALS(range.stop, "101.0") && EQUALS(range.step, "0.5"));
+  las_drop_Range(&range);
+
+  las_U8List clean = las_Log_write(log);
+  las_LogOrProblem again = las_read((las_Bytes){clean.data, clean.size});
+  las_drop_U8List(&clean);
+  EXPECT(again.kind == las_LogOrProblem_ok && las_Log_findings(&again.ok).size == 0);
+  test_header(&again.ok);
+  test_curves(&again.ok);
+  las_drop_Log(&again.ok);
+}
+
 static void test_refusal(void) {
   las_LogOrProblem result = read_text(HEADER "~C\n");
   EXPECT(result.kind == las_LogOrProblem_failed);
@@ -85,6 +99,7 @@ int main(void) {
   test_header(&result.ok);
   test_curves(&result.ok);
   test_findings(&result.ok);
+  test_writing(&result.ok);
   las_drop_Log(&result.ok);
 
   test_refusal();
