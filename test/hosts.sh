@@ -7,3 +7,6 @@ library="-Idist/c dist/c/las_rt.c dist/c/liblas.a -pthread"
 
 cc -Wall -Wextra -Werror -g -fsanitize=address,undefined hosts/c/test_las.c $library -o dist/test_las
 dist/test_las
+
+cc -Wall -Wextra -Werror -O2 hosts/c/las_load.c $library -o dist/las_load
+LAS_LOAD=dist/las_load python3 -B hosts/c/test_las_load.py
