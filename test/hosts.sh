@@ -9,4 +9,4 @@ cc -Wall -Wextra -Werror -g -fsanitize=address,undefined hosts/c/test_las.c $lib
 dist/test_las
 
 cc -Wall -Wextra -Werror -O2 hosts/c/las_load.c $library -o dist/las_load
-LAS_LOAD=dist/las_load python3 -B hosts/c/test_las_load.py
+LAS_LOAD=dist/las_load python3 -B -m unittest discover -s hosts/c

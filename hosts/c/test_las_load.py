@@ -39,7 +39,3 @@ class Examples(unittest.TestCase):
         for args in [[], ["samples/absent.las"], ["samples"], ["samples/clean.las", "SP"]]:
             run = load(*args)
             self.assertEqual((run.returncode, run.stdout), (2, b""), args)
-
-
-if __name__ == "__main__":
-    unittest.main()

@@ -1,0 +1,127 @@
+"""Makes up logs, and checks the loader's output with Python's own exact fractions.
+
+The clean file is read here by the plain rules of LAS 2.0, with none of the library's leniency.
+"""
+import random
+import unittest
+from decimal import Decimal, getcontext
+from fractions import Fraction
+
+from test_las_load import load
+
+getcontext().prec = 100
+
+
+def spell(rng, value):
+    plain = f"{value:f}"
+    return rng.choice([plain, f"{value:E}", f"{value:+f}", plain + ("00" if "." in plain else ".")])
+
+
+def make_depths(rng):
+    unit = Decimal(10) ** -rng.choice([0, 1, 4, 22])
+    start, step = rng.randint(-5000, 5000), rng.randint(1, 2000) * unit
+    depths = [start + at * step for at in range(rng.randint(1, 8))]
+    flaw = rng.choice(["none", "none", "nudged", "repeated", "shuffled"])
+    if flaw == "nudged":
+        depths[rng.randrange(len(depths))] += unit
+    if flaw == "repeated":
+        depths.insert(0, depths[0])
+    if flaw == "shuffled":
+        rng.shuffle(depths)
+    return depths[:: rng.choice([1, -1])]
+
+
+def make_reading(rng, null):
+    anything = Decimal(rng.randint(-(10**45), 10**45)).scaleb(-rng.randint(0, 60))
+    return rng.choice([null, null + Decimal("1e-40"), -null, anything, Decimal(rng.randint(-9, 9))])
+
+
+def wrap(rng, words):
+    lines, rest = [words[0], " ".join(words[1:3])], words[3:]
+    while rest:
+        count = rng.randint(1, 3)
+        lines.append(" ".join(rest[:count]))
+        rest = rest[count:]
+    return lines
+
+
+def make_file(rng, declared, rows):
+    is_wrapped = rng.random() < 0.5
+    lines = ["~V", f"VERS. {rng.choice(['1.2', '2.0'])} :", f"WRAP. {'YES' if is_wrapped else 'NO'} :", "~W"]
+    for name, value in declared.items():
+        layout = rng.choice(["{}.M {} : Text", "{} . {}:", "{}. {} : a: b : c", "{} {} : Text.", "{}.M\t{}"])
+        lines.append(layout.format(name, spell(rng, value)))
+    lines += ["~C", "DEPT.M :"] + [f"C{at}.U :" for at in range(len(rows[0]) - 1)] + ["~A"]
+    for row in rows:
+        words = [spell(rng, value) for value in row]
+        lines += wrap(rng, words) if is_wrapped else [" ".join(words)]
+    return rng.choice(["\n", "\r\n", "\r"]).join(lines).encode()
+
+
+def read_clean(file):
+    head, data = file.decode().split("~A")
+    items = {}
+    for line in head.split("~Well\r\n")[1].split("~")[0].splitlines():
+        name, rest = line.split(".", 1)
+        items[name.strip()] = Fraction(rest.rsplit(":", 1)[0].split(" ", 1)[1])
+    return items, [[Fraction(word) for word in line.split()] for line in data.splitlines()[1:]]
+
+
+def steps_between(depths):
+    return {after - before for before, after in zip(depths, depths[1:])}
+
+
+class MadeUpLogs(unittest.TestCase):
+    def check(self, rng):
+        depths = make_depths(rng)
+        null = Decimal(rng.choice(["-99999", "-99999.25", "1e30"]))
+        curve_count = rng.randint(2, 6)
+        rows = [[depth] + [make_reading(rng, null) for _ in range(curve_count)] for depth in depths]
+        declared = {
+            "STRT": rng.choice([depths[0], depths[-1]]),
+            "STOP": rng.choice([depths[-1], depths[-1] + 1]),
+            "STEP": rng.choice([Decimal(0), Decimal(1), *steps_between(depths)]),
+            "NULL": null,
+        }
+        file = make_file(rng, declared, rows)
+
+        run = load("/dev/stdin", file=file)
+        self.assertEqual(run.returncode, 0, run.stderr)
+        self.assertEqual(b"STRT is" in run.stderr, declared["STRT"] != depths[0])
+        self.assertEqual(b"STOP is" in run.stderr, declared["STOP"] != depths[-1])
+        step_is_wrong = declared["STEP"] != 0 and bool(steps_between(depths) - {declared["STEP"]})
+        self.assertEqual(b"STEP is" in run.stderr, step_is_wrong)
+
+        expected = sorted(([Fraction(value) for value in row] for row in rows), key=lambda row: row[0])
+        steps = steps_between([row[0] for row in expected])
+        step = steps.pop() if len(steps) == 1 else 0
+        items = {"STRT": min(depths), "STOP": max(depths), "STEP": step, "NULL": null}
+        self.assertEqual(read_clean(run.stdout), (items, expected))
+
+        curve = rng.randrange(curve_count)
+        printed = load("/dev/stdin", f"C{curve}", file=file).stdout.decode().splitlines()
+        samples = [line.split() for line in printed if not line.startswith("gap")]
+        self.assertEqual(
+            [(Fraction(depth), None if value == "missing" else Fraction(value)) for depth, value in samples],
+            [(row[0], None if row[curve + 1] == null else row[curve + 1]) for row in expected],
+        )
+
+    def test_small_logs(self):
+        for seed in range(1000):
+            with self.subTest(seed=seed):
+                self.check(random.Random(seed))
+
+    def test_large_log(self):
+        # 100,000 wrapped rows of 20 curves, logged upward, in about 20 MB.
+        rows = [
+            [f"{at * Decimal('0.1524')}"] + [f"{at}.{curve:03}" for curve in range(20)]
+            for at in range(100_000)
+        ]
+        lines = ["~V", "WRAP. YES :", "~C", "DEPT.M :"] + [f"C{at}. :" for at in range(20)] + ["~A"]
+        for row in reversed(rows):
+            lines += [row[0], " ".join(row[1:8]), " ".join(row[8:15]), " ".join(row[15:])]
+
+        run = load("/dev/stdin", file="\n".join(lines).encode())
+        head, data = run.stdout.decode().split("~A")
+        self.assertRegex(head, r"STEP +\.M +0\.1524 +:")
+        self.assertTrue([line.split() for line in data.splitlines()[1:]] == rows)
