@@ -112,3 +112,53 @@ test "a clean file has no findings, and is written as it was" {
   log = read(clean_sample)
   expect log.findings().is_empty() and log.write() == clean_sample
 }
+
+table Piece | spelling: Str {
+  dot       | "."
+  colon     | ":"
+  space     | " "
+  letter    | "A"
+  digits    | "12"
+  minus     | "-"
+  hash      | "#"
+  step      | "STEP"
+  null      | "NULL"
+}
+
+fn item_fields(header: Header) -> List<List<List<u8>>> {
+  rewritten = ["STRT", "STOP", "STEP", "NULL"]
+  kept = header.well.filter(item => not rewritten.any(name => item.is_named(name)))
+  (kept + header.curves + header.parameters).map(item => {
+    [item.mnemonic, item.unit, item.value, item.description.replace(":", ";")]
+  })
+}
+
+test "a header line means the same in the clean file, however it's punctuated" (
+  pieces: List<Piece>,
+) {
+  line = pieces.map(piece => Text(piece.spelling)).join("")
+  (well, curve, parameter) =
+    each((line, Text("GR."), Text()), (Text(), "G{line}", Text()), (Text(), Text("GR."), line))
+  file = "~V\nVERS. {each("1.2", "2.0")} :\n~W\nSTRT. 1 :\nSTOP. 1 :\n{well}\n~C\nDEPT. :\n{curve}\n~P\n{parameter}\n~A\n1 7"
+  log = read(file) catch problem {
+    expect problem.reason is :unreadable_marker and line.contains("NULL")
+    return
+  }
+
+  again = read(log.write())
+  expect item_fields(again.header()) == item_fields(log.header())
+  expect again.findings().is_empty()
+}
+
+test "a wrapped file that has lost any one value is refused" {
+  (head, data) = wrapped_sample.cut_bytes("~A\n")
+  lines = (try (try data).utf8()).replace("-999", " -999").lines()
+  for damaged in 0..lines.size {
+    for lost in 0..lines[damaged].words().count() {
+      var words = lines.map(line => line.words().list())
+      _ = words[damaged].remove(lost)
+      file = concat([head, "~A\n", words.map(line => line.join(" ")).join("\n")])
+      expect read(file) fails Problem { reason: :wrong_row_size | :depth_not_alone, .. }
+    }
+  }
+}
