@@ -17,7 +17,7 @@ pub type Log { header: Header, grid: Grid, findings: List<Finding> }
 export fn read(file: [u8]) -> Log fails Problem {
   parts = sections.split(file)
   declared = header.parse(parts)
-  declared_marker = marker.find(declared.well)
+  declared_marker = marker.find(declared.well + declared.version + declared.parameters)
   null = declared_marker else Marker.customary()
 
   in_file_order = rows.parse(parts.rows, declared.curves.size, declared.is_wrapped(), null)

@@ -33,6 +33,12 @@ test "only the declared marker is a gap" {
   expect shown(try log.curve(0)) == "1=-999.25 2=_"
 }
 
+test "a marker that's declared among the parameters still counts" {
+  log = read(file_with("~P\nNULL. -9999 :", "1 5/2 -9999"))
+  expect shown(try log.curve(0)) == "1=5 2=_"
+  expect shown(try read(log.write()).curve(0)) == "1=5 2=_"
+}
+
 test "with no declared marker, the customary one is neither a gap nor a measurement" {
   expect shown(try read(file_with("", "1 5")).curve(0)) == "1=5"
   expect read(file_with("", "1 5/2 -999.25")) fails Problem {
