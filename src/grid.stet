@@ -29,6 +29,9 @@ pub fn Grid.new(take rows: List<Row>, curve_count: Size, marker: Marker) -> Grid
 pub data Range { start: Str, stop: Str, step: Text }
 
 pub fn Grid.range(self) -> Range {
+  claim result.start == @rows[0].depth.text and result.stop == @rows[@rows.size - 1].depth.text
+  claim result.step == format_units(@regular_step())
+
   Range {
     start: @rows[0].depth.text,
     stop: @rows[@rows.size - 1].depth.text,
@@ -36,8 +39,24 @@ pub fn Grid.range(self) -> Range {
   }
 }
 
+spec fn has_step(rows: [Row], step: Int) -> Bool {
+  every at in 1..rows.size { rows[at].depth.units - rows[at - 1].depth.units == step }
+}
+
 // Returns 0 if there's no regular step, as LAS does.
 fn Grid.regular_step(self) -> i128 {
+  // A step is given exactly when every pair of neighbors has it.
+  claim if result != 0 { @rows.size > 1 and has_step(@rows, result) }
+  claim every step: i128 {
+    if @rows.size > 1 and has_step(@rows, step) { result == step }
+  }
+
+  // Someone who works out the depths from the start and the step gets every one right.
+  claim result >= 0
+  claim if result != 0 {
+    every at in 0..@rows.size { @rows[at].depth.units == @rows[0].depth.units + at * result }
+  }
+
   if @rows.size < 2 { return 0 }
   step = distance_to(@rows, 1)
   for at in 2..@rows.size {
@@ -60,14 +79,40 @@ pub data Curve { samples: List<Sample>, gaps: List<Gap> }
 pub fn Grid.curve(self, index: Size) -> Curve {
   require index < @curve_count
 
+  // Each sample is one row's depth, with that same row's reading.
+  claim result.samples.size == @rows.size
+  claim every at, sample in result.samples {
+    sample.depth == @rows[at].depth.text and sample.reading == @rows[at].readings[index]
+  }
+
+  // The marker is never handed out as a measurement.
+  claim every sample in result.samples {
+    if sample.reading is some(text) { not @marker.matches(text) }
+  }
+
+  claim are_gaps_of(result.gaps, result.samples)
+
   samples = @rows.map(row => Sample { depth: row.depth.text, reading: row.readings[index] })
   gaps = find_gaps(samples)
   Curve { samples, gaps }
 }
 
+// The gaps cover just the samples that have no reading, in order, and no two of them touch.
+spec fn are_gaps_of(gaps: [Gap], samples: [Sample]) -> Bool {
+  (every gap in gaps { 0 <= gap.start < gap.end <= samples.size })
+    and (every at in 1..gaps.size { gaps[at - 1].end < gaps[at].start })
+    and every at in 0..samples.size {
+      (samples[at].reading is none) == any gap in gaps { gap.start <= at < gap.end }
+    }
+}
+
 fn find_gaps(samples: [Sample]) -> List<Gap> {
+  claim are_gaps_of(result, samples)
+
   var gaps = List<Gap>()
   for at, sample in samples {
+    invariant are_gaps_of(gaps, samples[..at])
+
     if sample.reading is not none { continue }
     if edit gaps.last() is some(gap) and gap.end == at {
       gap.end = at + 1
