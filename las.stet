@@ -1,5 +1,8 @@
 // Reads and writes well logs in the LAS format.
 
+// A panic would end the loader's process, whatever file had caused it.
+must not panic
+
 import ./src/findings { Finding }
 import ./src/grid { Curve, Grid, Range }
 import ./src/header { Header }

@@ -8,6 +8,9 @@ import ./sections { Line }
 // The words of one line, or of the row that begins on that line.
 pub data Record { line: Int, words: List<Str> }
 
+// How many words a row has: its depth, and one for each curve.
+pub type Width = Int where 1 <= it <= Size.max_items() + 1
+
 pub fn split_words(line: Line) -> Record {
   from line
 
@@ -41,7 +44,7 @@ fn starts_next_number(word: Str, at: Size) -> Bool {
 }
 
 // Checks that each line is a whole row.
-pub fn check_unwrapped(lines: [Record], width: Size) {
+pub fn check_unwrapped(lines: [Record], width: Width) {
   claim succeeds == lines.all(line => line.words.size == width)
 
   if lines.first_where(line => line.words.size != width) is some(line) {
@@ -52,7 +55,7 @@ pub fn check_unwrapped(lines: [Record], width: Size) {
 spec fn words_in(records: [Record]) -> [Str] { records.flat_map(record => record.words) }
 
 // Joins lines into rows of `width` words.
-pub fn unwrap(lines: [Record], width: Size) -> List<Record> {
+pub fn unwrap(lines: [Record], width: Width) -> List<Record> {
   from lines
 
   // No word is lost, repeated or moved, and each row has one for each curve.
@@ -86,14 +89,15 @@ pub fn unwrap(lines: [Record], width: Size) -> List<Record> {
 
 // Whether the lines' shapes alone show where each row begins: it's a whole line, or a lone depth
 // before a line of several readings. Otherwise, two short rows could pass for whole ones.
-pub fn shows_row_starts(lines: [Record], width: Size) -> Bool {
-  var words_before = 0
+pub fn shows_row_starts(lines: [Record], width: Width) -> Bool {
+  var words_in_row = 0
   for index, line in lines {
-    if words_before % width == 0 and line.words.size != width {
+    if words_in_row == 0 and line.words.size != width {
       if line.words.size > 1 or lines.get(index + 1)?.words.size == 1 { return false }
     }
 
-    words_before += line.words.size
+    words_in_row += line.words.size
+    if words_in_row >= width { words_in_row = 0 }
   }
 
   true

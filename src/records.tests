@@ -22,7 +22,7 @@ fn lines_of(text: Str) -> List<Record> {
   lines
 }
 
-fn rows_of(text: Str, width: Size) -> Text {
+fn rows_of(text: Str, width: Width) -> Text {
   rows = unwrap(lines_of(text), width) catch problem {
     return "{problem.reason.name} at {problem.line else 0}"
   }
@@ -51,7 +51,7 @@ test "an unwrapped row has to fill one line" {
   }
 }
 
-fn shows_starts(text: Str, width: Size) -> Bool { shows_row_starts(lines_of(text), width) }
+fn shows_starts(text: Str, width: Width) -> Bool { shows_row_starts(lines_of(text), width) }
 
 test shows_starts {
   "1/a b/c/2/d e/f", 4 => true

@@ -40,6 +40,7 @@ pub spec fn fits(row: Row, curve_count: Int, marker: Marker) -> Bool {
 }
 
 pub fn parse(lines: [Line], curve_count: Size, is_wrapped: Bool, marker: Marker) -> List<Row> {
+  require curve_count <= Size.max_items()
   claim if succeeds {
     every row in result { fits(row, curve_count, marker) }
   }
@@ -60,6 +61,7 @@ pub fn parse(lines: [Line], curve_count: Size, is_wrapped: Bool, marker: Marker)
 }
 
 fn parse_records(whole_rows: [Record], marker: Marker) -> List<Row> {
+  proved require every record in whole_rows { record.words.size > 0 }
   claim if succeeds {
     result.size == whole_rows.size
       and every at in 0..result.size { is_row_of(result[at], whole_rows[at], marker) }

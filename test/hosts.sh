@@ -3,7 +3,7 @@
 set -eu
 
 stet build --lib c las.stet -o dist/c
-library="-Idist/c dist/c/las_rt.c dist/c/liblas.a -pthread"
+library="-Idist/c dist/c/las_rt.c dist/c/las_try.c dist/c/liblas.a -pthread"
 
 cc -Wall -Wextra -Werror -g -fsanitize=address,undefined hosts/c/test_las.c $library -o dist/test_las
 dist/test_las

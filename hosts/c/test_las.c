@@ -93,6 +93,18 @@ static void test_refusal(void) {
   las_drop_Text(&message);
 }
 
+static void test_running_out_of_memory(void) {
+  las_Heap heap = {.limit = 256};
+  las_Bytes file = {(const uint8_t *)sample, sizeof sample - 1};
+  las_LogOrProblem result;
+  EXPECT(las_try_read(&heap, file, &result) != las_RETURNED);
+  las_free_heap(&heap);
+
+  las_Heap roomy = {.limit = 1 << 20};
+  EXPECT(las_try_read(&roomy, file, &result) == las_RETURNED && result.kind == las_LogOrProblem_ok);
+  las_free_heap(&roomy);
+}
+
 int main(void) {
   las_LogOrProblem result = read_text(sample);
   EXPECT(result.kind == las_LogOrProblem_ok);
@@ -103,4 +115,5 @@ int main(void) {
   las_drop_Log(&result.ok);
 
   test_refusal();
+  test_running_out_of_memory();
 }
