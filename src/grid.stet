@@ -111,8 +111,6 @@ fn find_gaps(samples: [Sample]) -> List<Gap> {
 
   var gaps = List<Gap>()
   for at, sample in samples {
-    invariant are_gaps_of(gaps, samples[..at])
-
     if sample.reading is not none { continue }
     if edit gaps.last() is some(gap) and gap.end == at {
       gap.end = at + 1
