@@ -80,6 +80,7 @@ fn parse_record(record: Record, marker: Marker) -> Row {
   depth = Depth.parse(first) else fail problem_at(record, 0, :depth_out_of_range)
 
   var readings = List<Text?>()
+  readings.reserve(record.words.size - 1)  // Spare room in every row would add up.
   for at in 1..record.words.size {
     word = record.words[at]
     if marker.matches(word) {
