@@ -83,6 +83,15 @@ test "a range in another unit is reported, but not another spelling of the same 
     == "the range is in FT, but the depths are in M"
 }
 
+test "the clean file has the depth curve's unit, or else the declared range's" {
+  (depth_unit, written) = each(("FT", "FT"), ("", "F"))
+  log = read("~W\nSTRT.F 1 :\nSTOP.F 1 :\n{null_line}\n~C\nDEPT.{depth_unit} :\n~A\n1")
+  expect log.findings().is_empty()
+
+  clean = read(log.write()).header()
+  expect clean.depth.unit == written.bytes and (try clean.well_item("STEP")).unit == written.bytes
+}
+
 test "an empty well section is reported, and the rows are still read" {
   kinds = read(file_with("", "1 7/2 8")).findings().map(finding => finding.kind)
   expect kinds == [:start_differs, :stop_differs, :step_differs, :no_marker]
