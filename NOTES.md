@@ -13,3 +13,40 @@
 5. The written header claims a regular step only when every pair of neighboring depths has it.
 6. A declared start, stop or step that disagrees with the depths is reported, and never changes a depth.
 7. A damaged file never crashes the loader.
+
+## Other rules
+Lines and sections
+- A line ends with LF, CR LF or CR. A byte order mark, and Ctrl-Z or zeros at the end, are ignored.
+- A section is named by its first letter, in either case, and sections may come in any order. A second ~V, ~W, ~C or ~A is refused, as is a file with no curves or no rows.
+- A file with no VERS is read as 2.0, and one with no WRAP as unwrapped.
+- Header text is passed on as bytes, in whatever encoding it has.
+
+Header lines
+- The mnemonic ends at the first dot, or with no dot, after the first word.
+- A value ends at the last colon that follows a space, or else at the last that isn't in a time such as 12:30. For a curve, and for VERS, WRAP, STRT, STOP, STEP and NULL, it ends at the first colon outside the unit.
+- In LAS 1.2, the other well items have their value after the first colon.
+- If STRT, STOP or STEP appears twice, the first is checked.
+
+The marker
+- NULL counts in ~V, ~W or ~P. It's one number, or one word such as NaN. Anything else is refused, as are two that differ.
+- A number matches it only if their values are exactly equal. So with -999.25 declared, -999.2500 is a gap, and -999.2 is a measurement.
+- A row whose depth is the marker is refused.
+
+Rows
+- The first curve is the depth. A depth may have 15 digits before the point and 22 after it, and a file that would need more is refused. A reading may have any number.
+- A value that's neither a number nor the marker is refused, such as `*****`, `2,5` or an undeclared `NaN`.
+- Numbers that touch, as in `12.5-999.25`, are taken apart if the second has a point.
+- A wrapped row ends at the end of a line. If the first depth is alone on its line, every depth has to be.
+- A wrapped file whose depths both rise and fall is refused, unless each row is one line, or a lone depth followed by a line of several readings.
+- A file that's cut off inside its last number can't be told from a whole one. Only the finding about STOP may show it.
+
+Findings
+- STRT, STOP and STEP are compared exactly with the rows in the file's own order, so a log that runs upward should declare a negative step. One that's missing or isn't a number is reported too. The step isn't checked if there's only one row.
+- A range in another unit than the depth curve's is reported, and nothing is converted.
+
+The clean file
+- It's unwrapped, with CR LF. Depths and readings keep their spelling, even an exponent, and each gap is written as the declared marker.
+- The step is 0 for a single row, and for depths that were rounded unevenly, such as 0.15, 0.30, 0.46.
+- STRT, STOP, STEP and NULL come first in ~W, with standard descriptions. The range has the depth curve's unit. If that curve has none, it gets the declared range's.
+- Other items, ~O and unknown sections are kept, and text before the first section goes in ~O. Comment lines and DLM are dropped.
+- A colon in a description becomes a semicolon, since other readers end the value at a line's last colon.
