@@ -28,7 +28,7 @@ Header lines
 - If STRT, STOP or STEP appears twice, the first is checked.
 
 The marker
-- NULL counts in ~V, ~W or ~P. It's one number, or one word such as NaN. Anything else is refused, as are two that differ.
+- NULL counts in ~V, ~W or ~P. It's one number, or one word such as NaN. A blank one declares nothing. Anything else is refused, as are two that differ.
 - A number matches it only if their values are exactly equal. So with -999.25 declared, -999.2500 is a gap, and -999.2 is a measurement.
 - A row whose depth is the marker is refused.
 
