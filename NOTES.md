@@ -23,12 +23,14 @@ Lines and sections
 
 Header lines
 - The mnemonic ends at the first dot, or with no dot, after the first word.
+- After VERS, WRAP, STRT, STOP, STEP or NULL, a number may follow a space, `:`, `=`, `,` or `;` in place of the dot, or just its own sign, as in `NULL-999.25`.
 - A value ends at the last colon that follows a space, or else at the last that isn't in a time such as 12:30. For a curve, and for VERS, WRAP, STRT, STOP, STEP and NULL, it ends at the first colon outside the unit.
 - In LAS 1.2, the other well items have their value after the first colon.
 - If STRT, STOP or STEP appears twice, the first is checked.
 
 The marker
-- NULL counts in ~V, ~W or ~P. It's one number, or one word such as NaN. A blank one declares nothing. Anything else is refused, as are two that differ.
+- NULL, or NULL VALUE, counts in ~V, ~W or ~P. It's one number, or one word such as NaN. A blank one declares nothing. Anything else is refused, as are two that differ.
+- Another line there that begins with the word NULL and has a digit, such as `"NULL" -9999` or `NULL_GR. -9999`, gets the file refused, unless its value is the marker.
 - A number matches it only if their values are exactly equal. So with -999.25 declared, -999.2500 is a gap, and -999.2 is a measurement.
 - A row whose depth is the marker is refused.
 

@@ -177,3 +177,76 @@ test "a wrapped file that has lost any one value is refused" {
     }
   }
 }
+
+table Mark   | spelling: Str {
+  dot        | "."
+  colon      | ":"
+  space      | " "
+  tab        | "\t"
+  equals     | "="
+  comma      | ","
+  semicolon  | ";"
+  quote      | "\""
+  bracket    | "("
+  slash      | "/"
+  underscore | "_"
+  dash       | "- "
+  unit       | " M "
+  word       | " VALUE "
+}
+
+type Marks = List<Mark> where it.size <= 4
+
+fn spelled(marks: [Mark]) -> Text { marks.map(mark => Text(mark.spelling)).join("") }
+
+// The second row has the marker, and the others have pieces of it.
+fn file_declaring(head: Str, line: Str, marker: Str) -> Text {
+  "{head}\n{line}\n~C\nDEPT.M :\nGR.API :\n~A\n1 75\n2 {marker}\n3 -999\n4 0.75"
+}
+
+fn has_one_gap(log: Log) -> Bool {
+  log.curve(0) is some(curve) and shown(curve) == "1=75 2=_ 3=-999 4=0.75"
+}
+
+const heads: List<Text> = ["~V", "~W", "~P", "~V\nVERS. 1.2 :\n~W"]
+
+test "the marker is found in each of the usual ways to punctuate its line" {
+  name = each("NULL", "null ")
+  dot = each(".", ". ", ".M ", ". :", " ", "\t", ":", ": ", "=", " = ", ", ")
+  for marker in ["-9999", "-9999.", "-999.75", "999.75", "-1e30"] {
+    for end in ["", ":", " : NULL VALUE", " :No data.", " : Since 1986 : see note 1.2"] {
+      if dot == ". :" and not end.is_empty() { continue }
+      for head in heads {
+        expect has_one_gap(read(file_declaring(head, "{name}{dot}{marker}{end}", marker)))
+      }
+    }
+  }
+}
+
+// The marker's line is refused only as a line, and never through a row that it failed to match.
+fn expect_found_or_refused(line: Str, marker: Str) {
+  for head in heads {
+    log = read(file_declaring(head, line, marker)) catch problem {
+      expect problem.reason is :unreadable_marker
+      continue
+    }
+
+    expect has_one_gap(log) and has_one_gap(read(log.write()))
+  }
+}
+
+test "in LAS 1.2, a marker that follows its description isn't overlooked" {
+  expect_found_or_refused(", NULL: VALUE -9999", "-9999")
+}
+
+test "the marker is found or the file is refused, however its line is punctuated" (
+  before: Marks,
+  between: Marks,
+  after: Marks,
+) {
+  lead = spelled(before.filter(mark => mark is not :unit | :word))
+  for marker in ["-9999", "-999.75", " 999.75"] {
+    expect_found_or_refused("NULL{spelled(between)}{marker}{spelled(after)}", marker)
+    expect_found_or_refused("{lead}NULL{spelled(between)}{marker}{spelled(after)}", marker)
+  }
+}

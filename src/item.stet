@@ -16,12 +16,42 @@ fn is_control(mnemonic: [u8]) -> Bool {
   control_names.any(name => mnemonic.equals_no_case_ascii(name))
 }
 
-pub fn parse(line: [u8]) -> Item { parse_as(line, :free_value) }
+pub fn parse(line: [u8]) -> Item { parse_dotless_control(line) else parse_as(line, :free_value) }
 
 pub fn parse_curve(line: [u8]) -> Item { parse_as(line, :plain_value) }
 
 // LAS 1.2 writes most of its well section as `COMP.  COMPANY: ANY OIL LTD.`
-pub fn parse_old_well(line: [u8]) -> Item { parse_as(line, :value_after_colon) }
+pub fn parse_old_well(line: [u8]) -> Item {
+  parse_dotless_control(line) else parse_as(line, :value_after_colon)
+}
+
+const letters = ascii_set_where(byte => byte.is_letter())
+const dot_substitutes = ascii_set(" \t:=,;")
+
+// In `NULL=-999.25` or `STEP 1 metre.`, the number follows the name with no dot between them. The
+// line's first dot comes later, and would make the number part of the mnemonic.
+fn parse_dotless_control(line: [u8]) -> Item? {
+  name = line[..line.skip(0, letters)]
+  start = line.skip(name.size, dot_substitutes)
+  (between, value) = (line[name.size..start], line[start..])
+  if not is_control(name) or not starts_with_number(value) { return none }
+
+  // NULL2 is another name, and `NULL .9999` has its dot.
+  if between.is_empty() and is_digit_at(value, 0) { return none }
+  if between.trim().is_empty() and value.starts_with(".") { return none }
+  parse_fields(name, concat([" ", value]), :plain_value)
+}
+
+pub fn starts_with_number(text: [u8]) -> Bool {
+  unsigned = text.strip_prefix("-") else text.strip_prefix("+") else text
+  is_digit_at(unsigned.strip_prefix(".") else unsigned, 0)
+}
+
+// Whether the text's first letters are this word, whatever punctuation is around it.
+pub fn begins_with_word(text: [u8], word: Str) -> Bool {
+  start = text.find_in_or_end(letters)
+  text[start..text.skip(start, letters)].equals_no_case_ascii(word)
+}
 
 fn parse_as(line: [u8], usual_layout: Layout) -> Item {
   (mnemonic, after_dot) = cut_mnemonic(line)

@@ -27,6 +27,10 @@ test fields {
   "DATE. 13-DEC-86 12:30"             => "DATE||13-DEC-86 12:30|"
   "NULL -999.25 : NULL VALUE"         => "NULL||-999.25|NULL VALUE"
   "NULL -9999 : No data."             => "NULL||-9999|No data."
+  "STEP=0.5 : STEP"                   => "STEP||0.5|STEP"
+  "STRT: 1670.5"                      => "STRT||1670.5|"
+  "STEP 1 metre."                     => "STEP||1 metre.|"
+  "STEP2.M 0.5 :"                     => "STEP2|M|0.5|"
   "WELL: AIN DAR No. 12"              => "WELL||AIN DAR No. 12|"
   "WELL : AIN DAR 12 : NAME"          => "WELL||AIN DAR 12|NAME"
   "REMARKS"                           => "REMARKS|||"
@@ -39,6 +43,7 @@ test curve_fields {
   "RES.OHM.M : Ratio 1:2"            => "RES|OHM.M||Ratio 1:2"
   "DEPT..1IN :"                      => "DEPT|.1IN||"
   "TIME.HH:MM : Time"                => "TIME|HH:MM||Time"
+  "STEP-1.M :"                       => "STEP-1|M||"
   "GR: Gamma ray."                   => "GR|||Gamma ray."
 }
 

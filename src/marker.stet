@@ -21,7 +21,7 @@ pub fn Marker.matches(self, word: Str) -> Bool {
 pub fn find(items: [Item]) -> Marker? {
   var found: Marker? = none
   for each_item in items {
-    if not each_item.is_named("NULL") { continue }
+    if not is_declaration(each_item) { continue }
     marker = declared_by(each_item) else continue
     if found is none { found = marker }
     if found is some(first) and not first.matches(marker.text) {
@@ -29,7 +29,26 @@ pub fn find(items: [Item]) -> Marker? {
     }
   }
 
+  in_force = found else Marker.customary()
+  if items.any(each_item => may_declare_another(each_item, in_force)) {
+    fail Problem { line: none, reason: :unreadable_marker }
+  }
+
   found
+}
+
+fn is_declaration(null: Item) -> Bool { null.is_named("NULL") or null.is_named("NULL VALUE") }
+
+// A line such as `"NULL" -9999` or `NULL_GR. -9999` can't be trusted to give the marker. But if it
+// were ignored, the number in it might be handed out as a measurement.
+fn may_declare_another(other: Item, marker: Marker) -> Bool {
+  // In LAS 1.2, the description comes before the value.
+  name = concat([other.mnemonic, " ", other.unit, " "])
+  texts = [concat([name, other.value]), concat([name, other.description])]
+  not is_declaration(other)
+    and texts.any(text => item.begins_with_word(text, "NULL"))
+    and texts.any(text => text.find_in(digits) is not none)
+    and not (other.value.utf8() is some(value) and marker.matches(value))
 }
 
 const digits = ascii_set("0123456789")
@@ -38,6 +57,11 @@ const word_bytes = ascii_set_where(byte => byte.is_letter() or byte is '*' | '/'
 // A marker that's overlooked would turn into measurements. So it's also looked for where the unit
 // would be, as in `NULL.-999.25`, and after the colon, as in `NULL. NULL VALUE: -999.25`.
 fn declared_by(null: Item) -> Marker? {
+  // Either number in `NULL.-9999 0` could be the marker.
+  if item.starts_with_number(null.unit) and null.value.find_in(digits) is not none {
+    fail Problem { line: none, reason: :unreadable_marker }
+  }
+
   for field in [null.value[..], null.unit[..], null.description[..]] {
     if field.utf8() is some(text) and decimal.split(text) is not none { return Marker(text) }
     if field.find_in(digits) is not none { fail Problem { line: none, reason: :unreadable_marker } }

@@ -14,6 +14,14 @@ test marker_in {
   "NULL -999. :"                       => "-999."
   "NULL: -999.25"                      => "-999.25"
   "NULL. NULL VALUE: -999.25"          => "-999.25"
+  "NULL=-9999"                         => "-9999"
+  "NULL-999.25"                        => "-999.25"
+  "NULL,.5"                            => ".5"
+  "NULL .9999"                         => "9999"
+  "NULL VALUE. -9999 :"                => "-9999"
+  "NULL. -1 :\nNULL_GR. -1.0 :"        => "-1"
+  "NULL. -1 :\nNULLIFIED. 3 :"         => "-1"
+  "NULL. -1 :\nNULL POLICY. strict :"  => "-1"
   "NULL. NaN : Not a number"           => "NaN"
   "NULL. -999.25 :\nNULL. -999.2500 :" => "-999.25"
   "NULL. : NULL VALUE"                 => "undeclared"
@@ -21,6 +29,11 @@ test marker_in {
   "NULL. -999,25 :"                    => "unreadable_marker"
   "NULL. -999.25 -9999 :"              => "unreadable_marker"
   "NULL. : Gaps are -9999"             => "unreadable_marker"
+  "NULL -9999 no data."                => "unreadable_marker"
+  "NULL.-9999 0 :"                     => "unreadable_marker"
+  ".NULL -9999"                        => "unreadable_marker"
+  "(NULL)-999.75"                      => "unreadable_marker"
+  "NULL. -1 :\nNULL2. -9999 :"         => "unreadable_marker"
   "NULL. not given :"                  => "unreadable_marker"
   "NULL. -999.25 :\nNULL. -9999 :"     => "conflicting_markers"
 }
