@@ -10,6 +10,7 @@ import ./src/marker { Marker }
 import ./src/problem { Problem }
 import ./src/rows
 import ./src/sections
+import ./src/strays
 import ./src/writer
 
 // A well log that has been read. It keeps nothing that points into the file.
@@ -23,6 +24,7 @@ export fn read(file: [u8]) -> Log fails Problem {
   declared_marker = marker.find(declared.well + declared.version + declared.parameters)
   null = declared_marker else Marker.customary()
 
+  strays.check(parts, declared, null)
   in_file_order = rows.parse(parts.rows, declared.curves.size, declared.is_wrapped(), null)
   if in_file_order.is_empty() { fail Problem { line: none, reason: :no_rows } }
   if declared_marker is none and in_file_order.first_where(row => row.has_gap()) is some(row) {

@@ -250,3 +250,70 @@ test "the marker is found or the file is refused, however its line is punctuated
     expect_found_or_refused("{lead}NULL{spelled(between)}{marker}{spelled(after)}", marker)
   }
 }
+
+// What may stand among the rows. A `row` is a good one, and the others damage the row after them.
+table Filler   | spelling: Str {
+  row          | ""
+  blank        | "\n"
+  comment      | "# 9 9\n"
+  remark       | "Run 2\n"
+  tilde        | "~\n"
+  other        | "~Other\n"
+  parameters   | "~P\n"
+  tops         | "~Tops\n"
+  second_data  | "~A\n"
+  control_z    | "\u{1A}\n"
+  tilde_on_row | "~"
+  title_on_row | "~Tops "
+}
+
+test "each line of numbers after ~A is in a row, or the file is refused" (
+  fillers: List<Filler>,
+  is_wrapped: Bool,
+  is_word: Bool,
+) {
+  null = if is_word { "NaN" } else { "-999.25" }
+  wrap = if is_wrapped { "YES" } else { "NO" }
+  var file = "~V\nWRAP. {wrap} :\n~W\nNULL. {null} :\n~C\nDEPT.M :\nGR.API :\n~A\n0 7\n"
+  var expected = "0=7"
+  for at, filler in fillers {
+    is_gap = at % 3 == 0
+    reading = if is_gap { null } else { "7" }
+    file.add("{filler.spelling}{at + 1}{if is_wrapped { "\n" } else { " " }}{reading}\n")
+    expected.add(" {at + 1}={if is_gap { "_" } else { "7" }}")
+  }
+
+  log = read(file) catch _ {
+    expect fillers.any(filler => filler is not :row | :blank | :comment)
+    return
+  }
+
+  expect shown(try log.curve(0)) == expected
+}
+
+// A slash separates the lines. The ~A title is line 4.
+fn outcome(data: Str) -> Text {
+  log = read("~C\nDEPT.M :\nGR.API :\n{data.replace("/", "\n")}") catch problem {
+    return "{problem.reason.name} at {problem.line else 0}"
+  }
+
+  shown(log.curve(0) else panic("no curve"))
+}
+
+test outcome {
+  "~A/1 5/~/2 6"                         => "stray_row at 7"
+  "~A/1 5/~O/Run 2/2.0-6.0"              => "stray_row at 8"
+  "~A/1 5/~2 6"                          => "stray_row at 6"
+  "~A/1 5/~ 6"                           => "stray_row at 6"
+  "~A 1 5/2 6"                           => "stray_row at 4"
+  "~A DEPT GR 1 5/2 6"                   => "stray_row at 4"
+
+  // Remarks may follow the rows, and a table of numbers may come before them.
+  "~A Run 1/1 5/~O/12 edits/~T/ARAB 1 2" => "1=5"
+  "~O/2 6/~A/1 5"                        => "1=5"
+}
+
+test "a title may list curves whose names are numbers" {
+  log = read("~C\n0.M :\n1 2. :\n~A\n1 5")
+  expect shown(try read(log.write()).curve(0)) == "1=5"
+}

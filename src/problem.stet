@@ -24,6 +24,7 @@ pub type Reason =
   | doubtful_wrapping
   | undeclared_marker
   | no_rows
+  | stray_row
 
 pub Problem is Shown {
   fn text(self) -> Text {
@@ -48,5 +49,6 @@ fn explain(reason: Reason) -> Text {
     :doubtful_wrapping => "this depth is out of order, and may be a reading of a wrapped row"
     :undeclared_marker => "-999.25 may be a gap or a measurement, since no NULL is declared"
     :no_rows => "no ~A section has any rows"
+    :stray_row => "these numbers may be a row, but a ~ has put them outside the data"
   }
 }

@@ -95,7 +95,7 @@ fn parse_record(record: Record, marker: Marker) -> Row {
   Row { line: record.line, depth, readings }
 }
 
-fn is_number(word: Str) -> Bool { decimal.split(word) is not none }
+pub fn is_number(word: Str) -> Bool { decimal.split(word) is not none }
 
 fn problem_at(record: Record, word: Size, reason: Reason) -> Problem {
   Problem { line: record.line, column: word + 1, reason }

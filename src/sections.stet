@@ -6,6 +6,8 @@ import ./problem { Problem }
 // A line that's neither blank nor a comment, without the spaces around it.
 pub data Line { number: Int, text: [u8] }
 
+pub fn Line.is_title(self) -> Bool { @text.starts_with("~") }
+
 pub data Sections {
   version: List<Line> = [],
   well: List<Line> = [],
@@ -15,7 +17,10 @@ pub data Sections {
   other: List<Line> = [],
   // The sections that LAS doesn't define, with their title lines.
   custom: List<Line> = [],
+  rows_title: Line? = none,
   rows: List<Line> = [],
+  // Every line from the title that ends the rows. Each is in its own section too.
+  after_rows: List<Line> = [],
 }
 
 table Kind   | may_repeat: Bool {
@@ -42,13 +47,18 @@ table kind_of(letter: u8?) -> Kind {
 pub fn split(file: [u8]) -> Sections {
   var sections = Sections {}, kind = Kind.other, seen = List<Kind>()
   for line in lines_of(file) {
-    if line.text.strip_prefix("~") is some(title) {
-      kind = kind_of(title.trim().first().map(letter => letter.lower_ascii()))
+    if sections.rows_title is not none and (line.is_title() or kind is not :rows) {
+      sections.after_rows.push(line)
+    }
+
+    if line.is_title() {
+      kind = kind_of(line.text[1..].trim().first().map(letter => letter.lower_ascii()))
       if seen.has(kind) and not kind.may_repeat {
         fail Problem { line: line.number, reason: :repeated_section }
       }
 
       seen.push_unique(kind)
+      if kind is :rows { sections.rows_title = line }
       if kind is not :custom { continue }
     }
 

@@ -16,6 +16,7 @@ test "each line goes to its section, whatever the line ending" {
   expect shown(sections.custom) == "12 ~Tops, 13 t"
   expect shown(sections.rows) == "15 1"
   expect shown(sections.other) == "1 Tape 7, 17 o"
+  expect shown(sections.after_rows) == "16 ~Other, 17 o"
 }
 
 test "a byte order mark and padding at the end are ignored" {

@@ -1,0 +1,50 @@
+// Looks for rows that stand outside the data section. One stray ~ among the rows starts a new
+// section, and the rows below it would otherwise pass for remarks and be lost.
+
+import ./header { Header }
+import ./marker { Marker }
+import ./problem { Problem }
+import ./records
+import ./rows { is_number }
+import ./sections { Line, Sections }
+
+pub fn check(parts: Sections, header: Header, marker: Marker) {
+  if parts.rows_title is some(title) and ends_with_row(title, header, marker) {
+    fail Problem { line: title.number, reason: :stray_row }
+  }
+
+  for line in parts.after_rows {
+    if is_all_values(line, marker) or line.is_title() and ends_with_row(line, header, marker) {
+      fail Problem { line: line.number, reason: :stray_row }
+    }
+  }
+}
+
+fn is_all_values(line: Line, marker: Marker) -> Bool {
+  words = words_of(line)
+  not words.is_empty() and words.all(word => is_value(word, marker))
+}
+
+// A lost line end joins a row to a title. But a title may list the curves, even if their names are
+// numbers.
+fn ends_with_row(title: Line, header: Header, marker: Marker) -> Bool {
+  words = words_of(title)
+  last = words.last_items(header.curves.size + 1)
+  if last.size <= header.curves.size or not last.all(word => is_value(word, marker)) {
+    return false
+  }
+
+  names = ([header.depth] + header.curves).flat_map(curve => curve.mnemonic.words().list())
+  last.map(word => word.bytes) != names.last_items(last.size)
+}
+
+// A line that isn't UTF-8 can't be a row, so it's given no words.
+fn words_of(line: Line) -> List<Str> {
+  from line
+
+  text = line.text.strip_prefix("~") else line.text
+  record = records.split_words(Line { ..line, text }) catch _ { return [] }
+  record.words
+}
+
+fn is_value(word: Str, marker: Marker) -> Bool { is_number(word) or marker.matches(word) }
