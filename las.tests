@@ -141,10 +141,10 @@ table Piece | spelling: Str {
 }
 
 fn item_fields(header: Header) -> List<List<List<u8>>> {
-  rewritten = ["STRT", "STOP", "STEP", "NULL"]
-  kept = header.well.filter(item => not rewritten.any(name => item.is_named(name)))
-  (kept + header.curves + header.parameters).map(item => {
-    [item.mnemonic, item.unit, item.value, item.description.replace(":", ";")]
+  others = header.well.filter(item => not item.is_named("NULL")) + header.parameters
+  kept = others.filter(item => not ["STRT", "STOP", "STEP"].any(name => item.is_named(name)))
+  (kept + header.curves).map(item => {
+    [item.mnemonic.replace("ORIG_", ""), item.unit, item.value, item.description.replace(":", ";")]
   })
 }
 
@@ -316,4 +316,55 @@ test outcome {
 test "a title may list curves whose names are numbers" {
   log = read("~C\n0.M :\n1 2. :\n~A\n1 5")
   expect shown(try read(log.write()).curve(0)) == "1=5"
+}
+
+// The lines that a reader could take for a step: they begin with that word, and have a digit.
+fn step_lines(clean: [u8]) -> List<Text> {
+  lines = clean.utf8_lossy().upper_ascii().lines().map(line => line.words().list().join(" "))
+  lines.filter(line => {
+    letters = line.bytes.split_where(byte => not byte.is_letter()).filter(run => run.size > 0)
+    letters.first() == "STEP".bytes and line.bytes.any(byte => byte.is_digit())
+  })
+}
+
+test "the clean file has one step, wherever the old one was declared and however it's punctuated" (
+  before: Marks,
+  between: Marks,
+  after: Marks,
+) {
+  lead = spelled(before.filter(mark => mark is not :unit | :word))
+  for name in ["STEP", "step", "{lead}STEP"] {
+    line = "{name}{spelled(between)}0.5{spelled(after)}"
+    for head in heads + ["", "~O", "~Log_Parameter", "~W\nSTEP.M 0.5 :"] {
+      for (rows, step) in [("1\n1.5\n3", "0"), ("3\n2\n1", "1")] {
+        clean = read("{head}\n{line}\n~C\nDEPT.M :\n~A\n{rows}").write()
+        expect step_lines(clean) == ["STEP .M {step} : STEP"]
+        expect read(clean).write() == clean
+      }
+    }
+  }
+}
+
+fn clean_header(head: Str) -> Text {
+  clean = read("{head}\n~C\nDEPT. :\n~A\n1\n2\n4").write().utf8_lossy()
+  clean.cut_text("~A").0.words().list().join(" ")
+}
+
+test "a range that's declared outside the well section isn't written" {
+  section = each("~V", "~P")
+  expect clean_header("{section}\nSTRT.M 7 :\nSTOP.M 9 :\nSTEP.M 1 :") == clean_header("")
+}
+
+test "another line about a step is kept under another name, but a curve keeps its own" {
+  expect clean_header("~P\nSTEP SIZE.M 1 :").ends_with("~Parameter ORIG_STEP SIZE .M 1 :")
+  expect clean_header("~O\nSTEP.M 1 :\nStep out").ends_with("~Other ORIG_STEP.M 1 : Step out")
+  expect clean_header("~Step 1\nSTEPS 2").ends_with("~Step 1 STEPS 2")
+
+  log = read("~C\nDEPT.M :\nSTEP.M : 2 Motor step\n~A\n1 5")
+  expect read(log.write()).header().curves[0].mnemonic == "STEP".bytes
+}
+
+test "a step that stands where its unit would isn't written as the depths' unit" {
+  expect clean_header("~W\nSTEP.0.5 :") == clean_header("")
+  expect clean_header("~W\nSTEP..1IN 5 :").contains("STEP ..1IN 0 :")
 }

@@ -1,5 +1,6 @@
 // All that a file says apart from its rows.
 
+import decimal
 import ./item { Item }
 import ./problem { Problem }
 import ./sections { Line, Sections }
@@ -50,10 +51,15 @@ pub fn Header.well_item(self, name: Str) -> read Item? {
 pub fn Header.depth_unit(self) -> [u8] {
   if not @depth.unit.is_empty() { return @depth.unit }
   for name in ["STRT", "STOP", "STEP"] {
-    if @well_item(name) is some(item) and not item.unit.is_empty() { return item.unit }
+    if @well_item(name) is some(item) and is_unit(item.unit) { return item.unit }
   }
 
   []
+}
+
+// In `STEP.0.5`, the value stands where the unit would.
+fn is_unit(field: [u8]) -> Bool {
+  not field.is_empty() and decimal.split(field.utf8_lossy()) is none
 }
 
 // A file that gives no version is read as LAS 2.0. Version 3 lays out its data in other ways.

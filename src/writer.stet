@@ -9,60 +9,85 @@ const line_end = "\r\n"  // The standard asks for CR LF on every system.
 pub fn write(header: Header, grid: Grid) -> List<u8> {
   require grid.curve_count == header.curves.size
 
-  depth = Item { ..header.depth, unit: header.depth_unit() }
-  columns = [depth] + header.curves
+  columns = [Item { ..header.depth, unit: header.depth_unit() }] + header.curves
 
   var out = List<u8>()
-  write_section(edit out, "~Version", version_items(header))
-  write_section(edit out, "~Well", well_items(header, grid))
-  write_section(edit out, "~Curve", columns)
-  if not header.parameters.is_empty() { write_section(edit out, "~Parameter", header.parameters) }
-  if not header.other.is_empty() { write_line(edit out, "~Other") }
-  for line in header.other { write_line(edit out, line) }
-  for line in header.custom { write_line(edit out, line) }
+  for line in header_lines(header, columns, grid) { write_line(edit out, line) }
   write_rows(edit out, columns, grid)
   out
 }
 
-fn version_items(header: Header) -> List<Item> {
-  [
-    new_item("VERS", "", "2.0", "CWLS LOG ASCII STANDARD - VERSION 2.0"),
-    new_item("WRAP", "", "NO", "ONE LINE PER DEPTH STEP"),
-  ] + without(header.version, ["VERS", "WRAP", "DLM"])
-}
-
-fn well_items(header: Header, grid: Grid) -> List<Item> {
+fn header_lines(header: Header, columns: [Item], grid: Grid) -> List<List<u8>> {
   range = grid.range()
   unit = header.depth_unit()
-  [
-    new_item("STRT", unit, range.start, "START DEPTH"),
-    new_item("STOP", unit, range.stop, "STOP DEPTH"),
-    new_item("STEP", unit, range.step, "STEP"),
-    new_item("NULL", "", grid.marker.text, "NULL VALUE"),
-  ] + without(header.well, ["STRT", "STOP", "STEP", "NULL"])
+
+  var lines = List<List<u8>>()
+  lines.push("~Version")
+  lines.push(item_line("VERS", "", "2.0", "CWLS LOG ASCII STANDARD - VERSION 2.0"))
+  lines.push(item_line("WRAP", "", "NO", "ONE LINE PER DEPTH STEP"))
+  lines.append(kept_items(header.version, ["VERS", "WRAP", "DLM"]))
+
+  lines.push("~Well")
+  lines.push(item_line("STRT", unit, range.start, "START DEPTH"))
+  lines.push(item_line("STOP", unit, range.stop, "STOP DEPTH"))
+  lines.push(item_line("STEP", unit, range.step, "STEP"))
+  lines.push(item_line("NULL", "", grid.marker.text, "NULL VALUE"))
+  lines.append(kept_items(header.well, ["NULL"]))
+
+  lines.push("~Curve")
+  lines.append(columns.map(line_of))
+
+  parameters = kept_items(header.parameters, [])
+  if not parameters.is_empty() { lines.push("~Parameter") }
+  lines.append(parameters)
+
+  if not header.other.is_empty() { lines.push("~Other") }
+  lines.append((header.other + header.custom).map(line => disowned(line)))
+  lines
 }
 
-fn new_item(mnemonic: [u8], unit: [u8], value: [u8], description: [u8]) -> Item {
-  Item { mnemonic, unit, value, description }
+// The declared range is left out of every section, since the true one replaces it.
+fn kept_items(items: [Item], replaced: [Str]) -> List<List<u8>> {
+  names = ["STRT", "STOP", "STEP"] + replaced
+  kept = items.filter(each_item => not names.any(name => each_item.is_named(name)))
+  kept.map(each_item => {
+    if not may_declare_step(line_of(each_item)) { return line_of(each_item) }
+    line_of(Item { ..each_item, mnemonic: concat([disowned_prefix, each_item.mnemonic]) })
+  })
 }
 
-fn without(items: [Item], names: [Str]) -> List<Item> {
-  items.filter(item => not names.any(name => item.is_named(name)))
+const digits = ascii_set("0123456789")
+
+// Whether some reader could take this line for the log's step, as in `STEP SIZE.M 0.5 :`
+fn may_declare_step(line: [u8]) -> Bool {
+  not line.starts_with("~")
+    and item.begins_with_word(line, "STEP")
+    and line.find_in(digits) is not none
 }
 
-fn write_section(edit out: List<u8>, title: Str, items: [Item]) {
-  write_line(edit out, title)
-  for item in items {
-    write_left(edit out, item.mnemonic, 5)
-    out.push('.')
-    write_left(edit out, item.unit, 7)
-    write_left(edit out, item.value, 24)
-    out.push(':')
-    if not item.description.is_empty() { out.push(' ') }
+// Such a line may be about something else, such as a tool's motor, so it's renamed and not dropped.
+const disowned_prefix = "ORIG_"
 
-    // Other readers end the value at the line's last colon, so the description can't have one.
-    write_line(edit out, item.description.replace(":", ";"))
-  }
+fn disowned(line: [u8]) -> List<u8> {
+  if may_declare_step(line) { concat([disowned_prefix, line]) } else { copy line }
+}
+
+fn line_of(each_item: Item) -> List<u8> {
+  item_line(each_item.mnemonic, each_item.unit, each_item.value, each_item.description)
+}
+
+fn item_line(mnemonic: [u8], unit: [u8], value: [u8], description: [u8]) -> List<u8> {
+  var line = List<u8>()
+  write_left(edit line, mnemonic, 5)
+  line.push('.')
+  write_left(edit line, unit, 7)
+  write_left(edit line, value, 24)
+  line.push(':')
+  if not description.is_empty() { line.push(' ') }
+
+  // Other readers end the value at the line's last colon, so the description can't have one.
+  line.extend(description.replace(":", ";"))
+  line
 }
 
 fn write_rows(edit out: List<u8>, columns: [Item], grid: Grid) {
