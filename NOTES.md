@@ -27,7 +27,6 @@ Header lines
 - After VERS, WRAP, STRT, STOP, STEP or NULL, a number may follow a space, `:`, `=`, `,` or `;` in place of the dot, or just its own sign, as in `NULL-999.25`.
 - A value ends at the last colon that follows a space, or else at the last that isn't in a time such as 12:30. For a curve, and for VERS, WRAP, STRT, STOP, STEP and NULL, it ends at the first colon outside the unit.
 - In LAS 1.2, the other well items have their value after the first colon.
-- If STRT, STOP or STEP appears twice, the first is checked.
 
 The marker
 - NULL, or NULL VALUE, counts in ~V, ~W or ~P. It's one number, or one word such as NaN. A blank one declares nothing. Anything else is refused, as are two that differ.
@@ -45,6 +44,7 @@ Rows
 
 Findings
 - STRT, STOP and STEP are compared exactly with the rows in the file's own order, so a log that runs upward should declare a negative step. One that's missing or isn't a number is reported too. The step isn't checked if there's only one row.
+- Each of them in ~W, ~V or ~P is checked, and the first of each name that disagrees is reported.
 - A range in another unit than the depth curve's is reported, and nothing is converted.
 
 The clean file

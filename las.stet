@@ -21,7 +21,7 @@ pub type Log { header: Header, grid: Grid, findings: List<Finding> }
 export fn read(file: [u8]) -> Log fails Problem {
   parts = sections.split(file)
   declared = header.parse(parts)
-  declared_marker = marker.find(declared.well + declared.version + declared.parameters)
+  declared_marker = marker.find(declared.declarations())
   null = declared_marker else Marker.customary()
 
   strays.check(parts, declared, null)

@@ -76,6 +76,15 @@ test range_findings {
   "1", "2", "0", "1 1.0 2"            => "line 14: depth 1.0 is repeated"
 }
 
+test "every start, stop and step is checked, even a second one or one outside the well section" {
+  well = "STRT.M 1 :\nSTOP.M 3 :\nSTEP.M 1 :\n{null_line}{each("\n", "\n~P\n")}"
+  expect findings_in(file_with("{well}STRT. 1.0 :\nSTOP. 3.0 :\nSTEP. 0 :", "1 7/2 7/3 7")) == ""
+
+  log = read(file_with("{well}STRT. 0 :\nSTOP. 4 :\nSTEP. 2 :", "1 7/2 7/3 7"))
+  expect log.findings().map(finding => "{finding.kind.name} {finding.declared}")
+    == ["start_differs 0", "stop_differs 4", "step_differs 2"]
+}
+
 test "a range in another unit is reported, but not another spelling of the same one" {
   rest = "STOP. 1 :\nSTEP.M 0 :\n{null_line}"
   expect findings_in(file_with("STRT.metres 1 :\n{rest}", "1 7")) == ""

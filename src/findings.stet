@@ -45,32 +45,53 @@ pub fn check_range(header: Header, rows: [Row]) -> List<Finding> {
   require rows.size > 0
 
   [
-    check_end(:start_differs, declared_value(header, "STRT"), rows[0]),
-    check_end(:stop_differs, declared_value(header, "STOP"), rows[rows.size - 1]),
-    check_step(declared_value(header, "STEP"), rows),
+    check_end(:start_differs, declared_values(header, "STRT"), rows[0]),
+    check_end(:stop_differs, declared_values(header, "STOP"), rows[rows.size - 1]),
+    check_steps(declared_values(header, "STEP"), rows),
     check_unit(header),
     check_order(rows),
   ].filter_map(finding => finding)
 }
 
-fn declared_value(header: Header, name: Str) -> Text {
-  if header.well_item(name) is some(item) { item.value.utf8_lossy() } else { "" }
+// An item that's missing counts as a blank one, which agrees with no depth.
+fn declared_values(header: Header, name: Str) -> List<Text> {
+  items = header.declarations().filter(item => item.is_named(name))
+  if items.is_empty() { [""] } else { items.map(item => item.value.utf8_lossy()) }
 }
 
-fn check_end(kind: FindingKind, declared: Str, row: Row) -> Finding? {
-  claim (result is none) == (parse_units(declared) == row.depth.units)
+fn check_end(kind: FindingKind, values: [Text], row: Row) -> Finding? {
+  claim (result is none) == every value in values { parse_units(value) == row.depth.units }
 
-  if parse_units(declared) == row.depth.units { return none }
+  declared = try values.first_where(value => parse_units(value) != row.depth.units)
   Finding { kind, line: row.line, declared, actual: row.depth.text }
 }
 
 // A step of 0 says that the depths needn't be regular, so nothing disagrees with it.
+spec fn step_agrees(step: i128?, rows: [Row]) -> Bool {
+  step == 0 or every at in 1..rows.size {
+    step is some(units) and rows[at].depth.units - rows[at - 1].depth.units == units
+  }
+}
+
+fn check_steps(values: [Text], rows: [Row]) -> Finding? {
+  claim (result is none) == every value in values { step_agrees(parse_units(value), rows) }
+
+  // A header that repeats its step many times mustn't cost a pass over the rows for each.
+  var agreed: i128? = 0
+  for declared in values {
+    invariant step_agrees(agreed, rows)
+
+    step = parse_units(declared)
+    if step == 0 or step == agreed { continue }
+    if check_step(declared, rows) is some(finding) { return finding }
+    agreed = step
+  }
+
+  none
+}
+
 fn check_step(declared: Str, rows: [Row]) -> Finding? {
-  claim (result is none)
-    == (parse_units(declared) == 0 or every at in 1..rows.size {
-      parse_units(declared) is some(step)
-        and rows[at].depth.units - rows[at - 1].depth.units == step
-    })
+  claim (result is none) == step_agrees(parse_units(declared), rows)
 
   step = parse_units(declared)
   if step == 0 { return none }

@@ -41,6 +41,10 @@ pub fn Header.is_wrapped(self) -> Bool {
   setting(@version, "WRAP") is some(word) and word.starts_with_no_case_ascii("Y")
 }
 
+// The items that may declare the range or the marker. LAS puts those in ~W, but not every file
+// does.
+pub fn Header.declarations(self) -> List<Item> { @well + @version + @parameters }
+
 pub fn Header.well_item(self, name: Str) -> read Item? {
   from self
 
