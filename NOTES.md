@@ -29,7 +29,7 @@ Header lines
 - In LAS 1.2, the other well items have their value after the first colon.
 
 The marker
-- NULL, or NULL VALUE, counts in ~V, ~W or ~P. It's one number, or one word such as NaN. A blank one declares nothing. Anything else is refused, as are two that differ.
+- NULL, or NULL VALUE, counts in ~V, ~W or ~P. It's one number, or one word such as NaN. A blank one declares nothing. Anything else is refused, as are two that differ, and a number whose exponent is beyond ±2^55.
 - Another line there that begins with the word NULL and has a digit, such as `"NULL" -9999` or `NULL_GR. -9999`, gets the file refused, unless its value is the marker.
 - A number matches it only if their values are exactly equal. So with -999.25 declared, -999.2500 is a gap, and -999.2 is a measurement.
 - A row whose depth is the marker is refused.

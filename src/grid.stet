@@ -87,7 +87,7 @@ pub fn Grid.curve(self, index: Size) -> Curve {
 
   // The marker is never handed out as a measurement.
   claim every sample in result.samples {
-    if sample.reading is some(text) { not @marker.matches(text) }
+    if sample.reading is some(text) { not @marker.is_spelled(text) }
   }
 
   claim are_gaps_of(result.gaps, result.samples)

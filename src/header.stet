@@ -1,7 +1,7 @@
 // All that a file says apart from its rows.
 
-import decimal
 import ./item { Item }
+import ./number { is_number }
 import ./problem { Problem }
 import ./sections { Line, Sections }
 
@@ -62,9 +62,7 @@ pub fn Header.depth_unit(self) -> [u8] {
 }
 
 // In `STEP.0.5`, the value stands where the unit would.
-fn is_unit(field: [u8]) -> Bool {
-  not field.is_empty() and decimal.split(field.utf8_lossy()) is none
-}
+fn is_unit(field: [u8]) -> Bool { not field.is_empty() and not is_number(field.utf8_lossy()) }
 
 // A file that gives no version is read as LAS 2.0. Version 3 lays out its data in other ways.
 fn is_version_1(version: [Item]) -> Bool {

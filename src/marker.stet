@@ -1,20 +1,51 @@
 // The missing-value marker, which a file's NULL item declares.
 
-import decimal { Unbounded }
 import ./item { Item }
+import ./number { Reduced, is_number, is_reduction_of, max_scale, number_in, spells }
 import ./problem { Problem }
 
-// `number` is none if the marker is a word, such as NaN.
-pub type Marker { pub readonly text: Text, number: Unbounded? }
+// `value` is none if the marker is a word, such as NaN.
+pub type Marker { pub readonly text: Text, value: Reduced? }
+  claim if @value is some(value) {
+    is_reduction_of(value, @text) and -max_scale <= value.scale <= max_scale
+  } else {
+    number_in(@text) is none
+  }
 
-fn Marker.new(text: Str) -> Marker { Marker { text, number: Unbounded.read(text) } }
+// With an exponent that's too large to hold, a marker would match numbers other than its own.
+fn Marker.new(text: Str) -> Marker {
+  claim if succeeds { result.text == text }
+
+  value = number.reduce(text)
+  if value is some(exact) and not -max_scale <= exact.scale <= max_scale {
+    fail Problem { line: none, reason: :unreadable_marker }
+  }
+
+  Marker { text, value }
+}
 
 // The marker that nearly every file declares.
 pub fn Marker.customary() -> Marker { Marker("-999.25") }
 
-// Numbers are compared by their exact values, so -999.2500 matches -999.25.
+// A number stands for a gap if it has exactly the marker's value, so -999.2500 matches -999.25. A
+// marker that's a word may be in either case.
+pub spec fn Marker.is_spelled(self, word: [u8]) -> Bool {
+  opaque
+
+  if number_in(@text) is some(value) {
+    spells(word, value)
+  } else {
+    word.equals_no_case_ascii(@text)
+  }
+}
+
 pub fn Marker.matches(self, word: Str) -> Bool {
-  if @number is none { word.equals_no_case_ascii(@text) } else { Unbounded.read(word) == @number }
+  claim result == @is_spelled(word)
+
+  value = @value else return word.equals_no_case_ascii(@text)
+  other = number.reduce(word) else return false
+  proof number.compare_reduced(other, word, value, @text)
+  other == value
 }
 
 // Returns none if none of the items declares a marker.
@@ -63,7 +94,7 @@ fn declared_by(null: Item) -> Marker? {
   }
 
   for field in [null.value[..], null.unit[..], null.description[..]] {
-    if field.utf8() is some(text) and decimal.split(text) is not none { return Marker(text) }
+    if field.utf8() is some(text) and is_number(text) { return Marker(text) }
     if field.find_in(digits) is not none { fail Problem { line: none, reason: :unreadable_marker } }
   }
 

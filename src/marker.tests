@@ -34,6 +34,7 @@ test marker_in {
   ".NULL -9999"                        => "unreadable_marker"
   "(NULL)-999.75"                      => "unreadable_marker"
   "NULL. -1 :\nNULL2. -9999 :"         => "unreadable_marker"
+  "NULL. 1e99999999999999999999 :"     => "unreadable_marker"
   "NULL. not given :"                  => "unreadable_marker"
   "NULL. -999.25 :\nNULL. -9999 :"     => "conflicting_markers"
 }

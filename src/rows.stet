@@ -1,8 +1,8 @@
 // Turns the data section into rows of readings, in the file's order.
 
-import decimal
 import ./depth { Depth }
 import ./marker { Marker }
+import ./number { is_number }
 import ./problem { Problem, Reason }
 import ./records { Record }
 import ./sections { Line }
@@ -16,7 +16,7 @@ pub fn Row.has_gap(self) -> Bool { @readings.any(reading => reading is none) }
 spec fn is_row_of(row: Row, record: Record, marker: Marker) -> Bool {
   record.words.size == row.readings.size + 1
     and row.depth.text == record.words[0]
-    and not marker.matches(record.words[0])
+    and not marker.is_spelled(record.words[0])
     and every curve in 0..row.readings.size {
       is_reading_of(row.readings[curve], record.words[curve + 1], marker)
     }
@@ -24,18 +24,18 @@ spec fn is_row_of(row: Row, record: Record, marker: Marker) -> Bool {
 
 spec fn is_reading_of(reading: Text?, word: Str, marker: Marker) -> Bool {
   if reading is some(text) {
-    text == word and not marker.matches(word)
+    text == word and not marker.is_spelled(word)
   } else {
-    marker.matches(word)
+    marker.is_spelled(word)
   }
 }
 
 // The row has a reading or a gap for each curve, and the marker is nowhere in it.
 pub spec fn fits(row: Row, curve_count: Int, marker: Marker) -> Bool {
   row.readings.size == curve_count
-    and not marker.matches(row.depth.text)
+    and not marker.is_spelled(row.depth.text)
     and every reading in row.readings {
-      if reading is some(text) { not marker.matches(text) }
+      if reading is some(text) { not marker.is_spelled(text) }
     }
 }
 
@@ -94,8 +94,6 @@ fn parse_record(record: Record, marker: Marker) -> Row {
 
   Row { line: record.line, depth, readings }
 }
-
-pub fn is_number(word: Str) -> Bool { decimal.split(word) is not none }
 
 fn problem_at(record: Record, word: Size, reason: Reason) -> Problem {
   Problem { line: record.line, column: word + 1, reason }

@@ -3,9 +3,10 @@
 
 import ./header { Header }
 import ./marker { Marker }
+import ./number { is_number }
 import ./problem { Problem }
 import ./records
-import ./rows { is_number }
+
 import ./sections { Line, Sections }
 
 pub fn check(parts: Sections, header: Header, marker: Marker) {
