@@ -1,7 +1,9 @@
 // Depths, and the distances between them. Both are counted exactly, in units of 10^-22, so that
 // three steps of 0.1 make 0.3.
 
-import decimal
+part proofs/depth
+
+import ./number { Number, Reduced, are_digits, is_reduction_of, number_in, signed, spells }
 
 const places = 22
 
@@ -10,12 +12,23 @@ const units_limit: i128 = 10_000_000_000_000_000_000_000_000_000_000_000_000
 
 pub type Units = i128 where -units_limit < it < units_limit
 
+// Whether the text is a number that's exactly this many units.
+pub spec fn has_units(text: [u8], units: Int) -> Bool {
+  opaque
+
+  spells(text, Number { mantissa: units, exponent: -places })
+}
+
 // `text` is the depth as its file spells it.
 pub type Depth { pub readonly text: Text, pub readonly units: Units }
+  claim has_units(@text, @units)
 
 // Returns none if the text isn't a number, or couldn't be held without rounding.
 pub fn Depth.parse(text: Str) -> Depth? {
   claim if result is some(depth) { depth.text == text }
+  claim every units: Units {
+    if has_units(text, units) { result is not none }
+  }
 
   Depth { text, units: try Units.of(try parse_units(text)) }
 }
@@ -23,21 +36,81 @@ pub fn Depth.parse(text: Str) -> Depth? {
 const max_i128_digits = 39
 
 pub fn parse_units(text: Str) -> i128? {
-  number = try decimal.split(text)
-  (digits, scale) = number.significant()
-  if digits.is_empty() { return 0 }
+  // Nothing is rounded, and no number that fits is refused.
+  claim if result is some(units) { has_units(text, units) }
+  claim every units: i128 {
+    if has_units(text, units) { result == units }
+  }
 
-  zeros = scale + places
+  reduced = try number.reduce(text)
+  prove every units: i128 {
+    has_units(text, units)
+      == (0 <= reduced.scale + places < max_i128_digits
+        and units == reduced.mantissa() * pow10(reduced.scale + places))
+  } by {
+    units_of_reduced(reduced, text, units)
+  }
+
+  zeros = reduced.scale + places
   if not 0 <= zeros < max_i128_digits { return none }
-  sign = if number.is_negative { "-" } else { "" }
-  i128.parse("{sign}{digits}{"0".repeat(zeros)}") catch _ { return none }
+  shifted(try mantissa_of(reduced), zeros)
+}
+
+spec fn fits_i128(value: Int) -> Bool { -(1 << 127) <= value < 1 << 127 }
+
+fn mantissa_of(reduced: Reduced) -> i128? {
+  proved require are_digits(reduced.digits)
+  claim if result is some(value) {
+    value == reduced.mantissa()
+  } else {
+    not fits_i128(reduced.mantissa())
+  }
+
+  var value: i128 = 0
+  for at, byte in reduced.digits.bytes {
+    invariant value == signed(reduced.is_negative, reduced.digits.bytes[..at])
+
+    proof valued_on(reduced.digits.bytes, 10, at + 1)
+
+    digit: i128 = Int(byte) - '0'
+    value =
+      try (try value.checked_mul(10)).checked_add(if reduced.is_negative { -digit } else { digit })
+  }
+
+  value
+}
+
+// Returns the number with this many zeros after it, or none if that's too large.
+fn shifted(start: i128, zeros: Size) -> i128? {
+  claim if result is some(value) {
+    value == start * pow10(zeros)
+  } else {
+    not fits_i128(start * pow10(zeros))
+  }
+
+  var value = start
+  for done in 0..zeros {
+    invariant value == start * pow10(done)
+
+    proof zeros_only_grow(start, done + 1, zeros)
+
+    value = try value.checked_mul(10)
+  }
+
+  value
 }
 
 // Writes a number of units as a decimal, with no exponent and no zeros to spare.
 pub fn format_units(units: i128) -> Text {
+  claim has_units(result, units)
+
   sign = if units < 0 { "-" } else { "" }
   digits = "{units}".trim_prefix("-").pad_start(places + 1, '0')
   whole = digits.first_bytes(digits.size - places)
   fraction = digits.last_bytes(places).trim_end_chars("0")
+  proof padded_digits(units, digits)
+  prove whole == digits.bytes[..digits.size - places]
+  prove fraction == digits.bytes[digits.size - places..].trim_end_chars("0")
+  proof point_keeps_value(units < 0, digits, whole, fraction)
   if fraction.is_empty() { "{sign}{whole}" } else { "{sign}{whole}.{fraction}" }
 }

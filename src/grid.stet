@@ -1,6 +1,6 @@
 // A log's rows in increasing depth, and the curves that run down them.
 
-import ./depth { format_units }
+import ./depth { format_units, has_units }
 import ./marker { Marker }
 import ./rows { Row, distance_to, fits }
 
@@ -30,7 +30,7 @@ pub data Range { start: Str, stop: Str, step: Text }
 
 pub fn Grid.range(self) -> Range {
   claim result.start == @rows[0].depth.text and result.stop == @rows[@rows.size - 1].depth.text
-  claim result.step == format_units(@regular_step())
+  claim result.step == format_units(@regular_step()) and has_units(result.step, @regular_step())
 
   Range {
     start: @rows[0].depth.text,

@@ -127,3 +127,22 @@ pub proof fn compare_reduced(a: Reduced, a_text: [u8], b: Reduced, b_text: [u8])
     prove a == b
   }
 }
+
+pub spec fn plain_text(is_negative: Bool, whole: [u8], fraction: [u8]) -> [u8] {
+  (if is_negative { ['-'] } else { [] })
+    + whole
+    + if fraction.size == 0 { [] } else { ['.'] + fraction }
+}
+
+pub proof fn plain_text_reads_back(is_negative: Bool, whole: [u8], fraction: [u8]) {
+  require whole.size > 0, are_digits(whole), are_digits(fraction)
+  claim number_in(plain_text(is_negative, whole, fraction))
+    == Number { mantissa: signed(is_negative, whole + fraction), exponent: -fraction.size }
+
+  text = plain_text(is_negative, whole, fraction)
+  start = if is_negative { 1 } else { 0 }
+  point = start + whole.size
+  prove text.skip(start, digit_set) == point
+  if fraction.size > 0 { prove text.skip(point + 1, digit_set) == text.size }
+  prove parts_of(text) == Parts { is_negative, whole, fraction, exponent: 0 }
+}
