@@ -1,6 +1,8 @@
 // Splits a file into lines, and sorts those into its sections. It works on bytes, since old headers
 // are in many encodings and don't say which.
 
+part proofs/sections
+
 import ./problem { Problem }
 
 // A line that's neither blank nor a comment, without the spaces around it.
@@ -44,9 +46,65 @@ table kind_of(letter: u8?) -> Kind {
   else      => :custom
 }
 
+pub spec fn texts_of(lines: [Line]) -> [List<u8>] { lines.map(line => line.text) }
+
+pub spec fn is_title(text: [u8]) -> Bool { text.starts_with("~") }
+
+pub spec fn is_data_title(text: [u8]) -> Bool {
+  is_title(text) and text[1..].trim().first() is some('A' | 'a')
+}
+
+// Every line below the file's first ~A title.
+pub spec fn lines_below_title(file: [u8]) -> [List<u8>] {
+  opaque
+
+  lines = lines_in(content_of(file))
+  if lines.find_where(line => is_data_title(line)) is some(at) { lines[at + 1..] } else { [] }
+}
+
+// The lines from the ~A title to the next title.
+pub spec fn data_lines(file: [u8]) -> [List<u8>] {
+  opaque
+
+  below = lines_below_title(file)
+  below[..below.find_where(line => is_title(line)) else below.size]
+}
+
 pub fn split(file: [u8]) -> Sections {
+  // Each line below the ~A title is in one of the two lists, once and in order.
+  claim if succeeds {
+    texts_of(result.rows) == data_lines(file)
+      and data_lines(file) + texts_of(result.after_rows) == lines_below_title(file)
+  }
+
+  lines = lines_of(file)
+  sections = sort(lines)
+  proof rows_are_data_lines(file, lines, sections)
+  sections
+}
+
+spec fn has_rows_of(sections: Sections, lines: [Line]) -> Bool {
+  title = lines.find_where(line => is_data_title(line.text))
+    else return sections.rows_title is none
+      and sections.rows.size == 0
+      and sections.after_rows.size == 0
+
+  sections.rows_title is not none
+    and sections.rows + sections.after_rows == lines[title + 1..]
+    and (every line in sections.rows { not is_title(line.text) })
+    and (sections.after_rows.size == 0 or is_title(sections.after_rows[0].text))
+}
+
+fn sort(lines: [Line]) -> Sections {
+  from lines
+  claim if succeeds { has_rows_of(result, lines) }
+
   var sections = Sections {}, kind = Kind.other, seen = List<Kind>()
-  for line in lines_of(file) {
+  for at, line in lines {
+    invariant has_rows_of(sections, lines[..at])
+    invariant seen.has(:rows) == (sections.rows_title is not none)
+    invariant (kind is :rows) == (sections.rows_title is not none and sections.after_rows.size == 0)
+
     if sections.rows_title is not none and (line.is_title() or kind is not :rows) {
       sections.after_rows.push(line)
     }
@@ -82,13 +140,35 @@ const line_ends = ascii_set("\r\n")
 // DOS ends a file with Ctrl-Z, and a tape fills its last block with zeros.
 const end_padding = ascii_set_where(byte => byte == 0 or byte == 0x1A or byte.is_space())
 
+spec fn content_of(file: [u8]) -> [u8] {
+  (if file.starts_with(byte_order_mark) { file[3..] } else { file }).trim_end_chars(end_padding)
+}
+
+// The lines that are neither blank nor comments, without the spaces around them.
+pub spec fn lines_in(content: [u8]) -> [List<u8>] {
+  opaque
+
+  lines = content.split_where(byte => byte is '\r' | '\n').map(line => line.trim())
+  lines.filter(line => line.size > 0 and line[0] != '#')
+}
+
 // A line ends with LF, CR LF or CR.
 fn lines_of(file: [u8]) -> List<Line> {
+  claim texts_of(result) == lines_in(content_of(file))
+
   var rest = (file.strip_prefix(byte_order_mark) else file).trim_end_chars(end_padding)
   var lines = List<Line>(), number = 0
+  proof first_line([], 0)
   while not rest.is_empty() {
+    invariant texts_of(lines) + lines_in(rest) == lines_in(content_of(file))
+
     number += 1
     end = rest.find_in_or_end(line_ends)
+    proof first_line(rest, end)
+    if rest[end..].starts_with("\r\n") {
+      proof first_line(rest[end + 1..], 0)
+    }
+
     text = rest[..end].trim()
     if not text.is_empty() and not text.starts_with("#") { lines.push(Line { number, text }) }
     if end == rest.size { break }
