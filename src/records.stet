@@ -2,6 +2,7 @@
 // are wrapped over several lines. A word that's missing or extra would move the readings after it
 // to another curve or depth, so anything that doesn't add up is refused.
 
+import ./number { number_in }
 import ./problem { Problem }
 import ./sections { Line }
 
@@ -11,32 +12,91 @@ pub data Record { line: Int, words: List<Str> }
 // How many words a row has: its depth, and one for each curve.
 pub type Width = Int where 1 <= it <= Size.max_items() + 1
 
+// A line's values are its words, with those cut apart in which several numbers touch.
+pub spec fn values_in(line: [u8]) -> [List<u8>] {
+  opaque
+
+  line.word_list().flat_map(word => pieces_of(word, 0, 1))
+}
+
+// The pieces of the word from `start` on, given that it isn't cut between there and `at`.
+spec fn pieces_of(word: [u8], start: Int, at: Int) -> [List<u8>] {
+  require 0 <= start <= word.size, start < at
+  decreases word.size - at
+
+  // Cutting loses no character.
+  claim result.flat_map(piece => piece) == word[start..]
+
+  if at >= word.size { return [word[start..]] }
+  if not is_cut_before(word, at) { return pieces_of(word, start, at + 1) }
+  [word[start..at]] + pieces_of(word, at, at + 1)
+}
+
+// A negative number that fills its column touches the one before, as in 12.5-999.25. It has to have
+// a point, since Fortran writes 1.5e-100 as 1.5-100.
+spec fn is_cut_before(word: [u8], at: Int) -> Bool {
+  0 < at < word.size
+    and word[at] == '-'
+    and word[at - 1] is '0'..='9' | '.'
+    and word.get(word.skip(at + 1, digits)) == '.'
+}
+
+// One number is never taken for two.
+pub proof fn number_is_one_piece(word: [u8]) {
+  require number_in(word) is not none
+  claim pieces_of(word, 0, 1) == [word]
+
+  number.has_number_shape(word)
+  is_one_piece(word, 1)
+}
+
+proof fn is_one_piece(word: [u8], from: Int) {
+  require from > 0, every at in 0..word.size { not is_cut_before(word, at) }
+  claim pieces_of(word, 0, from) == [word]
+  decreases word.size - from
+
+  if from < word.size { is_one_piece(word, from + 1) }
+}
+
 pub fn split_words(line: Line) -> Record {
   from line
+  claim if succeeds {
+    result.words == values_in(line.text) and result.line == line.number
+  }
+
+  claim succeeds == is_utf8(line.text)
 
   text = line.text.utf8() else fail Problem { line: line.number, reason: :not_a_number }
   var words = List<Str>()
-  for word in text.words() {
-    var start = 0
-    for at in 1..word.size {
-      if starts_next_number(word, at) {
-        words.push(word[start..at])
-        start = at
-      }
-    }
-
-    words.push(word[start..])
-  }
+  for word in text.words() { push_pieces(edit words, word) }
 
   Record { line: line.number, words }
 }
 
+fn push_pieces(edit words: List<Str>, word: Str) {
+  from word
+
+  claim words == old words + pieces_of(word, 0, 1)
+
+  var start = 0
+  for at in 1..word.size {
+    invariant 0 <= start < at
+      and words + pieces_of(word, start, at) == old words + pieces_of(word, 0, 1)
+
+    if starts_next_number(word, at) {
+      words.push(word[start..at])
+      start = at
+    }
+  }
+
+  words.push(word[start..])
+}
+
 const digits = ascii_set("0123456789")
 
-// A negative number that fills its column touches the one before, as in 12.5-999.25. It has to have
-// a point, since Fortran writes 1.5e-100 as 1.5-100.
 fn starts_next_number(word: Str, at: Size) -> Bool {
   require 1 <= at < word.size
+  claim result == is_cut_before(word, at)
 
   word[at] == '-'
     and word[at - 1] is '0'..='9' | '.'
@@ -52,7 +112,7 @@ pub fn check_unwrapped(lines: [Record], width: Width) {
   }
 }
 
-spec fn words_in(records: [Record]) -> [Str] { records.flat_map(record => record.words) }
+pub spec fn words_in(records: [Record]) -> [Str] { records.flat_map(record => record.words) }
 
 // Joins lines into rows of `width` words.
 pub fn unwrap(lines: [Record], width: Width) -> List<Record> {

@@ -146,3 +146,14 @@ pub proof fn plain_text_reads_back(is_negative: Bool, whole: [u8], fraction: [u8
   if fraction.size > 0 { prove text.skip(point + 1, digit_set) == text.size }
   prove parts_of(text) == Parts { is_negative, whole, fraction, exponent: 0 }
 }
+
+// A number has no spaces, and a minus sign only at its start or after its E.
+pub proof fn has_number_shape(text: [u8]) {
+  require number_in(text) is not none
+  claim text.size > 0 and every byte in text { byte is '0'..='9' | '+' | '-' | '.' | 'e' | 'E' }
+  claim every at in 1..text.size {
+    if text[at] == '-' { text[at - 1] is 'e' | 'E' }
+  }
+
+  prove parts_of(text) is not none
+}
