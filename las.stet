@@ -3,22 +3,51 @@
 // A panic would end the loader's process, whatever file had caused it.
 must not panic
 
+import ./src/depth { has_units }
 import ./src/findings { Finding }
-import ./src/grid { Curve, Grid, Range }
+import ./src/grid { Curve, Grid, Range, are_gaps_of, true_step }
 import ./src/header { Header }
 import ./src/marker { Marker }
+import ./src/number
 import ./src/problem { Problem }
-import ./src/rows
-import ./src/sections
-import ./src/strays
+import ./src/records
+import ./src/rows { Row, are_rows_of }
+import ./src/sections { data_lines, lines_below_title }
+import ./src/strays { is_line_of_values }
 import ./src/writer
 
 // A well log that has been read. It keeps nothing that points into the file.
-pub type Log { header: Header, grid: Grid, findings: List<Finding> }
+pub type Log {
+  header: Header,
+  grid: Grid,
+  findings: List<Finding>,
+  file_rows: ProofOnly<List<Row>>,
+}
   claim @grid.curve_count == @header.curves.size
+  // The grid has the file's rows, each whole, in increasing depth.
+  claim is_permutation(@grid.rows, @file_rows)
+  claim marker.is_declared_by(@grid.marker, @header.declaring_items())
 
 // Reads the bytes of one file, in LAS 1.2 or 2.0.
 export fn read(file: [u8]) -> Log fails Problem {
+  // The rows have every value between the ~A title and the next title, and nothing else.
+  claim if succeeds {
+    are_rows_of(result.file_rows, data_lines(file), result.grid.marker)
+  }
+
+  claim if succeeds and not result.header.is_wrapped() {
+    every line in data_lines(file) {
+      records.values_in(line).size == result.header.curves.size + 1
+    }
+  }
+
+  // No line of numbers below the ~A title is left out of those.
+  claim if succeeds {
+    every at, line in lines_below_title(file) {
+      if is_line_of_values(line, result.grid.marker) { at < data_lines(file).size }
+    }
+  }
+
   parts = sections.split(file)
   declared = header.parse(parts)
   declared_marker = marker.find(declared.declarations())
@@ -32,10 +61,11 @@ export fn read(file: [u8]) -> Log fails Problem {
   }
 
   var found = findings.check_range(declared, in_file_order)
+  spec file_rows = in_file_order
   grid = Grid(in_file_order, declared.curves.size, null)
   if findings.check_repeats(grid.rows) is some(repeat) { found.push(repeat) }
   if declared_marker is none { found.push(Finding { kind: :no_marker }) }
-  Log { header: declared, grid, findings: found }
+  Log { header: declared, grid, findings: found, file_rows: proof_only(file_rows) }
 }
 
 // Returns a copy of the header, as the file declared it.
@@ -46,11 +76,40 @@ export fn Log.header(self) -> Header { @header }
 export fn Log.findings(self) -> [Finding] { @findings }
 
 // Returns the start, stop and step that `write` declares. Its text points into the log.
-export fn Log.range(self) -> Range { @grid.range() }
+export fn Log.range(self) -> Range {
+  spec sorted = @grid.rows
+
+  claim result.start == sorted[0].depth.text and result.stop == sorted[sorted.size - 1].depth.text
+  claim has_units(result.step, true_step(sorted))
+
+  @grid.range()
+}
 
 // Returns the curve at this index in the header's `curves`, or none if there isn't one. Its text
 // points into the log, so keep the log for as long as you use it.
 export fn Log.curve(self, index: Int) -> Curve? {
+  claim (result is not none) == (0 <= index < @header.curves.size)
+
+  // Each sample is one row's depth, with that row's reading for this curve.
+  claim if result is some(curve) {
+    curve.samples.size == @grid.rows.size and every at, row in @grid.rows {
+      curve.samples[at].depth == row.depth.text and curve.samples[at].reading == row.readings[index]
+    }
+  }
+
+  claim if result is some(curve) { are_gaps_of(curve.gaps, curve.samples) }
+
+  // No number that the header declares as NULL is handed out as a measurement, in any spelling.
+  claim if result is some(curve) {
+    every null in @header.declaring_items() {
+      if null.is_named("NULL") and number.number_in(null.value) is some(value) {
+        every sample in curve.samples {
+          if sample.reading is some(text) { not number.spells(text, value) }
+        }
+      }
+    }
+  }
+
   if 0 <= index < @header.curves.size { @grid.curve(index) } else { none }
 }
 

@@ -30,7 +30,8 @@ pub data Range { start: Str, stop: Str, step: Text }
 
 pub fn Grid.range(self) -> Range {
   claim result.start == @rows[0].depth.text and result.stop == @rows[@rows.size - 1].depth.text
-  claim result.step == format_units(@regular_step()) and has_units(result.step, @regular_step())
+  claim result.step == format_units(@regular_step())
+  claim has_units(result.step, true_step(@rows))
 
   Range {
     start: @rows[0].depth.text,
@@ -41,6 +42,13 @@ pub fn Grid.range(self) -> Range {
 
 spec fn has_step(rows: [Row], step: Int) -> Bool {
   every at in 1..rows.size { rows[at].depth.units - rows[at - 1].depth.units == step }
+}
+
+// The distance between every pair of neighboring depths, or 0 if they don't all have the same one.
+pub spec fn true_step(rows: [Row]) -> Int {
+  if rows.size < 2 { return 0 }
+  first = rows[1].depth.units - rows[0].depth.units
+  if has_step(rows, first) { first } else { 0 }
 }
 
 // Returns 0 if there's no regular step, as LAS does.
@@ -98,7 +106,7 @@ pub fn Grid.curve(self, index: Size) -> Curve {
 }
 
 // The gaps cover just the samples that have no reading, in order, and no two of them touch.
-spec fn are_gaps_of(gaps: [Gap], samples: [Sample]) -> Bool {
+pub spec fn are_gaps_of(gaps: [Gap], samples: [Sample]) -> Bool {
   (every gap in gaps { 0 <= gap.start < gap.end <= samples.size })
     and (every at in 1..gaps.size { gaps[at - 1].end < gaps[at].start })
     and every at in 0..samples.size {

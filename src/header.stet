@@ -43,7 +43,13 @@ pub fn Header.is_wrapped(self) -> Bool {
 
 // The items that may declare the range or the marker. LAS puts those in ~W, but not every file
 // does.
-pub fn Header.declarations(self) -> List<Item> { @well + @version + @parameters }
+pub spec fn Header.declaring_items(self) -> [Item] { @well + @version + @parameters }
+
+pub fn Header.declarations(self) -> List<Item> {
+  claim result == @declaring_items()
+
+  @well + @version + @parameters
+}
 
 pub fn Header.well_item(self, name: Str) -> read Item? {
   from self

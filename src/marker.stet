@@ -48,10 +48,39 @@ pub fn Marker.matches(self, word: Str) -> Bool {
   other == value
 }
 
+// Each NULL item whose value is a number has this marker's value.
+pub spec fn is_declared_by(marker: Marker?, items: [Item]) -> Bool {
+  every null in items {
+    if null.is_named("NULL") and number_in(null.value) is not none {
+      marker is some(found) and found.is_spelled(null.value)
+    }
+  }
+}
+
+// Any other spelling of a declared value is a gap too.
+proof fn same_value_matches(marker: Marker, declared: [u8], word: [u8]) {
+  about marker.is_spelled(declared), marker.is_spelled(word)
+  claim if marker.is_spelled(declared)
+      and number_in(declared) is some(value)
+      and spells(word, value) {
+    marker.is_spelled(word)
+  }
+
+  value = number_in(declared) else return
+  other = number_in(word) else return
+  if not marker.is_spelled(declared) or not spells(word, value) { return }
+  own = number_in(marker.text) else return
+  number.substitute(other, value, own)
+}
+
 // Returns none if none of the items declares a marker.
 pub fn find(items: [Item]) -> Marker? {
+  claim if succeeds { is_declared_by(result, items) }
+
   var found: Marker? = none
-  for each_item in items {
+  for at, each_item in items {
+    invariant is_declared_by(found, items[..at])
+
     if not is_declaration(each_item) { continue }
     marker = declared_by(each_item) else continue
     if found is none { found = marker }
@@ -88,6 +117,14 @@ const word_bytes = ascii_set_where(byte => byte.is_letter() or byte is '*' | '/'
 // A marker that's overlooked would turn into measurements. So it's also looked for where the unit
 // would be, as in `NULL.-999.25`, and after the colon, as in `NULL. NULL VALUE: -999.25`.
 fn declared_by(null: Item) -> Marker? {
+  claim if succeeds and number_in(null.value) is not none {
+    result is some(marker) and marker.text == null.value
+  }
+
+  prove if number_in(null.value) is not none { is_utf8(null.value) } by {
+    number.has_number_shape(null.value)
+  }
+
   // Either number in `NULL.-9999 0` could be the marker.
   if item.starts_with_number(null.unit) and null.value.find_in(digits) is not none {
     fail Problem { line: none, reason: :unreadable_marker }

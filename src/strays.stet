@@ -3,13 +3,27 @@
 
 import ./header { Header }
 import ./marker { Marker }
-import ./number { is_number }
+import ./number { is_number, number_in }
 import ./problem { Problem }
-import ./records
+import ./records { values_in }
 
 import ./sections { Line, Sections }
 
+// The line has nothing but numbers and markers, apart from a ~ at its start.
+pub spec fn is_line_of_values(line: [u8], marker: Marker) -> Bool {
+  opaque
+
+  text = line.strip_prefix("~") else line
+  is_utf8(text)
+    and values_in(text).size > 0
+    and every value in values_in(text) { number_in(value) is not none or marker.is_spelled(value) }
+}
+
 pub fn check(parts: Sections, header: Header, marker: Marker) {
+  claim if succeeds {
+    every line in parts.after_rows { not is_line_of_values(line.text, marker) }
+  }
+
   if parts.rows_title is some(title) and ends_with_row(title, header, marker) {
     fail Problem { line: title.number, reason: :stray_row }
   }
@@ -22,6 +36,8 @@ pub fn check(parts: Sections, header: Header, marker: Marker) {
 }
 
 fn is_all_values(line: Line, marker: Marker) -> Bool {
+  claim result == is_line_of_values(line.text, marker)
+
   words = words_of(line)
   not words.is_empty() and words.all(word => is_value(word, marker))
 }
