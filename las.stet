@@ -24,6 +24,7 @@ pub type Log {
   file_rows: ProofOnly<List<Row>>,
 }
   claim @grid.curve_count == @header.curves.size
+  claim @header.is_tidy()
   // The grid has the file's rows, each whole, in increasing depth.
   claim is_permutation(@grid.rows, @file_rows)
   claim marker.is_declared_by(@grid.marker, @header.declaring_items())
@@ -114,7 +115,11 @@ export fn Log.curve(self, index: Int) -> Curve? {
 }
 
 // Returns a clean file: LAS 2.0, with one line for each row, in increasing depth.
-export fn Log.write(self) -> List<u8> { writer.write(@header, @grid) }
+export fn Log.write(self) -> List<u8> {
+  claim writer.has_rows(result, @grid)
+
+  writer.write(@header, @grid)
+}
 
 // Returns the float that's nearest to a depth or a reading, or none if it's too large for one.
 export fn nearest_float(number: Str) -> F64? {

@@ -3,7 +3,7 @@
 import ./item { Item }
 import ./number { is_number }
 import ./problem { Problem }
-import ./sections { Line, Sections }
+import ./sections { Line, Sections, is_header_line, is_one_line }
 
 pub data Header {
   version: List<Item>,
@@ -18,7 +18,20 @@ pub data Header {
   custom: List<List<u8>>,
 }
 
+// Nothing in the header can break a line of the clean file, or begin its data too soon.
+pub spec fn Header.is_tidy(self) -> Bool {
+  (every item in @version { item.is_tidy() })
+    and (every item in @well { item.is_tidy() })
+    and @depth.is_tidy()
+    and (every item in @curves { item.is_tidy() })
+    and (every item in @parameters { item.is_tidy() })
+    and (every line in @other { is_header_line(line) })
+    and every line in @custom { is_header_line(line) }
+}
+
 pub fn parse(sections: Sections) -> Header {
+  claim if succeeds and sections.has_tidy_lines() { result.is_tidy() }
+
   version = sections.version.map(line => item.parse(line.text))
   is_old = is_version_1(version)
   depth = sections.curves.first() else fail Problem { line: none, reason: :no_curves }
@@ -59,6 +72,8 @@ pub fn Header.well_item(self, name: Str) -> read Item? {
 
 // If the depth curve has no unit, it's the first that the declared range gives.
 pub fn Header.depth_unit(self) -> [u8] {
+  claim if @is_tidy() { is_one_line(result) }
+
   if not @depth.unit.is_empty() { return @depth.unit }
   for name in ["STRT", "STOP", "STEP"] {
     if @well_item(name) is some(item) and is_unit(item.unit) { return item.unit }

@@ -1,10 +1,20 @@
 // One line of a header, which LAS lays out as `MNEMONIC.UNIT  VALUE : DESCRIPTION`. Real files
 // leave out the dot or the colon, and put more of both in the text around them.
 
+import ./sections { is_item_line, is_one_line }
+
 // The fields are the file's own bytes, in whatever encoding it has.
 pub data Item { mnemonic: List<u8>, unit: List<u8>, value: List<u8>, description: List<u8> }
 
 pub fn Item.is_named(self, name: Str) -> Bool { @mnemonic.equals_no_case_ascii(name) }
+
+// The item can be written on one line, which won't be taken for a title.
+pub spec fn Item.is_tidy(self) -> Bool {
+  (@mnemonic.size == 0 or is_item_line(@mnemonic))
+    and is_one_line(@unit)
+    and is_one_line(@value)
+    and is_one_line(@description)
+}
 
 // Where a line's value is, and whether it can have a colon of its own.
 type Layout = plain_value | free_value | value_after_colon
@@ -16,12 +26,18 @@ fn is_control(mnemonic: [u8]) -> Bool {
   control_names.any(name => mnemonic.equals_no_case_ascii(name))
 }
 
-pub fn parse(line: [u8]) -> Item { parse_dotless_control(line) else parse_as(line, :free_value) }
+pub fn parse(line: [u8]) -> Item {
+  claim if is_item_line(line) { result.is_tidy() }
+
+  parse_dotless_control(line) else parse_as(line, :free_value)
+}
 
 pub fn parse_curve(line: [u8]) -> Item { parse_as(line, :plain_value) }
 
 // LAS 1.2 writes most of its well section as `COMP.  COMPANY: ANY OIL LTD.`
 pub fn parse_old_well(line: [u8]) -> Item {
+  claim if is_item_line(line) { result.is_tidy() }
+
   parse_dotless_control(line) else parse_as(line, :value_after_colon)
 }
 
@@ -54,6 +70,8 @@ pub fn begins_with_word(text: [u8], word: Str) -> Bool {
 }
 
 fn parse_as(line: [u8], usual_layout: Layout) -> Item {
+  claim if is_item_line(line) { result.is_tidy() }
+
   (mnemonic, after_dot) = cut_mnemonic(line)
   layout = if is_control(mnemonic) { Layout.plain_value } else { usual_layout }
 
@@ -89,6 +107,11 @@ fn is_decimal_point(before: [u8], after: [u8]) -> Bool {
 
 // Parses all that follows the mnemonic and its dot.
 fn parse_fields(mnemonic: [u8], text: [u8], layout: Layout) -> Item {
+  claim result.mnemonic == mnemonic
+  claim if is_one_line(text) {
+    is_one_line(result.unit) and is_one_line(result.value) and is_one_line(result.description)
+  }
+
   colon = if layout is :free_value { last_separator(text) } else { first_separator(text) }
   (left, right) = if colon is some(at) {
     (text[..at], text[at + 1..].trim())

@@ -9,11 +9,16 @@ pub type Marker { pub readonly text: Text, value: Reduced? }
   claim if @value is some(value) {
     is_reduction_of(value, @text) and -max_scale <= value.scale <= max_scale
   } else {
-    number_in(@text) is none
+    number_in(@text) is none and is_word(@text)
   }
+
+pub spec fn is_word(text: [u8]) -> Bool {
+  text.size > 0 and every byte in text { byte.is_letter() or byte is '*' | '/' }
+}
 
 // With an exponent that's too large to hold, a marker would match numbers other than its own.
 fn Marker.new(text: Str) -> Marker {
+  proved require number_in(text) is not none or is_word(text)
   claim if succeeds { result.text == text }
 
   value = number.reduce(text)
@@ -25,7 +30,11 @@ fn Marker.new(text: Str) -> Marker {
 }
 
 // The marker that nearly every file declares.
-pub fn Marker.customary() -> Marker { Marker("-999.25") }
+pub fn Marker.customary() -> Marker {
+  proof number.plain_text_reads_back(true, "999", "25")
+  prove number.plain_text(true, "999", "25") == "-999.25"
+  Marker("-999.25")
+}
 
 // A number stands for a gap if it has exactly the marker's value, so -999.2500 matches -999.25. A
 // marker that's a word may be in either case.

@@ -50,6 +50,16 @@ pub proof fn number_is_one_piece(word: [u8]) {
   is_one_piece(word, 1)
 }
 
+// A line whose words are numbers, or have no minus sign, has just those for its values.
+pub proof fn words_are_values(line: [u8]) {
+  require every word in line.word_list() { number_in(word) is not none or not word.has('-') }
+  claim values_in(line) == line.word_list()
+
+  prove every word in line.word_list() { pieces_of(word, 0, 1) == [word] } by {
+    if number_in(word) is not none { number_is_one_piece(word) } else { is_one_piece(word, 1) }
+  }
+}
+
 proof fn is_one_piece(word: [u8], from: Int) {
   require from > 0, every at in 0..word.size { not is_cut_before(word, at) }
   claim pieces_of(word, 0, from) == [word]

@@ -70,7 +70,35 @@ pub spec fn data_lines(file: [u8]) -> [List<u8>] {
   below[..below.find_where(line => is_title(line)) else below.size]
 }
 
+pub spec fn is_one_line(text: [u8]) -> Bool {
+  every byte in text { byte is not '\r' | '\n' }
+}
+
+// The text can be written as a line of a header, and won't begin the data there.
+pub spec fn is_header_line(text: [u8]) -> Bool {
+  is_one_line(text) and not is_data_title(text.trim())
+}
+
+pub spec fn is_item_line(text: [u8]) -> Bool {
+  is_one_line(text) and text.size > 0 and not text[0].is_space() and text[0] != '~'
+}
+
+pub spec fn Sections.has_tidy_lines(self) -> Bool {
+  (every line in @version { is_item_line(line.text) })
+    and (every line in @well { is_item_line(line.text) })
+    and (every line in @curves { is_item_line(line.text) })
+    and (every line in @parameters { is_item_line(line.text) })
+    and (every line in @other { is_header_line(line.text) })
+    and every line in @custom { is_header_line(line.text) }
+}
+
+spec fn is_trimmed_line(text: [u8]) -> Bool {
+  is_one_line(text) and text.size > 0 and not text[0].is_space() and text.trim() == text
+}
+
 pub fn split(file: [u8]) -> Sections {
+  claim if succeeds { result.has_tidy_lines() }
+
   // Each line below the ~A title is in one of the two lists, once and in order.
   claim if succeeds {
     texts_of(result.rows) == data_lines(file)
@@ -97,11 +125,13 @@ spec fn has_rows_of(sections: Sections, lines: [Line]) -> Bool {
 
 fn sort(lines: [Line]) -> Sections {
   from lines
-  claim if succeeds { has_rows_of(result, lines) }
+  proved require every line in lines { is_trimmed_line(line.text) }
+  claim if succeeds { has_rows_of(result, lines) and result.has_tidy_lines() }
 
   var sections = Sections {}, kind = Kind.other, seen = List<Kind>()
   for at, line in lines {
     invariant has_rows_of(sections, lines[..at])
+    invariant sections.has_tidy_lines()
     invariant seen.has(:rows) == (sections.rows_title is not none)
     invariant (kind is :rows) == (sections.rows_title is not none and sections.after_rows.size == 0)
 
@@ -140,7 +170,7 @@ const line_ends = ascii_set("\r\n")
 // DOS ends a file with Ctrl-Z, and a tape fills its last block with zeros.
 const end_padding = ascii_set_where(byte => byte == 0 or byte == 0x1A or byte.is_space())
 
-spec fn content_of(file: [u8]) -> [u8] {
+pub spec fn content_of(file: [u8]) -> [u8] {
   (if file.starts_with(byte_order_mark) { file[3..] } else { file }).trim_end_chars(end_padding)
 }
 
@@ -155,6 +185,7 @@ pub spec fn lines_in(content: [u8]) -> [List<u8>] {
 // A line ends with LF, CR LF or CR.
 fn lines_of(file: [u8]) -> List<Line> {
   claim texts_of(result) == lines_in(content_of(file))
+  claim every line in result { is_trimmed_line(line.text) }
 
   var rest = (file.strip_prefix(byte_order_mark) else file).trim_end_chars(end_padding)
   var lines = List<Line>(), number = 0

@@ -1,53 +1,127 @@
 // Writes a log as LAS 2.0, unwrapped, with the range that its depths really have.
 
+part proofs/writer
+
 import ./grid { Grid }
 import ./header { Header }
 import ./item { Item }
+import ./marker { Marker, is_word }
+import ./number { number_in }
+import ./records { values_in }
+import ./rows { Row, fits }
+import ./sections {
+  content_of, data_lines, is_data_title, is_header_line, is_one_line, lines_below_title, lines_in,
+}
 
 const line_end = "\r\n"  // The standard asks for CR LF on every system.
 
+// A row's depth and readings as the file spelled them, with the marker for each gap.
+pub spec fn values_of(row: Row, marker: Marker) -> [List<u8>] {
+  [row.depth.text] + row.readings.map(reading => reading else marker.text)
+}
+
+// Below its ~A title, the file has one line for each row, with just that row's values.
+pub spec fn has_rows(file: [u8], grid: Grid) -> Bool {
+  lines = data_lines(file)
+  lines == lines_below_title(file)
+    and lines.size == grid.rows.size
+    and every at, row in grid.rows { values_in(lines[at]) == values_of(row, grid.marker) }
+}
+
+spec fn joined(lines: [List<u8>]) -> [u8] { lines.flat_map(line => line + line_end) }
+
 pub fn write(header: Header, grid: Grid) -> List<u8> {
   require grid.curve_count == header.curves.size
+  proved require header.is_tidy()
+  claim has_rows(result, grid)
 
   columns = [Item { ..header.depth, unit: header.depth_unit() }] + header.curves
+  widths = column_widths(columns, grid)
+  head = header_lines(header, columns, grid)
+  title = title_line(columns, widths)
 
   var out = List<u8>()
-  for line in header_lines(header, columns, grid) { write_line(edit out, line) }
-  write_rows(edit out, columns, grid)
+  write_lines(edit out, head)
+  write_line(edit out, title)
+
+  spec var body: List<List<u8>> = []
+  for at, row in grid.rows {
+    invariant out == joined(head) + title + line_end + joined(body)
+    invariant body.size == at and every done in 0..at {
+      is_row_line(body[done], values_of(grid.rows[done], grid.marker))
+    }
+
+    spec start = out.size
+    proof row_has_values(row, grid.curve_count, grid.marker)
+    write_row(edit out, row, grid.marker, widths)
+    spec body = body + [out[start..]]
+    out.extend(line_end)
+  }
+
+  proof file_has_rows(out, head, title, body, grid)
   out
 }
 
 fn header_lines(header: Header, columns: [Item], grid: Grid) -> List<List<u8>> {
+  proved require header.is_tidy() and every column in columns { column.is_tidy() }
+  claim result.size > 0 and result[0] == "~Version"
+  claim every line in result { is_header_line(line) }
+
+  version_lines(header) + well_lines(header, grid) + curve_lines(columns) + remaining_lines(header)
+}
+
+fn version_lines(header: Header) -> List<List<u8>> {
+  proved require header.is_tidy()
+  claim result.size > 0 and result[0] == "~Version"
+  claim every line in result { is_header_line(line) }
+
+  [
+    copy "~Version".bytes,
+    item_line("VERS", "", "2.0", "CWLS LOG ASCII STANDARD - VERSION 2.0"),
+    item_line("WRAP", "", "NO", "ONE LINE PER DEPTH STEP"),
+  ] + kept_items(header.version, ["VERS", "WRAP", "DLM"])
+}
+
+fn well_lines(header: Header, grid: Grid) -> List<List<u8>> {
+  proved require header.is_tidy()
+  claim every line in result { is_header_line(line) }
+
   range = grid.range()
   unit = header.depth_unit()
+  proof range_is_one_line(grid)
+  proof number_or_word_is_value(range.step)
+  [
+    copy "~Well".bytes,
+    item_line("STRT", unit, range.start, "START DEPTH"),
+    item_line("STOP", unit, range.stop, "STOP DEPTH"),
+    item_line("STEP", unit, range.step, "STEP"),
+    item_line("NULL", "", grid.marker.text, "NULL VALUE"),
+  ] + kept_items(header.well, ["NULL"])
+}
 
-  var lines = List<List<u8>>()
-  lines.push("~Version")
-  lines.push(item_line("VERS", "", "2.0", "CWLS LOG ASCII STANDARD - VERSION 2.0"))
-  lines.push(item_line("WRAP", "", "NO", "ONE LINE PER DEPTH STEP"))
-  lines.append(kept_items(header.version, ["VERS", "WRAP", "DLM"]))
+fn curve_lines(columns: [Item]) -> List<List<u8>> {
+  proved require every column in columns { column.is_tidy() }
+  claim every line in result { is_header_line(line) }
 
-  lines.push("~Well")
-  lines.push(item_line("STRT", unit, range.start, "START DEPTH"))
-  lines.push(item_line("STOP", unit, range.stop, "STOP DEPTH"))
-  lines.push(item_line("STEP", unit, range.step, "STEP"))
-  lines.push(item_line("NULL", "", grid.marker.text, "NULL VALUE"))
-  lines.append(kept_items(header.well, ["NULL"]))
+  [copy "~Curve".bytes] + columns.map(line_of)
+}
 
-  lines.push("~Curve")
-  lines.append(columns.map(line_of))
+// The parameters, the remarks, and the sections that LAS doesn't define.
+fn remaining_lines(header: Header) -> List<List<u8>> {
+  proved require header.is_tidy()
+  claim every line in result { is_header_line(line) }
 
-  parameters = kept_items(header.parameters, [])
-  if not parameters.is_empty() { lines.push("~Parameter") }
-  lines.append(parameters)
-
+  var lines = kept_items(header.parameters, [])
+  if not lines.is_empty() { lines.insert(0, "~Parameter") }
   if not header.other.is_empty() { lines.push("~Other") }
-  lines.append((header.other + header.custom).map(line => disowned(line)))
-  lines
+  lines + (header.other + header.custom).map(line => disowned(line))
 }
 
 // The declared range is left out of every section, since the true one replaces it.
 fn kept_items(items: [Item], replaced: [Str]) -> List<List<u8>> {
+  proved require every each_item in items { each_item.is_tidy() }
+  claim every line in result { is_header_line(line) }
+
   names = ["STRT", "STOP", "STEP"] + replaced
   kept = items.filter(each_item => not names.any(name => each_item.is_named(name)))
   kept.map(each_item => {
@@ -69,14 +143,20 @@ fn may_declare_step(line: [u8]) -> Bool {
 const disowned_prefix = "ORIG_"
 
 fn disowned(line: [u8]) -> List<u8> {
+  claim if is_header_line(line) { is_header_line(result) }
+
   if may_declare_step(line) { concat([disowned_prefix, line]) } else { copy line }
 }
 
 fn line_of(each_item: Item) -> List<u8> {
+  claim if each_item.is_tidy() { is_header_line(result) }
+
   item_line(each_item.mnemonic, each_item.unit, each_item.value, each_item.description)
 }
 
 fn item_line(mnemonic: [u8], unit: [u8], value: [u8], description: [u8]) -> List<u8> {
+  claim if Item { mnemonic, unit, value, description }.is_tidy() { is_header_line(result) }
+
   var line = List<u8>()
   write_left(edit line, mnemonic, 5)
   line.push('.')
@@ -90,22 +170,41 @@ fn item_line(mnemonic: [u8], unit: [u8], value: [u8], description: [u8]) -> List
   line
 }
 
-fn write_rows(edit out: List<u8>, columns: [Item], grid: Grid) {
-  require columns.size == grid.curve_count + 1
+fn title_line(columns: [Item], widths: [Size]) -> List<u8> {
+  require columns.size == widths.size
+  proved require every column in columns { column.is_tidy() }
+  claim result.starts_with("~A") and is_one_line(result)
 
-  widths = column_widths(columns, grid)
-  out.extend("~A")
-  for at, column in columns { write_right(edit out, column.mnemonic, widths[at]) }
-  out.extend(line_end)
+  var line: List<u8> = copy "~A".bytes
+  for at, column in columns { write_right(edit line, column.mnemonic, widths[at]) }
+  line
+}
 
-  for row in grid.rows {
-    out.extend("  ")
-    write_right(edit out, row.depth.text, widths[0])
-    for at, reading in row.readings {
-      write_right(edit out, reading else grid.marker.text, widths[at + 1])
-    }
+fn write_row(edit out: List<u8>, row: Row, marker: Marker, widths: [Size]) {
+  require widths.size == row.readings.size + 1
 
-    out.extend(line_end)
+  spec start = old out.size
+  spec values = values_of(row, marker)
+  proved require every value in values_of(row, marker) { is_value(value) }
+  claim out.starts_with(old out) and is_row_line(out[start..], values)
+
+  out.extend("  ")
+  spec indent = out[start..]
+  write_right(edit out, row.depth.text, widths[0])
+  proof one_more_value(indent, [], padding(row.depth.text, widths[0]), row.depth.text, out[start..])
+  for at, reading in row.readings {
+    invariant out.starts_with(old out) and is_row_line(out[start..], values[..at + 1])
+
+    spec before = out[start..]
+    text = reading else marker.text
+    write_right(edit out, text, widths[at + 1])
+    proof one_more_value(
+      before,
+      values[..at + 1],
+      padding(text, widths[at + 1]),
+      text,
+      out[start..],
+    )
   }
 }
 
@@ -126,16 +225,30 @@ fn column_widths(columns: [Item], grid: Grid) -> List<Size> {
   widths.map(width => min(width, max_aligned_width))
 }
 
+spec fn padding(text: [u8], width: Int) -> [u8] {
+  repeated_byte(' ', max(width - text.size, 0) + 1)
+}
+
 // Pads the text on its right, and then always adds a space.
 fn write_left(edit out: List<u8>, text: [u8], width: Size) {
+  claim out == old out + text + padding(text, width)
+
   out.extend(text)
   out.grow_by(max(width - text.size, 0) + 1, ' ')
 }
 
 // Always adds a space, and then pads the text on its left.
 fn write_right(edit out: List<u8>, text: [u8], width: Size) {
+  claim out == old out + padding(text, width) + text
+
   out.grow_by(max(width - text.size, 0) + 1, ' ')
   out.extend(text)
+}
+
+fn write_lines(edit out: List<u8>, lines: [List<u8>]) {
+  claim out == old out + joined(lines)
+
+  for line in lines { write_line(edit out, line) }
 }
 
 fn write_line(edit out: List<u8>, text: [u8]) {

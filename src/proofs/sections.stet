@@ -25,3 +25,12 @@ proof fn rows_are_data_lines(file: [u8], lines: [Line], sections: Sections) {
   prove below == texts_of(sections.rows) + texts_of(sections.after_rows)
   prove (below.find_where(line => is_title(line)) else below.size) == sections.rows.size
 }
+
+pub proof fn title_divides(file: [u8], above: [List<u8>], title: [u8], below: [List<u8>]) {
+  require lines_in(content_of(file)) == above + [title] + below, is_data_title(title)
+  require (every line in above { not is_data_title(line) }),
+    every line in below { not is_title(line) }
+  claim lines_below_title(file) == below and data_lines(file) == below
+
+  prove (above + [title] + below).find_where(line => is_data_title(line)) == above.size
+}
