@@ -117,6 +117,7 @@ export fn Log.curve(self, index: Int) -> Curve? {
 // Returns a clean file: LAS 2.0, with one line for each row, in increasing depth.
 export fn Log.write(self) -> List<u8> {
   claim writer.has_rows(result, @grid)
+  claim writer.has_range(result, @header, @header.depth_unit(), @range(), @grid.marker)
 
   writer.write(@header, @grid)
 }

@@ -63,8 +63,15 @@ pub fn starts_with_number(text: [u8]) -> Bool {
   is_digit_at(unsigned.strip_prefix(".") else unsigned, 0)
 }
 
+pub spec fn first_word(text: [u8]) -> [u8] {
+  start = text.find_where(byte => byte.is_letter()) else text.size
+  text[start..text.skip(start, letters)]
+}
+
 // Whether the text's first letters are this word, whatever punctuation is around it.
 pub fn begins_with_word(text: [u8], word: Str) -> Bool {
+  claim result == first_word(text).equals_no_case_ascii(word)
+
   start = text.find_in_or_end(letters)
   text[start..text.skip(start, letters)].equals_no_case_ascii(word)
 }

@@ -54,6 +54,13 @@ pub spec fn is_data_title(text: [u8]) -> Bool {
   is_title(text) and text[1..].trim().first() is some('A' | 'a')
 }
 
+pub spec fn lines_above_title(file: [u8]) -> [List<u8>] {
+  opaque
+
+  lines = lines_in(content_of(file))
+  lines[..lines.find_where(line => is_data_title(line)) else lines.size]
+}
+
 // Every line below the file's first ~A title.
 pub spec fn lines_below_title(file: [u8]) -> [List<u8>] {
   opaque

@@ -2,15 +2,16 @@
 
 part proofs/writer
 
-import ./grid { Grid }
+import ./grid { Grid, Range }
 import ./header { Header }
-import ./item { Item }
+import ./item { Item, first_word }
 import ./marker { Marker, is_word }
 import ./number { number_in }
 import ./records { values_in }
 import ./rows { Row, fits }
 import ./sections {
-  content_of, data_lines, is_data_title, is_header_line, is_one_line, lines_below_title, lines_in,
+  content_of, data_lines, is_data_title, is_header_line, is_one_line, lines_above_title,
+  lines_below_title, lines_in,
 }
 
 const line_end = "\r\n"  // The standard asks for CR LF on every system.
@@ -28,12 +29,68 @@ pub spec fn has_rows(file: [u8], grid: Grid) -> Bool {
     and every at, row in grid.rows { values_in(lines[at]) == values_of(row, grid.marker) }
 }
 
+spec fn item_text(mnemonic: [u8], unit: [u8], value: [u8], description: [u8]) -> [u8] {
+  opaque
+
+  mnemonic
+    + padding(mnemonic, 5)
+    + "."
+    + unit
+    + padding(unit, 7)
+    + value
+    + padding(value, 24)
+    + (if description.size == 0 { ":" } else { ": " })
+    + description.replace(":", ";")
+}
+
+// The lines that declare the range and the marker.
+spec fn range_lines(unit: [u8], range: Range, marker: Marker) -> [List<u8>] {
+  [
+    item_text("STRT", unit, range.start, "START DEPTH"),
+    item_text("STOP", unit, range.stop, "STOP DEPTH"),
+    item_text("STEP", unit, range.step, "STEP"),
+    item_text("NULL", "", marker.text, "NULL VALUE"),
+  ]
+}
+
+// Some reader could take this line for the log's step, as in `STEP SIZE.M 0.5 :`
+spec fn is_about_step(line: [u8]) -> Bool {
+  opaque
+
+  not line.starts_with("~")
+    and first_word(line).equals_no_case_ascii("STEP")
+    and any byte in line { byte.is_digit() }
+}
+
+// The header declares this range and marker, and nothing else in it but a curve is about a step.
+pub spec fn has_range(
+  file: [u8],
+  header: Header,
+  unit: [u8],
+  range: Range,
+  marker: Marker,
+) -> Bool {
+  lines = lines_above_title(file)
+  declared = range_lines(unit, range, marker)
+  curves = ([Item { ..header.depth, unit }] + header.curves).map(text_of)
+  (every line in declared { lines.has(line.trim()) }) and every line in lines {
+    if is_about_step(line) {
+      any own in declared + curves { line == own.trim() }
+    }
+  }
+}
+
+spec fn text_of(each_item: Item) -> [u8] {
+  item_text(each_item.mnemonic, each_item.unit, each_item.value, each_item.description)
+}
+
 spec fn joined(lines: [List<u8>]) -> [u8] { lines.flat_map(line => line + line_end) }
 
 pub fn write(header: Header, grid: Grid) -> List<u8> {
   require grid.curve_count == header.curves.size
   proved require header.is_tidy()
   claim has_rows(result, grid)
+  claim has_range(result, header, header.depth_unit(), grid.range(), grid.marker)
 
   columns = [Item { ..header.depth, unit: header.depth_unit() }] + header.curves
   widths = column_widths(columns, grid)
@@ -59,6 +116,11 @@ pub fn write(header: Header, grid: Grid) -> List<u8> {
   }
 
   proof file_has_rows(out, head, title, body, grid)
+  proof header_reads_back(
+    head,
+    range_lines(header.depth_unit(), grid.range(), grid.marker),
+    columns.map(text_of),
+  )
   out
 }
 
@@ -67,13 +129,19 @@ fn header_lines(header: Header, columns: [Item], grid: Grid) -> List<List<u8>> {
   claim result.size > 0 and result[0] == "~Version"
   claim every line in result { is_header_line(line) }
 
+  spec declared = range_lines(header.depth_unit(), grid.range(), grid.marker)
+  claim every line in declared { result.has(line) }
+  claim every line in result {
+    if is_about_step(line) { declared.has(line) or columns.map(text_of).has(line) }
+  }
+
   version_lines(header) + well_lines(header, grid) + curve_lines(columns) + remaining_lines(header)
 }
 
 fn version_lines(header: Header) -> List<List<u8>> {
   proved require header.is_tidy()
   claim result.size > 0 and result[0] == "~Version"
-  claim every line in result { is_header_line(line) }
+  claim every line in result { is_header_line(line) and not is_about_step(line) }
 
   [
     copy "~Version".bytes,
@@ -85,6 +153,12 @@ fn version_lines(header: Header) -> List<List<u8>> {
 fn well_lines(header: Header, grid: Grid) -> List<List<u8>> {
   proved require header.is_tidy()
   claim every line in result { is_header_line(line) }
+
+  spec declared = range_lines(header.depth_unit(), grid.range(), grid.marker)
+  claim every line in declared { result.has(line) }
+  claim every line in result {
+    if is_about_step(line) { declared.has(line) }
+  }
 
   range = grid.range()
   unit = header.depth_unit()
@@ -102,6 +176,7 @@ fn well_lines(header: Header, grid: Grid) -> List<List<u8>> {
 fn curve_lines(columns: [Item]) -> List<List<u8>> {
   proved require every column in columns { column.is_tidy() }
   claim every line in result { is_header_line(line) }
+  claim result == ["~Curve"] + columns.map(text_of)
 
   [copy "~Curve".bytes] + columns.map(line_of)
 }
@@ -109,7 +184,7 @@ fn curve_lines(columns: [Item]) -> List<List<u8>> {
 // The parameters, the remarks, and the sections that LAS doesn't define.
 fn remaining_lines(header: Header) -> List<List<u8>> {
   proved require header.is_tidy()
-  claim every line in result { is_header_line(line) }
+  claim every line in result { is_header_line(line) and not is_about_step(line) }
 
   var lines = kept_items(header.parameters, [])
   if not lines.is_empty() { lines.insert(0, "~Parameter") }
@@ -120,20 +195,28 @@ fn remaining_lines(header: Header) -> List<List<u8>> {
 // The declared range is left out of every section, since the true one replaces it.
 fn kept_items(items: [Item], replaced: [Str]) -> List<List<u8>> {
   proved require every each_item in items { each_item.is_tidy() }
-  claim every line in result { is_header_line(line) }
+  claim every line in result { is_header_line(line) and not is_about_step(line) }
 
   names = ["STRT", "STOP", "STEP"] + replaced
   kept = items.filter(each_item => not names.any(name => each_item.is_named(name)))
-  kept.map(each_item => {
-    if not may_declare_step(line_of(each_item)) { return line_of(each_item) }
-    line_of(Item { ..each_item, mnemonic: concat([disowned_prefix, each_item.mnemonic]) })
-  })
+  kept.map(disowned_item)
+}
+
+fn disowned_item(each_item: Item) -> List<u8> {
+  claim not is_about_step(result)
+  claim if each_item.is_tidy() { is_header_line(result) }
+
+  line = line_of(each_item)
+  if not may_declare_step(line) { return line }
+  renamed = line_of(Item { ..each_item, mnemonic: concat([disowned_prefix, each_item.mnemonic]) })
+  renamed
 }
 
 const digits = ascii_set("0123456789")
 
-// Whether some reader could take this line for the log's step, as in `STEP SIZE.M 0.5 :`
 fn may_declare_step(line: [u8]) -> Bool {
+  claim result == is_about_step(line)
+
   not line.starts_with("~")
     and item.begins_with_word(line, "STEP")
     and line.find_in(digits) is not none
@@ -144,17 +227,20 @@ const disowned_prefix = "ORIG_"
 
 fn disowned(line: [u8]) -> List<u8> {
   claim if is_header_line(line) { is_header_line(result) }
+  claim not is_about_step(result)
 
   if may_declare_step(line) { concat([disowned_prefix, line]) } else { copy line }
 }
 
 fn line_of(each_item: Item) -> List<u8> {
+  claim result == text_of(each_item)
   claim if each_item.is_tidy() { is_header_line(result) }
 
   item_line(each_item.mnemonic, each_item.unit, each_item.value, each_item.description)
 }
 
 fn item_line(mnemonic: [u8], unit: [u8], value: [u8], description: [u8]) -> List<u8> {
+  claim result == item_text(mnemonic, unit, value, description)
   claim if Item { mnemonic, unit, value, description }.is_tidy() { is_header_line(result) }
 
   var line = List<u8>()

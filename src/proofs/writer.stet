@@ -149,7 +149,7 @@ proof fn file_has_rows(file: [u8], head: [List<u8>], title: [u8], body: [List<u8
   require head.size > 0, head[0] == "~Version", every line in head { is_header_line(line) }
   require title.starts_with("~A"), is_one_line(title), body.size == grid.rows.size
   require every at in 0..body.size { is_row_line(body[at], values_of(grid.rows[at], grid.marker)) }
-  claim has_rows(file, grid)
+  claim has_rows(file, grid) and lines_above_title(file) == kept(head)
 
   prove every at in 0..body.size {
     is_one_line(body[at])
@@ -170,4 +170,42 @@ proof fn file_has_rows(file: [u8], head: [List<u8>], title: [u8], body: [List<u8
   prove kept(lines) == kept(head) + [title.trim()] + kept(body)
   prove every line in kept(head) { not is_data_title(line) }
   sections.title_divides(file, kept(head), title.trim(), kept(body))
+}
+
+proof fn first_letter_hides_step(line: [u8]) {
+  about is_about_step
+  claim if line.size > 0 and line[0] is 'O' | 'V' | 'W' { not is_about_step(line) }
+}
+
+proof fn trimming_shows_no_step(line: [u8]) {
+  claim if is_about_step(line.trim()) { is_about_step(line) }
+
+  text = line.trim()
+  if not is_about_step(text) { return }
+  start = line.word_start(0)
+  prove text == line[start..start + text.size]
+  prove every at in start + text.size..line.size { line[at].is_space() }
+  letter = text.find_where(byte => byte.is_letter()) else return
+  prove line.find_where(byte => byte.is_letter()) == start + letter
+  prove first_word(line) == first_word(text)
+}
+
+proof fn header_reads_back(head: [List<u8>], declared: [List<u8>], curves: [List<u8>]) {
+  require every line in declared { head.has(line) and line.size > 0 and line[0].is_letter() }
+  require every line in head {
+    if is_about_step(line) { declared.has(line) or curves.has(line) }
+  }
+
+  claim every line in declared { kept(head).has(line.trim()) }
+  claim every line in kept(head) {
+    if is_about_step(line) {
+      any own in declared + curves { line == own.trim() }
+    }
+  }
+
+  prove every line in head {
+    if is_about_step(line.trim()) { is_about_step(line) }
+  } by {
+    trimming_shows_no_step(line)
+  }
 }
