@@ -4,7 +4,7 @@
 must not panic
 
 import ./src/depth { has_units }
-import ./src/findings { Finding }
+import ./src/findings { Finding, reports_range }
 import ./src/grid { Curve, Grid, Range, are_gaps_of, true_step }
 import ./src/header { Header }
 import ./src/marker { Marker }
@@ -27,6 +27,7 @@ pub type Log {
   claim @header.is_tidy()
   // The grid has the file's rows, each whole, in increasing depth.
   claim is_permutation(@grid.rows, @file_rows)
+  claim reports_range(@findings, @header, @file_rows)
   claim marker.is_declared_by(@grid.marker, @header.declaring_items())
 
 // Reads the bytes of one file, in LAS 1.2 or 2.0.
@@ -74,7 +75,11 @@ export fn Log.header(self) -> Header { @header }
 
 // Returns the ways in which the header and the depths disagree, with at most one of each kind. They
 // belong to the log, so don't free them.
-export fn Log.findings(self) -> [Finding] { @findings }
+export fn Log.findings(self) -> [Finding] {
+  claim reports_range(result, @header, @file_rows)
+
+  @findings
+}
 
 // Returns the start, stop and step that `write` declares. Its text points into the log.
 export fn Log.range(self) -> Range {

@@ -1,8 +1,9 @@
 // Checks what a header declares against the actual depths. The depths are always believed, so a
 // finding changes no row.
 
-import ./depth { format_units, parse_units }
+import ./depth { format_units, has_units, parse_units }
 import ./header { Header }
+import ./number
 import ./rows { Row, distance_to }
 
 pub type FindingKind =
@@ -40,9 +41,48 @@ pub Finding is Shown {
   }
 }
 
+// An item that's missing counts as a blank one, which agrees with no depth.
+spec fn values_for(header: Header, name: Str) -> [List<u8>] {
+  items = header.declaring_items().filter(item => item.is_named(name))
+  if items.size == 0 { [[]] } else { items.map(item => item.value) }
+}
+
+spec fn end_agrees(values: [List<u8>], row: Row) -> Bool {
+  opaque
+
+  every value in values { has_units(value, row.depth.units) }
+}
+
+// A step of 0 says that the depths needn't be regular, so nothing disagrees with it.
+spec fn step_agrees(value: [u8], rows: [Row]) -> Bool {
+  has_units(value, 0) or every at in 1..rows.size {
+    has_units(value, rows[at].depth.units - rows[at - 1].depth.units)
+  }
+}
+
+spec fn steps_agree(values: [List<u8>], rows: [Row]) -> Bool {
+  opaque
+
+  every value in values { step_agrees(value, rows) }
+}
+
+spec fn has_kind(findings: [Finding], kind: FindingKind) -> Bool {
+  any finding in findings { finding.kind == kind }
+}
+
+// The start, the stop and the step are each reported exactly when they disagree with the rows.
+pub spec fn reports_range(findings: [Finding], header: Header, rows: [Row]) -> Bool {
+  rows.size > 0
+    and has_kind(findings, :start_differs) != end_agrees(values_for(header, "STRT"), rows[0])
+    and has_kind(findings, :stop_differs)
+      != end_agrees(values_for(header, "STOP"), rows[rows.size - 1])
+    and has_kind(findings, :step_differs) != steps_agree(values_for(header, "STEP"), rows)
+}
+
 // The rows are in the file's order, since that's what the header describes.
 pub fn check_range(header: Header, rows: [Row]) -> List<Finding> {
   require rows.size > 0
+  claim reports_range(result, header, rows)
 
   [
     check_end(:start_differs, declared_values(header, "STRT"), rows[0]),
@@ -53,58 +93,70 @@ pub fn check_range(header: Header, rows: [Row]) -> List<Finding> {
   ].filter_map(finding => finding)
 }
 
-// An item that's missing counts as a blank one, which agrees with no depth.
-fn declared_values(header: Header, name: Str) -> List<Text> {
+fn declared_values(header: Header, name: Str) -> List<List<u8>> {
+  claim result == values_for(header, name)
+
   items = header.declarations().filter(item => item.is_named(name))
-  if items.is_empty() { [""] } else { items.map(item => item.value.utf8_lossy()) }
+  if items.is_empty() { [[]] } else { items.map(item => item.value) }
 }
 
-fn check_end(kind: FindingKind, values: [Text], row: Row) -> Finding? {
-  claim (result is none) == every value in values { parse_units(value) == row.depth.units }
-
-  declared = try values.first_where(value => parse_units(value) != row.depth.units)
-  Finding { kind, line: row.line, declared, actual: row.depth.text }
-}
-
-// A step of 0 says that the depths needn't be regular, so nothing disagrees with it.
-spec fn step_agrees(step: i128?, rows: [Row]) -> Bool {
-  step == 0 or every at in 1..rows.size {
-    step is some(units) and rows[at].depth.units - rows[at - 1].depth.units == units
+fn units_in(value: [u8]) -> i128? {
+  claim if result is some(units) { has_units(value, units) }
+  claim every units: i128 {
+    if has_units(value, units) { result == units }
   }
+
+  prove if number.number_in(value) is not none { is_utf8(value) } by {
+    number.has_number_shape(value)
+  }
+
+  parse_units(try value.utf8())
 }
 
-fn check_steps(values: [Text], rows: [Row]) -> Finding? {
-  claim (result is none) == every value in values { step_agrees(parse_units(value), rows) }
+fn check_end(kind: FindingKind, values: [List<u8>], row: Row) -> Finding? {
+  claim (result is none) == end_agrees(values, row)
+  claim if result is some(finding) { finding.kind == kind }
+
+  declared = try values.first_where(value => units_in(value) != row.depth.units)
+  Finding { kind, line: row.line, declared: declared.utf8_lossy(), actual: row.depth.text }
+}
+
+fn check_steps(values: [List<u8>], rows: [Row]) -> Finding? {
+  claim (result is none) == steps_agree(values, rows)
+  claim if result is some(finding) { finding.kind is :step_differs }
 
   // A header that repeats its step many times mustn't cost a pass over the rows for each.
   var agreed: i128? = 0
   for declared in values {
-    invariant step_agrees(agreed, rows)
+    invariant agreed == 0 or first_other_step(agreed, rows) is none
 
-    step = parse_units(declared)
+    step = units_in(declared)
     if step == 0 or step == agreed { continue }
-    if check_step(declared, rows) is some(finding) { return finding }
+    if first_other_step(step, rows) is some(at) {
+      return Finding {
+        kind: :step_differs,
+        line: rows[at].line,
+        declared: declared.utf8_lossy(),
+        actual: format_units(distance_to(rows, at)),
+      }
+    }
+
     agreed = step
   }
 
   none
 }
 
-fn check_step(declared: Str, rows: [Row]) -> Finding? {
-  claim (result is none) == step_agrees(parse_units(declared), rows)
+// Returns the index of the first row that isn't this far below the one before it.
+fn first_other_step(step: i128?, rows: [Row]) -> Size? {
+  claim if result is some(at) {
+    1 <= at < rows.size and step != distance_to(rows, at)
+  } else {
+    every at in 1..rows.size { step == distance_to(rows, at) }
+  }
 
-  step = parse_units(declared)
-  if step == 0 { return none }
   for at in 1..rows.size {
-    actual = distance_to(rows, at)
-    if step != actual {
-      return Finding {
-        kind: :step_differs,
-        line: rows[at].line,
-        declared,
-        actual: format_units(actual),
-      }
-    }
+    if step != distance_to(rows, at) { return at }
   }
 
   none
