@@ -109,8 +109,6 @@ pub fn format_units(units: i128) -> Text {
   whole = digits.first_bytes(digits.size - places)
   fraction = digits.last_bytes(places).trim_end_chars("0")
   proof padded_digits(units, digits)
-  prove whole == digits.bytes[..digits.size - places]
-  prove fraction == digits.bytes[digits.size - places..].trim_end_chars("0")
   proof point_keeps_value(units < 0, digits, whole, fraction)
   if fraction.is_empty() { "{sign}{whole}" } else { "{sign}{whole}.{fraction}" }
 }

@@ -3,7 +3,6 @@
 
 import ./depth { format_units, has_units, parse_units }
 import ./header { Header }
-import ./number
 import ./rows { Row, distance_to }
 
 pub type FindingKind =
@@ -104,10 +103,6 @@ fn units_in(value: [u8]) -> i128? {
   claim if result is some(units) { has_units(value, units) }
   claim every units: i128 {
     if has_units(value, units) { result == units }
-  }
-
-  prove if number.number_in(value) is not none { is_utf8(value) } by {
-    number.has_number_shape(value)
   }
 
   parse_units(try value.utf8())

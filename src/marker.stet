@@ -31,6 +31,7 @@ fn Marker.new(text: Str) -> Marker {
 
 // The marker that nearly every file declares.
 pub fn Marker.customary() -> Marker {
+  // This text is a number.
   proof number.plain_text_reads_back(true, "999", "25")
   prove number.plain_text(true, "999", "25") == "-999.25"
   Marker("-999.25")
@@ -87,9 +88,7 @@ pub fn find(items: [Item]) -> Marker? {
   claim if succeeds { is_declared_by(result, items) }
 
   var found: Marker? = none
-  for at, each_item in items {
-    invariant is_declared_by(found, items[..at])
-
+  for each_item in items {
     if not is_declaration(each_item) { continue }
     marker = declared_by(each_item) else continue
     if found is none { found = marker }
@@ -128,10 +127,6 @@ const word_bytes = ascii_set_where(byte => byte.is_letter() or byte is '*' | '/'
 fn declared_by(null: Item) -> Marker? {
   claim if succeeds and number_in(null.value) is not none {
     result is some(marker) and marker.text == null.value
-  }
-
-  prove if number_in(null.value) is not none { is_utf8(null.value) } by {
-    number.has_number_shape(null.value)
   }
 
   // Either number in `NULL.-9999 0` could be the marker.

@@ -46,7 +46,6 @@ pub proof fn number_is_one_piece(word: [u8]) {
   require number_in(word) is not none
   claim pieces_of(word, 0, 1) == [word]
 
-  number.has_number_shape(word)
   is_one_piece(word, 1)
 }
 

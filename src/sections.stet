@@ -138,7 +138,6 @@ fn sort(lines: [Line]) -> Sections {
   var sections = Sections {}, kind = Kind.other, seen = List<Kind>()
   for at, line in lines {
     invariant has_rows_of(sections, lines[..at])
-    invariant sections.has_tidy_lines()
     invariant seen.has(:rows) == (sections.rows_title is not none)
     invariant (kind is :rows) == (sections.rows_title is not none and sections.after_rows.size == 0)
 

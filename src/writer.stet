@@ -208,8 +208,7 @@ fn disowned_item(each_item: Item) -> List<u8> {
 
   line = line_of(each_item)
   if not may_declare_step(line) { return line }
-  renamed = line_of(Item { ..each_item, mnemonic: concat([disowned_prefix, each_item.mnemonic]) })
-  renamed
+  line_of(Item { ..each_item, mnemonic: concat([disowned_prefix, each_item.mnemonic]) })
 }
 
 const digits = ascii_set("0123456789")
@@ -279,8 +278,6 @@ fn write_row(edit out: List<u8>, row: Row, marker: Marker, widths: [Size]) {
   write_right(edit out, row.depth.text, widths[0])
   proof one_more_value(indent, [], padding(row.depth.text, widths[0]), row.depth.text, out[start..])
   for at, reading in row.readings {
-    invariant out.starts_with(old out) and is_row_line(out[start..], values[..at + 1])
-
     spec before = out[start..]
     text = reading else marker.text
     write_right(edit out, text, widths[at + 1])

@@ -3,8 +3,6 @@ part of depth
 proof fn zeros_only_grow(start: Int, fewer: Int, zeros: Int) {
   require fewer <= zeros
   claim if fits_i128(start * pow10(zeros)) { fits_i128(start * pow10(fewer)) }
-
-  pow10_grows(fewer, zeros)
 }
 
 proof fn units_of_reduced(reduced: Reduced, text: [u8], units: Int) {
@@ -22,9 +20,7 @@ proof fn units_of_reduced(reduced: Reduced, text: [u8], units: Int) {
   if reduced.digits.size > 0 and number.are_equal(exact, counted) {
     number.has_highest_exponent(exact, counted)
     if exact.exponent + places >= max_i128_digits {
-      prove pow10(max_i128_digits) > 1 << 127 by { unfold pow10(max_i128_digits) 40 }
       zeros_only_grow(exact.mantissa, max_i128_digits, exact.exponent + places)
-      prove false
     }
   }
 }
@@ -34,8 +30,6 @@ proof fn padded_digits(units: Int, digits: [u8]) {
   claim are_digits(digits) and digits.size > places and signed(units < 0, digits) == units
 
   plain = decimal(max(units, -units))
-  decimal_back(max(units, -units))
-  prove are_digits(plain)
   number.leading_zeros(digits, digits.size - plain.size)
 }
 
@@ -46,7 +40,6 @@ proof fn point_keeps_value(is_negative: Bool, digits: [u8], whole: [u8], fractio
   claim has_units(number.plain_text(is_negative, whole, fraction), signed(is_negative, digits))
 
   kept = whole.size + fraction.size
-  prove digits[..kept] == whole + fraction
   number.trailing_zeros(digits, kept)
   number.plain_text_reads_back(is_negative, whole, fraction)
   number.move_zeros(signed(is_negative, whole + fraction), -places, places - fraction.size)

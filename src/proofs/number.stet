@@ -1,3 +1,6 @@
+// Shows that zeros at either end of a number's digits can be dropped, and that what's left is
+// unique.
+
 part of number
 
 pub proof fn trailing_zeros(digits: [u8], end: Int) {
@@ -78,7 +81,6 @@ proof fn trimming_keeps_value(text: [u8]) {
   prove digits == all.trim_chars("0")
   trailing_zeros(all, end)
   leading_zeros(all[..end], start)
-  prove signed(parts.is_negative, all) == signed(parts.is_negative, digits) * pow10(all.size - end)
   move_zeros(
     signed(parts.is_negative, digits),
     parts.exponent - parts.fraction.size,
@@ -96,10 +98,6 @@ pub proof fn ends_without_zero(number: Reduced) {
 pub proof fn has_highest_exponent(a: Number, b: Number) {
   require a.mantissa % 10 != 0, are_equal(a, b)
   claim b.exponent <= a.exponent and b.mantissa == a.mantissa * pow10(a.exponent - b.exponent)
-
-  if b.exponent > a.exponent {
-    prove a.mantissa == 10 * (b.mantissa * pow10(b.exponent - a.exponent - 1))
-  }
 }
 
 // Two texts have the same value exactly when they reduce to the same number.
@@ -115,16 +113,12 @@ pub proof fn compare_reduced(a: Reduced, a_text: [u8], b: Reduced, b_text: [u8])
   substitute(a_value, x, b_value)
   substitute(b_value, y, x)
   prove are_equal(a_value, b_value) == are_equal(x, y)
-  ends_without_zero(a)
-  ends_without_zero(b)
   if are_equal(x, y) {
-    prove are_equal(y, x)
+    // Neither has a higher exponent than the other, so they have the same mantissa.
     if a.digits.size > 0 { has_highest_exponent(x, y) }
     if b.digits.size > 0 { has_highest_exponent(y, x) }
-    prove x.mantissa == y.mantissa
     one_decimal(a.digits)
     one_decimal(b.digits)
-    prove a == b
   }
 }
 
@@ -138,13 +132,6 @@ pub proof fn plain_text_reads_back(is_negative: Bool, whole: [u8], fraction: [u8
   require whole.size > 0, are_digits(whole), are_digits(fraction)
   claim number_in(plain_text(is_negative, whole, fraction))
     == Number { mantissa: signed(is_negative, whole + fraction), exponent: -fraction.size }
-
-  text = plain_text(is_negative, whole, fraction)
-  start = if is_negative { 1 } else { 0 }
-  point = start + whole.size
-  prove text.skip(start, digit_set) == point
-  if fraction.size > 0 { prove text.skip(point + 1, digit_set) == text.size }
-  prove parts_of(text) == Parts { is_negative, whole, fraction, exponent: 0 }
 }
 
 // A number has no spaces, and a minus sign only at its start or after its E.
@@ -154,6 +141,4 @@ pub proof fn has_number_shape(text: [u8]) {
   claim every at in 1..text.size {
     if text[at] == '-' { text[at - 1] is 'e' | 'E' }
   }
-
-  prove parts_of(text) is not none
 }

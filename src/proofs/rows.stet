@@ -9,6 +9,5 @@ proof fn rows_have_all_words(rows: [Row], whole_rows: [Record], marker: Marker) 
   last = rows.size - 1
   if last >= 0 {
     rows_have_all_words(rows[..last], whole_rows[..last], marker)
-    prove cells_of(rows[last]) == as_cells(whole_rows[last].words, marker)
   }
 }

@@ -32,6 +32,4 @@ pub proof fn title_divides(file: [u8], above: [List<u8>], title: [u8], below: [L
     every line in below { not is_title(line) }
   claim lines_below_title(file) == below and data_lines(file) == below
   claim lines_above_title(file) == above
-
-  prove (above + [title] + below).find_where(line => is_data_title(line)) == above.size
 }

@@ -1,3 +1,6 @@
+// Shows that the written bytes, split into lines and words as a reader would, give back the rows
+// and the header's lines.
+
 part of writer
 
 spec fn is_value_byte(byte: u8) -> Bool {
@@ -15,8 +18,6 @@ spec fn is_value(text: [u8]) -> Bool {
 proof fn number_or_word_is_value(text: [u8]) {
   require number_in(text) is not none or is_word(text)
   claim is_value(text) and is_one_line(text)
-
-  if number_in(text) is not none { number.has_number_shape(text) }
 }
 
 proof fn row_has_values(row: Row, curve_count: Int, marker: Marker) {
@@ -31,8 +32,6 @@ proof fn range_is_one_line(grid: Grid) {
   claim every row in grid.rows { is_one_line(row.depth.text) } by {
     number_or_word_is_value(row.depth.text)
   }
-
-  number_or_word_is_value(grid.marker.text)
 }
 
 // The line has these words, with spaces before each and nothing after the last.
@@ -49,43 +48,6 @@ proof fn one_more_value(line: [u8], values: [List<u8>], spaces: [u8], value: [u8
   require is_row_line(line, values), is_value(value), longer == line + spaces + value
   require spaces.size > 0, every byte in spaces { byte == ' ' }
   claim is_row_line(longer, values + [value])
-
-  words_join(line, spaces + value)
-  spaces_are_skipped(spaces, value)
-  prove value.word_start(0) == 0 and value.word_end(1) == value.size
-  prove value.word_list() == [value]
-}
-
-proof fn spaces_are_skipped(spaces: [u8], rest: [u8]) {
-  require every byte in spaces { byte.is_space() }
-  claim (spaces + rest).word_list() == rest.word_list()
-
-  all = spaces + rest
-  start = rest.word_start(0)
-  prove all.word_start(0) == spaces.size + start
-  if start < rest.size {
-    end = rest.word_end(start + 1)
-    prove all.word_end(spaces.size + start + 1) == spaces.size + end
-    prove all[spaces.size + end..] == rest[end..]
-  }
-}
-
-proof fn words_join(first: [u8], rest: [u8]) {
-  require rest.size > 0, rest[0].is_space()
-  claim (first + rest).word_list() == first.word_list() + rest.word_list()
-  decreases first.size
-
-  all = first + rest
-  start = first.word_start(0)
-  if start == first.size {
-    spaces_are_skipped(first, rest)
-  } else {
-    end = first.word_end(start + 1)
-    prove all.word_start(0) == start
-    prove all.word_end(start + 1) == end
-    prove all[end..] == first[end..] + rest
-    words_join(first[end..], rest)
-  }
 }
 
 proof fn row_line_reads_back(line: [u8], values: [List<u8>]) {
@@ -94,10 +56,8 @@ proof fn row_line_reads_back(line: [u8], values: [List<u8>]) {
   claim line.trim().size > 0 and line.trim()[0] is not '#' | '~'
   claim values_in(line.trim()) == values
 
-  start = line.size - line.trim().size
-  prove line.trim() == line[start..]
-  spaces_are_skipped(line[..start], line[start..])
   prove line.trim().word_list() == values
+
   records.words_are_values(line.trim())
 }
 
@@ -110,14 +70,11 @@ proof fn joined_lines_read_back(lines: [List<u8>], last: [u8]) {
   claim lines_in(joined(lines) + last) == kept(lines + [last])
   decreases lines.size
 
-  if lines.size == 0 {
-    sections.first_line(last, last.size)
-  } else {
+  if lines.size > 0 {
     rest = joined(lines[1..]) + last
     prove joined(lines) + last == lines[0] + line_end + rest
     line_reads_back(lines[0], rest)
     joined_lines_read_back(lines[1..], last)
-    prove lines + [last] == [lines[0]] + (lines[1..] + [last])
   }
 }
 
@@ -128,7 +85,6 @@ proof fn line_reads_back(line: [u8], rest: [u8]) {
   all = line + line_end + rest
   sections.first_line(all, line.size)
   sections.first_line(all[line.size + 1..], 0)
-  prove all[..line.size] == line and all[line.size + 1..][1..] == rest
 }
 
 proof fn file_reads_back(lines: [List<u8>]) {
@@ -179,15 +135,6 @@ proof fn first_letter_hides_step(line: [u8]) {
 
 proof fn trimming_shows_no_step(line: [u8]) {
   claim if is_about_step(line.trim()) { is_about_step(line) }
-
-  text = line.trim()
-  if not is_about_step(text) { return }
-  start = line.word_start(0)
-  prove text == line[start..start + text.size]
-  prove every at in start + text.size..line.size { line[at].is_space() }
-  letter = text.find_where(byte => byte.is_letter()) else return
-  prove line.find_where(byte => byte.is_letter()) == start + letter
-  prove first_word(line) == first_word(text)
 }
 
 proof fn header_reads_back(head: [List<u8>], declared: [List<u8>], curves: [List<u8>]) {
