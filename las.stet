@@ -54,6 +54,7 @@ export fn read(file: [u8]) -> Log fails Problem {
   declared = header.parse(parts)
   declared_marker = marker.find(declared.declarations())
   null = declared_marker else Marker.customary()
+  marker.check_remarks(parts.other + parts.custom, null)
 
   strays.check(parts, declared, null)
   in_file_order = rows.parse(parts.rows, declared.curves.size, declared.is_wrapped(), null)

@@ -165,7 +165,7 @@ test "a header line means the same in the clean file, however it's punctuated" (
     each((line, Text("GR."), Text()), (Text(), "G{line}", Text()), (Text(), Text("GR."), line))
   file = "~V\nVERS. {each("1.2", "2.0")} :\n~W\nSTRT. 1 :\nSTOP. 1 :\n{well}\n~C\nDEPT. :\n{curve}\n~P\n{parameter}\n~A\n1 7"
   log = read(file) catch problem {
-    expect problem.reason is :unreadable_marker and line.contains("NULL")
+    expect problem.reason is :unreadable_marker | :doubtful_marker and line.contains("NULL")
     return
   }
 
@@ -236,12 +236,23 @@ test "the marker is found in each of the usual ways to punctuate its line" {
 fn expect_found_or_refused(line: Str, marker: Str) {
   for head in heads {
     log = read(file_declaring(head, line, marker)) catch problem {
-      expect problem.reason is :unreadable_marker
+      expect problem.reason is :unreadable_marker | :doubtful_marker
       continue
     }
 
     expect has_one_gap(log) and has_one_gap(read(log.write()))
   }
+}
+
+test "a marker that a title has left among the remarks isn't overlooked" {
+  head = each("", "~O", "~W\n~", "~W\nNULL. -999.25 :\n~Log_Parameter")
+  line = each("NULL. -9999 : NULL VALUE", "NULL.-9999", "null = -9999")
+  expect read(file_declaring(head, line, "-9999")) fails Problem { reason: :doubtful_marker, .. }
+}
+
+test "a remark may repeat the marker, or talk about nulls" {
+  line = each("NULL. -9999.0 :", "Null values: 12", "Null from 100 to 200 m")
+  expect has_one_gap(read(file_declaring("~W\nNULL. -9999 :\n~O", line, "-9999")))
 }
 
 test "in LAS 1.2, a marker that follows its description isn't overlooked" {

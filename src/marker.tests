@@ -31,9 +31,9 @@ test marker_in {
   "NULL. : Gaps are -9999"             => "unreadable_marker"
   "NULL -9999 no data."                => "unreadable_marker"
   "NULL.-9999 0 :"                     => "unreadable_marker"
-  ".NULL -9999"                        => "unreadable_marker"
-  "(NULL)-999.75"                      => "unreadable_marker"
-  "NULL. -1 :\nNULL2. -9999 :"         => "unreadable_marker"
+  ".NULL -9999"                        => "doubtful_marker"
+  "(NULL)-999.75"                      => "doubtful_marker"
+  "NULL. -1 :\nNULL2. -9999 :"         => "doubtful_marker"
   "NULL. 1e99999999999999999999 :"     => "unreadable_marker"
   "NULL. not given :"                  => "unreadable_marker"
   "NULL. -999.25 :\nNULL. -9999 :"     => "conflicting_markers"

@@ -25,6 +25,7 @@ pub type Reason =
   | undeclared_marker
   | no_rows
   | stray_row
+  | doubtful_marker
 
 pub Problem is Shown {
   fn text(self) -> Text {
@@ -50,5 +51,6 @@ fn explain(reason: Reason) -> Text {
     :undeclared_marker => "-999.25 may be a gap or a measurement, since no NULL is declared"
     :no_rows => "no ~A section has any rows"
     :stray_row => "these numbers may be a row, but a ~ has put them outside the data"
+    :doubtful_marker => "a misplaced or misnamed NULL may declare another missing-value marker"
   }
 }
