@@ -3,6 +3,8 @@
 ## Open questions
 - **Two rows at one depth.** The spec asks for increasing depth, and also that every reading stays with its depth. Both rows are kept, in the file's order, the repeat is reported, and the step is written as 0. So a written depth can equal the one before it. Should such a file be refused instead?
 - **No declared marker.** If a file has no NULL and holds -999.25, it's refused, since that could be a gap or a measurement. Otherwise it's read with no gaps, that's reported, and the clean file declares -999.25.
+- **Numbers in a section after ~A.** They can't be told from rows that a stray ~ has cut off, so the file is refused, even if they're really a table of tops. Should some titles be trusted?
+- **A step outside ~W.** A STEP in ~V or ~P is taken for the log's step, so it's checked, and left out of the clean file. Other lines that begin with that word are renamed. If the archive uses STEP for a tool's setting, should it be kept?
 - **Which versions.** The spec names none. LAS 1.2 and 2.0 are read, and 2.0 is written. LAS 3.0 is refused.
 
 ## Rules that must always hold

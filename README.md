@@ -42,21 +42,34 @@ A file of 105 MB, with 10 million readings, is read and written in about 3 secon
 
 ## What's proved
 
-- Joining wrapped lines into rows loses, repeats and moves no value, and every row has one value for each curve.
-- A row's depth and readings are the very text of its values. It has a gap exactly where a value matches the marker, and no curve has a reading that matches it.
-- Sorting moves whole rows and loses none, and a log's depths never decrease. Each sample of a curve has one row's depth and that row's reading, and the curve's gaps cover just the samples that have no reading.
-- The start and stop that are given to the writer are the first and last depths. The step is other than 0 only if every pair of neighboring depths has it, and a step that they all have is always given.
-- The checks of the start, stop and step find a disagreement exactly when there is one. A declared step of 0 disagrees with nothing.
-- No file makes the library panic.
+These hold for every file that `las_read` accepts. The claims are in las.stet. They use definitions of their own for a file's lines (src/sections.stet), a line's values (src/records.stet) and a number's exact value (src/number.stet).
+
+Reading
+- The log's rows hold every value between the ~A title and the next title, and nothing else, spelled as in the file. Taken in the file's order, each row is the next depth and one value for each curve. In an unwrapped file, each row is one line.
+- No line of numbers below the ~A title is left out of the rows. Comment lines don't count.
+- A row has a gap exactly where its value is the marker. For a number, that means exactly the marker's value, in any spelling.
+- If the header that was read has a NULL item in ~V, ~W or ~P whose value is a number, the marker has that value, and no curve has a reading with it.
+- Depths are ordered and subtracted by their exact values. Sorting moves whole rows and loses none, and a log's depths never decrease.
+- Each sample of a curve has one row's depth and that row's reading, and the curve's gaps cover just the samples that have no reading.
+- The start, the stop and the step each get a finding exactly when a declared one disagrees with the depths, or none is declared. A step of 0 disagrees with nothing, and nor does any step if there's only one row.
+
+Writing
+- The range starts and stops at the first and last depths. Its step is the exact distance between every pair of neighboring depths, or 0 if they don't all have the same one.
+- Below its ~A title, the clean file has one line for each row, in increasing depth, with just that row's depth and readings, and the marker for each gap.
+- The clean header has STRT, STOP and STEP lines for that range, and a NULL line for that marker. No other line in it that has a digit begins with the word STEP, apart from a curve's or a title.
+
+And for any file at all, the library doesn't panic. Running out of memory isn't covered.
 
 ## What's only tested
 
-Those proofs rely on these jobs, which are only tested:
+The proofs stop at these jobs:
 
-- Splitting the file into sections, header fields and values, and passing each stage's result to the next.
-- Finding the marker, and telling whether a value matches it.
-- Turning a depth's text into a number, and the step back into text.
-- Noticing a damaged wrapped row, accepting a good file, and the findings about units, order and repeats.
-- Laying out the clean file, and the C interface.
+- Sorting the header's lines into sections, and cutting them into fields. So the proofs take it as given how many curves there are, whether the file is wrapped, and what NULL, STRT, STOP and STEP say.
+- Finding a marker that's a word or isn't in NULL's value, and refusing a file whose marker is in doubt or undeclared.
+- Noticing a damaged wrapped row whose values still add up, or a row that's joined to a title.
+- Accepting a good file. It's only proved that good rows, one to a line in an unwrapped file, aren't themselves refused.
+- Keeping rows at one depth in the file's order, what a finding or a problem says, and the findings about units, order, repeats and a missing NULL.
+- The rest of the clean header, including the curves' names and order, the depths' unit, and which section each line is in.
+- The C interface, and `las_nearest_float`.
 
-The tests include generated header lines and damaged files. They also run 1,000 made-up logs through the C loader and compare the output with Python's exact fractions, and one log of 100,000 rows. No file from a real archive was at hand, and no other LAS reader.
+The tests draw header lines, NULL and STEP lines in odd punctuation, and rows with titles, remarks and comments among them, and they damage files. They also run 1,000 made-up logs through the C loader and compare the output with Python's exact fractions, and one log of 100,000 rows. No file from a real archive was at hand, and no other LAS reader.
