@@ -388,3 +388,8 @@ test "a step that stands where its unit would isn't written as the depths' unit"
   expect clean_header("~W\nSTEP.0.5 :") == clean_header("")
   expect clean_header("~W\nSTEP..1IN 5 :").contains("STEP ..1IN 0 :")
 }
+
+test "a marker that the file's end has cut short isn't a measurement" {
+  whole = file_with(null_line, "1 5/2 -999.25")
+  expect read(whole.trim_suffix("5\n")) fails Problem { line: 11, .. }
+}
