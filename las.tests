@@ -393,3 +393,31 @@ test "a marker that the file's end has cut short isn't a measurement" {
   whole = file_with(null_line, "1 5/2 -999.25")
   expect read(whole.trim_suffix("5\n")) fails Problem { line: 11, .. }
 }
+
+type Zeros = Int where 0 <= it <= 3
+type Places = Int where 0 <= it <= 12
+
+test "wherever a file is cut off, a gap never becomes a measurement" (
+  leading: Zeros,
+  trailing: Zeros,
+  places: Places,
+) {
+  (sign, digits, scale) = each(("-", "99925", -2), ("", "9999", 0), ("", "1", 30), ("", "1005", -1))
+  padded = "0".repeat(leading) + digits + "0".repeat(trailing)
+  point = max(padded.size - places, 0)
+  exponent = scale - trailing + padded.size - point
+  plain = "{sign}{padded[..point]}.{padded[point..]}"
+  gap = if exponent == 0 { plain } else { "{plain}E{exponent}" }
+
+  (wrap, space) = each(("NO", " "), ("YES", "\n"))
+  head = "~V\nWRAP. {wrap} :\n~W\nNULL. {sign}{digits}e{scale} :\n~C\nDEPT.M :\nGR.API :\n~A\n"
+  data = "1{space}{gap}\r\n2{space}{gap}\r\n"
+  expect shown(try read(head + data).curve(0)) == "1=_ 2=_"
+
+  for end in 0..data.size {
+    for padding in ["", "\u{0}\u{0}", "\u{1A}"] {
+      log = read("{head}{data[..end]}{padding}") catch _ { continue }
+      expect (try log.curve(0)).samples.all(sample => sample.reading is none)
+    }
+  }
+}
