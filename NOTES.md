@@ -3,6 +3,7 @@
 ## Open questions
 - **Two rows at one depth.** The spec asks for increasing depth, and also that every reading stays with its depth. Both rows are kept, in the file's order, the repeat is reported, and the step is written as 0. So a written depth can equal the one before it. Should such a file be refused instead?
 - **No declared marker.** If a file has no NULL and holds -999.25, it's refused, since that could be a gap or a measurement. Otherwise it's read with no gaps, that's reported, and the clean file declares -999.25.
+- **A last line with no line end.** It's taken as whole, unless its last reading may be part of the marker. So a file that's cut inside 123.45 gives 12, and only the finding about STOP may show it. Should every such file be refused, or reported?
 - **Numbers in a section after ~A.** They can't be told from rows that a stray ~ has cut off, so the file is refused, even if they're really a table of tops. Should some titles be trusted?
 - **A step outside ~W.** A STEP in ~V or ~P is taken for the log's step, so it's checked, and left out of the clean file. Other lines that begin with that word are renamed. If the archive uses STEP for a tool's setting, should it be kept?
 - **Which versions.** The spec names none. LAS 1.2 and 2.0 are read, and 2.0 is written. LAS 3.0 is refused.
@@ -43,7 +44,7 @@ Rows
 - Numbers that touch, as in `12.5-999.25`, are taken apart if the second has a point.
 - A wrapped row ends at the end of a line. If the first depth is alone on its line, every depth has to be.
 - A wrapped file whose depths both rise and fall is refused, unless each row is one line, or a lone depth followed by a line of several readings.
-- A file that's cut off inside its last number can't be told from a whole one. Only the finding about STOP may show it.
+- A file with no space or line end after its last reading is refused if that reading has the marker's sign and begins like it, as -99 and -9.99 do for -999.25.
 
 Findings
 - STRT, STOP and STEP are compared exactly with the rows in the file's own order, so a log that runs upward should declare a negative step. One that's missing or isn't a number is reported too. The step isn't checked if there's only one row.

@@ -63,6 +63,10 @@ export fn read(file: [u8]) -> Log fails Problem {
     fail Problem { line: row.line, reason: :undeclared_marker }
   }
 
+  if parts.rows.last() is some(line) and sections.stops_in(file, line) {
+    rows.check_unfinished(in_file_order[in_file_order.size - 1], null)
+  }
+
   var found = findings.check_range(declared, in_file_order)
   spec file_rows = in_file_order
   grid = Grid(in_file_order, declared.curves.size, null)

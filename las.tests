@@ -391,7 +391,14 @@ test "a step that stands where its unit would isn't written as the depths' unit"
 
 test "a marker that the file's end has cut short isn't a measurement" {
   whole = file_with(null_line, "1 5/2 -999.25")
-  expect read(whole.trim_suffix("5\n")) fails Problem { line: 11, .. }
+  expect read(whole.trim_suffix("5\n")) fails Problem { line: 11, column: 2, reason: :cut_marker }
+}
+
+test "a last reading needs no line end, unless it begins like the marker" {
+  expect shown(try read(file_with(null_line, "1 -99")).curve(0)) == "1=-99"
+
+  reading = each("99", "0.0", "-98", "-9.0", "-9E1", "-999.26", "-999.251")
+  expect shown(try read(file_with(null_line, "1 {reading}").trim()).curve(0)) == "1={reading}"
 }
 
 type Zeros = Int where 0 <= it <= 3

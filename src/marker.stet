@@ -1,5 +1,6 @@
 // The missing-value marker, which a file's NULL item declares.
 
+import decimal
 import ./item { Item }
 import ./number { Reduced, is_number, is_reduction_of, max_scale, number_in, spells }
 import ./problem { Problem }
@@ -57,6 +58,20 @@ pub fn Marker.matches(self, word: Str) -> Bool {
   other = number.reduce(word) else return false
   proof number.compare_reduced(other, word, value, @text)
   other == value
+}
+
+// Whether this number may be what's left of the marker, in any spelling, once its end is cut off.
+// So -99, -9.99 and -9.9925E+0 may all have been -999.25.
+pub fn Marker.may_begin_with(self, word: Str) -> Bool {
+  value = @value else return false
+  written = decimal.split(word) else return false
+  if written.is_negative != value.is_negative { return false }
+
+  // Once its exponent has begun, a number has all of its other digits.
+  left = written.digits()
+  has_exponent = word.has('e') or word.has('E')
+  value.digits == left.trim_chars("0")
+    or not has_exponent and value.digits.starts_with(left.trim_start_chars("0"))
 }
 
 // Each NULL item whose value is a number has this marker's value.

@@ -26,6 +26,7 @@ pub type Reason =
   | no_rows
   | stray_row
   | doubtful_marker
+  | cut_marker
 
 pub Problem is Shown {
   fn text(self) -> Text {
@@ -52,5 +53,6 @@ fn explain(reason: Reason) -> Text {
     :no_rows => "no ~A section has any rows"
     :stray_row => "these numbers may be a row, but a ~ has put them outside the data"
     :doubtful_marker => "a misplaced or misnamed NULL may declare another missing-value marker"
+    :cut_marker => "the file has no last line end, and may be cut off inside a missing-value marker"
   }
 }

@@ -140,6 +140,14 @@ fn problem_at(record: Record, word: Size, reason: Reason) -> Problem {
   Problem { line: record.line, column: word + 1, reason }
 }
 
+// Many whole files have no line end after their last row. So one is only refused if its last
+// reading could be part of the marker.
+pub fn check_unfinished(row: Row, marker: Marker) {
+  if row.readings.last() is some(some(text)) and marker.may_begin_with(text) {
+    fail Problem { line: row.line, column: row.readings.size + 1, reason: :cut_marker }
+  }
+}
+
 // Returns how much deeper the row at this index is than the one before it.
 pub fn distance_to(rows: [Row], at: Size) -> i128 {
   require 1 <= at < rows.size

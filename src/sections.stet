@@ -176,6 +176,13 @@ const line_ends = ascii_set("\r\n")
 // DOS ends a file with Ctrl-Z, and a tape fills its last block with zeros.
 const end_padding = ascii_set_where(byte => byte == 0 or byte == 0x1A or byte.is_space())
 
+const end_marks = ascii_set_where(byte => byte == 0 or byte == 0x1A)
+
+// Whether the file stops at this line's last character, with no space or line end after it.
+pub fn stops_in(file: [u8], line: Line) -> Bool {
+  file.trim_end_chars(end_marks).ends_with(line.text)
+}
+
 pub spec fn content_of(file: [u8]) -> [u8] {
   (if file.starts_with(byte_order_mark) { file[3..] } else { file }).trim_end_chars(end_padding)
 }

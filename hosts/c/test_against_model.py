@@ -67,6 +67,14 @@ def read_clean(file):
     return items, [[Fraction(word) for word in line.split()] for line in data.splitlines()[1:]]
 
 
+def could_go_on_to(word, number):
+    """Whether more digits and an exponent could make this word the number."""
+    digits = "".join(map(str, number.as_tuple().digits))
+    endings = [""] if "E" in word else [digits[at:] for at in range(len(digits) + 1)]
+    longer = [Decimal(word + ending) for ending in endings]
+    return any(value.scaleb(number.adjusted() - value.adjusted()) == number for value in longer)
+
+
 def steps_between(depths):
     return {after - before for before, after in zip(depths, depths[1:])}
 
@@ -84,6 +92,13 @@ class MadeUpLogs(unittest.TestCase):
             "NULL": null,
         }
         file = make_file(rng, declared, rows)
+
+        # The file has no last line end, which leaves a reading that begins like the marker in doubt.
+        if rows[-1][-1] != null and could_go_on_to(file.split()[-1].decode(), null):
+            run = load("/dev/stdin", file=file)
+            self.assertEqual((run.returncode, run.stdout), (1, b""))
+            self.assertIn(b"may be cut off inside a missing-value marker", run.stderr)
+            file += b"\n"
 
         run = load("/dev/stdin", file=file)
         self.assertEqual(run.returncode, 0, run.stderr)
