@@ -428,3 +428,9 @@ test "wherever a file is cut off, a gap never becomes a measurement" (
     }
   }
 }
+
+test "a marker among the remarks isn't overlooked when it follows the word VALUE" {
+  line = each("NULL VALUE: -9999", "NULL VALUE = -9999", "NULL. NULL VALUE: -9999")
+  file = file_declaring("~W\n{null_line}\n~O", line, "-9999")
+  expect read(file) fails Problem { reason: :doubtful_marker, .. }
+}
