@@ -234,7 +234,7 @@ test "the marker is found in each of the usual ways to punctuate its line" {
 
 // The marker's line is refused only as a line, and never through a row that it failed to match.
 fn expect_found_or_refused(line: Str, marker: Str) {
-  for head in heads {
+  for head in heads + ["", "~O", "~W\n{null_line}\n~Log_Parameter"] {
     log = read(file_declaring(head, line, marker)) catch problem {
       expect problem.reason is :unreadable_marker | :doubtful_marker
       continue
