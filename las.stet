@@ -11,6 +11,7 @@ import ./src/marker { Marker }
 import ./src/number
 import ./src/problem { Problem }
 import ./src/records
+import ./src/remarks
 import ./src/rows { Row, are_rows_of }
 import ./src/sections { data_lines, lines_below_title }
 import ./src/strays { is_line_of_values }
@@ -54,11 +55,11 @@ export fn read(file: [u8]) -> Log fails Problem {
   declared = header.parse(parts)
   declared_marker = marker.find(declared.declarations())
   null = declared_marker else Marker.customary()
-  marker.check_remarks(parts.other + parts.custom, null)
 
   strays.check(parts, declared, null)
   in_file_order = rows.parse(parts.rows, declared.curves.size, declared.is_wrapped(), null)
   if in_file_order.is_empty() { fail Problem { line: none, reason: :no_rows } }
+  remarks.check(parts.other + parts.custom, null, in_file_order)
   if declared_marker is none and in_file_order.first_where(row => row.has_gap()) is some(row) {
     fail Problem { line: row.line, reason: :undeclared_marker }
   }

@@ -251,7 +251,7 @@ test "a marker that a title has left among the remarks isn't overlooked" {
 }
 
 test "a remark may repeat the marker, or talk about nulls" {
-  line = each("NULL. -9999.0 :", "Null values: 12", "Null from 100 to 200 m")
+  line = each("NULL. -9999.0 :", "Null values: 12", "Null from 100 to 200 m", "Null from 75 to 80")
   expect has_one_gap(read(file_declaring("~W\nNULL. -9999 :\n~O", line, "-9999")))
 }
 
@@ -430,7 +430,12 @@ test "wherever a file is cut off, a gap never becomes a measurement" (
 }
 
 test "a marker among the remarks isn't overlooked when it follows the word VALUE" {
-  line = each("NULL VALUE: -9999", "NULL VALUE = -9999", "NULL. NULL VALUE: -9999")
+  line = each(
+    "NULL VALUE: -9999",
+    "NULL VALUE = -9999",
+    "NULL. NULL VALUE: -9999",
+    "Null values are -999.25 and -.9999E+04.",
+  )
   file = file_declaring("~W\n{null_line}\n~O", line, "-9999")
   expect read(file) fails Problem { reason: :doubtful_marker, .. }
 }

@@ -4,7 +4,6 @@ import decimal
 import ./item { Item }
 import ./number { Reduced, is_number, is_reduction_of, max_scale, number_in, spells }
 import ./problem { Problem }
-import ./sections { Line }
 
 // `value` is none if the marker is a word, such as NaN.
 pub type Marker { pub readonly text: Text, value: Reduced? }
@@ -121,20 +120,7 @@ pub fn find(items: [Item]) -> Marker? {
   found
 }
 
-// A lost or a stray title can leave the NULL item among the remarks. Those declare nothing, so the
-// file is refused if one gives another number than the marker.
-pub fn check_remarks(lines: [Line], marker: Marker) {
-  for line in lines {
-    null = item.parse(line.text)
-    if not is_declaration(null) { continue }
-    field = if null.value.is_empty() { null.unit[..] } else { null.value[..] }
-    if field.utf8() is some(text) and is_number(text) and not marker.matches(text) {
-      fail Problem { line: line.number, reason: :doubtful_marker }
-    }
-  }
-}
-
-fn is_declaration(null: Item) -> Bool { null.is_named("NULL") or null.is_named("NULL VALUE") }
+pub fn is_declaration(null: Item) -> Bool { null.is_named("NULL") or null.is_named("NULL VALUE") }
 
 // A line such as `"NULL" -9999` or `NULL_GR. -9999` can't be trusted to give the marker. But if it
 // were ignored, the number in it might be handed out as a measurement.

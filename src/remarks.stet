@@ -1,0 +1,67 @@
+// Looks for a marker among the remarks, where a lost or a stray title can leave the NULL item.
+// Remarks declare nothing, so the file is refused if one gives another number than the marker.
+
+import ./item
+import ./marker { Marker, is_declaration }
+import ./number { Reduced, is_number }
+import ./problem { Problem }
+import ./rows { Row }
+import ./sections { Line }
+
+pub fn check(lines: [Line], marker: Marker, rows: [Row]) {
+  // A looser remark may mean something else, as `Null values: 12` does. So its number is only in
+  // doubt if it's also a reading.
+  var line_by_number = Map<Reduced, Int>()
+  for line in lines {
+    if declares_another(line.text, marker) {
+      fail Problem { line: line.number, reason: :doubtful_marker }
+    }
+
+    if mentioned_marker(line.text, marker) is some(value) { line_by_number[value] = line.number }
+  }
+
+  if line_by_number.is_empty() { return }
+  for row in rows {
+    for reading in row.readings {
+      text = reading else continue
+      value = number.reduce(text) else continue
+      if line_by_number.get(value) is some(line) { fail Problem { line, reason: :doubtful_marker } }
+    }
+  }
+}
+
+fn declares_another(line: [u8], marker: Marker) -> Bool {
+  null = item.parse(line)
+  field = if null.value.is_empty() { null.unit[..] } else { null.value[..] }
+  is_declaration(null)
+    and field.utf8() is some(text)
+    and is_number(text)
+    and not marker.matches(text)
+}
+
+// If the line begins with the word NULL, and has one number besides the marker, returns that.
+fn mentioned_marker(line: [u8], marker: Marker) -> Reduced? {
+  if not item.begins_with_word(line, "NULL") { return none }
+  runs = line.split_where(byte => not byte.is_digit() and not number_marks.has(byte))
+  others = runs.filter_map(run => number_within(run)).filter(text => not marker.matches(text))
+  [only] = others else return none
+  number.reduce(only)
+}
+
+const digits = ascii_set("0123456789")
+const number_marks = ascii_set("+-.eE")
+
+// Drops the marks that aren't the number's own, as in the E.-9999. of `NULL VALUE.-9999.`
+fn number_within(run: [u8]) -> Text? {
+  text = run.trim_end_chars(number_marks)
+  start = try text.find_in(digits)
+  lead = if text[..start].ends_with("-.") {
+    "-."
+  } else if text[..start].ends_with("-") {
+    "-"
+  } else {
+    ""
+  }
+
+  lead + text[start..].utf8_lossy()
+}
