@@ -25,6 +25,7 @@ test marker_in {
   "NULL. NaN : Not a number"           => "NaN"
   "NULL. -999.25 :\nNULL. -999.2500 :" => "-999.25"
   "NULL. : NULL VALUE"                 => "undeclared"
+  "NULL VALUE :"                       => "undeclared"
   "STEP.M 0.5 :"                       => "undeclared"
   "NULL. -999,25 :"                    => "unreadable_marker"
   "NULL. -999.25 -9999 :"              => "unreadable_marker"
