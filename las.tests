@@ -439,3 +439,14 @@ test "a marker among the remarks isn't overlooked when it follows the word VALUE
   file = file_declaring("~W\n{null_line}\n~O", line, "-9999")
   expect read(file) fails Problem { reason: :doubtful_marker, .. }
 }
+
+test "a NULL line that's left blank declares nothing, however it's punctuated" (marks: Marks) {
+  // A unit or a slash could be a marker that's a word.
+  rest = spelled(marks.filter(mark => mark is not :unit | :slash))
+  for head in heads {
+    expect read(file_declaring(head, "NULL{rest}", "-999.25")) fails Problem {
+      reason: :undeclared_marker | :unreadable_marker,
+      ..,
+    }
+  }
+}
