@@ -154,7 +154,8 @@ fn declared_by(null: Item) -> Marker? {
     if field.find_in(digits) is not none { fail Problem { line: none, reason: :unreadable_marker } }
   }
 
-  if null.value.is_empty() { return none }
+  // With no dot, the second word of a blank `NULL VALUE :` stands where the value would.
+  if null.value.is_empty() or null.value.equals_no_case_ascii("VALUE") { return none }
   word = null.value.span(word_bytes).as_str()
   if word.size < null.value.size { fail Problem { line: none, reason: :unreadable_marker } }
   Marker(word)
