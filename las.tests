@@ -327,6 +327,8 @@ test outcome {
   "~A/1 5/~ 6"                           => "stray_row at 6"
   "~A 1 5/2 6"                           => "stray_row at 4"
   "~A DEPT GR 1 5/2 6"                   => "stray_row at 4"
+  "~ASCII1 5/2 6"                        => "stray_row at 4"
+  "~A/1 5/~Other2 6"                     => "stray_row at 6"
 
   // Remarks may follow the rows, and a table of numbers may come before them.
   "~A Run 1/1 5/~O/12 edits/~T/ARAB 1 2" => "1=5"
