@@ -452,3 +452,26 @@ test "a NULL line that's left blank declares nothing, however it's punctuated" (
     }
   }
 }
+
+test "a title that has lost its line end never hides the row after it" (marks: Marks, depth: i16) {
+  // The last is "Well" in Windows-1256, which isn't UTF-8.
+  arabic: List<u8> = [0xC8, 0xC6, 0xD1]
+  for name in [
+    copy "".bytes,
+    copy "SCII".bytes,
+    copy " DEPT GR".bytes,
+    copy " Run 1".bytes,
+    arabic,
+  ] {
+    for row in ["{depth} 7", "{depth}. 7", "{depth}.5-999.25", "{depth}E+00 7"] {
+      for above in ["~A", "~A\n0 7\n~O", "~A\n0 7\n~Tops"] {
+        head = "~W\n{null_line}\n~C\nDEPT.M :\nGR.API :\n{above}"
+        below = if above == "~A" { "\n0 7\n" } else { "\n" }
+        expect read(concat([head, name, spelled(marks), row, below])) fails Problem {
+          reason: :stray_row,
+          ..,
+        }
+      }
+    }
+  }
+}
