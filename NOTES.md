@@ -21,7 +21,7 @@
 Lines and sections
 - A line ends with LF, CR LF or CR. A byte order mark, and Ctrl-Z or zeros at the end, are ignored.
 - A section is named by its first letter, in either case, and sections may come in any order. A second ~V, ~W, ~C or ~A is refused, as is a file with no curves or no rows.
-- A line of nothing but numbers or markers in a section after ~A gets the file refused, since a stray ~ may have cut it off from the rows. So does a title, from ~A on, that ends with a whole row of them, unless they're the curves' names. A line that begins with # is a comment, even among the rows.
+- A line of nothing but numbers or markers in a section after ~A gets the file refused, since a stray ~ may have cut it off from the rows. So does a title, from ~A on, that ends with a whole row of them, even one whose depth touches the word before, unless they're the curves' names. A line that begins with # is a comment, even among the rows.
 - A file with no VERS is read as 2.0, and one with no WRAP as unwrapped.
 - Header text is passed on as bytes, in whatever encoding it has.
 

@@ -338,6 +338,9 @@ test outcome {
 test "a title may list curves whose names are numbers" {
   log = read("~C\n0.M :\n1 2. :\n~A\n1 5")
   expect shown(try read(log.write()).curve(0)) == "1=5"
+
+  odd = read(concat(["~C\n", [0xB5], "1.M :\n2. :\n~A\n1 5"]))
+  expect shown(try read(odd.write()).curve(0)) == "1=5"
 }
 
 // The lines that a reader could take for a step: they begin with that word, and have a digit.

@@ -42,17 +42,23 @@ fn is_all_values(line: Line, marker: Marker) -> Bool {
   not words.is_empty() and words.all(word => is_value(word, marker))
 }
 
-// A lost line end joins a row to a title. But a title may list the curves, even if their names are
-// numbers.
+// A lost line end joins a row to a title, whose last word the depth may then touch. But a title may
+// list the curves, even if their names are numbers.
 fn ends_with_row(title: Line, header: Header, marker: Marker) -> Bool {
-  words = words_of(title)
+  text = title.text.utf8_lossy()
+  words = words_of(Line { ..title, text: text.bytes })
   last = words.last_items(header.curves.size + 1)
-  if last.size <= header.curves.size or not last.all(word => is_value(word, marker)) {
-    return false
-  }
+  if last.size <= header.curves.size { return false }
 
-  names = ([header.depth] + header.curves).flat_map(curve => curve.mnemonic.words().list())
-  last.map(word => word.bytes) != names.last_items(last.size)
+  has_depth = is_value(last[0], marker) or ends_with_number(last[0])
+  if not has_depth or not last[1..].all(word => is_value(word, marker)) { return false }
+
+  names = ([header.depth] + header.curves).map(curve => curve.mnemonic.utf8_lossy()).join(" ")
+  last != names.words().list().last_items(last.size)
+}
+
+fn ends_with_number(word: Str) -> Bool {
+  word.trim_suffix(".").bytes.last() is some(byte) and byte.is_digit()
 }
 
 // A line that isn't UTF-8 can't be a row, so it's given no words.
