@@ -478,3 +478,9 @@ test "a title that has lost its line end never hides the row after it" (marks: M
     }
   }
 }
+
+test "a range's unit counts outside the well section too" {
+  range = "~P\nSTRT.FT 1 :\nSTOP.FT 1 :\nSTEP.FT 0 :\n{null_line}"
+  expect findings_in(file_with(range, "1 7")) == "the range is in FT, but the depths are in M"
+  expect clean_header(range).contains("DEPT .FT")
+}
