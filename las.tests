@@ -484,3 +484,44 @@ test "a range's unit counts outside the well section too" {
   expect findings_in(file_with(range, "1 7")) == "the range is in FT, but the depths are in M"
   expect clean_header(range).contains("DEPT .FT")
 }
+
+table RangeName | spelling: Str {
+  start         | "STRT"
+  stop          | "STOP"
+  step          | "step"
+}
+
+table Unit | spelling: Str {
+  blank    | ""
+  metres   | "M"
+  feet     | "FT"
+}
+
+data RangeLine { name: RangeName, unit: Unit }
+
+fn range_section(title: Str, lines: [RangeLine]) -> Text {
+  "{title}\n" + lines.map(line => "{line.name.spelling}.{line.unit.spelling} 1 :\n").join("")
+}
+
+test "the depths get a declared unit, and any other is reported, wherever it's declared" (
+  version: List<RangeLine>,
+  well: List<RangeLine>,
+  parameters: List<RangeLine>,
+  own: Unit,
+) {
+  head = range_section("~V", version) + range_section("~W", well) + range_section("~P", parameters)
+  log = read("{head}~C\nDEPT.{own.spelling} :\n~A\n1")
+  all = [own] + (well + version + parameters).map(line => line.unit)
+  units = all.filter(unit => unit is not :blank)
+
+  written = read(log.write()).header().depth.unit
+  if units.is_empty() {
+    expect written.is_empty()
+  } else {
+    expect units.any(unit => written == unit.spelling.bytes)
+  }
+
+  expect own is :blank or written == own.spelling.bytes
+  expect log.findings().any(finding => finding.kind is :unit_differs)
+    == (units.has(:metres) and units.has(:feet))
+}
