@@ -49,12 +49,12 @@ Rows
 Findings
 - STRT, STOP and STEP are compared exactly with the rows in the file's own order, so a log that runs upward should declare a negative step. One that's missing or isn't a number is reported too. The step isn't checked if there's only one row.
 - Each of them in ~W, ~V or ~P is checked, and the first of each name that disagrees is reported.
-- A range in another unit than the depth curve's is reported, and nothing is converted.
+- Any of them in another unit than the depth curve's is reported, and nothing is converted.
 
 The clean file
 - It's unwrapped, with CR LF. Depths and readings keep their spelling, even an exponent, and each gap is written as the declared marker.
 - The step is 0 for a single row, and for depths that were rounded unevenly, such as 0.15, 0.30, 0.46.
-- STRT, STOP, STEP and NULL come first in ~W, with standard descriptions. The range has the depth curve's unit. If that curve has none, it gets the declared range's.
+- STRT, STOP, STEP and NULL come first in ~W, with standard descriptions. The range has the depth curve's unit. If that curve has none, it gets the first that a declared start, stop or step has, in ~W if there is one.
 - Other items, ~O and unknown sections are kept, and text before the first section goes in ~O. Comment lines and DLM are dropped, and so are STRT, STOP and STEP in ~V or ~P.
 - Any other header line that begins with the word STEP and has a digit, such as `STEP SIZE.M 0.5 :` or a step in ~O, gets `ORIG_` in front. Curves and titles keep their names.
 - A colon in a description becomes a semicolon, since other readers end the value at a line's last colon.

@@ -1,8 +1,15 @@
 import ./src/grid { Gap }
+import ./src/item { Item }
 
 // A file with one curve. A slash separates its rows.
 fn file_with(well: Str, data: Str) -> Text {
   "~V\nVERS. 2.0 :\nWRAP. NO :\n~W\n{well}\n~C\nDEPT.M :\nGR.API :\n~A\n{data.replace("/", "\n")}\n"
+}
+
+fn Header.well_item(self, name: Str) -> read Item? {
+  from self
+
+  @well.first_where(item => item.is_named(name))
 }
 
 const null_line = "NULL. -999.25 :"
@@ -377,7 +384,8 @@ fn clean_header(head: Str) -> Text {
 
 test "a range that's declared outside the well section isn't written" {
   section = each("~V", "~P")
-  expect clean_header("{section}\nSTRT.M 7 :\nSTOP.M 9 :\nSTEP.M 1 :") == clean_header("")
+  expect clean_header("{section}\nSTRT.M 7 :\nSTOP.M 9 :\nSTEP.M 1 :")
+    == clean_header("~W\nSTRT.M :")
 }
 
 test "another line about a step is kept under another name, but a curve keeps its own" {

@@ -159,18 +159,10 @@ fn first_other_step(step: i128?, rows: [Row]) -> Size? {
 
 fn check_unit(header: Header) -> Finding? {
   actual = header.depth_unit()
-  for name in ["STRT", "STOP", "STEP"] {
-    unit = header.well_item(name)?.unit else continue
-    if not unit.is_empty() and usual_spelling(unit) != usual_spelling(actual) {
-      return Finding {
-        kind: :unit_differs,
-        declared: unit.utf8_lossy(),
-        actual: actual.utf8_lossy(),
-      }
-    }
-  }
-
-  none
+  usual = usual_spelling(actual)
+  units = header.range_units()
+  other = try units.first_where(unit => usual_spelling(unit) != usual)
+  Finding { kind: :unit_differs, declared: other.utf8_lossy(), actual: actual.utf8_lossy() }
 }
 
 fn usual_spelling(unit: [u8]) -> Text {

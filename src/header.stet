@@ -64,22 +64,22 @@ pub fn Header.declarations(self) -> List<Item> {
   @well + @version + @parameters
 }
 
-pub fn Header.well_item(self, name: Str) -> read Item? {
-  from self
+// The units that the declared starts, stops and steps have, with those in ~W first.
+pub fn Header.range_units(self) -> List<List<u8>> {
+  claim if @is_tidy() {
+    every unit in result { is_one_line(unit) }
+  }
 
-  @well.first_where(item => item.is_named(name))
+  range = @declarations().filter(each_item => item.is_range_name(each_item.mnemonic))
+  range.map(each_item => each_item.unit).filter(unit => is_unit(unit))
 }
 
 // If the depth curve has no unit, it's the first that the declared range gives.
-pub fn Header.depth_unit(self) -> [u8] {
+pub fn Header.depth_unit(self) -> List<u8> {
   claim if @is_tidy() { is_one_line(result) }
 
   if not @depth.unit.is_empty() { return @depth.unit }
-  for name in ["STRT", "STOP", "STEP"] {
-    if @well_item(name) is some(item) and is_unit(item.unit) { return item.unit }
-  }
-
-  []
+  @range_units().first() else []
 }
 
 // In `STEP.0.5`, the value stands where the unit would.

@@ -26,6 +26,10 @@ fn is_control(mnemonic: [u8]) -> Bool {
   control_names.any(name => mnemonic.equals_no_case_ascii(name))
 }
 
+pub fn is_range_name(mnemonic: [u8]) -> Bool {
+  ["STRT", "STOP", "STEP"].any(name => mnemonic.equals_no_case_ascii(name))
+}
+
 pub fn parse(line: [u8]) -> Item {
   claim if is_item_line(line) { result.is_tidy() }
 
