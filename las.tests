@@ -533,3 +533,10 @@ test "the depths get a declared unit, and any other is reported, wherever it's d
   expect log.findings().any(finding => finding.kind is :unit_differs)
     == (units.has(:metres) and units.has(:feet))
 }
+
+test "a range whose numbers touch their dots or units is still read" {
+  unit = each("", "M")
+  well = "STRT.{unit}1.0 :\nSTOP.{unit}3.0 :\nSTEP.{unit}1.0 :\n{null_line}"
+  expect findings_in(file_with(well, "1 7/2 7/3 7")) == ""
+  expect clean_header("~W\nSTEP.M0.5 :").contains("STEP .M 0 :")
+}
