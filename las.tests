@@ -540,3 +540,21 @@ test "a range whose numbers touch their dots or units is still read" {
   expect findings_in(file_with(well, "1 7/2 7/3 7")) == ""
   expect clean_header("~W\nSTEP.M0.5 :").contains("STEP .M 0 :")
 }
+
+test "a declared range is checked by its value, however it's spaced" (start: i16, is_true: Bool) {
+  (first, last) = ("{start}.25", "{Int(start) + if start < 0 { -2 } else { 2 }}.25")
+  step = if start < 0 { "-2" } else { "2" }
+  exponent = if is_true { each("", "E+00") } else { each("1", "E1") }
+  for unit in ["", "M", "ft"] {
+    for space in ["", " ", "\t"] {
+      for end in ["", ":", " : Since 1986"] {
+        items = [("STRT", first), ("STOP", last), ("STEP", step + ".0")]
+        well = items.map(((name, value)) => "{name}.{unit}{space}{value}{exponent}{end}\n").join("")
+        log = read("~W\n{well}{null_line}\n~C\nDEPT. :\n~A\n{first}\n{last}")
+        kinds = log.findings().map(finding => finding.kind.name).join(" ")
+        expect kinds == if is_true { "" } else { "start_differs stop_differs step_differs" }
+        expect read(log.write()).header().depth.unit == unit.bytes
+      }
+    }
+  }
+}
