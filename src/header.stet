@@ -82,7 +82,7 @@ pub fn Header.depth_unit(self) -> List<u8> {
   @range_units().first() else []
 }
 
-// In `STEP.0.5`, the value stands where the unit would.
+// In `STEP.0.5 M`, the value stands where the unit would.
 fn is_unit(field: [u8]) -> Bool { not field.is_empty() and not is_number(field.utf8_lossy()) }
 
 // A file that gives no version is read as LAS 2.0. Version 3 lays out its data in other ways.

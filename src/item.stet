@@ -1,6 +1,7 @@
 // One line of a header, which LAS lays out as `MNEMONIC.UNIT  VALUE : DESCRIPTION`. Real files
 // leave out the dot or the colon, and put more of both in the text around them.
 
+import ./number { is_number }
 import ./sections { is_item_line, is_one_line }
 
 // The fields are the file's own bytes, in whatever encoding it has.
@@ -33,7 +34,7 @@ pub fn is_range_name(mnemonic: [u8]) -> Bool {
 pub fn parse(line: [u8]) -> Item {
   claim if is_item_line(line) { result.is_tidy() }
 
-  parse_dotless_control(line) else parse_as(line, :free_value)
+  parse_dotless_control(line) else with_number_out_of_unit(parse_as(line, :free_value))
 }
 
 pub fn parse_curve(line: [u8]) -> Item { parse_as(line, :plain_value) }
@@ -42,7 +43,7 @@ pub fn parse_curve(line: [u8]) -> Item { parse_as(line, :plain_value) }
 pub fn parse_old_well(line: [u8]) -> Item {
   claim if is_item_line(line) { result.is_tidy() }
 
-  parse_dotless_control(line) else parse_as(line, :value_after_colon)
+  parse_dotless_control(line) else with_number_out_of_unit(parse_as(line, :value_after_colon))
 }
 
 const letters = ascii_set_where(byte => byte.is_letter())
@@ -60,6 +61,16 @@ fn parse_dotless_control(line: [u8]) -> Item? {
   if between.is_empty() and is_digit_at(value, 0) { return none }
   if between.trim().is_empty() and value.starts_with(".") { return none }
   parse_fields(name, concat([" ", value]), :plain_value)
+}
+
+// In `STRT.M1670.0` or `STEP.0.5`, no space ends the unit.
+fn with_number_out_of_unit(item: Item) -> Item {
+  claim if item.is_tidy() { result.is_tidy() }
+
+  if not is_range_name(item.mnemonic) or not item.value.is_empty() { return item }
+  end = item.unit.skip(0, letters)
+  if not is_number(item.unit[end..].utf8_lossy()) { return item }
+  Item { ..item, unit: item.unit[..end], value: item.unit[end..] }
 }
 
 pub fn starts_with_number(text: [u8]) -> Bool {

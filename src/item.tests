@@ -33,6 +33,9 @@ test fields {
   "STEP2.M 0.5 :"                     => "STEP2|M|0.5|"
   "WELL: AIN DAR No. 12"              => "WELL||AIN DAR No. 12|"
   "WELL : AIN DAR 12 : NAME"          => "WELL||AIN DAR 12|NAME"
+  "STRT.M-100.5 :"                    => "STRT|M|-100.5|"
+  "STRT..1IN :"                       => "STRT|.1IN||"
+  "VOL.M3 :"                          => "VOL|M3||"
   "REMARKS"                           => "REMARKS|||"
 }
 
