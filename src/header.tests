@@ -15,6 +15,8 @@ fn is_wrapped(line: Str) -> Bool { header_of("~V\n{line}\n~C\nDEPT.M :").is_wrap
 test is_wrapped {
   "WRAP. YES : Several lines" => true
   "wrap.yes:"                 => true
+  "WRAP: YES"                 => true
+  "WRAP=YES"                  => true
   "WRAP. NO : One line"       => false
   ""                          => false
 }
