@@ -558,3 +558,18 @@ test "a declared range is checked by its value, however it's spaced" (start: i16
     }
   }
 }
+
+test "a wrapped file is read in each of the usual ways to punctuate its WRAP line" {
+  name = each("WRAP", "wrap ")
+  dot = each(".", ". ", " ", "\t", ":", ": ", "=", " = ", ", ", ";")
+  for end in ["", ":", " : Several lines", " : No. of lines: 2"] {
+    rest = "{end}\n~W\n{null_line}\n~C\nDEPT.M :\nGR.API :\n~A\n1\n5\n2\n6\n"
+    for word in ["YES", "yes", "Y"] {
+      log = read("~V\n{name}{dot}{word}{rest}")
+      expect shown(try log.curve(0)) == "1=5 2=6"
+      expect log.write() == read(file_with(null_line, "1 5/2 6")).write()
+    }
+
+    expect read("~V\n{name}{dot}NO{rest}") fails Problem { reason: :wrong_row_size, .. }
+  }
+}
