@@ -27,7 +27,7 @@ Lines and sections
 
 Header lines
 - The mnemonic ends at the first dot, or with no dot, after the first word.
-- After VERS, WRAP, STRT, STOP, STEP or NULL, a number may follow a space, `:`, `=`, `,` or `;` in place of the dot, or just its own sign, as in `NULL-999.25`.
+- After VERS, WRAP, STRT, STOP, STEP or NULL, a number may follow a space, `:`, `=`, `,` or `;` in place of the dot, or just its own sign, as in `NULL-999.25`. So may WRAP's YES or NO.
 - The number of a STRT, STOP or STEP may touch its dot, or a unit of letters, as in `STRT.M1670.0`.
 - A value ends at the last colon that follows a space, or else at the last that isn't in a time such as 12:30. For a curve, and for VERS, WRAP, STRT, STOP, STEP and NULL, it ends at the first colon outside the unit.
 - In LAS 1.2, the other well items have their value after the first colon.

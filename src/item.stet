@@ -49,13 +49,14 @@ pub fn parse_old_well(line: [u8]) -> Item {
 const letters = ascii_set_where(byte => byte.is_letter())
 const dot_substitutes = ascii_set(" \t:=,;")
 
-// In `NULL=-999.25` or `STEP 1 metre.`, the number follows the name with no dot between them. The
-// line's first dot comes later, and would make the number part of the mnemonic.
+// In `NULL=-999.25` or `WRAP=YES`, the value follows the name with no dot between them. The line's
+// first dot comes later if at all, and would make the value part of the mnemonic.
 fn parse_dotless_control(line: [u8]) -> Item? {
   name = line[..line.skip(0, letters)]
   start = line.skip(name.size, dot_substitutes)
   (between, value) = (line[name.size..start], line[start..])
-  if not is_control(name) or not starts_with_number(value) { return none }
+  is_setting = starts_with_number(value) or name.equals_no_case_ascii("WRAP") and is_answer(value)
+  if not is_control(name) or not is_setting { return none }
 
   // NULL2 is another name, and `NULL .9999` has its dot.
   if between.is_empty() and is_digit_at(value, 0) { return none }
@@ -71,6 +72,11 @@ fn with_number_out_of_unit(item: Item) -> Item {
   end = item.unit.skip(0, letters)
   if not is_number(item.unit[end..].utf8_lossy()) { return item }
   Item { ..item, unit: item.unit[..end], value: item.unit[end..] }
+}
+
+fn is_answer(text: [u8]) -> Bool {
+  word = text[..text.skip(0, letters)]
+  ["YES", "Y", "NO", "N"].any(answer => word.equals_no_case_ascii(answer))
 }
 
 pub fn starts_with_number(text: [u8]) -> Bool {
