@@ -46,6 +46,8 @@ test curve_fields {
   "RES.OHM.M : Ratio 1:2"            => "RES|OHM.M||Ratio 1:2"
   "DEPT..1IN :"                      => "DEPT|.1IN||"
   "TIME.HH:MM : Time"                => "TIME|HH:MM||Time"
+  "DEPT:1.FT : Depth"                => "DEPT:1|FT||Depth"
+  "GR:RUN2 .API : Gamma"             => "GR:RUN2|API||Gamma"
   "STEP-1.M :"                       => "STEP-1|M||"
   "GR: Gamma ray."                   => "GR|||Gamma ray."
 }
