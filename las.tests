@@ -573,3 +573,30 @@ test "a wrapped file is read in each of the usual ways to punctuate its WRAP lin
     expect read("~V\n{name}{dot}NO{rest}") fails Problem { reason: :wrong_row_size, .. }
   }
 }
+
+table NameMark | spelling: Str {
+  letter       | "R"
+  digit        | "2"
+  colon        | ":"
+  dash         | "-"
+  underscore   | "_"
+  open         | "["
+  close        | "]"
+  slash        | "/"
+}
+
+test "a curve keeps its name and its unit, whatever marks the name has" (marks: List<NameMark>) {
+  name = "G" + marks.map(mark => Text(mark.spelling)).join("")
+  unit = each("", "FT", "OHM.M", ".1IN", "1/S")
+  for space in ["", "  "] {
+    for end in [":", " : Run 1.", " 07 310 : Ratio 1:2"] {
+      line = "{name}{space}.{unit}{end}"
+      log = read("~C\n{line}\n{line}\n~A\n1 5")
+      for header in [log.header(), read(log.write()).header()] {
+        for curve in [header.depth] + header.curves {
+          expect curve.mnemonic == name.bytes and curve.unit == unit.bytes
+        }
+      }
+    }
+  }
+}
