@@ -26,7 +26,7 @@ Lines and sections
 - Header text is passed on as bytes, in whatever encoding it has.
 
 Header lines
-- The mnemonic ends at the first dot, or with no dot, after the first word.
+- The mnemonic ends at the first dot. If there's none, or a colon comes before it, it ends after the first word or at that colon. But a curve's may have a colon, as in `GR:2.API : Gamma ray`, if it's one word and another colon follows the dot.
 - After VERS, WRAP, STRT, STOP, STEP or NULL, a number may follow a space, `:`, `=`, `,` or `;` in place of the dot, or just its own sign, as in `NULL-999.25`. So may WRAP's YES or NO.
 - The number of a STRT, STOP or STEP may touch its dot, or a unit of letters, as in `STRT.M1670.0`.
 - A value ends at the last colon that follows a space, or else at the last that isn't in a time such as 12:30. For a curve, and for VERS, WRAP, STRT, STOP, STEP and NULL, it ends at the first colon outside the unit.

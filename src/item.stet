@@ -37,7 +37,19 @@ pub fn parse(line: [u8]) -> Item {
   parse_dotless_control(line) else with_number_out_of_unit(parse_as(line, :free_value))
 }
 
-pub fn parse_curve(line: [u8]) -> Item { parse_as(line, :plain_value) }
+// Programs number their copies of a curve, as in `GR:2.API : Gamma ray`. That colon doesn't begin
+// the description, since it's inside one word and another follows the dot.
+pub fn parse_curve(line: [u8]) -> Item {
+  claim if is_item_line(line) { result.is_tidy() }
+
+  (before, after) = line.cut('.')
+  name = before.trim()
+  if after is some(rest) and rest.has(':') and name.find_in(spaces) is none {
+    return parse_fields(name, rest, :plain_value)
+  }
+
+  parse_as(line, :plain_value)
+}
 
 // LAS 1.2 writes most of its well section as `COMP.  COMPANY: ANY OIL LTD.`
 pub fn parse_old_well(line: [u8]) -> Item {
