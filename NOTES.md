@@ -1,11 +1,16 @@
 # Notes
 
 ## Open questions
+- **Wrapped rows that lose a whole row's worth of values.** If the end of one row and the start of the next are lost, what's left still adds up, and the first depth gets some of the next one's readings. Only a finding about STEP may show it, and the clean file doesn't. Should a wrapped file be refused when its depths miss its declared step?
+- **-999.25 under another marker.** With `NULL. -9999`, or a placeholder such as `NULL. UNKNOWN`, -999.25 is a measurement, and nothing is reported. Should it be refused, as it is with no NULL?
 - **Two rows at one depth.** The spec asks for increasing depth, and also that every reading stays with its depth. Both rows are kept, in the file's order, the repeat is reported, and the step is written as 0. So a written depth can equal the one before it. Should such a file be refused instead?
-- **No declared marker.** If a file has no NULL and holds -999.25, it's refused, since that could be a gap or a measurement. Otherwise it's read with no gaps, that's reported, and the clean file declares -999.25.
+- **No declared marker.** If a file has no NULL and holds -999.25, it's refused, since that could be a gap or a measurement. Otherwise it's read with no gaps, that's reported, and the clean file declares -999.25. So -9999 is a measurement if its NULL line has another name, such as NULLVALUE, or is joined to the line before. Should a file with no NULL be refused?
 - **A last line with no line end.** It's taken as whole, unless its last reading may be part of the marker. So a file that's cut inside 123.45 gives 12, and only the finding about STOP may show it. Should every such file be refused, or reported?
+- **A row in a comment.** A row that's joined to a comment, as in `# DEPT GR 1000 45`, is dropped like one that was commented out. Only a finding about the range may show it. Should such a file be refused?
+- **A depth that equals the marker.** The file is refused, even a good one that passes through -999.25 below sea level. Should the depth be believed if it fits the step?
 - **Numbers in a section after ~A.** They can't be told from rows that a stray ~ has cut off, so the file is refused, even if they're really a table of tops. Should some titles be trusted?
-- **A step outside ~W.** A STEP in ~V or ~P is taken for the log's step, so it's checked, and left out of the clean file. Other lines that begin with that word are renamed. If the archive uses STEP for a tool's setting, should it be kept?
+- **A step outside ~W.** A STRT, STOP or STEP in ~V or ~P is taken for the log's, so it's checked, may give the depths their unit, and is left out of the clean file. Other lines that begin with the word STEP are renamed. If the archive uses those names for a tool's setting or a time, should they be kept?
+- **Colons that can be read two ways.** In LAS 1.2, `COMP. ARAMCO : COMPANY` has the value COMPANY, and `DATE. 13-DEC-86 12:30` has 30. Outside ~C, `BHT:1.DEGC 35 :` has the value `1.DEGC 35`, and `BS.MM 200:12 in` has `200:12 in`. The text is all kept, but in the wrong fields. Which of these does the archive have?
 - **Which versions.** The spec names none. LAS 1.2 and 2.0 are read, and 2.0 is written. LAS 3.0 is refused.
 
 ## Rules that must always hold
@@ -29,7 +34,7 @@ Header lines
 - The mnemonic ends at the first dot. If there's none, or a colon comes before it, it ends after the first word or at that colon. But a curve's may have a colon, as in `GR:2.API : Gamma ray`, if it's one word and another colon follows the dot.
 - After VERS, WRAP, STRT, STOP, STEP or NULL, a number may follow a space, `:`, `=`, `,` or `;` in place of the dot, or just its own sign, as in `NULL-999.25`. So may WRAP's YES or NO.
 - The number of a STRT, STOP or STEP may touch its dot, or a unit of letters, as in `STRT.M1670.0`.
-- A value ends at the last colon that follows a space, or else at the last that isn't in a time such as 12:30. For a curve, and for VERS, WRAP, STRT, STOP, STEP and NULL, it ends at the first colon outside the unit.
+- A value ends at the last colon that follows a space, or else at the last that isn't between a digit and two more, as in 12:30. For a curve, and for VERS, WRAP, STRT, STOP, STEP and NULL, it ends at the first colon outside the unit.
 - In LAS 1.2, the other well items have their value after the first colon.
 
 The marker
@@ -56,6 +61,6 @@ The clean file
 - It's unwrapped, with CR LF. Depths and readings keep their spelling, even an exponent, and each gap is written as the declared marker.
 - The step is 0 for a single row, and for depths that were rounded unevenly, such as 0.15, 0.30, 0.46.
 - STRT, STOP, STEP and NULL come first in ~W, with standard descriptions. The range has the depth curve's unit. If that curve has none, it gets the first that a declared start, stop or step has, in ~W if there is one.
-- Other items, ~O and unknown sections are kept, and text before the first section goes in ~O. Comment lines and DLM are dropped, and so are STRT, STOP and STEP in ~V or ~P.
+- Other items, ~O and unknown sections are kept, and text before the first section goes in ~O. Comment lines and a DLM in ~V are dropped, and so are STRT, STOP and STEP in ~V or ~P. A VERS or WRAP outside ~V is ignored, and kept like any other item.
 - Any other header line that begins with the word STEP and has a digit, such as `STEP SIZE.M 0.5 :` or a step in ~O, gets `ORIG_` in front. Curves and titles keep their names.
 - A colon in a description becomes a semicolon, since other readers end the value at a line's last colon.

@@ -2,7 +2,7 @@
 
 A library for C programs that reads a well log in LAS 1.2 or 2.0. It rebuilds wrapped rows, copes with awkward header punctuation, and checks the declared start, stop and step against the actual depths. It returns the curves with their gaps, and writes a clean LAS 2.0 file in increasing depth.
 
-Depths and readings stay the decimal text that the file has, so nothing is rounded. A header that disagrees with the depths gives a *finding*, and the file is still read. Anything that leaves a reading in doubt is a *problem*, and the file is refused. NOTES.md has the rules for odd files, and the open questions.
+Depths and readings stay the decimal text that the file has, so nothing is rounded. A header that disagrees with the depths gives a *finding*, and the file is still read. Damage that leaves a reading in doubt is a *problem*, and the file is refused. But some damage looks like a good file, such as a last reading that's cut short, or wrapped rows that have lost exactly one row's worth of values. NOTES.md lists those cases among its open questions, and has the rules for odd files.
 
 ## Build and try it
 
@@ -38,6 +38,8 @@ hosts/c/las_load.c is a whole loader to start from, and out/las.h describes each
 
 Strings have a size, and no zero byte at the end. Findings, curves and ranges point into the log, so keep it while you use them. The file's bytes can be freed as soon as `las_read` returns.
 
+`las_nearest_float` aborts the process if its text isn't UTF-8. Depths and readings always are, but a header's fields may not be, so check one before you pass it.
+
 A file of 105 MB, with 10 million readings, is read and written in about 3 seconds and 1.4 GB. Running out of memory aborts the process, unless you call the `las_try_` forms, which are in out/las_try.c and can take a limit. hosts/c/test_las.c shows how.
 
 ## What's proved
@@ -65,11 +67,11 @@ And for any file at all, the library doesn't panic. Running out of memory isn't 
 The proofs stop at these jobs:
 
 - Sorting the header's lines into sections, and cutting them into fields. So the proofs take it as given how many curves there are, whether the file is wrapped, and what NULL, STRT, STOP and STEP say.
-- Finding a marker that's a word or isn't in NULL's value, and refusing a file whose marker is in doubt or undeclared.
-- Noticing a damaged wrapped row whose values still add up, or a row that's joined to a title.
+- Finding a marker that's a word or isn't in NULL's value, and refusing a file whose marker is in doubt, undeclared or cut short.
+- Noticing a row that's joined to a title, and some of the damaged wrapped rows whose values still add up.
 - Accepting a good file. It's only proved that good rows, one to a line in an unwrapped file, aren't themselves refused.
 - Keeping rows at one depth in the file's order, what a finding or a problem says, and the findings about units, order, repeats and a missing NULL.
 - The rest of the clean header, including the curves' names and order, the depths' unit, and which section each line is in.
 - The C interface, and `las_nearest_float`.
 
-The tests draw header lines, NULL and STEP lines in odd punctuation, and rows with titles, remarks and comments among them, and they damage files. They also run 1,000 made-up logs through the C loader and compare the output with Python's exact fractions, and one log of 100,000 rows. No file from a real archive was at hand, and no other LAS reader.
+The tests draw header lines, NULL and STEP lines in odd punctuation, and rows with titles, remarks and comments among them, and they damage files and cut them short. They also run 1,000 made-up logs through the C loader and compare the output with Python's exact fractions, and one log of 100,000 rows. No file from a real archive was at hand, and no other LAS reader.
