@@ -600,3 +600,56 @@ test "a curve keeps its name and its unit, whatever marks the name has" (marks: 
     }
   }
 }
+
+// The header of a file with two curves, whose rows begin on line 14.
+data Head {
+  wrap: Text = "NO",
+  start: Text = "100.0",
+  stop: Text = "101.0",
+  step: Text = "0.5",
+  null: Text = "-999.25",
+}
+
+// A slash is a line end, and none is added after the last line.
+fn Head.file(self, data: Str) -> Text {
+  "~V\nVERS. 2.0 :\nWRAP. {@wrap} :\n"
+    + "~W\nSTRT.M {@start} :\nSTOP.M {@stop} :\nSTEP.M {@step} :\nNULL. {@null} :\n"
+    + "~C\nDEPT.M :\nGR.GAPI :\nRHOB.G/C3 :\n~A\n{data.replace("/", "\n")}"
+}
+
+// Where the file is refused, or else the kinds of its findings.
+fn verdict(file: Str) -> Text {
+  log = read(file) catch problem { return "{problem.reason.name} at {problem.line else 0}" }
+  log.findings().map(finding => finding.kind.name).join(" ")
+}
+
+// These have lost the lines `20 2.2` and `101.0`.
+const spliced_rows = "100.0/10 2.1/100.5/30 2.3/101.5/40 2.4/"
+
+test "a wrapped file that has lost the end of one row and the start of the next is refused" {
+  downward = Head { wrap: "YES", stop: "101.5" }
+  expect verdict(downward.file(spliced_rows)) == "lost_lines at 16"
+
+  upward = Head { wrap: "YES", start: "101.5", stop: "100.0", step: "-0.5" }
+  expect verdict(upward.file("101.5/30 2.3/100.5/20 2.2/100.0/10 2.1/")) == "lost_lines at 14"
+}
+
+test "a skip is read if STEP is 0 or simply wrong, or if each row is one line" {
+  (step, data, found) = each(
+    ("0", spliced_rows, ""),
+    ("0.1", spliced_rows, "step_differs"),
+    ("0.5", "100.0 10 2.1/100.5 30 2.3/101.5 40 2.4/", "step_differs"),
+  )
+  file = Head { wrap: "YES", stop: "101.5", step }.file(data)
+  expect verdict(file) == found
+  expect step_lines(read(file).write()) == ["STEP .M 0 : STEP"]
+}
+
+test "wrapped rows are read if they're at most one and a half steps apart" {
+  rounded = Head { wrap: "YES", stop: "100.46", step: "0.1524" }
+  expect verdict(rounded.file("100.00/10 2.1/100.15/20 2.2/100.30/30 2.3/100.46/40 2.4/"))
+    == "step_differs"
+
+  stretched = Head { wrap: "YES", stop: "101.25" }
+  expect verdict(stretched.file("100.0/10 2.1/100.5/20 2.2/101.25/30 2.3/")) == "step_differs"
+}
