@@ -653,3 +653,58 @@ test "wrapped rows are read if they're at most one and a half steps apart" {
   stretched = Head { wrap: "YES", stop: "101.25" }
   expect verdict(stretched.file("100.0/10 2.1/100.5/20 2.2/101.25/30 2.3/")) == "step_differs"
 }
+
+// Whether each sample of the log is one that the whole log has, in the same curve.
+fn Log.is_part_of(self, whole: Log) -> Bool {
+  for index in 0..@header.curves.size {
+    own = @curve(index) else panic("no curve")
+    all = whole.curve(index) else panic("no curve")
+    if not own.samples.all(sample => all.samples.has(sample)) { return false }
+  }
+
+  true
+}
+
+type LineWidth = Int where 1 <= it <= 3
+
+// How many values are on each line of a row.
+type Shape = List<LineWidth> where 1 <= it.size <= 4
+type Stride = i16 where it != 0
+
+const drawn_row_count = 6
+
+// Returns a true header, and the lines of evenly spaced rows in which no two readings are alike.
+fn drawn_log(shape: Shape, start: i16, stride: Stride) -> (Text, List<Text>) {
+  depths = List.filled_by(drawn_row_count, at => "{Int(start) + at * Int(stride)}e-1")
+  var lines = List<Text>()
+  for at, depth in depths {
+    var values = [depth] + List.filled_by(shape.sum() - 1, curve => "{curve}.{at}5")
+    for width in shape {
+      lines.push(values[..width].join(" ") + "\n")
+      values.remove_range(0, width)
+    }
+  }
+
+  head = "~V\nWRAP. {if shape.size > 1 { "YES" } else { "NO" }} :\n"
+    + "~W\nSTRT.M {depths[0]} :\nSTOP.M {depths[drawn_row_count - 1]} :\nSTEP.M {stride}e-1 :\n"
+    + "{null_line}\n~C\nDEPT.M :\n{"C.U :\n".repeat(shape.sum() - 1)}~A\n"
+  (head, lines)
+}
+
+test "whichever run of lines is lost, no reading is given at another's depth" (
+  shape: Shape,
+  start: i16,
+  stride: Stride,
+) {
+  (head, lines) = drawn_log(shape, start, stride)
+  whole = read(head + lines.join(""))
+  last_row = lines.size - shape.size
+  for first in 1..last_row {
+    for end in first + 1..=last_row {
+      // Two neighbors are still in step if the first two depths are left, or the last two.
+      if first <= shape.size and end > last_row - shape.size { continue }
+      log = read(head + (lines[..first] + lines[end..]).join("")) catch _ { continue }
+      expect log.is_part_of(whole)
+    }
+  }
+}
