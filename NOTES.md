@@ -1,7 +1,6 @@
 # Notes
 
 ## Open questions
-- **Wrapped rows that lose a whole row's worth of values.** If the end of one row and the start of the next are lost, what's left still adds up, and the first depth gets some of the next one's readings. Only a finding about STEP may show it, and the clean file doesn't. Should a wrapped file be refused when its depths miss its declared step?
 - **-999.25 under another marker.** With `NULL. -9999`, or a placeholder such as `NULL. UNKNOWN`, -999.25 is a measurement, and nothing is reported. Should it be refused, as it is with no NULL?
 - **Two rows at one depth.** The spec asks for increasing depth, and also that every reading stays with its depth. Both rows are kept, in the file's order, the repeat is reported, and the step is written as 0. So a written depth can equal the one before it. Should such a file be refused instead?
 - **No declared marker.** If a file has no NULL and holds -999.25, it's refused, since that could be a gap or a measurement. Otherwise it's read with no gaps, that's reported, and the clean file declares -999.25. So -9999 is a measurement if its NULL line has another name, such as NULLVALUE, or is joined to the line before. Should a file with no NULL be refused?
@@ -21,6 +20,7 @@
 5. The written header claims a regular step only when every pair of neighboring depths has it.
 6. A declared start, stop or step that disagrees with the depths is reported, and never changes a depth.
 7. A damaged file never crashes the loader.
+8. A wrapped log with a true STEP and two neighbors still in step never gives a reading at the wrong depth because one run of whole lines was lost between its first and last rows.
 
 ## Other rules
 Lines and sections
@@ -50,6 +50,7 @@ Rows
 - Numbers that touch, as in `12.5-999.25`, are taken apart if the second has a point.
 - A wrapped row ends at the end of a line. If the first depth is alone on its line, every depth has to be.
 - A wrapped file whose depths both rise and fall is refused, unless each row is one line, or a lone depth followed by a line of several readings.
+- If the first STEP in ~W is a number other than 0, two rows that are neighbors in the file are *in step* when their distance is from half to one and a half times it, ends included, and are a *jump* when it's more. Signs are ignored, and nothing is rounded. If some neighbors are in step and the first row of some jump takes more than one line, the file is refused at the earliest such row.
 - A file with no space or line end after its last reading is refused if that reading has the marker's sign and begins like it, as -99 and -9.99 do for -999.25.
 
 Findings

@@ -7,6 +7,7 @@ import ./src/depth { has_units }
 import ./src/findings { Finding, reports_range }
 import ./src/grid { Curve, Grid, Range, are_gaps_of, true_step }
 import ./src/header { Header }
+import ./src/losses { shows_lost_lines }
 import ./src/marker { Marker }
 import ./src/number
 import ./src/problem { Problem }
@@ -51,6 +52,8 @@ export fn read(file: [u8]) -> Log fails Problem {
     }
   }
 
+  claim if succeeds { not shows_lost_lines(result.header, result.file_rows) }
+
   parts = sections.split(file)
   declared = header.parse(parts)
   declared_marker = marker.find(declared.declarations())
@@ -67,6 +70,8 @@ export fn read(file: [u8]) -> Log fails Problem {
   if parts.rows.last() is some(line) and sections.stops_in(file, line) {
     rows.check_unfinished(in_file_order[in_file_order.size - 1], null)
   }
+
+  losses.check_lost_lines(declared, in_file_order)
 
   var found = findings.check_range(declared, in_file_order)
   spec file_rows = in_file_order

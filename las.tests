@@ -1,15 +1,8 @@
 import ./src/grid { Gap }
-import ./src/item { Item }
 
 // A file with one curve. A slash separates its rows.
 fn file_with(well: Str, data: Str) -> Text {
   "~V\nVERS. 2.0 :\nWRAP. NO :\n~W\n{well}\n~C\nDEPT.M :\nGR.API :\n~A\n{data.replace("/", "\n")}\n"
-}
-
-fn Header.well_item(self, name: Str) -> read Item? {
-  from self
-
-  @well.first_where(item => item.is_named(name))
 }
 
 const null_line = "NULL. -999.25 :"
@@ -707,4 +700,29 @@ test "whichever run of lines is lost, no reading is given at another's depth" (
       expect log.is_part_of(whole)
     }
   }
+}
+
+// A slash separates the lines. The rows have one curve, and begin on line 7.
+fn wrapped_verdict(well: Str, data: Str) -> Text {
+  file = "~V/WRAP. YES :/~C/DEPT.M :/GR.API :/~A/{data}/~W/{well}/".replace("/", "\n")
+  _ = read(file) catch _ { return verdict(file) }
+  "read"
+}
+
+test wrapped_verdict {
+  "STEP. -1", "1/7/2/7/4/7/6/7"                        => "lost_lines at 9"
+  "STEP. 1", "6/7/4/7/3/7"                             => "lost_lines at 7"
+  "STEP. 1", "1/7/1.5/7/3.0001/7"                      => "lost_lines at 9"
+  "STEP. 1", "1/7/1.4999/7/4/7"                        => "read"
+  "STEP. 1", "1/7/1/7/1.1/7/2/7"                       => "read"
+  "STEP. 0.100000000000000005551115", ".1/7/.2/7/.4/7" => "lost_lines at 9"
+
+  // Only the jump's first row counts, and a comment isn't one of its lines.
+  "STEP. 1", "1 7/2 7/# Run 2/4/7/5/7"                 => "read"
+  "STEP. 1", "1 7/2 7/4/7/6 7"                         => "lost_lines at 9"
+
+  // Only the first STEP in ~W counts.
+  "STEP. 1/STEP. 0", "1/7/2/7/4/7"                     => "lost_lines at 9"
+  "STEP. VARIES/STEP. 1", "1/7/2/7/4/7"                => "read"
+  "~P/STEP. 1", "1/7/2/7/4/7"                          => "read"
 }

@@ -112,3 +112,46 @@ pub fn format_units(units: i128) -> Text {
   proof point_keeps_value(units < 0, digits, whole, fraction)
   if fraction.is_empty() { "{sign}{whole}" } else { "{sign}{whole}.{fraction}" }
 }
+
+// The least and the most units that are from half to one and a half times a step.
+pub data StepBounds { least: i128, most: i128 }
+
+pub spec fn StepBounds.are_for(self, step: Int) -> Bool {
+  step > 0 and @least == (step + 1) / 2 and @most == 3 * step / 2
+}
+
+// No two depths are even half of this apart.
+const step_limit: i128 = 4 * units_limit
+
+// Ignores the step's sign. Returns none if it isn't a number, or is 0, or is far too large or too
+// small for any two depths to have.
+pub fn step_bounds(step: Str) -> StepBounds? {
+  claim every units: Units {
+    if has_units(step, units) and units != 0 {
+      result is some(bounds) and bounds.are_for(max(units, -units))
+    }
+  }
+
+  (units, fraction) = try split_units(step)
+  if units == 0 and fraction.is_empty() or not -step_limit < units < step_limit { return none }
+
+  // Three times the fraction has this many whole units.
+  var carry = 0
+  for byte in reverse fraction.bytes { carry = (3 * (Int(byte) - '0') + carry) / 10 }
+
+  size = max(units, -units)
+  rounded_up = if fraction.is_empty() { size } else { size + 1 }
+  StepBounds { least: (rounded_up + 1) / 2, most: (3 * size + carry) / 2 }
+}
+
+// A step may have more places than a depth. This returns its whole units, and the digits after
+// those. It returns none for a step that's too large to count, or is under a tenth of a unit.
+fn split_units(step: Str) -> (i128, Text)? {
+  if parse_units(step) is some(units) { return (units, "") }
+
+  reduced = try number.reduce(step)
+  if not -places - reduced.digits.size <= reduced.scale < -places { return none }
+  fraction = reduced.digits.last_bytes(-places - reduced.scale)
+  whole = reduced.digits.first_bytes(reduced.digits.size - fraction.size)
+  (try mantissa_of(Reduced { ..reduced, digits: whole }), fraction)
+}

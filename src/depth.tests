@@ -27,3 +27,22 @@ test "tenths add up exactly" {
 test "any number of units reads back as it was written" (units: i128) {
   expect parse_units(format_units(units)) == units
 }
+
+fn bounds_of(step: Str) -> Text {
+  if step_bounds(step) is some(bounds) { "{bounds.least} to {bounds.most}" } else { "none" }
+}
+
+test bounds_of {
+  "10e-22"                   => "5 to 15"
+  "-11e-22"                  => "6 to 16"
+  "10.001e-22"               => "6 to 15"
+  "-11.333333333333333333333333333333333333333333333e-22" => "6 to 16"
+  "-11.3333333333333333333333333333333333333333333334e-22" => "6 to 17"
+  "0.7e-22"                  => "1 to 1"
+  "0.07e-22"                 => "none"
+  "1e-999999999999999999999" => "none"
+  "1e16"                     => "none"
+  "1e999999999999999999999"  => "none"
+  "-0.0"                     => "none"
+  "VARIES"                   => "none"
+}

@@ -54,6 +54,13 @@ pub fn Header.is_wrapped(self) -> Bool {
   setting(@version, "WRAP") is some(word) and word.starts_with_no_case_ascii("Y")
 }
 
+// Returns the first item in ~W that has this name.
+pub fn Header.well_item(self, name: Str) -> read Item? {
+  from self
+
+  @well.first_where(each_item => each_item.is_named(name))
+}
+
 // The items that may declare the range or the marker. LAS puts those in ~W, but not every file
 // does.
 pub spec fn Header.declaring_items(self) -> [Item] { @well + @version + @parameters }

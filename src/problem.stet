@@ -27,6 +27,7 @@ pub type Reason =
   | stray_row
   | doubtful_marker
   | cut_marker
+  | lost_lines
 
 pub Problem is Shown {
   fn text(self) -> Text {
@@ -54,5 +55,6 @@ fn explain(reason: Reason) -> Text {
     :stray_row => "these numbers may be a row, but a ~ has put them outside the data"
     :doubtful_marker => "a misplaced or misnamed NULL may declare another missing-value marker"
     :cut_marker => "the file has no last line end, and may be cut off inside a missing-value marker"
+    :lost_lines => "the depth jumps after this wrapped row, so lines may be lost there"
   }
 }

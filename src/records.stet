@@ -6,8 +6,8 @@ import ./number { number_in }
 import ./problem { Problem }
 import ./sections { Line }
 
-// The words of one line, or of the row that begins on that line.
-pub data Record { line: Int, words: List<Str> }
+// The words of one line, or of the row that runs from `line` to `last_line`.
+pub data Record { line: Int = 0, last_line: Int = 0, words: List<Str> = [] }
 
 // How many words a row has: its depth, and one for each curve.
 pub type Width = Int where 1 <= it <= Size.max_items() + 1
@@ -79,7 +79,7 @@ pub fn split_words(line: Line) -> Record {
   var words = List<Str>()
   for word in text.words() { push_pieces(edit words, word) }
 
-  Record { line: line.number, words }
+  Record { line: line.number, last_line: line.number, words }
 }
 
 fn push_pieces(edit words: List<Str>, word: Str) {
@@ -136,7 +136,7 @@ pub fn unwrap(lines: [Record], width: Width) -> List<Record> {
   // catches a short row that has swallowed the next depth.
   has_lone_depths = lines.first()?.words.size == 1
 
-  var rows = List<Record>(), row = Record { line: 0, words: [] }
+  var rows = List<Record>(), row = Record {}
   for at, line in lines {
     invariant words_in(rows) + row.words == words_in(lines[..at])
 
@@ -147,9 +147,10 @@ pub fn unwrap(lines: [Record], width: Width) -> List<Record> {
       }
     }
 
+    row.last_line = line.line
     row.words.extend(line.words)
     if row.words.size > width { fail Problem { line: row.line, reason: :wrong_row_size } }
-    if row.words.size == width { rows.push(replace(edit row, Record { line: 0, words: [] })) }
+    if row.words.size == width { rows.push(replace(edit row, Record {})) }
   }
 
   if not row.words.is_empty() { fail Problem { line: row.line, reason: :wrong_row_size } }

@@ -10,7 +10,7 @@ import ./records { Record, values_in }
 import ./sections { Line, texts_of }
 
 // A reading is kept as the file spells it, so it can't be rounded. It's none where there's a gap.
-pub data Row { line: Int, depth: Depth, readings: List<Text?> }
+pub data Row { line: Int, last_line: Int, depth: Depth, readings: List<Text?> }
 
 pub fn Row.has_gap(self) -> Bool { @readings.any(reading => reading is none) }
 
@@ -133,7 +133,7 @@ fn parse_record(record: Record, marker: Marker) -> Row {
     }
   }
 
-  Row { line: record.line, depth, readings }
+  Row { line: record.line, last_line: record.last_line, depth, readings }
 }
 
 fn problem_at(record: Record, word: Size, reason: Reason) -> Problem {

@@ -3,6 +3,7 @@
 The clean file is read here by the plain rules of LAS 2.0, with none of the library's leniency.
 """
 import random
+import re
 import unittest
 from decimal import Decimal, getcontext
 from fractions import Fraction
@@ -21,13 +22,16 @@ def make_depths(rng):
     unit = Decimal(10) ** -rng.choice([0, 1, 4, 22])
     start, step = rng.randint(-5000, 5000), rng.randint(1, 2000) * unit
     depths = [start + at * step for at in range(rng.randint(1, 8))]
-    flaw = rng.choice(["none", "none", "nudged", "repeated", "shuffled"])
+    flaw = rng.choice(["none", "none", "nudged", "repeated", "shuffled", "skipped"])
     if flaw == "nudged":
         depths[rng.randrange(len(depths))] += unit
     if flaw == "repeated":
         depths.insert(0, depths[0])
     if flaw == "shuffled":
         rng.shuffle(depths)
+    if flaw == "skipped":
+        at, skip = rng.randrange(len(depths)), rng.choice([step, step // (2 * unit) * unit + unit])
+        depths[at:] = [depth + skip - rng.choice([0, unit]) for depth in depths[at:]]
     return depths[:: rng.choice([1, -1])]
 
 
@@ -46,16 +50,19 @@ def wrap(rng, words):
 
 
 def make_file(rng, declared, rows):
+    """Returns the file, and the numbers of each row's lines."""
     is_wrapped = rng.random() < 0.5
     lines = ["~V", f"VERS. {rng.choice(['1.2', '2.0'])} :", f"WRAP. {'YES' if is_wrapped else 'NO'} :", "~W"]
     for name, value in declared.items():
         layout = rng.choice(["{}.M {} : Text", "{} . {}:", "{}. {} : a: b : c", "{} {} : Text.", "{}.M\t{}"])
         lines.append(layout.format(name, spell(rng, value)))
     lines += ["~C", "DEPT.M :"] + [f"C{at}.U :" for at in range(len(rows[0]) - 1)] + ["~A"]
+    row_lines = []
     for row in rows:
-        words = [spell(rng, value) for value in row]
+        first, words = len(lines) + 1, [spell(rng, value) for value in row]
         lines += wrap(rng, words) if is_wrapped else [" ".join(words)]
-    return rng.choice(["\n", "\r\n", "\r"]).join(lines).encode()
+        row_lines.append(range(first, len(lines) + 1))
+    return rng.choice(["\n", "\r\n", "\r"]).join(lines).encode(), row_lines
 
 
 def read_clean(file):
@@ -79,7 +86,22 @@ def steps_between(depths):
     return {after - before for before, after in zip(depths, depths[1:])}
 
 
+def line_before_jump(step, depths, row_lines):
+    """The first line of the earliest row that may have lost lines, or None."""
+    if step == 0:
+        return None
+    steps = [abs(Fraction(after - before) / Fraction(step)) for before, after in zip(depths, depths[1:])]
+    if not any(0.5 <= count <= 1.5 for count in steps):
+        return None
+    return next((lines[0] for count, lines in zip(steps, row_lines) if count > 1.5 and len(lines) > 1), None)
+
+
 class MadeUpLogs(unittest.TestCase):
+    def assert_refused(self, file, message):
+        run = load("/dev/stdin", file=file)
+        self.assertEqual((run.returncode, run.stdout), (1, b""))
+        self.assertRegex(run.stderr.decode(), message)
+
     def check(self, rng):
         depths = make_depths(rng)
         null = Decimal(rng.choice(["-99999", "-99999.25", "1e30"]))
@@ -91,14 +113,17 @@ class MadeUpLogs(unittest.TestCase):
             "STEP": rng.choice([Decimal(0), Decimal(1), *steps_between(depths)]),
             "NULL": null,
         }
-        file = make_file(rng, declared, rows)
+        file, row_lines = make_file(rng, declared, rows)
 
         # The file has no last line end, which leaves a reading that begins like the marker in doubt.
         if rows[-1][-1] != null and could_go_on_to(file.split()[-1].decode(), null):
-            run = load("/dev/stdin", file=file)
-            self.assertEqual((run.returncode, run.stdout), (1, b""))
-            self.assertIn(b"may be cut off inside a missing-value marker", run.stderr)
+            self.assert_refused(file, "may be cut off inside a missing-value marker")
             file += b"\n"
+
+        # An honest file that looks as if it has lost lines is read once its STEP is 0.
+        if line := line_before_jump(declared["STEP"], depths, row_lines):
+            self.assert_refused(file, f"line {line}: .* lines may be lost there")
+            file, declared["STEP"] = re.sub(rb"STEP[^\r\n]*", b"STEP.M 0 :", file), 0
 
         run = load("/dev/stdin", file=file)
         self.assertEqual(run.returncode, 0, run.stderr)
