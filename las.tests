@@ -726,3 +726,7 @@ test wrapped_verdict {
   "STEP. VARIES/STEP. 1", "1/7/2/7/4/7"                => "read"
   "~P/STEP. 1", "1/7/2/7/4/7"                          => "read"
 }
+
+test "a last row that has its line end isn't taken for a cut one, if a comment ends like it" {
+  expect verdict(Head { stop: "100.0" }.file("100.0 10 -99/# Checked: 100.0 10 -99")) == ""
+}
