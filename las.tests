@@ -730,3 +730,17 @@ test wrapped_verdict {
 test "a last row that has its line end isn't taken for a cut one, if a comment ends like it" {
   expect verdict(Head { stop: "100.0" }.file("100.0 10 -99/# Checked: 100.0 10 -99")) == ""
 }
+
+test "a last reading is in doubt only if the file stops at it, whatever else follows" (
+  marks: Marks,
+) {
+  (wrap, above, last) = each(("NO", "", "100.0 10 -99"), ("YES", "100.0\r10\r", "-99"))
+  file = Head { wrap, stop: "100.0" }.file("{above} {last}")
+  for padding in ["", "\u{0}\u{0}", "\u{1A}"] {
+    expect verdict(file + padding) == "cut_marker at 14"
+    for space in [" ", "\t", "\n", "\r", "\r\n"] { expect verdict(file + space + padding) == "" }
+    for below in ["\n#", "\r#", "\n~O\nRun ", "\n~P\nELEV.M ", "\n~Tops\nARAB "] {
+      expect verdict("{file}{below}{spelled(marks)}{last}{padding}") == ""
+    }
+  }
+}
