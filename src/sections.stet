@@ -178,9 +178,12 @@ const end_padding = ascii_set_where(byte => byte == 0 or byte == 0x1A or byte.is
 
 const end_marks = ascii_set_where(byte => byte == 0 or byte == 0x1A)
 
-// Whether the file stops at this line's last character, with no space or line end after it.
+// Whether the file stops at this line's last character, with no space or line end after it. A
+// comment or a remark below it may end in the same way, so the whole line is compared.
 pub fn stops_in(file: [u8], line: Line) -> Bool {
-  file.trim_end_chars(end_marks).ends_with(line.text)
+  content = file.trim_end_chars(end_marks)
+  start = content.find_last_where(byte => line_ends.has(byte)) else 0
+  content[start..].trim_start() == line.text
 }
 
 pub spec fn content_of(file: [u8]) -> [u8] {
