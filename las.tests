@@ -744,3 +744,10 @@ test "a last reading is in doubt only if the file stops at it, whatever else fol
     }
   }
 }
+
+test "a file that's cut inside a reading, short of its STOP, is refused" {
+  data = "100.0 10 2.1/100.5 20 2"
+  expect verdict(Head {}.file(data)) == "cut_reading at 15"
+  expect verdict(Head {}.file("{data}/")) == "stop_differs"
+  expect verdict(Head { stop: "100.50" }.file(data)) == ""
+}
