@@ -751,3 +751,18 @@ test "a file that's cut inside a reading, short of its STOP, is refused" {
   expect verdict(Head {}.file("{data}/")) == "stop_differs"
   expect verdict(Head { stop: "100.50" }.file(data)) == ""
 }
+
+test "wherever a log is cut off before its last row, no reading is shortened" (
+  shape: Shape,
+  start: i16,
+  stride: Stride,
+) {
+  (head, lines) = drawn_log(shape, start, stride)
+  whole = read(head + lines.join("").trim_end())
+  data = lines[..lines.size - shape.size].join("")
+  padding = each("", "\u{0}\u{0}", "\u{1A}")
+  for end in 0..=data.size {
+    log = read("{head}{data[..end]}{padding}") catch _ { continue }
+    expect log.is_part_of(whole)
+  }
+}
