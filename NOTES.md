@@ -4,7 +4,6 @@
 - **-999.25 under another marker.** With `NULL. -9999`, or a placeholder such as `NULL. UNKNOWN`, -999.25 is a measurement, and nothing is reported. Should it be refused, as it is with no NULL?
 - **Two rows at one depth.** The spec asks for increasing depth, and also that every reading stays with its depth. Both rows are kept, in the file's order, the repeat is reported, and the step is written as 0. So a written depth can equal the one before it. Should such a file be refused instead?
 - **No declared marker.** If a file has no NULL and holds -999.25, it's refused, since that could be a gap or a measurement. Otherwise it's read with no gaps, that's reported, and the clean file declares -999.25. So -9999 is a measurement if its NULL line has another name, such as NULLVALUE, or is joined to the line before. Should a file with no NULL be refused?
-- **A last line with no line end.** It's taken as whole, unless its last reading may be part of the marker. So a file that's cut inside 123.45 gives 12, and only the finding about STOP may show it. Should every such file be refused, or reported?
 - **A row in a comment.** A row that's joined to a comment, as in `# DEPT GR 1000 45`, is dropped like one that was commented out. Only a finding about the range may show it. Should such a file be refused?
 - **A depth that equals the marker.** The file is refused, even a good one that passes through -999.25 below sea level. Should the depth be believed if it fits the step?
 - **Numbers in a section after ~A.** They can't be told from rows that a stray ~ has cut off, so the file is refused, even if they're really a table of tops. Should some titles be trusted?
@@ -21,6 +20,7 @@
 6. A declared start, stop or step that disagrees with the depths is reported, and never changes a depth.
 7. A damaged file never crashes the loader.
 8. A wrapped log with a true STEP and two neighbors still in step never gives a reading at the wrong depth because one run of whole lines was lost between its first and last rows.
+9. A log with a true STOP and no repeated depth never gives a shortened reading when it's cut off before its last row.
 
 ## Other rules
 Lines and sections
@@ -52,6 +52,8 @@ Rows
 - A wrapped file whose depths both rise and fall is refused, unless each row is one line, or a lone depth followed by a line of several readings.
 - If the first STEP in ~W is a number other than 0, two rows that are neighbors in the file are *in step* when their distance is from half to one and a half times it, ends included, and are a *jump* when it's more. Signs are ignored, and nothing is rounded. If some neighbors are in step and the first row of some jump takes more than one line, the file is refused at the earliest such row.
 - A file with no space or line end after its last reading is refused if that reading has the marker's sign and begins like it, as -99 and -9.99 do for -999.25.
+- Such a file is also refused, at its last row, if the first STOP in ~W is a number other than that row's depth. A gap counts as a reading here, but the depth of a log with no other curve doesn't.
+- If several of those apply, the problem is the cut marker, or else the lost lines.
 
 Findings
 - STRT, STOP and STEP are compared exactly with the rows in the file's own order, so a log that runs upward should declare a negative step. One that's missing or isn't a number is reported too. The step isn't checked if there's only one row.

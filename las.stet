@@ -67,11 +67,11 @@ export fn read(file: [u8]) -> Log fails Problem {
     fail Problem { line: row.line, reason: :undeclared_marker }
   }
 
-  if parts.rows.last() is some(line) and sections.stops_in(file, line) {
-    rows.check_unfinished(in_file_order[in_file_order.size - 1], null)
-  }
-
+  last_row = in_file_order[in_file_order.size - 1]
+  is_unended = parts.rows.last() is some(line) and sections.stops_in(file, line)
+  if is_unended { rows.check_cut_marker(last_row, null) }
   losses.check_lost_lines(declared, in_file_order)
+  if is_unended { losses.check_cut_reading(declared, last_row) }
 
   var found = findings.check_range(declared, in_file_order)
   spec file_rows = in_file_order

@@ -766,3 +766,25 @@ test "wherever a log is cut off before its last row, no reading is shortened" (
     expect log.is_part_of(whole)
   }
 }
+
+fn unended_verdict(stop: Str, data: Str) -> Text { verdict(Head { wrap: "YES", stop }.file(data)) }
+
+test unended_verdict {
+  "101", "100.0/10/2"                         => "cut_reading at 14"
+  "99", "100.0 10 2"                          => "cut_reading at 14"
+  "1e99", "100.0 10 2"                        => "cut_reading at 14"
+  "100.00000000000000000000001", "100.0 10 2" => "cut_reading at 14"
+  "101", "100.0 10 -999.25"                   => "cut_reading at 14"
+  "101", "100.0 10 -999.2"                    => "cut_marker at 14"
+  "101", "100.0 10 2 "                        => "stop_differs"
+  "TD", "100.0 10 2"                          => "stop_differs"
+
+  // Only the first STOP in ~W counts.
+  "100\nSTOP. 101", "100.0 10 2"              => "stop_differs"
+  "\nSTOP. 101", "100.0 10 2"                 => "stop_differs"
+}
+
+test "a file needs no last line end if its STOP is outside ~W, or it has no readings" {
+  expect read("~P\nSTOP.M 2 :\n~C\nDEPT.M :\nGR.API :\n~A\n1 7") succeeds
+  expect read("~W\nSTOP.M 2 :\n~C\nDEPT.M :\n~A\n1") succeeds
+}

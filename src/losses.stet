@@ -1,8 +1,9 @@
 // Looks for signs that part of the rows has been lost, though what's left adds up. Only the
 // declared range can show that, so an honest file with the same signs is refused too.
 
-import ./depth { StepBounds, Units, has_units, step_bounds }
+import ./depth { StepBounds, Units, has_units, parse_units, step_bounds }
 import ./header { Header }
+import ./number { is_number }
 import ./problem { Problem }
 import ./rows { Row, distance_to }
 
@@ -68,4 +69,13 @@ fn first_wrapped_jump(rows: [Row], bounds: StepBounds) -> Int? {
 
   // A step that no neighbors have is simply wrong, and says nothing about the rows.
   if is_any_in_step { line } else { none }
+}
+
+// The file stops at this row's last character. Many whole files do, but not short of their STOP.
+pub fn check_cut_reading(header: Header, row: Row) {
+  stop = header.well_item("STOP") else return
+  text = stop.value.utf8() else return
+  if not row.readings.is_empty() and is_number(text) and parse_units(text) != row.depth.units {
+    fail Problem { line: row.line, reason: :cut_reading }
+  }
 }

@@ -28,6 +28,7 @@ pub type Reason =
   | doubtful_marker
   | cut_marker
   | lost_lines
+  | cut_reading
 
 pub Problem is Shown {
   fn text(self) -> Text {
@@ -56,5 +57,6 @@ fn explain(reason: Reason) -> Text {
     :doubtful_marker => "a misplaced or misnamed NULL may declare another missing-value marker"
     :cut_marker => "the file has no last line end, and may be cut off inside a missing-value marker"
     :lost_lines => "the depth jumps after this wrapped row, so lines may be lost there"
+    :cut_reading => "the last row has no line end and isn't at STOP, so the file may be cut off"
   }
 }

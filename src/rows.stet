@@ -140,9 +140,8 @@ fn problem_at(record: Record, word: Size, reason: Reason) -> Problem {
   Problem { line: record.line, column: word + 1, reason }
 }
 
-// Many whole files have no line end after their last row. So one is only refused if its last
-// reading could be part of the marker.
-pub fn check_unfinished(row: Row, marker: Marker) {
+// The file stops at this row's last character, so its last reading could be part of the marker.
+pub fn check_cut_marker(row: Row, marker: Marker) {
   if row.readings.last() is some(some(text)) and marker.may_begin_with(text) {
     fail Problem { line: row.line, column: row.readings.size + 1, reason: :cut_marker }
   }

@@ -125,6 +125,11 @@ class MadeUpLogs(unittest.TestCase):
             self.assert_refused(file, f"line {line}: .* lines may be lost there")
             file, declared["STEP"] = re.sub(rb"STEP[^\r\n]*", b"STEP.M 0 :", file), 0
 
+        # One that looks cut off is read once its last line is ended.
+        if declared["STOP"] != depths[-1] and not file.endswith(b"\n"):
+            self.assert_refused(file, f"line {row_lines[-1][0]}: .* the file may be cut off")
+            file += b"\n"
+
         run = load("/dev/stdin", file=file)
         self.assertEqual(run.returncode, 0, run.stderr)
         self.assertEqual(b"STRT is" in run.stderr, declared["STRT"] != depths[0])
