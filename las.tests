@@ -788,3 +788,14 @@ test "a file needs no last line end if its STOP is outside ~W, or it has no read
   expect read("~P\nSTOP.M 2 :\n~C\nDEPT.M :\nGR.API :\n~A\n1 7") succeeds
   expect read("~W\nSTOP.M 2 :\n~C\nDEPT.M :\n~A\n1") succeeds
 }
+
+test "under another marker, -999.25 is a measurement and is reported" {
+  data = "100.0 -9999 2.1/100.5 20 -999.2500/101.0 -999.25 2.3/"
+  (null, first) = each(("-9999", "_"), ("UNKNOWN", "-9999"))
+  file = Head { null }.file(data)
+  expect shown(try read(file).curve(0)) == "100.0={first} 100.5=20 101.0=-999.25"
+  expect shown(try read(file).curve(1)) == "100.0=2.1 100.5=-999.2500 101.0=2.3"
+  expect findings_in(file) == "line 15: -999.25 may be an undeclared marker, though NULL is {null}"
+
+  expect findings_in(Head { null: "-999.250" }.file(data)) == ""
+}
