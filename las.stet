@@ -4,7 +4,7 @@
 must not panic
 
 import ./src/depth { has_units }
-import ./src/findings { Finding, reports_range }
+import ./src/findings { Finding, reports_possible_marker, reports_range }
 import ./src/grid { Curve, Grid, Range, are_gaps_of, true_step }
 import ./src/header { Header }
 import ./src/losses { shows_lost_lines }
@@ -30,6 +30,7 @@ pub type Log {
   // The grid has the file's rows, each whole, in increasing depth.
   claim is_permutation(@grid.rows, @file_rows)
   claim reports_range(@findings, @header, @file_rows)
+  claim reports_possible_marker(@findings, @file_rows)
   claim marker.is_declared_by(@grid.marker, @header.declaring_items())
 
 // Reads the bytes of one file, in LAS 1.2 or 2.0.
@@ -88,6 +89,7 @@ export fn Log.header(self) -> Header { @header }
 // belong to the log, so don't free them.
 export fn Log.findings(self) -> [Finding] {
   claim reports_range(result, @header, @file_rows)
+  claim reports_possible_marker(result, @file_rows)
 
   @findings
 }

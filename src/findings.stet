@@ -3,6 +3,7 @@
 
 import ./depth { format_units, has_units, parse_units }
 import ./header { Header }
+import ./marker { has_customary_value }
 import ./rows { Row, distance_to }
 
 pub type FindingKind =
@@ -13,6 +14,7 @@ pub type FindingKind =
   | out_of_order
   | repeated_depth
   | no_marker
+  | possible_marker
 
 pub data Finding {
   kind: FindingKind,
@@ -36,6 +38,7 @@ pub Finding is Shown {
       :out_of_order => "depth {@actual} is out of order"
       :repeated_depth => "depth {@actual} is repeated"
       :no_marker => "NULL is not declared"
+      :possible_marker => "-999.25 may be an undeclared marker, though NULL is {declared}"
     }
   }
 }
@@ -76,6 +79,23 @@ pub spec fn reports_range(findings: [Finding], header: Header, rows: [Row]) -> B
     and has_kind(findings, :stop_differs)
       != end_agrees(values_for(header, "STOP"), rows[rows.size - 1])
     and has_kind(findings, :step_differs) != steps_agree(values_for(header, "STEP"), rows)
+}
+
+spec fn measures_customary(row: Row) -> Bool {
+  opaque
+
+  any reading in row.readings { reading is some(text) and has_customary_value(text) }
+}
+
+// A measurement of -999.25 is reported at the first row that has one, and only if one does.
+pub spec fn reports_possible_marker(findings: [Finding], rows: [Row]) -> Bool {
+  if rows.find_where(row => measures_customary(row)) is some(at) {
+    any finding in findings {
+      finding.kind is :possible_marker and finding.line == rows[at].line
+    }
+  } else {
+    not has_kind(findings, :possible_marker)
+  }
 }
 
 // The rows are in the file's order, since that's what the header describes.
@@ -180,6 +200,8 @@ fn check_order(in_file_order: [Row]) -> Finding? {
 }
 
 pub fn check_repeats(sorted: [Row]) -> Finding? {
+  claim if result is some(finding) { finding.kind is :repeated_depth }
+
   for at in 1..sorted.size {
     if distance_to(sorted, at) == 0 {
       return Finding { kind: :repeated_depth, line: sorted[at].line, actual: sorted[at].depth.text }

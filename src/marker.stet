@@ -2,7 +2,7 @@
 
 import decimal
 import ./item { Item }
-import ./number { Reduced, is_number, is_reduction_of, max_scale, number_in, spells }
+import ./number { Number, Reduced, is_number, is_reduction_of, max_scale, number_in, spells }
 import ./problem { Problem }
 
 // `value` is none if the marker is a word, such as NaN.
@@ -36,6 +36,12 @@ pub fn Marker.customary() -> Marker {
   proof number.plain_text_reads_back(true, "999", "25")
   prove number.plain_text(true, "999", "25") == "-999.25"
   Marker("-999.25")
+}
+
+pub spec fn has_customary_value(word: [u8]) -> Bool {
+  opaque
+
+  spells(word, Number { mantissa: -99925, exponent: -2 })
 }
 
 // A number stands for a gap if it has exactly the marker's value, so -999.2500 matches -999.25. A
