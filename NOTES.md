@@ -1,7 +1,6 @@
 # Notes
 
 ## Open questions
-- **-999.25 under another marker.** With `NULL. -9999`, or a placeholder such as `NULL. UNKNOWN`, -999.25 is a measurement, and nothing is reported. Should it be refused, as it is with no NULL?
 - **Two rows at one depth.** The spec asks for increasing depth, and also that every reading stays with its depth. Both rows are kept, in the file's order, the repeat is reported, and the step is written as 0. So a written depth can equal the one before it. Should such a file be refused instead?
 - **No declared marker.** If a file has no NULL and holds -999.25, it's refused, since that could be a gap or a measurement. Otherwise it's read with no gaps, that's reported, and the clean file declares -999.25. So -9999 is a measurement if its NULL line has another name, such as NULLVALUE, or is joined to the line before. Should a file with no NULL be refused?
 - **A row in a comment.** A row that's joined to a comment, as in `# DEPT GR 1000 45`, is dropped like one that was commented out. Only a finding about the range may show it. Should such a file be refused?
@@ -59,6 +58,7 @@ Findings
 - STRT, STOP and STEP are compared exactly with the rows in the file's own order, so a log that runs upward should declare a negative step. One that's missing or isn't a number is reported too. The step isn't checked if there's only one row.
 - Each of them in ~W, ~V or ~P is checked, and the first of each name that disagrees is reported.
 - Any of them in another unit than the depth curve's is reported, and nothing is converted.
+- Under another marker, such as -9999 or UNKNOWN, a reading of exactly -999.25 is a measurement. One finding says that it may be an undeclared marker, at the first such row in the file.
 
 The clean file
 - It's unwrapped, with CR LF. Depths and readings keep their spelling, even an exponent, and each gap is written as the declared marker.

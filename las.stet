@@ -75,6 +75,7 @@ export fn read(file: [u8]) -> Log fails Problem {
   if is_unended { losses.check_cut_reading(declared, last_row) }
 
   var found = findings.check_range(declared, in_file_order)
+  if findings.check_possible_marker(in_file_order, null) is some(doubt) { found.push(doubt) }
   spec file_rows = in_file_order
   grid = Grid(in_file_order, declared.curves.size, null)
   if findings.check_repeats(grid.rows) is some(repeat) { found.push(repeat) }
@@ -85,7 +86,7 @@ export fn read(file: [u8]) -> Log fails Problem {
 // Returns a copy of the header, as the file declared it.
 export fn Log.header(self) -> Header { @header }
 
-// Returns the ways in which the header and the depths disagree, with at most one of each kind. They
+// Returns the ways in which the header and the rows disagree, with at most one of each kind. They
 // belong to the log, so don't free them.
 export fn Log.findings(self) -> [Finding] {
   claim reports_range(result, @header, @file_rows)

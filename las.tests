@@ -799,3 +799,15 @@ test "under another marker, -999.25 is a measurement and is reported" {
 
   expect findings_in(Head { null: "-999.250" }.file(data)) == ""
 }
+
+fn doubted_lines(data: Str) -> List<Int> {
+  log = read(Head { null: "-9999" }.file(data))
+  doubts = log.findings().filter(finding => finding.kind is :possible_marker)
+  doubts.filter_map(finding => finding.line)
+}
+
+test doubted_lines {
+  "3 7 7/2 -9.9925E2 7/1 7 -999.25/"         => [15]
+  "1 7 -099925e-2/"                          => [14]
+  "-999.25 999.25 -999.2500000000000000001/" => []
+}

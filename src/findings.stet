@@ -1,9 +1,9 @@
-// Checks what a header declares against the actual depths. The depths are always believed, so a
-// finding changes no row.
+// Checks what a header declares against the actual rows. The rows are always believed, so a finding
+// changes none of them.
 
 import ./depth { format_units, has_units, parse_units }
 import ./header { Header }
-import ./marker { has_customary_value }
+import ./marker { Marker, has_customary_value }
 import ./rows { Row, distance_to }
 
 pub type FindingKind =
@@ -101,7 +101,7 @@ pub spec fn reports_possible_marker(findings: [Finding], rows: [Row]) -> Bool {
 // The rows are in the file's order, since that's what the header describes.
 pub fn check_range(header: Header, rows: [Row]) -> List<Finding> {
   require rows.size > 0
-  claim reports_range(result, header, rows)
+  claim reports_range(result, header, rows) and not has_kind(result, :possible_marker)
 
   [
     check_end(:start_differs, declared_values(header, "STRT"), rows[0]),
@@ -209,4 +209,24 @@ pub fn check_repeats(sorted: [Row]) -> Finding? {
   }
 
   none
+}
+
+// Under another marker, -999.25 may be a true value, such as an elevation. So it's only reported.
+pub fn check_possible_marker(in_file_order: [Row], declared: Marker) -> Finding? {
+  claim if in_file_order.find_where(row => measures_customary(row)) is some(at) {
+    result is some(finding)
+      and finding.kind is :possible_marker
+      and finding.line == in_file_order[at].line
+  } else {
+    result is none
+  }
+
+  row = try in_file_order.first_where(each_row => has_customary_reading(each_row))
+  Finding { kind: :possible_marker, line: row.line, declared: declared.text }
+}
+
+fn has_customary_reading(row: Row) -> Bool {
+  claim result == measures_customary(row)
+
+  row.readings.any(reading => reading is some(text) and marker.is_customary(text))
 }

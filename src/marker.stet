@@ -44,6 +44,29 @@ pub spec fn has_customary_value(word: [u8]) -> Bool {
   spells(word, Number { mantissa: -99925, exponent: -2 })
 }
 
+pub fn is_customary(word: Str) -> Bool {
+  claim result == has_customary_value(word)
+
+  proof customary_reduces(word)
+  proof number.reducing_adds_nothing(word, '9')
+  prove customary_value.digits.bytes.count(byte => byte == '9') == 3
+
+  // Every reading is asked this, so most are ruled out before they're parsed.
+  if not word.starts_with("-") or word.bytes.count(byte => byte == '9') < 3 { return false }
+  number.reduce(word) == customary_value
+}
+
+const customary_value = Reduced { is_negative: true, digits: "99925", scale: -2 }
+
+proof fn customary_reduces(word: Str) {
+  claim has_customary_value(word) == (number.reduce(word) == customary_value)
+
+  number.plain_text_reads_back(true, "999", "25")
+  prove number.plain_text(true, "999", "25") == "-999.25"
+  value = number.reduce(word) else return
+  number.compare_reduced(value, word, customary_value, "-999.25")
+}
+
 // A number stands for a gap if it has exactly the marker's value, so -999.2500 matches -999.25. A
 // marker that's a word may be in either case.
 pub spec fn Marker.is_spelled(self, word: [u8]) -> Bool {

@@ -142,3 +142,22 @@ pub proof fn has_number_shape(text: [u8]) {
     if text[at] == '-' { text[at - 1] is 'e' | 'E' }
   }
 }
+
+// A number's sign and its digits all come from its text.
+pub proof fn reducing_adds_nothing(text: Str, digit: u8) {
+  claim if reduce(text) is some(number) and number.is_negative { text.starts_with("-") }
+  claim if reduce(text) is some(number) {
+    number.digits.bytes.count(byte => byte == digit) <= text.bytes.count(byte => byte == digit)
+  }
+
+  parts = parts_of(text) else return
+  all = parts.whole + parts.fraction
+  bytes = text.bytes
+  start = if bytes[0] is '+' | '-' { 1 } else { 0 }
+  point = bytes.skip(start, digit_set)
+  prove bytes == bytes[..point] + bytes[point..]
+  prove parts.whole.count(byte => byte == digit) <= bytes[..point].count(byte => byte == digit)
+  prove parts.fraction.count(byte => byte == digit) <= bytes[point..].count(byte => byte == digit)
+  prove all.count(byte => byte == digit) <= bytes.count(byte => byte == digit)
+  prove all.trim_chars("0").count(byte => byte == digit) <= all.count(byte => byte == digit)
+}
