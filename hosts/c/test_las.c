@@ -93,6 +93,15 @@ static void test_refusal(void) {
   las_drop_Text(&message);
 }
 
+static void test_nearest_float(void) {
+  // This ends with a degree sign in Latin-1, which isn't UTF-8.
+  const char *temperature = "212\xB0";
+  EXPECT(!las_nearest_float((las_Str){temperature, 4}).is_some);
+
+  las_F64OrNone number = las_nearest_float((las_Str){temperature, 3});
+  EXPECT(number.is_some && number.value == 212);
+}
+
 static void test_running_out_of_memory(void) {
   las_Heap heap = {.limit = 256};
   las_Bytes file = {(const uint8_t *)sample, sizeof sample - 1};
@@ -115,5 +124,6 @@ int main(void) {
   las_drop_Log(&result.ok);
 
   test_refusal();
+  test_nearest_float();
   test_running_out_of_memory();
 }
