@@ -102,6 +102,49 @@ static void test_nearest_float(void) {
   EXPECT(number.is_some && number.value == 212);
 }
 
+// The field has a float exactly if it's a plain decimal number to C.
+static void check_float(las_U8List field) {
+  char text[16] = "", *end;
+  EXPECT(field.size < sizeof text);
+  if (field.size > 0) memcpy(text, field.data, field.size);
+  double expected = strtod(text, &end);
+  bool is_number = end > text && *end == 0 && strspn(text, "+-.0123456789eE") == field.size;
+
+  las_F64OrNone found = las_nearest_float((las_Str){(const char *)field.data, field.size});
+  EXPECT(found.is_some == is_number && (!is_number || found.value == expected));
+}
+
+// Whatever bytes a header has, all that the library hands out can be handed back to it.
+static void test_any_byte_in_a_header(void) {
+  for (int byte = 0; byte <= UINT8_MAX; byte++) {
+    uint8_t file[] = "~W\nSTRT.M? 1? :\nT?.?C 212? : ?5\nBS. 1?2 : ?\n~C\nDEPT.F?\n~A\n7\n";
+    for (size_t at = 0; at < sizeof file; at++) {
+      if (file[at] == '?') file[at] = byte;
+    }
+
+    las_LogOrProblem result = las_read((las_Bytes){file, sizeof file - 1});
+    EXPECT(result.kind == las_LogOrProblem_ok);
+
+    las_Header header = las_Log_header(&result.ok);
+    for (size_t at = 0; at < header.well.size; at++) {
+      las_Item item = header.well.data[at];
+      check_float(item.mnemonic);
+      check_float(item.unit);
+      check_float(item.value);
+      check_float(item.description);
+    }
+    las_drop_Header(&header);
+
+    las_FindingSlice findings = las_Log_findings(&result.ok);
+    for (size_t at = 0; at < findings.size; at++) {
+      las_Text message = las_finding_message(&findings.data[at]);
+      EXPECT(message.size > 0);
+      las_drop_Text(&message);
+    }
+    las_drop_Log(&result.ok);
+  }
+}
+
 static void test_running_out_of_memory(void) {
   las_Heap heap = {.limit = 256};
   las_Bytes file = {(const uint8_t *)sample, sizeof sample - 1};
@@ -125,5 +168,6 @@ int main(void) {
 
   test_refusal();
   test_nearest_float();
+  test_any_byte_in_a_header();
   test_running_out_of_memory();
 }
