@@ -17,7 +17,7 @@
 4. The written file is in increasing depth, and its start and stop are its first and last depths.
 5. The written header claims a regular step only when every pair of neighboring depths has it.
 6. A declared start, stop or step that disagrees with the depths is reported, and never changes a depth.
-7. A damaged file never crashes the loader.
+7. Nothing that a file holds crashes the loader.
 8. A wrapped log with a true STEP and two neighbors still in step never gives a reading at the wrong depth because one run of whole lines was lost between its first and last rows.
 9. A log with a true STOP and no repeated depth never gives a shortened reading when it's cut off before its last row.
 

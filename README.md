@@ -33,12 +33,12 @@ hosts/c/las_load.c is a whole loader to start from, and out/las.h describes each
 | `las_Log_curve(&log, index)` | One curve's samples in increasing depth, and its gaps | `las_drop_Curve(&result.value)` |
 | `las_Log_range(&log)` | The true start, stop and step | `las_drop_Range` |
 | `las_Log_write(&log)` | The clean file's bytes | `las_drop_U8List` |
-| `las_nearest_float(number)` | A depth or a reading as a `double` | Nothing |
+| `las_nearest_float(bytes)` | A depth, a reading or a header's value as a `double` | Nothing |
 | `las_problem_message`, `las_finding_message` | A line of English | `las_drop_Text` |
 
 Strings have a size, and no zero byte at the end. Findings, curves and ranges point into the log, so keep it while you use them. The file's bytes can be freed as soon as `las_read` returns.
 
-`las_nearest_float` aborts the process if its text isn't UTF-8. Depths and readings always are, but a header's fields may not be, so check one before you pass it.
+`las_nearest_float` takes bytes in any encoding, and returns none if they aren't a number or it's too large for a `double`. Pass a depth or a reading as `(las_Bytes){(const uint8_t *)text.data, text.size}`.
 
 A file of 105 MB, with 10 million readings, is read and written in about 3 seconds and 1.4 GB. Running out of memory aborts the process, unless you call the `las_try_` forms, which are in out/las_try.c and can take a limit. hosts/c/test_las.c shows how.
 

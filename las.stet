@@ -141,8 +141,9 @@ export fn Log.write(self) -> List<u8> {
   writer.write(@header, @grid)
 }
 
-// Returns the float that's nearest to a depth or a reading, or none if it's too large for one.
-export fn nearest_float(number: Str) -> F64? {
+// Returns the float that's nearest to a depth, a reading or a header's value. Returns none if it
+// isn't a number, or is too large for a float. It takes bytes, since a header needn't be UTF-8.
+export fn nearest_float(number: [u8]) -> F64? {
   value = try number.to_float()
   if value.is_finite() { value } else { none }
 }

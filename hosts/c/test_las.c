@@ -51,7 +51,9 @@ static void test_curves(const las_Log *log) {
   EXPECT(EQUALS(samples[0].depth, "100.0") && EQUALS(samples[0].reading.value, "47.30"));
   EXPECT(EQUALS(samples[1].depth, "100.5") && !samples[1].reading.is_some);
   EXPECT(EQUALS(samples[2].depth, "101.0") && EQUALS(samples[2].reading.value, "45.10"));
-  EXPECT(las_nearest_float(samples[2].reading.value).value == 45.1);
+
+  las_Str last = samples[2].reading.value;
+  EXPECT(las_nearest_float((las_Bytes){(const uint8_t *)last.data, last.size}).value == 45.1);
 
   las_GapList gaps = gamma.value.gaps;
   EXPECT(gaps.size == 1 && gaps.data[0].start == 1 && gaps.data[0].end == 2);
@@ -95,10 +97,10 @@ static void test_refusal(void) {
 
 static void test_nearest_float(void) {
   // This ends with a degree sign in Latin-1, which isn't UTF-8.
-  const char *temperature = "212\xB0";
-  EXPECT(!las_nearest_float((las_Str){temperature, 4}).is_some);
+  const uint8_t temperature[] = {'2', '1', '2', 0xB0};
+  EXPECT(!las_nearest_float((las_Bytes){temperature, 4}).is_some);
 
-  las_F64OrNone number = las_nearest_float((las_Str){temperature, 3});
+  las_F64OrNone number = las_nearest_float((las_Bytes){temperature, 3});
   EXPECT(number.is_some && number.value == 212);
 }
 
@@ -110,7 +112,7 @@ static void check_float(las_U8List field) {
   double expected = strtod(text, &end);
   bool is_number = end > text && *end == 0 && strspn(text, "+-.0123456789eE") == field.size;
 
-  las_F64OrNone found = las_nearest_float((las_Str){(const char *)field.data, field.size});
+  las_F64OrNone found = las_nearest_float((las_Bytes){field.data, field.size});
   EXPECT(found.is_some == is_number && (!is_number || found.value == expected));
 }
 
