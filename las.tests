@@ -1,4 +1,5 @@
 import ./src/grid { Gap }
+import ./src/item { Item }
 
 // A file with one curve. A slash separates its rows.
 fn file_with(well: Str, data: Str) -> Text {
@@ -810,4 +811,19 @@ test doubted_lines {
   "3 7 7/2 -9.9925E2 7/1 7 -999.25/"         => [15]
   "1 7 -099925e-2/"                          => [14]
   "-999.25 999.25 -999.2500000000000000001/" => []
+}
+
+test "a parameter that's named STEP is checked as a step, and is kept under another name" {
+  plain = Head {}.file("100.0 10 2.1/100.5 20 2.2/101.0 30 2.3/")
+  file = plain.replace("~A", "~P\nSTEP.MS 4 : TOOL STEP\n~A")
+  expect findings_in(file)
+    == "line 17: STEP is 4, but the step to this depth is 0.5; "
+      + "the range is in MS, but the depths are in M"
+
+  clean = read(file).write()
+  again = read(clean)
+  expect (try again.header().well_item("STEP")).value == "0.5".bytes
+  expect again.header().parameters
+    == [Item { mnemonic: "ORIG_STEP", unit: "MS", value: "4", description: "TOOL STEP" }]
+  expect again.findings().is_empty() and again.write() == clean
 }
