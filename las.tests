@@ -827,3 +827,32 @@ test "a parameter that's named STEP is checked as a step, and is kept under anot
     == [Item { mnemonic: "ORIG_STEP", unit: "MS", value: "4", description: "TOOL STEP" }]
   expect again.findings().is_empty() and again.write() == clean
 }
+
+test "an item in ~V or ~P stays in its section, whatever its name and its punctuation" (
+  between: Marks,
+  after: Marks,
+) {
+  title = each("~V", "~P")
+  for name in ["STRT", "stop", "Step", "STEP SIZE", "STOPS", "ORIG_STEP", "BHT"] {
+    line = "{name}{spelled(between)}4{spelled(after)}"
+    log = read("{title}\n{line}\n{line}\n~C\nDEPT.M :\n~A\n1\n2\n")
+    again = read(log.write())
+    expect again.findings().is_empty() and again.write() == log.write()
+
+    // The clean file's ~V begins with its own VERS and WRAP.
+    (declared, written) = if title == "~V" {
+      (log.header.version[..], again.header.version[2..])
+    } else {
+      (log.header.parameters[..], again.header.parameters[..])
+    }
+
+    expect declared.size == 2 and written.size == 2
+    for at, own in declared {
+      mnemonic = written[at].mnemonic
+      is_range = ["STRT", "STOP", "STEP"].any(word => own.is_named(word))
+      expect mnemonic == concat(["ORIG_", own.mnemonic])
+        or mnemonic == own.mnemonic and not is_range
+      expect written[at] == Item { ..own, mnemonic, description: own.description.replace(":", ";") }
+    }
+  }
+}
