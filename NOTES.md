@@ -6,7 +6,6 @@
 - **A row in a comment.** A row that's joined to a comment, as in `# DEPT GR 1000 45`, is dropped like one that was commented out. Only a finding about the range may show it. Should such a file be refused?
 - **A depth that equals the marker.** The file is refused, even a good one that passes through -999.25 below sea level. Should the depth be believed if it fits the step?
 - **Numbers in a section after ~A.** They can't be told from rows that a stray ~ has cut off, so the file is refused, even if they're really a table of tops. Should some titles be trusted?
-- **A step outside ~W.** A STRT, STOP or STEP in ~V or ~P is taken for the log's, so it's checked, may give the depths their unit, and is left out of the clean file. Other lines that begin with the word STEP are renamed. If the archive uses those names for a tool's setting or a time, should they be kept?
 - **Colons that can be read two ways.** In LAS 1.2, `COMP. ARAMCO : COMPANY` has the value COMPANY, and `DATE. 13-DEC-86 12:30` has 30. Outside ~C, `BHT:1.DEGC 35 :` has the value `1.DEGC 35`, and `BS.MM 200:12 in` has `200:12 in`. The text is all kept, but in the wrong fields. Which of these does the archive have?
 - **Which versions.** The spec names none. LAS 1.2 and 2.0 are read, and 2.0 is written. LAS 3.0 is refused.
 
@@ -64,6 +63,7 @@ The clean file
 - It's unwrapped, with CR LF. Depths and readings keep their spelling, even an exponent, and each gap is written as the declared marker.
 - The step is 0 for a single row, and for depths that were rounded unevenly, such as 0.15, 0.30, 0.46.
 - STRT, STOP, STEP and NULL come first in ~W, with standard descriptions. The range has the depth curve's unit. If that curve has none, it gets the first that a declared start, stop or step has, in ~W if there is one.
-- Other items, ~O and unknown sections are kept, and text before the first section goes in ~O. Comment lines and a DLM in ~V are dropped, and so are STRT, STOP and STEP in ~V or ~P. A VERS or WRAP outside ~V is ignored, and kept like any other item.
+- Other items, ~O and unknown sections are kept, and text before the first section goes in ~O. Comment lines and a DLM in ~V are dropped. A VERS or WRAP outside ~V is ignored, and kept like any other item.
+- A STRT, STOP or STEP in ~V or ~P stays in its section, with `ORIG_` in front of its name.
 - Any other header line that begins with the word STEP and has a digit, such as `STEP SIZE.M 0.5 :` or a step in ~O, gets `ORIG_` in front. Curves and titles keep their names.
 - A colon in a description becomes a semicolon, since other readers end the value at a line's last colon.

@@ -151,9 +151,9 @@ table Piece | spelling: Str {
 }
 
 fn item_fields(header: Header) -> List<List<List<u8>>> {
-  others = header.well.filter(item => not item.is_named("NULL")) + header.parameters
-  kept = others.filter(item => not ["STRT", "STOP", "STEP"].any(name => item.is_named(name)))
-  (kept + header.curves).map(item => {
+  replaced = ["STRT", "STOP", "STEP", "NULL"]
+  kept = header.well.filter(item => not replaced.any(name => item.is_named(name)))
+  (kept + header.parameters + header.curves).map(item => {
     [item.mnemonic.replace("ORIG_", ""), item.unit, item.value, item.description.replace(":", ";")]
   })
 }
@@ -376,10 +376,10 @@ fn clean_header(head: Str) -> Text {
   clean.cut_text("~A").0.words().list().join(" ")
 }
 
-test "a range that's declared outside the well section isn't written" {
+test "a range that's declared outside the well section is written under other names" {
   section = each("~V", "~P")
   expect clean_header("{section}\nSTRT.M 7 :\nSTOP.M 9 :\nSTEP.M 1 :")
-    == clean_header("~W\nSTRT.M :")
+    == clean_header("~W\nSTRT.M :\n{section}\nORIG_STRT.M 7 :\nORIG_STOP.M 9 :\nORIG_STEP.M 1 :")
 }
 
 test "another line about a step is kept under another name, but a curve keeps its own" {

@@ -170,7 +170,7 @@ fn well_lines(header: Header, grid: Grid) -> List<List<u8>> {
     item_line("STOP", unit, range.stop, "STOP DEPTH"),
     item_line("STEP", unit, range.step, "STEP"),
     item_line("NULL", "", grid.marker.text, "NULL VALUE"),
-  ] + kept_items(header.well, ["NULL"])
+  ] + kept_items(header.well, ["STRT", "STOP", "STEP", "NULL"])
 }
 
 fn curve_lines(columns: [Item]) -> List<List<u8>> {
@@ -192,22 +192,21 @@ fn remaining_lines(header: Header) -> List<List<u8>> {
   lines + (header.other + header.custom).map(line => disowned(line))
 }
 
-// The declared range is left out of every section, since the true one replaces it.
 fn kept_items(items: [Item], replaced: [Str]) -> List<List<u8>> {
   proved require every each_item in items { each_item.is_tidy() }
   claim every line in result { is_header_line(line) and not is_about_step(line) }
 
-  names = ["STRT", "STOP", "STEP"] + replaced
-  kept = items.filter(each_item => not names.any(name => each_item.is_named(name)))
+  kept = items.filter(each_item => not replaced.any(name => each_item.is_named(name)))
   kept.map(disowned_item)
 }
 
+// An item is renamed if it could be taken for the log's start, stop or step.
 fn disowned_item(each_item: Item) -> List<u8> {
   claim not is_about_step(result)
   claim if each_item.is_tidy() { is_header_line(result) }
 
   line = line_of(each_item)
-  if not may_declare_step(line) { return line }
+  if not item.is_range_name(each_item.mnemonic) and not may_declare_step(line) { return line }
   line_of(Item { ..each_item, mnemonic: concat([disowned_prefix, each_item.mnemonic]) })
 }
 
