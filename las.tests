@@ -856,3 +856,9 @@ test "an item in ~V or ~P stays in its section, whatever its name and its punctu
     }
   }
 }
+
+test "a marker's thousands of spare zeros aren't repeated in each gap" {
+  data = List.filled_by(100, depth => "{depth} -999.25").join("/")
+  file = file_with("NULL. -999.25{"0".repeat(5000)} :", data)
+  expect read(file).write().size < file.size
+}
