@@ -862,3 +862,18 @@ test "a marker's thousands of spare zeros aren't repeated in each gap" {
   file = file_with("NULL. -999.25{"0".repeat(5000)} :", data)
   expect read(file).write().size < file.size
 }
+
+type Padding = Int where 0 <= it <= 2000
+
+test "a long field doesn't make the clean file's other rows long" (size: Padding) {
+  zeros = "0".repeat(size)
+  (sign, digits) = each(("-", "999.25"), ("", "1200."), ("-", "0.0"))
+  gap = "{sign}{digits}"
+  for null in ["{gap}{zeros}", "{sign}{zeros}{digits}", "{gap}E0{zeros}"] {
+    head = "~W\nNULL. {null} :\n~C\nD{zeros}.M :\nG{zeros}.API :\n~A\n"
+    clean = read("{head}1.{zeros} 7.{zeros}\n2 {gap}\n3 7\n").write()
+    expect clean.utf8_lossy().lines().last_items(2).all(line => line.size < 128)
+    expect shown(try read(clean).curve(0)) == "1.{zeros}=7.{zeros} 2=_ 3=7"
+    expect read(clean).write() == clean
+  }
+}
