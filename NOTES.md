@@ -61,6 +61,7 @@ Findings
 
 The clean file
 - It's unwrapped, with CR LF. Depths and readings keep their spelling, even an exponent, and each gap is written as the declared marker.
+- A marker is written as its digits and an exponent, such as -99925E-2, if that saves over 64 characters. Otherwise its spare zeros, repeated in each gap, could fill the loader's memory.
 - The step is 0 for a single row, and for depths that were rounded unevenly, such as 0.15, 0.30, 0.46.
 - STRT, STOP, STEP and NULL come first in ~W, with standard descriptions. The range has the depth curve's unit. If that curve has none, it gets the first that a declared start, stop or step has, in ~W if there is one.
 - Other items, ~O and unknown sections are kept, and text before the first section goes in ~O. Comment lines and a DLM in ~V are dropped. A VERS or WRAP outside ~V is ignored, and kept like any other item.

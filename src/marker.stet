@@ -146,7 +146,30 @@ pub fn find(items: [Item]) -> Marker? {
     fail Problem { line: none, reason: :doubtful_marker }
   }
 
-  found
+  found.map(marker => marker.without_padding())
+}
+
+// No program's column is this much wider than its number.
+const max_padding = 64
+
+// The clean file repeats the marker in each gap, so a small file could fill the loader's memory
+// with a marker that has enough spare zeros.
+fn Marker.without_padding(self) -> Marker {
+  claim every word: [u8] {
+    if @is_spelled(word) { result.is_spelled(word) }
+  }
+
+  value = @value else return self
+  text = value.with_exponent()
+  if @text.size - text.size <= max_padding { return self }
+
+  prove every word: [u8] {
+    if @is_spelled(word) { number_in(text) is some(short) and spells(word, short) }
+  } by {
+    number.same_reduction(value, @text, text, word)
+  }
+
+  Marker { text, value }
 }
 
 pub fn is_declaration(null: Item) -> Bool { null.is_named("NULL") or null.is_named("NULL VALUE") }

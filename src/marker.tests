@@ -53,3 +53,9 @@ test "a marker matches its value in any spelling, and nothing near it" {
 
 expect Marker("0").matches("-0.00")
 expect Marker("NaN").matches("nan") and not Marker("NaN").matches("0")
+
+test "a marker keeps its spelling, unless that's over 64 characters longer than it needs to be" {
+  padded = "-999.25" + "0".repeat(66)
+  expect marker_in("NULL. {padded} :") == padded
+  expect marker_in("NULL. {padded}0 :") == "-99925E-2"
+}

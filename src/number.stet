@@ -111,6 +111,19 @@ pub fn reduce(text: Str) -> Reduced? {
   Reduced { is_negative: written.is_negative and not digits.is_empty(), digits, scale }
 }
 
+// Writes the number as its digits and a power of ten, such as -99925E-2.
+pub fn Reduced.with_exponent(self) -> Text {
+  proved require is_reduced(self)
+  claim is_reduction_of(self, result)
+
+  digits = if @digits.is_empty() { "0" } else { @digits }
+  exponent = "{@scale}"
+  text = "{if @is_negative { "-" } else { "" }}{digits}E{exponent}"
+  proof decimal_back(max(@scale, -@scale))
+  proof exponent_reads_back(self, digits, exponent, text)
+  text
+}
+
 fn significant(written: Written) -> (Text, Int) {
   spec all = written.whole + written.fraction
   spec zeros = all.size - all.skip_back("0")

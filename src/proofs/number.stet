@@ -134,6 +134,41 @@ pub proof fn plain_text_reads_back(is_negative: Bool, whole: [u8], fraction: [u8
     == Number { mantissa: signed(is_negative, whole + fraction), exponent: -fraction.size }
 }
 
+proof fn exponent_reads_back(number: Reduced, digits: [u8], exponent: [u8], text: [u8]) {
+  require parsed_int(exponent) == number.scale
+  require is_reduced(number), digits == if number.digits.size == 0 { ['0'] } else { number.digits }
+  require text == (if number.is_negative { ['-'] } else { [] }) + digits + ['E'] + exponent
+  claim is_reduction_of(number, text)
+
+  start = if number.is_negative { 1 } else { 0 }
+  end = start + digits.size
+  prove text[start..end] == digits and text[end] == 'E' and text[end + 1..] == exponent
+  prove text.skip(start, digit_set) == end
+  prove parts_of(text) == Parts {
+    is_negative: number.is_negative,
+    whole: digits,
+    fraction: [],
+    exponent: number.scale,
+  }
+
+  prove true_scale(text) == number.scale
+}
+
+// Whatever has the value of one of a number's spellings has that of any other.
+pub proof fn same_reduction(number: Reduced, a: [u8], b: [u8], word: [u8]) {
+  require is_reduction_of(number, a), is_reduction_of(number, b)
+  require -max_scale <= number.scale <= max_scale
+  claim if number_in(a) is some(value) and spells(word, value) {
+    number_in(b) is some(other) and spells(word, other)
+  }
+
+  a_value = number_in(a) else return
+  b_value = number_in(b) else return
+  own = number_in(word) else return
+  compare_reduced(number, a, number, b)
+  if are_equal(own, a_value) { substitute(own, a_value, b_value) }
+}
+
 // A number has no spaces, and a minus sign only at its start or after its E.
 pub proof fn has_number_shape(text: [u8]) {
   require number_in(text) is not none
