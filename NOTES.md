@@ -1,13 +1,8 @@
 # Notes
 
 ## Open questions
-- **Two rows at one depth.** The spec asks for increasing depth, and also that every reading stays with its depth. Both rows are kept, in the file's order, the repeat is reported, and the step is written as 0. So a written depth can equal the one before it. Should such a file be refused instead?
-- **No declared marker.** If a file has no NULL and holds -999.25, it's refused, since that could be a gap or a measurement. Otherwise it's read with no gaps, that's reported, and the clean file declares -999.25. So -9999 is a measurement if its NULL line has another name, such as NULLVALUE, or is joined to the line before. Should a file with no NULL be refused?
-- **A row in a comment.** A row that's joined to a comment, as in `# DEPT GR 1000 45`, is dropped like one that was commented out. Only a finding about the range may show it. Should such a file be refused?
-- **A depth that equals the marker.** The file is refused, even a good one that passes through -999.25 below sea level. Should the depth be believed if it fits the step?
-- **Numbers in a section after ~A.** They can't be told from rows that a stray ~ has cut off, so the file is refused, even if they're really a table of tops. Should some titles be trusted?
-- **Colons that can be read two ways.** In LAS 1.2, `COMP. ARAMCO : COMPANY` has the value COMPANY, and `DATE. 13-DEC-86 12:30` has 30. Outside ~C, `BHT:1.DEGC 35 :` has the value `1.DEGC 35`, and `BS.MM 200:12 in` has `200:12 in`. The text is all kept, but in the wrong fields. Which of these does the archive have?
-- **Which versions.** The spec names none. LAS 1.2 and 2.0 are read, and 2.0 is written. LAS 3.0 is refused.
+- **A true STEP or STOP outside ~W.** Only the first of each in ~W can get a file refused, since one in ~V or ~P may be a tool's setting. So rules 8 and 9 are taken to mean that one. Should one in ~V or ~P count when ~W has none?
+- **A log with no curve but the depth.** It has no last reading, so it's read even if it stops short of its STOP with no line end, and its last depth may be shortened. Should it be refused too?
 
 ## Rules that must always hold
 1. The declared missing-value marker never becomes a measurement, however it's spelled, and a measurement never becomes a gap.
@@ -24,8 +19,8 @@
 Lines and sections
 - A line ends with LF, CR LF or CR. A byte order mark, and Ctrl-Z or zeros at the end, are ignored.
 - A section is named by its first letter, in either case, and sections may come in any order. A second ~V, ~W, ~C or ~A is refused, as is a file with no curves or no rows.
-- A line of nothing but numbers or markers in a section after ~A gets the file refused, since a stray ~ may have cut it off from the rows. So does a title, from ~A on, that ends with a whole row of them, even one whose depth touches the word before, unless they're the curves' names. A line that begins with # is a comment, even among the rows.
-- A file with no VERS is read as 2.0, and one with no WRAP as unwrapped.
+- A line of nothing but numbers or markers in a section after ~A gets the file refused, whatever the title, since a stray ~ may have cut it off from the rows. So does a title, from ~A on, that ends with a whole row of them, even one whose depth touches the word before, unless they're the curves' names. A line that begins with # is a comment, even among the rows, and a row in it is dropped.
+- LAS 3.0 is refused. A file with no VERS is read as 2.0, and one with no WRAP as unwrapped.
 - Header text is passed on as bytes, in whatever encoding it has.
 
 Header lines
@@ -40,10 +35,12 @@ The marker
 - Another line there that begins with the word NULL and has a digit, such as `"NULL" -9999` or `NULL_GR. -9999`, gets the file refused, unless its value is the marker.
 - A NULL in ~O, in an unknown section or before the first title declares nothing. If its value is a number other than the marker, the file is refused. So it is if a line there begins with the word NULL and has just one number besides the marker, as in `Null value = -9999`, and some reading has that value.
 - A number matches it only if their values are exactly equal. So with -999.25 declared, -999.2500 is a gap, and -999.2 is a measurement.
-- A row whose depth is the marker is refused.
+- A row whose depth is the marker is refused, even if it fits the step.
+- A file with no NULL is refused if it holds -999.25. Otherwise it's read with no gaps, that's reported, and the clean file declares -999.25.
 
 Rows
 - The first curve is the depth. A depth may have 15 digits before the point and 22 after it, and a file that would need more is refused. A reading may have any number.
+- Rows at one depth are all kept, in the file's order, and the repeat is reported. So a written depth can equal the one before it, and the step is then 0.
 - A value that's neither a number nor the marker is refused, such as `*****`, `2,5` or an undeclared `NaN`.
 - Numbers that touch, as in `12.5-999.25`, are taken apart if the second has a point.
 - A wrapped row ends at the end of a line. If the first depth is alone on its line, every depth has to be.
@@ -51,7 +48,7 @@ Rows
 - If the first STEP in ~W is a number other than 0, two rows that are neighbors in the file are *in step* when their distance is from half to one and a half times it, ends included, and are a *jump* when it's more. Signs are ignored, and nothing is rounded. If some neighbors are in step and the first row of some jump takes more than one line, the file is refused at the earliest such row.
 - A file with no space or line end after its last reading is refused if that reading has the marker's sign and begins like it, as -99 and -9.99 do for -999.25.
 - Such a file is also refused, at its last row, if the first STOP in ~W is a number other than that row's depth. A gap counts as a reading here, but the depth of a log with no other curve doesn't.
-- If several of those apply, the problem is the cut marker, or else the lost lines.
+- Of those three problems, a cut marker comes first, then lost lines, and then a cut reading.
 
 Findings
 - STRT, STOP and STEP are compared exactly with the rows in the file's own order, so a log that runs upward should declare a negative step. One that's missing or isn't a number is reported too. The step isn't checked if there's only one row.

@@ -2,7 +2,7 @@
 
 A library for C programs that reads a well log in LAS 1.2 or 2.0. It rebuilds wrapped rows, copes with awkward header punctuation, and checks the declared start, stop and step against the actual depths. It returns the curves with their gaps, and writes a clean LAS 2.0 file in increasing depth.
 
-Depths and readings stay the decimal text that the file has, so nothing is rounded. A header that disagrees with the depths gives a *finding*, and the file is still read. Damage that leaves a reading in doubt is a *problem*, and the file is refused. But some damage looks like a good file, such as a last reading that's cut short, or wrapped rows that have lost exactly one row's worth of values. NOTES.md lists those cases among its open questions, and has the rules for odd files.
+Depths and readings stay the decimal text that the file has, so nothing is rounded. A header that disagrees with the depths gives a *finding*, and the file is still read. Damage that leaves a reading in doubt is a *problem*, and the file is refused. But some damage looks like a good file, as Limits says below. NOTES.md has the rules for odd files.
 
 ## Build and try it
 
@@ -42,6 +42,28 @@ Strings have a size, and no zero byte at the end. Findings, curves and ranges po
 
 A file of 105 MB, with 10 million readings, is read and written in about 3 seconds and 1.4 GB. Running out of memory aborts the process, unless you call the `las_try_` forms, which are in out/las_try.c and can take a limit. hosts/c/test_las.c shows how.
 
+## Limits
+
+**Lost lines.** A wrapped file is refused if a row of several lines is more than one and a half steps from the next, while some other neighbors are from half to one and a half steps apart. The step is the first STEP in ~W. An honest skip looks the same, and such a file is read once its STEP is 0. If the values that are left still add up, a reading can still get the wrong depth when:
+
+- that STEP is missing, 0, wrong or not a number
+- no two neighbors are left in step
+- the lost lines run into the last row, so that no jump follows them. Only a finding about STOP may show it.
+
+Whole rows that are lost from either end, or after a row of one line, misplace nothing and give at most a finding.
+
+**Cut files.** A file with no space or line end after its last reading is refused if the first STOP in ~W is a number other than the last depth, or if the reading begins like the marker. An honest file is read once its last line is ended. A shortened reading still gets through when:
+
+- the cut is in the log's last row, or in another row whose depth is the STOP
+- that STOP is missing or isn't a number, as when ~W came after the rows and was cut off too
+- a space or a line end was added after the cut.
+
+A cut between two rows shortens nothing, and gives at most a finding.
+
+**Other markers.** Under another NULL, -999.25 is a measurement, with a finding that it may be an undeclared marker. Other undeclared markers, such as -9999, are measurements with no finding of their own.
+
+**Colons.** Some header lines can be read two ways. In LAS 1.2, `COMP. ARAMCO : COMPANY` has the value COMPANY, and `DATE. 13-DEC-86 12:30` has 30. Outside ~C, `BHT:1.DEGC 35 :` has the value `1.DEGC 35`, and `BS.MM 200:12 in` has `200:12 in`. The text is all kept, but in the wrong fields.
+
 ## What's proved
 
 These hold for every file that `las_read` accepts. The claims are in las.stet. They use definitions of their own for a file's lines (src/sections.stet), a line's values (src/records.stet) and a number's exact value (src/number.stet).
@@ -54,6 +76,8 @@ Reading
 - Depths are ordered and subtracted by their exact values. Sorting moves whole rows and loses none, and a log's depths never decrease.
 - Each sample of a curve has one row's depth and that row's reading, and the curve's gaps cover just the samples that have no reading.
 - The start, the stop and the step each get a finding exactly when a declared one disagrees with the depths, or none is declared. A step of 0 disagrees with nothing, and nor does any step if there's only one row.
+- There's a finding about -999.25 exactly when a measurement has that value, in any spelling, and it has the line of the first such row.
+- If some neighbors are in step with the first STEP in ~W, no row that was counted as several lines is followed by a jump. That's for a STEP other than 0 with at most 15 digits before the point and 22 after it.
 
 Writing
 - The range starts and stops at the first and last depths. Its step is the exact distance between every pair of neighboring depths, or 0 if they don't all have the same one.
@@ -69,9 +93,11 @@ The proofs stop at these jobs:
 - Sorting the header's lines into sections, and cutting them into fields. So the proofs take it as given how many curves there are, whether the file is wrapped, and what NULL, STRT, STOP and STEP say.
 - Finding a marker that's a word or isn't in NULL's value, and refusing a file whose marker is in doubt, undeclared or cut short.
 - Noticing a row that's joined to a title, and some of the damaged wrapped rows whose values still add up.
+- Numbering and counting a row's lines, and comparing distances with a STEP that has more digits. That the rule about jumps catches a lost run of lines is only tested too.
+- Refusing a file that stops in a reading, short of its STOP.
 - Accepting a good file. It's only proved that good rows, one to a line in an unwrapped file, aren't themselves refused.
 - Keeping rows at one depth in the file's order, what a finding or a problem says, and the findings about units, order, repeats and a missing NULL.
-- The rest of the clean header, including the curves' names and order, the depths' unit, and which section each line is in.
+- The rest of the clean header, including the curves' names and order, the depths' unit, the items that are renamed with `ORIG_`, and which section each line is in.
 - The C interface, and `las_nearest_float`.
 
-The tests draw header lines, NULL and STEP lines in odd punctuation, and rows with titles, remarks and comments among them, and they damage files and cut them short. They also run 1,000 made-up logs through the C loader and compare the output with Python's exact fractions, and one log of 100,000 rows. No file from a real archive was at hand, and no other LAS reader.
+The tests draw header lines, NULL and STEP lines in odd punctuation, and rows with titles, remarks and comments among them, and they damage files, lose runs of their lines and cut them short. They also run 1,000 made-up logs through the C loader and compare the output with Python's exact fractions, and one log of 100,000 rows. No file from a real archive was at hand, and no other LAS reader.
