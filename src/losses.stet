@@ -1,4 +1,4 @@
-// Looks for signs that part of the rows has been lost, though what's left adds up. Only the
+// Looks for signs that part of the data has been lost, though what's left adds up. Only the
 // declared range can show that, so an honest file with the same signs is refused too.
 
 import ./depth { StepBounds, Units, has_units, parse_units, step_bounds }

@@ -166,6 +166,7 @@ fn Marker.without_padding(self) -> Marker {
   prove every word: [u8] {
     if @is_spelled(word) { number_in(text) is some(short) and spells(word, short) }
   } by {
+    // Both spellings have one value, so they match the same words.
     number.same_reduction(value, @text, text, word)
   }
 

@@ -119,7 +119,6 @@ pub fn Reduced.with_exponent(self) -> Text {
   digits = if @digits.is_empty() { "0" } else { @digits }
   exponent = "{@scale}"
   text = "{if @is_negative { "-" } else { "" }}{digits}E{exponent}"
-  proof decimal_back(max(@scale, -@scale))
   proof exponent_reads_back(self, digits, exponent, text)
   text
 }

@@ -150,8 +150,6 @@ proof fn exponent_reads_back(number: Reduced, digits: [u8], exponent: [u8], text
     fraction: [],
     exponent: number.scale,
   }
-
-  prove true_scale(text) == number.scale
 }
 
 // Whatever has the value of one of a number's spellings has that of any other.
@@ -190,7 +188,6 @@ pub proof fn reducing_adds_nothing(text: Str, digit: u8) {
   bytes = text.bytes
   start = if bytes[0] is '+' | '-' { 1 } else { 0 }
   point = bytes.skip(start, digit_set)
-  prove bytes == bytes[..point] + bytes[point..]
   prove parts.whole.count(byte => byte == digit) <= bytes[..point].count(byte => byte == digit)
   prove parts.fraction.count(byte => byte == digit) <= bytes[point..].count(byte => byte == digit)
   prove all.count(byte => byte == digit) <= bytes.count(byte => byte == digit)
