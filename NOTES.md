@@ -1,12 +1,11 @@
 # Notes
 
 ## Open questions
-- **A true STEP or STOP outside ~W.** Only the first of each in ~W can get a file refused, since one in ~V or ~P may be a tool's setting. So rules 8 and 9 are taken to mean that one. Should one in ~V or ~P count when ~W has none?
-- **A log with no curve but the depth.** It has no last reading, so it's read even if it stops short of its STOP with no line end, and its last depth may be shortened. Should it be refused too?
+None.
 
 ## Rules that must always hold
 1. The declared missing-value marker never becomes a measurement, however it's spelled, and a measurement never becomes a gap.
-2. Every reading stays with its own depth and its own curve. No row is lost or made up, and a file whose rows don't add up is refused.
+2. Every reading stays with its own depth and its own curve. No row is made up. Ordinary reading loses no row, and refuses a file whose rows don't add up.
 3. Every reading and depth keeps its decimal value exactly.
 4. The written file is in increasing depth, and its start and stop are its first and last depths.
 5. The written header claims a regular step only when every pair of neighboring depths has it.
@@ -14,8 +13,12 @@
 7. Nothing that a file holds crashes the loader.
 8. A wrapped log with a true STEP and two neighbors still in step never gives a reading at the wrong depth because one run of whole lines was lost between its first and last rows.
 9. A log with a true STOP and no repeated depth never gives a shortened reading when it's cut off before its last row.
+10. Salvage loses nothing silently: every data line is in one kept row or one dropped run, and every gap is the marker or a listed loss.
+11. Salvage makes nothing up: each reading is spelled as in the file. Rules 1 to 9 hold for it too.
 
 ## Other rules
+A refusal here is ordinary reading's. The last list says what salvage does instead.
+
 Lines and sections
 - A line ends with LF, CR LF or CR. A byte order mark, and Ctrl-Z or zeros at the end, are ignored.
 - A section is named by its first letter, in either case, and sections may come in any order. A second ~V, ~W, ~C or ~A is refused, as is a file with no curves or no rows.
@@ -48,6 +51,7 @@ Rows
 - If the first STEP in ~W is a number other than 0, two rows that are neighbors in the file are *in step* when their distance is from half to one and a half times it, ends included, and are a *jump* when it's more. Signs are ignored, and nothing is rounded. If some neighbors are in step and the first row of some jump takes more than one line, the file is refused at the earliest such row.
 - A file with no space or line end after its last reading is refused if that reading has the marker's sign and begins like it, as -99 and -9.99 do for -999.25.
 - Such a file is also refused, at its last row, if the first STOP in ~W is a number other than that row's depth. A gap counts as a reading here, but the depth of a log with no other curve doesn't.
+- A STEP or STOP in ~V or ~P never gets a file refused, even if ~W has none, since it may be a tool's setting.
 - Of those three problems, a cut marker comes first, then lost lines, and then a cut reading.
 
 Findings
@@ -65,3 +69,14 @@ The clean file
 - A STRT, STOP or STEP in ~V or ~P stays in its section, with `ORIG_` in front of its name.
 - Any other header line that begins with the word STEP and has a digit, such as `STEP SIZE.M 0.5 :` or a step in ~O, gets `ORIG_` in front. Curves and titles keep their names.
 - A colon in a description becomes a semicolon, since other readers end the value at a line's last colon.
+
+Salvage
+- A file that ordinary reading accepts gives the same log, with no losses. A refusal gives the problem that ordinary reading gives.
+- A reading that's neither a number nor the marker is *unreadable*, whatever its bytes, and becomes a gap.
+- A row is dropped if it has too few or too many values, a depth that would be refused, or readings that are all unreadable, or if the file stops in it and would be refused as cut off. In an unwrapped file, each line is a row.
+- A wrapped file that would be accepted but for unreadable readings has its rows rebuilt as usual. Any other is cut into *pieces*. One begins at each line with a whole row's count of values, and at each line of one value whose next line has several. Lines above the first piece are dropped, and aren't a piece.
+- A piece is a row, but is also dropped if the piece before it is exactly one value short, if the next piece's first value isn't a depth in step with its own, or if it's the last and its depth isn't the first STOP in ~W.
+- A file that's cut into pieces is refused if no neighboring pieces are in step, or if the first line whose first value is a number begins no piece.
+- The refusals about the header, sections, rows outside ~A and a doubtful or undeclared marker stay. Only the readings of kept rows count for them, and an unreadable one isn't -999.25. A file with no row left is refused.
+- Losses are in the file's order. Dropped lines with no kept row between them are one loss, and blank lines and comments aren't counted in it.
+- The curves, findings, range and step come from the kept rows alone. If anything was lost, the clean file's ~O ends with a line such as `SALVAGED: unreadable readings 2, dropped lines 0`. The log's header stays as the file declared it.
