@@ -7,7 +7,7 @@ import ./problem { Problem }
 import ./sections { Line }
 
 // The words of one line, or of the row that runs from `line` to `last_line`.
-pub data Record { line: Int = 0, last_line: Int = 0, words: List<Str> = [] }
+pub data Record { line: Int = 0, last_line: Int = 0, words: List<[u8]> = [] }
 
 // How many words a row has: its depth, and one for each curve.
 pub type Width = Int where 1 <= it <= Size.max_items() + 1
@@ -67,6 +67,7 @@ proof fn is_one_piece(word: [u8], from: Int) {
   if from < word.size { is_one_piece(word, from + 1) }
 }
 
+// Refuses a line that isn't UTF-8, since some word in it can't be a number.
 pub fn split_words(line: Line) -> Record {
   from line
   claim if succeeds {
@@ -75,14 +76,22 @@ pub fn split_words(line: Line) -> Record {
 
   claim succeeds == is_utf8(line.text)
 
-  text = line.text.utf8() else fail Problem { line: line.number, reason: :not_a_number }
-  var words = List<Str>()
-  for word in text.words() { push_pieces(edit words, word) }
+  if line.text.utf8() is none { fail Problem { line: line.number, reason: :not_a_number } }
+  split_bytes(line)
+}
+
+pub fn split_bytes(line: Line) -> Record {
+  from line
+  claim result.words == values_in(line.text)
+  claim result.line == line.number and result.last_line == line.number
+
+  var words = List<[u8]>()
+  for word in line.text.words() { push_pieces(edit words, word) }
 
   Record { line: line.number, last_line: line.number, words }
 }
 
-fn push_pieces(edit words: List<Str>, word: Str) {
+fn push_pieces(edit words: List<[u8]>, word: [u8]) {
   from word
 
   claim words == old words + pieces_of(word, 0, 1)
@@ -103,13 +112,11 @@ fn push_pieces(edit words: List<Str>, word: Str) {
 
 const digits = ascii_set("0123456789")
 
-fn starts_next_number(word: Str, at: Size) -> Bool {
+fn starts_next_number(word: [u8], at: Size) -> Bool {
   require 1 <= at < word.size
   claim result == is_cut_before(word, at)
 
-  word[at] == '-'
-    and word[at - 1] is '0'..='9' | '.'
-    and word.get(word.bytes.skip(at + 1, digits)) == '.'
+  word[at] == '-' and word[at - 1] is '0'..='9' | '.' and word.get(word.skip(at + 1, digits)) == '.'
 }
 
 // Checks that each line is a whole row.
@@ -121,7 +128,7 @@ pub fn check_unwrapped(lines: [Record], width: Width) {
   }
 }
 
-pub spec fn words_in(records: [Record]) -> [Str] { records.flat_map(record => record.words) }
+pub spec fn words_in(records: [Record]) -> [List<u8>] { records.flat_map(record => record.words) }
 
 // Joins lines into rows of `width` words.
 pub fn unwrap(lines: [Record], width: Width) -> List<Record> {

@@ -1,4 +1,6 @@
-fn words_of(text: Str) -> Text { split_words(Line { number: 1, text }).words.join("|") }
+fn words_of(text: Str) -> Text {
+  split_words(Line { number: 1, text }).words.map(word => word.utf8_lossy()).join("|")
+}
 
 test words_of {
   "1670.0 \t 45.1  -999.25"      => "1670.0|45.1|-999.25"
@@ -10,6 +12,11 @@ expect split_words(Line { number: 7, text: [0xB5] }) fails Problem {
   line: 7,
   reason: :not_a_number,
   ..,
+}
+
+test "a line that isn't UTF-8 can be split all the same" {
+  text = concat(["1 ", [0xB0], "2-999.25"])
+  expect split_bytes(Line { number: 1, text }).words == [text[..1], text[2..4], text[4..]]
 }
 
 // A slash separates the lines.
@@ -27,7 +34,7 @@ fn rows_of(text: Str, width: Width) -> Text {
     return "{problem.reason.name} at {problem.line else 0}"
   }
 
-  rows.map(row => "{row.line}: {row.words.join(" ")}").join(", ")
+  rows.map(row => "{row.line}: {row.words.map(word => word.utf8_lossy()).join(" ")}").join(", ")
 }
 
 test rows_of {

@@ -115,7 +115,7 @@ fn parse_record(record: Record, marker: Marker) -> Row {
   claim if succeeds { is_row_of(result, record, marker) }
   claim if is_good_row(record.words, marker) { succeeds }
 
-  first = record.words[0]
+  first = record.words[0].utf8() else fail problem_at(record, 0, :not_a_number)
   if marker.matches(first) { fail problem_at(record, 0, :missing_depth) }
   if not is_number(first) { fail problem_at(record, 0, :not_a_number) }
   depth = Depth.parse(first) else fail problem_at(record, 0, :depth_out_of_range)
@@ -123,7 +123,7 @@ fn parse_record(record: Record, marker: Marker) -> Row {
   var readings = List<Text?>()
   readings.reserve(record.words.size - 1)  // Spare room in every row would add up.
   for at in 1..record.words.size {
-    word = record.words[at]
+    word = record.words[at].utf8() else fail problem_at(record, at, :not_a_number)
     if marker.matches(word) {
       readings.push(none)
     } else if is_number(word) {

@@ -67,7 +67,7 @@ fn words_of(line: Line) -> List<Str> {
 
   text = line.text.strip_prefix("~") else line.text
   record = records.split_words(Line { ..line, text }) catch _ { return [] }
-  record.words
+  record.words.filter_map(word => word.utf8())
 }
 
 fn is_value(word: Str, marker: Marker) -> Bool { is_number(word) or marker.matches(word) }
