@@ -8,8 +8,9 @@ import ./src/findings { Finding, reports_possible_marker, reports_range }
 import ./src/grid { Curve, Grid, Range, are_gaps_of, true_step }
 import ./src/header { Header }
 import ./src/losses { shows_lost_lines }
-import ./src/marker { Marker }
+import ./src/marker
 import ./src/number
+import ./src/outline { Outline }
 import ./src/problem { Problem }
 import ./src/records
 import ./src/remarks
@@ -55,32 +56,39 @@ export fn read(file: [u8]) -> Log fails Problem {
 
   claim if succeeds { not shows_lost_lines(result.header, result.file_rows) }
 
-  parts = sections.split(file)
-  declared = header.parse(parts)
-  declared_marker = marker.find(declared.declarations())
-  null = declared_marker else Marker.customary()
-
-  strays.check(parts, declared, null)
-  in_file_order = rows.parse(parts.rows, declared.curves.size, declared.is_wrapped(), null)
+  outline = Outline.parse(file)
+  declared = outline.header
+  null = outline.marker
+  in_file_order = rows.parse(outline.parts.rows, declared.curves.size, declared.is_wrapped(), null)
   if in_file_order.is_empty() { fail Problem { line: none, reason: :no_rows } }
-  remarks.check(parts.other + parts.custom, null, in_file_order)
-  if declared_marker is none and in_file_order.first_where(row => row.has_gap()) is some(row) {
+  remarks.check(outline.remarks(), null, in_file_order)
+  if not outline.is_marker_declared
+      and in_file_order.first_where(row => row.has_gap()) is some(row) {
     fail Problem { line: row.line, reason: :undeclared_marker }
   }
 
   last_row = in_file_order[in_file_order.size - 1]
-  is_unended = parts.rows.last() is some(line) and sections.stops_in(file, line)
-  if is_unended { rows.check_cut_marker(last_row, null) }
+  if outline.is_unended { rows.check_cut_marker(last_row, null) }
   losses.check_lost_lines(declared, in_file_order)
-  if is_unended { losses.check_cut_reading(declared, last_row) }
+  if outline.is_unended { losses.check_cut_reading(declared, last_row) }
 
-  var found = findings.check_range(declared, in_file_order)
+  Log(outline, in_file_order)
+}
+
+fn Log.new(outline: Outline, take in_file_order: List<Row>) -> Log {
+  proved require outline.header.is_tidy()
+  proved require marker.is_declared_by(outline.marker, outline.header.declaring_items())
+  proved require in_file_order.size > 0
+    and every row in in_file_order { rows.fits(row, outline.header.curves.size, outline.marker) }
+
+  null = outline.marker
+  var found = findings.check_range(outline.header, in_file_order)
   if findings.check_possible_marker(in_file_order, null) is some(doubt) { found.push(doubt) }
   spec file_rows = in_file_order
-  grid = Grid(in_file_order, declared.curves.size, null)
+  grid = Grid(in_file_order, outline.header.curves.size, null)
   if findings.check_repeats(grid.rows) is some(repeat) { found.push(repeat) }
-  if declared_marker is none { found.push(Finding { kind: :no_marker }) }
-  Log { header: declared, grid, findings: found, file_rows: proof_only(file_rows) }
+  if not outline.is_marker_declared { found.push(Finding { kind: :no_marker }) }
+  Log { header: outline.header, grid, findings: found, file_rows: proof_only(file_rows) }
 }
 
 // Returns a copy of the header, as the file declared it.

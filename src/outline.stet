@@ -1,0 +1,34 @@
+// What's known of a file before its rows are read. A problem with any of it leaves every row in
+// doubt.
+
+import ./header { Header }
+import ./marker { Marker }
+import ./sections { Line, Sections }
+import ./strays
+
+pub data Outline {
+  parts: Sections,
+  header: Header,
+  // This is the customary one if none is declared.
+  marker: Marker,
+  is_marker_declared: Bool,
+  // Whether the file stops at the last character of its last data line.
+  is_unended: Bool,
+}
+
+pub fn Outline.parse(file: [u8]) -> Outline {
+  from file
+
+  parts = sections.split(file)
+  declared = header.parse(parts)
+  declared_marker = marker.find(declared.declarations())
+  is_marker_declared = declared_marker is not none
+  null = declared_marker else Marker.customary()
+  strays.check(parts, declared, null)
+
+  is_unended = parts.rows.last() is some(line) and sections.stops_in(file, line)
+  Outline { parts, header: declared, marker: null, is_marker_declared, is_unended }
+}
+
+// The lines that declare nothing, though one may speak of a marker.
+pub fn Outline.remarks(self) -> List<Line> { @parts.other + @parts.custom }
