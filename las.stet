@@ -3,6 +3,7 @@
 // A panic would end the loader's process, whatever file had caused it.
 must not panic
 
+import ./src/damage { Loss }
 import ./src/depth { has_units }
 import ./src/findings { Finding, reports_possible_marker, reports_range }
 import ./src/grid { Curve, Grid, Range, are_gaps_of, true_step }
@@ -13,6 +14,7 @@ import ./src/number
 import ./src/outline { Outline }
 import ./src/problem { Problem }
 import ./src/records
+import ./src/recovery
 import ./src/remarks
 import ./src/rows { Row, are_rows_of }
 import ./src/sections { data_lines, lines_below_title }
@@ -24,6 +26,7 @@ pub type Log {
   header: Header,
   grid: Grid,
   findings: List<Finding>,
+  losses: List<Loss>,
   file_rows: ProofOnly<List<Row>>,
 }
   claim @grid.curve_count == @header.curves.size
@@ -72,10 +75,21 @@ export fn read(file: [u8]) -> Log fails Problem {
   losses.check_lost_lines(declared, in_file_order)
   if outline.is_unended { losses.check_cut_reading(declared, last_row) }
 
-  Log(outline, in_file_order)
+  Log(outline, in_file_order, [])
 }
 
-fn Log.new(outline: Outline, take in_file_order: List<Row>) -> Log {
+// Reads a file as `read` does, or if that refuses it, keeps its sound rows. Look at the log's
+// `losses` for what was left out. If the file can't be salvaged, the problem is the one from
+// `read`.
+export fn salvage(file: [u8]) -> Log fails Problem {
+  read(file) catch problem {
+    outline = Outline.parse(file)
+    recovered = recovery.recover(outline) else fail problem
+    Log(outline, take recovered.rows, take recovered.losses)
+  }
+}
+
+fn Log.new(outline: Outline, take in_file_order: List<Row>, take lost: List<Loss>) -> Log {
   proved require outline.header.is_tidy()
   proved require marker.is_declared_by(outline.marker, outline.header.declaring_items())
   proved require in_file_order.size > 0
@@ -88,7 +102,13 @@ fn Log.new(outline: Outline, take in_file_order: List<Row>) -> Log {
   grid = Grid(in_file_order, outline.header.curves.size, null)
   if findings.check_repeats(grid.rows) is some(repeat) { found.push(repeat) }
   if not outline.is_marker_declared { found.push(Finding { kind: :no_marker }) }
-  Log { header: outline.header, grid, findings: found, file_rows: proof_only(file_rows) }
+  Log {
+    header: outline.header,
+    grid,
+    findings: found,
+    losses: lost,
+    file_rows: proof_only(file_rows),
+  }
 }
 
 // Returns a copy of the header, as the file declared it.
@@ -102,6 +122,10 @@ export fn Log.findings(self) -> [Finding] {
 
   @findings
 }
+
+// Returns all that `salvage` left out, in the file's order. They belong to the log, so don't free
+// them.
+export fn Log.losses(self) -> [Loss] { @losses }
 
 // Returns the start, stop and step that `write` declares. Its text points into the log.
 export fn Log.range(self) -> Range {

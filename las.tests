@@ -1,12 +1,11 @@
 import ./src/grid { Gap }
 import ./src/item { Item }
+import ./tests/files { Head, Shape, Stride, drawn_log, null_line }
 
 // A file with one curve. A slash separates its rows.
 fn file_with(well: Str, data: Str) -> Text {
   "~V\nVERS. 2.0 :\nWRAP. NO :\n~W\n{well}\n~C\nDEPT.M :\nGR.API :\n~A\n{data.replace("/", "\n")}\n"
 }
-
-const null_line = "NULL. -999.25 :"
 
 fn shown(curve: Curve) -> Text {
   curve.samples.map(sample => "{sample.depth}={sample.reading else "_"}").join(" ")
@@ -595,22 +594,6 @@ test "a curve keeps its name and its unit, whatever marks the name has" (marks: 
   }
 }
 
-// The header of a file with two curves, whose rows begin on line 14.
-data Head {
-  wrap: Text = "NO",
-  start: Text = "100.0",
-  stop: Text = "101.0",
-  step: Text = "0.5",
-  null: Text = "-999.25",
-}
-
-// A slash is a line end, and none is added after the last line.
-fn Head.file(self, data: Str) -> Text {
-  "~V\nVERS. 2.0 :\nWRAP. {@wrap} :\n"
-    + "~W\nSTRT.M {@start} :\nSTOP.M {@stop} :\nSTEP.M {@step} :\nNULL. {@null} :\n"
-    + "~C\nDEPT.M :\nGR.GAPI :\nRHOB.G/C3 :\n~A\n{data.replace("/", "\n")}"
-}
-
 // Where the file is refused, or else the kinds of its findings.
 fn verdict(file: Str) -> Text {
   log = read(file) catch problem { return "{problem.reason.name} at {problem.line else 0}" }
@@ -657,32 +640,6 @@ fn Log.is_part_of(self, whole: Log) -> Bool {
   }
 
   true
-}
-
-type LineWidth = Int where 1 <= it <= 3
-
-// How many values are on each line of a row.
-type Shape = List<LineWidth> where 1 <= it.size <= 4
-type Stride = i16 where it != 0
-
-const drawn_row_count = 6
-
-// Returns a true header, and the lines of evenly spaced rows in which no two readings are alike.
-fn drawn_log(shape: Shape, start: i16, stride: Stride) -> (Text, List<Text>) {
-  depths = List.filled_by(drawn_row_count, at => "{Int(start) + at * Int(stride)}e-1")
-  var lines = List<Text>()
-  for at, depth in depths {
-    var values = [depth] + List.filled_by(shape.sum() - 1, curve => "{curve}.{at}5")
-    for width in shape {
-      lines.push(values[..width].join(" ") + "\n")
-      values.remove_range(0, width)
-    }
-  }
-
-  head = "~V\nWRAP. {if shape.size > 1 { "YES" } else { "NO" }} :\n"
-    + "~W\nSTRT.M {depths[0]} :\nSTOP.M {depths[drawn_row_count - 1]} :\nSTEP.M {stride}e-1 :\n"
-    + "{null_line}\n~C\nDEPT.M :\n{"C.U :\n".repeat(shape.sum() - 1)}~A\n"
-  (head, lines)
 }
 
 test "whichever run of lines is lost, no reading is given at another's depth" (

@@ -2,7 +2,9 @@
 
 import decimal
 import ./item { Item }
-import ./number { Number, Reduced, is_number, is_reduction_of, max_scale, number_in, spells }
+import ./number {
+  Number, Reduced, is_number, is_reduction_of, max_padding, max_scale, number_in, spells,
+}
 import ./problem { Problem }
 
 // `value` is none if the marker is a word, such as NaN.
@@ -148,9 +150,6 @@ pub fn find(items: [Item]) -> Marker? {
 
   found.map(marker => marker.without_padding())
 }
-
-// No program's column is this much wider than its number.
-const max_padding = 64
 
 // The clean file repeats the marker in each gap, so a small file could fill the loader's memory
 // with a marker that has enough spare zeros.

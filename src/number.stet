@@ -111,6 +111,9 @@ pub fn reduce(text: Str) -> Reduced? {
   Reduced { is_negative: written.is_negative and not digits.is_empty(), digits, scale }
 }
 
+// No program's column is this much wider than its number.
+pub const max_padding = 64
+
 // Writes the number as its digits and a power of ten, such as -99925E-2.
 pub fn Reduced.with_exponent(self) -> Text {
   proved require is_reduced(self)

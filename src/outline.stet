@@ -3,6 +3,7 @@
 
 import ./header { Header }
 import ./marker { Marker }
+import ./records { Width }
 import ./sections { Line, Sections }
 import ./strays
 
@@ -29,6 +30,8 @@ pub fn Outline.parse(file: [u8]) -> Outline {
   is_unended = parts.rows.last() is some(line) and sections.stops_in(file, line)
   Outline { parts, header: declared, marker: null, is_marker_declared, is_unended }
 }
+
+pub fn Outline.width(self) -> Width { @header.curves.size + 1 }
 
 // The lines that declare nothing, though one may speak of a marker.
 pub fn Outline.remarks(self) -> List<Line> { @parts.other + @parts.custom }

@@ -1,5 +1,5 @@
 // Why a file can't be read. Each of these would leave some reading's depth, curve or value in
-// doubt, so nothing is returned for such a file.
+// doubt, so ordinary reading returns nothing for such a file.
 
 pub data Problem {
   // This counts from 1, and is none if the problem is with the file as a whole. For a value in a

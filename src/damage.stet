@@ -1,0 +1,71 @@
+// What a salvage couldn't keep.
+
+import ./depth { Depth, format_units }
+import ./number { max_padding }
+import ./rows { Row }
+import ./sections { Line }
+
+pub type Loss = unreadable(UnreadableReading) | dropped(DroppedLines)
+
+// A reading of a kept row that's neither a number nor the marker, and has become a gap.
+pub data UnreadableReading {
+  // The line that the row begins on.
+  line: Int,
+  depth: Text,
+  // The curve's index in the header's `curves`.
+  curve: Size,
+  // What stood there, which needn't be UTF-8.
+  bytes: List<u8>,
+}
+
+// Data lines that were dropped, with no kept row between them.
+pub data DroppedLines {
+  first_line: Int,
+  last_line: Int,
+  // How many there are, without any blank lines or comments among them.
+  count: Size,
+  // The depths of the kept rows before and after them in the file.
+  depth_before: Text?,
+  depth_after: Text?,
+}
+
+pub fn Loss.first_line(self) -> Int {
+  match self {
+    :unreadable(reading) => reading.line
+    :dropped(run) => run.first_line
+  }
+}
+
+// Each unreadable reading of a row repeats its depth, so a small file could fill the loader's
+// memory with a depth that has enough spare zeros.
+pub fn depth_text(depth: Depth) -> Text {
+  if depth.text.size <= max_padding { return depth.text }
+  plain = format_units(depth.units)
+  if depth.text.size - plain.size <= max_padding { depth.text } else { plain }
+}
+
+// Returns the runs of lines that are in none of the rows. Both lists are in the file's order.
+pub fn find_dropped(lines: [Line], kept: [Row]) -> List<DroppedLines> {
+  var runs = List<DroppedLines>(), rows_above = 0, is_in_run = false
+  for line in lines {
+    while kept.get(rows_above) is some(row) and row.last_line < line.number { rows_above += 1 }
+
+    if kept.get(rows_above) is some(row) and row.line <= line.number {
+      is_in_run = false
+    } else if is_in_run and edit runs.last() is some(run) {
+      run.last_line = line.number
+      run.count += 1
+    } else {
+      is_in_run = true
+      runs.push(DroppedLines {
+        first_line: line.number,
+        last_line: line.number,
+        count: 1,
+        depth_before: kept.get(rows_above - 1).map(row => depth_text(row.depth)),
+        depth_after: kept.get(rows_above).map(row => depth_text(row.depth)),
+      })
+    }
+  }
+
+  runs
+}

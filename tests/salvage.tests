@@ -1,0 +1,132 @@
+import ../las { Log, read, salvage }
+import ../src/damage { Loss, UnreadableReading }
+import ../src/problem { Problem }
+import ./files { Head }
+
+// A slash separates the rows, and an underscore is a gap.
+fn rows_in(log: Log) -> Text {
+  curves = List.filled_by(log.header().curves.size, at => log.curve(at) else panic("no curve"))
+  List
+    .filled_by(curves[0].samples.size, at => {
+      readings = curves.map(curve => curve.samples[at].reading else "_")
+      "{curves[0].samples[at].depth} {readings.join(" ")}"
+    })
+    .join("/")
+}
+
+fn shown(loss: Loss) -> Text {
+  match loss {
+    :unreadable(it) => "{it.line}: {it.bytes.utf8_lossy()} at {it.depth} in {it.curve}"
+    :dropped(run) =>
+      "{run.first_line}-{run.last_line}: {run.depth_before else ""}..{run.depth_after else ""}"
+  }
+}
+
+// The rows, the losses and the kinds of finding, or else where the file is refused.
+fn salvaged(file: [u8]) -> Text {
+  problem = problem_with(file) else panic("the file isn't damaged")
+  log = salvage(file) catch own {
+    return if own == problem { "{own.reason.name} at {own.line else 0}" } else { "another problem" }
+  }
+
+  kinds = log.findings().map(finding => Text(finding.kind.name))
+  ([rows_in(log)] + log.losses().map(shown) + kinds).join(", ")
+}
+
+fn problem_with(file: [u8]) -> Problem? {
+  _ = read(file) catch problem { return problem }
+  none
+}
+
+const wrapped_sample: [u8] = embed "../samples/wrapped.las"
+
+test "a good file gives the same log, with no losses" {
+  (log, whole) = (salvage(wrapped_sample), read(wrapped_sample))
+  expect log.losses().is_empty() and whole.losses().is_empty()
+  expect log.write() == whole.write() and log.findings() == whole.findings()
+}
+
+const starred_rows = "100.0 10 2.1/100.5 ***** 2.2/101.0 -999.25 2,3/"
+
+test "an unreadable reading becomes a gap" {
+  expect salvaged(Head {}.file(starred_rows))
+    == "100.0 10 2.1/100.5 _ 2.2/101.0 _ _, 15: ***** at 100.5 in 0, 16: 2,3 at 101.0 in 1"
+}
+
+test "an unreadable reading needn't be UTF-8" {
+  file = Head {}.file(starred_rows)
+  (log, starred) = (salvage(file.bytes.replace("*****", [0xB0])), salvage(file))
+  first = Loss.unreadable(UnreadableReading { line: 15, depth: "100.5", curve: 0, bytes: [0xB0] })
+  expect log.losses() == [first, starred.losses()[1]]
+  expect log.write() == starred.write() and log.findings().is_empty()
+}
+
+const merged_rows =
+  "DEPT GR RHOB/100.0 10 2.1/100.5 20/# note/-999.25 30 2.3/101.5 40 2.4/2 RUNS MERGED/"
+
+test "bad rows and remarks are dropped, and neighbors among them are one loss" {
+  expect salvaged(Head { stop: "101.5" }.file(merged_rows))
+    == "100.0 10 2.1/101.5 40 2.4, 14-14: ..100.0, 16-18: 100.0..101.5, 20-20: 101.5.., step_differs"
+}
+
+test "a row that's cut off is dropped" {
+  file = Head { stop: "102.0" }.file("100.0 10 2.1/100.5 20 2.2/101.0 {each("30 2", "3", "30 -")}")
+  expect salvaged(file) == "100.0 10 2.1/100.5 20 2.2, 16-16: 100.5.., stop_differs"
+
+  log = salvage(file)
+  expect log.range().start == "100.0" and log.range().stop == "100.5" and log.range().step == "0.5"
+}
+
+// The data follows a good row on line 14.
+fn after_good_row(data: Str) -> Text { salvaged(Head { step: "0" }.file("100 1 2/{data}")) }
+
+test after_good_row {
+  "100.5 3 4 5/101 5 6"  => "100 1 2/101 5 6, 15-15: 100..101"
+  "1e15 3 4/101 5 6"     => "100 1 2/101 5 6, 15-15: 100..101"
+  "101 3 -99"            => "100 1 2, 15-15: 100.., stop_differs"
+  "101 3 -"              => "100 1 2/101 3 _, 15: - at 101 in 1"
+  "101 2,3-999.25/"      => "100 1 2/101 _ _, 15: 2,3 at 101 in 0"
+
+  // Only the row that the file stops in can be cut off.
+  "100.5 3 -99/101 5"    => "100 1 2/100.5 3 -99, 16-16: 100.5.., stop_differs"
+
+  // Losses are in the file's order, and not the log's.
+  "?/99 * 4/?/98 5 ?/"   => "98 5 _/99 _ 4/100 1 2, 15-15: 100..99, 16: * at 99 in 0, 17-17: 99..98, 18: ? at 98 in 1, stop_differs"
+
+  // A refusal has the first problem that ordinary reading meets.
+  "101 * 4/~A/"          => "repeated_section at 16"
+  "101 * 4/~/102 5 6/"   => "stray_row at 17"
+  "101 * 4/~P/NULL. 7"   => "conflicting_markers at 0"
+  "101 * 4/~O/NULL. 7"   => "not_a_number at 15"
+
+  // Only a kept row's reading puts the marker in doubt.
+  "101 * 7/~O/Null is 7" => "not_a_number at 15"
+  "101 7/~O/Null is 7"   => "100 1 2, 15-15: 100.., stop_differs"
+}
+
+test "a file with no row left is refused" {
+  expect salvaged(Head {}.file("")) == "no_rows at 0"
+  expect salvaged(Head {}.file("100.0 * */100.5 20/")) == "wrong_row_size at 15"
+}
+
+fn with_no_null(last: Str) -> Text {
+  salvaged(Head {}.file("100.0 10 2.1/100.5 NaN 2.2/101.0 {last}/").replace("NULL.", "#"))
+}
+
+test with_no_null {
+  "30 2.3"      => "100.0 10 2.1/100.5 _ 2.2/101.0 30 2.3, 15: NaN at 100.5 in 0, no_marker"
+  "-999.25 2.3" => "not_a_number at 15"
+  "-999.25"     => "100.0 10 2.1/100.5 _ 2.2, 15: NaN at 100.5 in 0, 16-16: 100.5.., stop_differs, no_marker"
+}
+
+test "a row of a log with no curve but the depth isn't taken for a remark" {
+  expect salvage("~C\nDEPT.M :\n~A\n1\n*\n3\n").losses().map(shown) == ["5-5: 1..3"]
+}
+
+test "a depth's spare zeros aren't repeated in each loss, if there are over 64" {
+  (zeros, repeated) = each((64, 64), (65, 0))
+  log = salvage(Head {}.file("100.5{"0".repeat(zeros)} * 2/?/"))
+  depth = "100.5{"0".repeat(repeated)}"
+  expect log.losses().map(shown) == ["14: * at {depth} in 0", "15-15: {depth}.."]
+  expect log.range().start == "100.5{"0".repeat(zeros)}"
+}
