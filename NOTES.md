@@ -79,5 +79,6 @@ Salvage
 - A file that's cut into pieces is refused if no neighboring pieces are in step, or if the first line whose first value is a number begins no piece.
 - The refusals about the header, sections, rows outside ~A and a doubtful or undeclared marker stay. Only the readings of kept rows count for them, and an unreadable one isn't -999.25. A file with no row left is refused.
 - Losses are in the file's order. Dropped lines with no kept row between them are one loss, and blank lines and comments aren't counted in it.
+- A loss's message counts values as a problem does, from the depth. It shows a backslash, or a byte that isn't printable ASCII, in hex, as in `\xb0`.
 - A loss spells a depth as the file does, or as a plain decimal if that saves over 64 characters. Otherwise its spare zeros, repeated for each unreadable reading, could fill the loader's memory.
 - The curves, findings, range and step come from the kept rows alone. If anything was lost, the clean file's ~O ends with a line such as `SALVAGED: unreadable readings 2, dropped lines 0`. The log's header stays as the file declared it.

@@ -165,12 +165,14 @@ export fn Log.curve(self, index: Int) -> Curve? {
   if 0 <= index < @header.curves.size { @grid.curve(index) } else { none }
 }
 
-// Returns a clean file: LAS 2.0, with one line for each row, in increasing depth.
+// Returns a clean file: LAS 2.0, with one line for each row, in increasing depth. If the log has
+// losses, a last line in ~O counts them.
 export fn Log.write(self) -> List<u8> {
   claim writer.has_rows(result, @grid)
   claim writer.has_range(result, @header, @header.depth_unit(), @range(), @grid.marker)
 
-  writer.write(@header, @grid)
+  if @losses.is_empty() { return writer.write(@header, @grid) }
+  writer.write(Header { ..@header, other: @header.other + [damage.summary(@losses)] }, @grid)
 }
 
 // Returns the float that's nearest to a depth, a reading or a header's value. Returns none if it
@@ -185,3 +187,6 @@ export fn problem_message(problem: Problem) -> Text { "{problem}" }
 
 // Says what was found, in English.
 export fn finding_message(finding: Finding) -> Text { "{finding}" }
+
+// Says what was lost, in English.
+export fn loss_message(loss: Loss) -> Text { "{loss}" }

@@ -36,6 +36,53 @@ pub fn Loss.first_line(self) -> Int {
   }
 }
 
+pub Loss is Shown {
+  fn text(self) -> Text {
+    match self {
+      :unreadable(reading) => reading.message()
+      :dropped(run) => run.message()
+    }
+  }
+}
+
+// Values are counted as in a problem, where the depth is the first.
+fn UnreadableReading.message(self) -> Text {
+  "line {@line}, value {@curve + 2}: \"{escaped(@bytes)}\" at depth {@depth} is unreadable, so it's a gap"
+}
+
+// Damage can leave any bytes, even some that a terminal would obey.
+fn escaped(bytes: [u8]) -> Text {
+  var text = Text()
+  for byte in bytes {
+    if byte is '!'..='~' and byte != '\\' { text.push(byte) } else { text.add("\\x{byte.hex(2)}") }
+  }
+
+  text
+}
+
+fn DroppedLines.message(self) -> Text {
+  lines = if @count == 1 { "line {@first_line}" } else { "lines {@first_line} to {@last_line}" }
+  match (@depth_before, @depth_after) {
+    (some(before), some(after)) => "{lines}: dropped, between depths {before} and {after}"
+    (some(before), none) => "{lines}: dropped, after depth {before}"
+    (none, some(after)) => "{lines}: dropped, before depth {after}"
+    (none, none) => "{lines}: dropped"
+  }
+}
+
+// The remark that tells whoever reads the clean file that something was lost.
+pub fn summary(losses: [Loss]) -> List<u8> {
+  var readings = 0, lines: i128 = 0
+  for loss in losses {
+    match loss {
+      :unreadable(_) => readings += 1
+      :dropped(run) => lines += run.count
+    }
+  }
+
+  "SALVAGED: unreadable readings {readings}, dropped lines {lines}".into_bytes()
+}
+
 // Each unreadable reading of a row repeats its depth, so a small file could fill the loader's
 // memory with a depth that has enough spare zeros.
 pub fn depth_text(depth: Depth) -> Text {

@@ -1,4 +1,4 @@
-import ../las { Log, read, salvage }
+import ../las { Log, loss_message, read, salvage }
 import ../src/damage { Loss, UnreadableReading }
 import ../src/problem { Problem }
 import ./files { Head }
@@ -129,4 +129,37 @@ test "a depth's spare zeros aren't repeated in each loss, if there are over 64" 
   depth = "100.5{"0".repeat(repeated)}"
   expect log.losses().map(shown) == ["14: * at {depth} in 0", "15-15: {depth}.."]
   expect log.range().start == "100.5{"0".repeat(zeros)}"
+}
+
+test "each loss has a message" {
+  expect salvage(Head { stop: "101.5" }.file(merged_rows)).losses().map(loss_message) == [
+    "line 14: dropped, before depth 100.0",
+    "lines 16 to 18: dropped, between depths 100.0 and 101.5",
+    "line 20: dropped, after depth 101.5",
+  ]
+
+  file = Head {}.file(starred_rows).bytes.replace("*****", [0xB0, 0x1B, '\\', '5'])
+  expect salvage(file).losses().map(loss_message) == [
+    `line 15, value 2: "\xb0\x1b\x5c5" at depth 100.5 is unreadable, so it's a gap`,
+    `line 16, value 3: "2,3" at depth 101.0 is unreadable, so it's a gap`,
+  ]
+}
+
+test "the clean file counts the losses, and is read and written as it was" {
+  (data, step, counts) = each(
+    (starred_rows, "0.5", "unreadable readings 2, dropped lines 0"),
+    (merged_rows, "1.5", "unreadable readings 0, dropped lines 4"),
+  )
+  log = salvage(Head {}.file(data))
+  again = read(log.write())
+  expect (try again.header().well_item("STEP")).value == step.bytes
+  expect again.header().other == [concat(["SALVAGED: ", counts])]
+  expect rows_in(again) == rows_in(log) and again.write() == log.write()
+}
+
+test "the count of the losses ends ~O, and isn't in the header as declared" {
+  log = salvage(Head {}.file("{starred_rows}~O/Run one/~Tops/ARAB 1/"))
+  expect log.header().other == [copy "Run one".bytes]
+  expect log.write()
+    .contains("Run one\r\nSALVAGED: unreadable readings 2, dropped lines 0\r\n~Tops")
 }
