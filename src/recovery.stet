@@ -15,8 +15,22 @@ pub data Recovery { rows: List<Row>, losses: List<Loss> }
 
 // Returns none if the file has to be refused.
 pub fn recover(outline: Outline) -> Recovery? {
-  if outline.header.is_wrapped() { return none }
-  keep_sound_rows(outline, outline.parts.rows.map(line => records.split_bytes(line)))
+  lines = outline.parts.rows.map(line => records.split_bytes(line))
+  if not outline.header.is_wrapped() { return keep_sound_rows(outline, lines) }
+  keep_sound_rows(outline, try rebuild(outline, lines))
+}
+
+// Joins wrapped lines as ordinary reading does. Returns none if the rows have any fault that it
+// would refuse, other than an unreadable reading.
+fn rebuild(outline: Outline, lines: [Record]) -> List<Record>? {
+  from lines
+
+  joined = records.unwrap(lines, outline.width()) catch _ { return none }
+  parsed = joined.filter_map(record => row_of(record, outline.marker))
+  if parsed.size < joined.size or is_cut_off(outline, try parsed.last()) { return none }
+  rows.check_wrapping(lines, outline.width(), parsed) catch _ { return none }
+  losses.check_lost_lines(outline.header, parsed) catch _ { return none }
+  joined
 }
 
 // Each line that ends up in no kept row is reported as dropped, whether or not it's in a candidate.

@@ -6,7 +6,7 @@ import ./depth { Depth, Units, has_units }
 import ./marker { Marker }
 import ./number { is_number, number_in }
 import ./problem { Problem, Reason }
-import ./records { Record, values_in }
+import ./records { Record, Width, values_in }
 import ./sections { Line, texts_of }
 
 // A reading is kept as the file spells it, so it can't be rounded. It's none where there's a gap.
@@ -85,11 +85,15 @@ pub fn parse(lines: [Line], curve_count: Size, is_wrapped: Bool, marker: Marker)
   }
 
   rows = parse_records(records.unwrap(split_lines, width), marker)
-  if not records.shows_row_starts(split_lines, width) and first_turn(rows) is some(row) {
+  check_wrapping(split_lines, width, rows)
+  rows
+}
+
+// Unless the lines show where each row begins, a depth that's out of order may be a reading.
+pub fn check_wrapping(lines: [Record], width: Width, rows: [Row]) {
+  if not records.shows_row_starts(lines, width) and first_turn(rows) is some(row) {
     fail Problem { line: row.line, reason: :doubtful_wrapping }
   }
-
-  rows
 }
 
 fn parse_records(whole_rows: [Record], marker: Marker) -> List<Row> {

@@ -163,3 +163,16 @@ test "the count of the losses ends ~O, and isn't in the header as declared" {
   expect log.write()
     .contains("Run one\r\nSALVAGED: unreadable readings 2, dropped lines 0\r\n~Tops")
 }
+
+fn wrapped_with_no_step(data: Str) -> Text { salvaged(Head { wrap: "YES", step: "0" }.file(data)) }
+
+test wrapped_with_no_step {
+  "100.0/10 2.1/100.5/***** 2.2/101.0/30 2.3/" => "100.0 10 2.1/100.5 _ 2.2/101.0 30 2.3, 16: ***** at 100.5 in 0"
+  "100 1/*/100.5 */*/101 5/6/"                 => "100 1 _/101 5 6, 14: * at 100 in 1, 16-17: 100..101"
+
+  // Each of these has another fault, and no step to find its rows by.
+  "100.0/10 2.1/100.5/2.2/101.0/30 2.3/"       => "depth_not_alone at 19"
+  "100/1 2/*/3 4/101/5 6/"                     => "not_a_number at 16"
+  "100 1/*/99 3/4/101 5/6/"                    => "not_a_number at 14"
+  "100/1 */100.5/3 4"                          => "not_a_number at 14"
+}
