@@ -120,6 +120,9 @@ pub spec fn StepBounds.are_for(self, step: Int) -> Bool {
   step > 0 and @least == (step + 1) / 2 and @most == 3 * step / 2
 }
 
+// Whether two depths that are this far apart are in step.
+pub fn StepBounds.allow(self, distance: i128) -> Bool { @least <= distance <= @most }
+
 // No two depths are even half of this apart.
 const step_limit: i128 = 4 * units_limit
 

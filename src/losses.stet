@@ -63,7 +63,7 @@ fn first_wrapped_jump(rows: [Row], bounds: StepBounds) -> Int? {
 
     row = rows[at - 1]
     distance = distance_to(rows, at).abs()
-    if bounds.least <= distance <= bounds.most { is_any_in_step = true }
+    if bounds.allow(distance) { is_any_in_step = true }
     if line is none and distance > bounds.most and row.last_line > row.line { line = row.line }
   }
 

@@ -1,11 +1,11 @@
 // Picks the sound rows out of a data section that ordinary reading refuses.
 
 import ./damage { Loss, UnreadableReading }
-import ./depth { Depth }
 import ./losses
 import ./marker { Marker }
 import ./number { is_number }
 import ./outline { Outline }
+import ./pieces
 import ./records { Record }
 import ./remarks
 import ./rows { Row }
@@ -17,7 +17,11 @@ pub data Recovery { rows: List<Row>, losses: List<Loss> }
 pub fn recover(outline: Outline) -> Recovery? {
   lines = outline.parts.rows.map(line => records.split_bytes(line))
   if not outline.header.is_wrapped() { return keep_sound_rows(outline, lines) }
-  keep_sound_rows(outline, try rebuild(outline, lines))
+  if rebuild(outline, lines) is some(joined) and keep_sound_rows(outline, joined) is some(found) {
+    return found
+  }
+
+  keep_sound_rows(outline, try pieces.find_trusted(outline, lines))
 }
 
 // Joins wrapped lines as ordinary reading does. Returns none if the rows have any fault that it
@@ -58,7 +62,7 @@ fn keep_sound_rows(outline: Outline, candidates: [Record]) -> Recovery? {
 
 // Returns none if the record's depth would be refused.
 fn row_of(record: Record, marker: Marker) -> Row? {
-  depth = try Depth.parse(try measurement(try record.words.first(), marker))
+  depth = try rows.depth_of(record, marker)
   readings = record.words[1..].map(word => measurement(word, marker).map(text => Text(text)))
   Row { line: record.line, last_line: record.last_line, depth, readings }
 }

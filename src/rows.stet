@@ -140,6 +140,12 @@ fn parse_record(record: Record, marker: Marker) -> Row {
   Row { line: record.line, last_line: record.last_line, depth, readings }
 }
 
+// Returns none if the record's depth would be refused.
+pub fn depth_of(record: Record, marker: Marker) -> Depth? {
+  text = try (try record.words.first()).utf8()
+  if marker.matches(text) { none } else { Depth.parse(text) }
+}
+
 fn problem_at(record: Record, word: Size, reason: Reason) -> Problem {
   Problem { line: record.line, column: word + 1, reason }
 }

@@ -176,3 +176,48 @@ test wrapped_with_no_step {
   "100 1/*/99 3/4/101 5/6/"                    => "not_a_number at 14"
   "100/1 */100.5/3 4"                          => "not_a_number at 14"
 }
+
+test "a wrapped row that has another's readings is dropped" {
+  file =
+    Head { wrap: "YES", stop: "102.0" }.file("100.0/10 2.1/100.5/30 2.3/101.5/40 2.4/102.0/50 ***/")
+  expect salvaged(file)
+    == "100.0 10 2.1/101.5 40 2.4/102.0 50 _, 16-17: 100.0..101.5, 20: *** at 102.0 in 1, step_differs"
+  expect (try read(salvage(file).write()).header().well_item("STEP")).value == "0".bytes
+}
+
+test "a last reading that looks like the next depth isn't taken for it" {
+  // The line `101.0` has been lost.
+  data = "100.0/10 2.1/100.4/100.5/20 2.2/100.9/30 2.3/101.4/101.5/40 2.4/101.9/102.0/50 2.5/102.4/"
+  file = Head { wrap: "YES", stop: "102.0" }.file(data).replace("~A", "TVD.M :\n~A")
+  expect salvaged(file)
+    == "100.0 10 2.1 100.4/101.5 40 2.4 101.9/102.0 50 2.5 102.4, 18-22: 100.0..101.5, step_differs"
+}
+
+test "in a log that runs upward, a long piece is dropped, and so is a last one short of STOP" {
+  head = Head { wrap: "YES", start: "102.0", stop: "100.0", step: "-0.5" }
+  expect salvaged(head.file("102.0/50 2.5/101.5/40 2.4/40 2.4/101.0/30 2.3/100.5/20 2.2/"))
+    == "101.0 30 2.3/102.0 50 2.5, 16-18: 102.0..101.0, 21-22: 101.0.., stop_differs, step_differs"
+}
+
+fn in_pieces(data: Str) -> Text { salvaged(Head { wrap: "YES" }.file(data)) }
+
+test in_pieces {
+  "DEPT GR/100/1 2/100.5 3 4/101/# note//5 6/" => "100 1 2/100.5 3 4/101 5 6, 14-14: ..100"
+  "100/1 2/100.5/3 4/101/5 -99"                => "100 1 2/100.5 3 4, 18-19: 100.5.., stop_differs"
+  "100/1 2/100.5/3 4/*/5 6/"                   => "100 1 2, 16-19: 100.., stop_differs"
+  "100/1 2/100.75/3 4/100.99/5 6 7/"           => "100 1 2, 16-19: 100.., stop_differs"
+
+  // The marker isn't a depth, even where it fits the step.
+  "-998.25/1 2/-998.75/3 4/-999.25/5 6/"       => "-998.25 1 2, 16-19: -998.25.., start_differs, stop_differs"
+
+  // The depths aren't alone, or none are in step.
+  "100.0 10/2.0/100.5 20/2.5/101.0 30/"        => "wrong_row_size at 18"
+  "100/1 2 3 4/101/5 6/"                       => "wrong_row_size at 14"
+}
+
+test "a wrapped file with an undeclared marker is cut into pieces, and only the kept ones count" {
+  head = Head { wrap: "YES", null: "" }
+  expect salvaged(head.file("100/1 -999.25/100.5/3 4/")) == "undeclared_marker at 14"
+  expect salvaged(head.file("100/1 2/100.5/3 -999.25/"))
+    == "100 1 2, 16-17: 100.., stop_differs, no_marker"
+}
