@@ -1,9 +1,12 @@
 // A small loader. It reads a LAS file, says what it found, and prints the clean file or one curve.
 //
-//     las_load FILE          prints the clean file
-//     las_load FILE CURVE    prints that curve's depths and readings, and then its gaps
+//     las_load [--salvage] FILE          prints the clean file
+//     las_load [--salvage] FILE CURVE    prints that curve's depths and readings, and then its gaps
 //
-// It exits with 1 if the library refuses the file, and with 2 for any other trouble.
+// With --salvage, it keeps the sound rows of a damaged file, and reports each loss.
+//
+// It exits with 1 if the library refuses the file, and with 2 for any other trouble. Otherwise it
+// exits with 3 if anything was lost.
 #include <errno.h>
 #include <stdio.h>
 #include <stdlib.h>
@@ -11,7 +14,7 @@
 
 #include "las.h"
 
-enum { DONE, REFUSED, TROUBLE };
+enum { DONE, REFUSED, TROUBLE, DONE_WITH_LOSSES };
 
 // The library's strings have no zero byte at the end.
 static void print(FILE *stream, const void *data, size_t size) { fwrite(data, 1, size, stream); }
@@ -97,8 +100,17 @@ static int print_curve(const las_Log *log, const char *name) {
 }
 
 int main(int argc, char **argv) {
+  // There may be a loss in every row, so each report is made in one write.
+  setvbuf(stderr, NULL, _IOLBF, BUFSIZ);
+
+  bool salvages = argc > 1 && strcmp(argv[1], "--salvage") == 0;
+  if (salvages) {
+    argc--;
+    argv++;
+  }
+
   if (argc != 2 && argc != 3) {
-    fputs("usage: las_load FILE [CURVE]\n", stderr);
+    fputs("usage: las_load [--salvage] FILE [CURVE]\n", stderr);
     return TROUBLE;
   }
 
@@ -110,17 +122,22 @@ int main(int argc, char **argv) {
     return TROUBLE;
   }
 
-  las_LogOrProblem result = las_read((las_Bytes){file, size});
+  las_Bytes bytes = {file, size};
+  las_LogOrProblem result = salvages ? las_salvage(bytes) : las_read(bytes);
   free(file);
   if (result.kind == las_LogOrProblem_failed) {
     report(path, las_problem_message(&result.failed));
     return REFUSED;
   }
 
+  las_LossSlice losses = las_Log_losses(&result.ok);
+  for (size_t at = 0; at < losses.size; at++) report(path, las_loss_message(&losses.data[at]));
+
   las_FindingSlice findings = las_Log_findings(&result.ok);
   for (size_t at = 0; at < findings.size; at++) report(path, las_finding_message(&findings.data[at]));
 
   int status = argc == 3 ? print_curve(&result.ok, argv[2]) : print_clean_file(&result.ok);
+  if (status == DONE && losses.size > 0) status = DONE_WITH_LOSSES;
   las_drop_Log(&result.ok);
   if (fflush(stdout) != 0 || ferror(stdout)) {
     perror("can't write the output");

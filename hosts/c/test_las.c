@@ -95,6 +95,29 @@ static void test_refusal(void) {
   las_drop_Text(&message);
 }
 
+static void test_salvage(void) {
+  uint8_t file[] = HEADER "~A\n101.0\n45.10 \xB0\n100.5\n46.20 2.4 2.4\n";
+  las_LogOrProblem result = las_salvage((las_Bytes){file, sizeof file - 1});
+  memset(file, 0, sizeof file);  // A loss mustn't point into the file.
+  EXPECT(result.kind == las_LogOrProblem_ok);
+
+  las_LossSlice losses = las_Log_losses(&result.ok);
+  EXPECT(losses.size == 2 && losses.data[0].kind == las_Loss_unreadable);
+  las_UnreadableReading reading = losses.data[0].unreadable;
+  EXPECT(reading.line == 15 && EQUALS(reading.depth, "101.0"));
+  EXPECT(reading.curve == 1 && EQUALS(reading.bytes, "\xB0"));
+
+  EXPECT(losses.data[1].kind == las_Loss_dropped);
+  las_DroppedLines run = losses.data[1].dropped;
+  EXPECT(run.first_line == 17 && run.last_line == 18 && run.count == 2);
+  EXPECT(run.depth_before.is_some && EQUALS(run.depth_before.value, "101.0") && !run.depth_after.is_some);
+
+  las_Text message = las_loss_message(&losses.data[0]);
+  EXPECT(EQUALS(message, "line 15, value 3: \"\\xb0\" at depth 101.0 is unreadable, so it's a gap"));
+  las_drop_Text(&message);
+  las_drop_Log(&result.ok);
+}
+
 static void test_nearest_float(void) {
   // This ends with a degree sign in Latin-1, which isn't UTF-8.
   const uint8_t temperature[] = {'2', '1', '2', 0xB0};
@@ -169,6 +192,7 @@ int main(void) {
   las_drop_Log(&result.ok);
 
   test_refusal();
+  test_salvage();
   test_nearest_float();
   test_any_byte_in_a_header();
   test_running_out_of_memory();

@@ -39,3 +39,51 @@ class Examples(unittest.TestCase):
         for args in [[], ["samples/absent.las"], ["samples"], ["samples/clean.las", "SP"]]:
             run = load(*args)
             self.assertEqual((run.returncode, run.stdout), (2, b""), args)
+
+
+class Salvage(unittest.TestCase):
+    def test_both_forms(self):
+        clean, curve = load("--salvage", "samples/damaged.las"), load("--salvage", "samples/damaged.las", "GR")
+        for run in [clean, curve]:
+            self.assertEqual(run.returncode, 3)
+            self.assertEqual(
+                run.stderr,
+                b'samples/damaged.las: line 15, value 2: "*****" at depth 100.5 is unreadable, so it\'s a gap\n'
+                b"samples/damaged.las: line 16: dropped, between depths 100.5 and 101.5\n"
+                b"samples/damaged.las: line 17: STEP is 0.5, but the step to this depth is 1\n",
+            )
+
+        self.assertEqual(curve.stdout, b"100.0 10\n100.5 missing\n101.5 40\ngap from 100.5 to 100.5\n")
+        self.assertIn(b"\r\nSALVAGED: unreadable readings 1, dropped lines 1\r\n~A", clean.stdout)
+        again = load("/dev/stdin", file=clean.stdout)
+        self.assertEqual((again.returncode, again.stdout, again.stderr), (0, clean.stdout, b""))
+
+    def test_good_file_and_refused_file(self):
+        for status, file in [(0, Path("samples/wrapped.las").read_bytes()), (1, b"~C\nD.M :\nGR. :\n~A\n1 *\n")]:
+            run, plain = load("--salvage", "/dev/stdin", file=file), load("/dev/stdin", file=file)
+            self.assertEqual((run.returncode, run.stdout, run.stderr), (status, plain.stdout, plain.stderr))
+
+    def test_other_trouble(self):
+        for args in [[], ["samples/absent.las"], ["samples/damaged.las", "SP"], ["samples/damaged.las", "GR", "GR"]]:
+            run = load("--salvage", *args)
+            self.assertEqual((run.returncode, run.stdout), (2, b""), args)
+
+    def assert_losses(self, file, readings, lines, reports):
+        run = load("--salvage", "/dev/stdin", file=file.encode())
+        self.assertEqual(run.returncode, 3)
+        self.assertTrue(f"SALVAGED: unreadable readings {readings}, dropped lines {lines}\r".encode() in run.stdout)
+        self.assertEqual(run.stderr.count(b" unreadable, ") + run.stderr.count(b" dropped, "), reports)
+
+    # If the work grew with the square of the size, the next two would run out of time or memory.
+    def test_damage_in_every_row(self):
+        zeros, count = "0" * 500_000, 200_000
+        well = "X. 1 :\n" * 50_000 + f"STEP.M 1.{zeros} :\nSTOP.M {count - 1}.{zeros} :\nNULL. -9.{zeros} :\n"
+        for wrap, space, lines in [("NO", " ", count // 2), ("YES", "\n", count)]:
+            rows = "".join(f"{at}{space}* 7{' 8' * (at % 2)}\n" for at in range(count))
+            file = f"~V\nWRAP. {wrap} :\n~W\n{well}~C\nDEPT.M :\nA. :\nB. :\n~A\n{rows}"
+            self.assert_losses(file, count // 2, lines, count)
+
+    def test_many_losses_at_one_long_depth(self):
+        count = 100_000
+        file = "~C\nDEPT.M :\nGR. :\n" + "C. :\n" * count + f"~A\n1.{'0' * 1_000_000} 7" + " *" * count
+        self.assert_losses(file, count, 0, count)
