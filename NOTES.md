@@ -76,7 +76,7 @@ Salvage
 - A row is dropped if it has too few or too many values, a depth that would be refused, or readings that are all unreadable, or if the file stops in it and would be refused as cut off. In an unwrapped file, each line is a row.
 - A wrapped file that would be accepted but for unreadable readings has its rows rebuilt as usual. Any other is cut into *pieces*. One begins at each line with a whole row's count of values, and at each line of one value whose next line has several. Lines above the first piece are dropped, and aren't a piece.
 - A piece is a row, but is also dropped if the piece before it is exactly one value short, if the next piece's first value isn't a depth in step with its own, or if it's the last and its depth isn't the first STOP in ~W.
-- A file that's cut into pieces is refused if no neighboring pieces are in step, or if the first line whose first value is a number begins no piece.
+- A file that's cut into pieces is refused if no neighboring pieces are in step, or if the first line whose first value is a number begins no piece. If every piece is kept whole, there are no losses, though ordinary reading refuses the file.
 - The refusals about the header, sections, rows outside ~A and a doubtful or undeclared marker stay. Only the readings of kept rows count for them, and an unreadable one isn't -999.25. A file with no row left is refused.
 - Losses are in the file's order. Dropped lines with no kept row between them are one loss, and blank lines and comments aren't counted in it.
 - A loss's message counts values as a problem does, from the depth. It shows a backslash, or a byte that isn't printable ASCII, in hex, as in `\xb0`.

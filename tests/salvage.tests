@@ -207,6 +207,9 @@ test in_pieces {
   "100/1 2/100.5/3 4/*/5 6/"                   => "100 1 2, 16-19: 100.., stop_differs"
   "100/1 2/100.75/3 4/100.99/5 6 7/"           => "100 1 2, 16-19: 100.., stop_differs"
 
+  // Ordinary reading wants every depth alone here, but nothing has to be dropped.
+  "100/1 2/100.5 3 4/101 5 6/"                 => "100 1 2/100.5 3 4/101 5 6"
+
   // The marker isn't a depth, even where it fits the step.
   "-998.25/1 2/-998.75/3 4/-999.25/5 6/"       => "-998.25 1 2, 16-19: -998.25.., start_differs, stop_differs"
 
