@@ -1,7 +1,7 @@
 # Notes
 
 ## Open questions
-None.
+- **A lone reading in the middle of a wrapped row.** The ticket's three tests of a piece can break rule 8 there. Take rows such as `100.5 / 20 2.2 / 100.9 / 7`, where 100.9 is a true vertical depth. If the lines `7` and `101.0` are lost, the piece before is two values short, and the next row's readings would be kept at 100.9. So salvage drops that piece too, by the rule about layouts below. Should it simply drop every piece that follows a short one? That would also cover such a file with damage in two places, but would lose more good rows.
 
 ## Rules that must always hold
 1. The declared missing-value marker never becomes a measurement, however it's spelled, and a measurement never becomes a gap.
@@ -76,6 +76,7 @@ Salvage
 - A row is dropped if it has too few or too many values, a depth that would be refused, or readings that are all unreadable, or if the file stops in it and would be refused as cut off. In an unwrapped file, each line is a row.
 - A wrapped file that would be accepted but for unreadable readings has its rows rebuilt as usual. Any other is cut into *pieces*. One begins at each line with a whole row's count of values, and at each line of one value whose next line has several. Lines above the first piece are dropped, and aren't a piece.
 - A piece is a row, but is also dropped if the piece before it is exactly one value short, if the next piece's first value isn't a depth in step with its own, or if it's the last and its depth isn't the first STOP in ~W.
+- A row's *layout* is the count of values on each of its lines. Say that the last row's begins with a lone depth and a line of several readings, and every row would have it but for one lost run of lines. Then a piece with another layout is dropped. So is one whose depth stands where the piece before it lacks a lone reading, unless it's exactly one STEP before the next piece.
 - A file that's cut into pieces is refused if no neighboring pieces are in step, or if the first line whose first value is a number begins no piece. If every piece is kept whole, there are no losses, though ordinary reading refuses the file.
 - The refusals about the header, sections, rows outside ~A and a doubtful or undeclared marker stay. Only the readings of kept rows count for them, and an unreadable one isn't -999.25. A file with no row left is refused.
 - Losses are in the file's order. Dropped lines with no kept row between them are one loss, and blank lines and comments aren't counted in it.

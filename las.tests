@@ -1,6 +1,6 @@
 import ./src/grid { Gap }
 import ./src/item { Item }
-import ./tests/files { Head, Shape, Stride, drawn_log, null_line }
+import ./tests/files { Head, Shape, Stride, drawn_log, is_part_of, null_line }
 
 // A file with one curve. A slash separates its rows.
 fn file_with(well: Str, data: Str) -> Text {
@@ -631,17 +631,6 @@ test "wrapped rows are read if they're at most one and a half steps apart" {
   expect verdict(stretched.file("100.0/10 2.1/100.5/20 2.2/101.25/30 2.3/")) == "step_differs"
 }
 
-// Whether each sample of the log is one that the whole log has, in the same curve.
-fn Log.is_part_of(self, whole: Log) -> Bool {
-  for index in 0..@header.curves.size {
-    own = @curve(index) else panic("no curve")
-    all = whole.curve(index) else panic("no curve")
-    if not own.samples.all(sample => all.samples.has(sample)) { return false }
-  }
-
-  true
-}
-
 test "whichever run of lines is lost, no reading is given at another's depth" (
   shape: Shape,
   start: i16,
@@ -655,7 +644,7 @@ test "whichever run of lines is lost, no reading is given at another's depth" (
       // Two neighbors are still in step if the first two depths are left, or the last two.
       if first <= shape.size and end > last_row - shape.size { continue }
       log = read(head + (lines[..first] + lines[end..]).join("")) catch _ { continue }
-      expect log.is_part_of(whole)
+      expect is_part_of(log, whole)
     }
   }
 }
@@ -721,7 +710,7 @@ test "wherever a log is cut off before its last row, no reading is shortened" (
   padding = each("", "\u{0}\u{0}", "\u{1A}")
   for end in 0..=data.size {
     log = read("{head}{data[..end]}{padding}") catch _ { continue }
-    expect log.is_part_of(whole)
+    expect is_part_of(log, whole)
   }
 }
 

@@ -1,11 +1,15 @@
 // Looks for the rows of a wrapped file whose values don't add up. Counting can't say where a row
 // begins there, so the lines' shapes propose it, and the depths have to bear it out.
 
-import ./depth { Depth, StepBounds, parse_units, step_bounds }
+import ./depth { StepBounds, Units, parse_units, step_bounds }
+import ./layout { Layout }
 import ./number { is_number }
 import ./outline { Outline }
 import ./records { Record, Width }
 import ./rows
+
+// `depth` is none if the first value would be refused as one.
+data Piece { record: Record, depth: Units?, layout: Layout }
 
 // Returns the pieces whose neighbors leave them in no doubt, which needn't be whole rows. Returns
 // none if the pieces don't seem to begin at depths.
@@ -16,25 +20,29 @@ pub fn find_trusted(outline: Outline, lines: [Record]) -> List<Record>? {
   first_numbered = try lines.find_where(line => starts_with_number(line))
   if not begins_piece(lines, first_numbered, width) { return none }
 
-  pieces = cut(lines, width)
-  depths = pieces.map(piece => rows.depth_of(piece, outline.marker))
-  bounds = try step_bounds(try well_value(outline, "STEP"))
-  if not any at in 1..depths.size { are_in_step(depths[at - 1], depths[at], bounds) } {
+  pieces = cut(outline, lines)
+  step = try well_value(outline, "STEP")
+  bounds = try step_bounds(step)
+  if not any at in 1..pieces.size { are_in_step(pieces[at - 1], pieces[at], bounds) } {
     return none
   }
 
+  exact_step = parse_units(step)
+  stop = declared_stop(outline)
+  row_layout = layout.shared_by(lines, width)
   var trusted = List<Record>()
   for at, piece in pieces {
     // What looks like this piece's depth may be the last reading of the one before.
-    if at > 0 and pieces[at - 1].words.size == width - 1 { continue }
+    if at > 0 and pieces[at - 1].record.words.size == width - 1 { continue }
+    if row_layout is some(usual) and may_be_spliced(pieces, at, usual, exact_step) { continue }
 
-    is_borne_out = if at + 1 < pieces.size {
-      are_in_step(depths[at], depths[at + 1], bounds)
+    is_borne_out = if pieces.get(at + 1) is some(next) {
+      are_in_step(piece, next, bounds)
     } else {
-      is_stop(outline, depths[at])
+      piece.depth is some(last) and stop == last
     }
 
-    if is_borne_out { trusted.push(piece) }
+    if is_borne_out { trusted.push(piece.record) }
   }
 
   trusted
@@ -53,31 +61,51 @@ fn begins_piece(lines: [Record], at: Size, width: Width) -> Bool {
 }
 
 // The lines above the first piece are left out.
-fn cut(lines: [Record], width: Width) -> List<Record> {
+fn cut(outline: Outline, lines: [Record]) -> List<Piece> {
   from lines
 
-  var pieces = List<Record>()
+  var pieces = List<Piece>()
   for at, line in lines {
-    if begins_piece(lines, at, width) {
-      pieces.push(line)
+    if begins_piece(lines, at, outline.width()) {
+      depth = rows.depth_of(line, outline.marker)?.units
+      pieces.push(Piece { record: line, depth, layout: [line.words.size] })
     } else if edit pieces.last() is some(piece) {
-      piece.last_line = line.line
-      piece.words.extend(line.words)
+      piece.record.last_line = line.line
+      piece.record.words.extend(line.words)
+      piece.layout.push(line.words.size)
     }
   }
 
   pieces
 }
 
-fn are_in_step(depth: Depth?, next: Depth?, bounds: StepBounds) -> Bool {
-  depth is some(a) and next is some(b) and bounds.allow((b.units - a.units).abs())
+fn distance(piece: Piece, next: Piece) -> i128? { (try next.depth) - (try piece.depth) }
+
+fn are_in_step(piece: Piece, next: Piece, bounds: StepBounds) -> Bool {
+  distance(piece, next) is some(units) and bounds.allow(units.abs())
 }
 
-fn is_stop(outline: Outline, depth: Depth?) -> Bool {
-  depth is some(last)
-    and well_value(outline, "STOP") is some(stop)
-    and parse_units(stop) == last.units
+// Whether lost lines may have made this piece out of two rows that had the usual layout.
+fn may_be_spliced(pieces: [Piece], at: Size, usual: Layout, step: i128?) -> Bool {
+  require at < pieces.size
+
+  piece = pieces[at]
+  if piece.layout != usual { return true }
+  before = pieces.get(at - 1) else return false
+  next = pieces.get(at + 1) else return false
+  may_begin_at_reading = usual.first_items(before.layout.size + 1) == before.layout + [1]
+  may_begin_at_reading and not is_one_step_before(before, piece, next, step)
 }
+
+// Whether the piece is exactly a step before the next, on the way from the one before. Its readings
+// are then at their own depth, even if that was a reading of another row.
+fn is_one_step_before(before: Piece, piece: Piece, next: Piece, step: i128?) -> Bool {
+  whole_way = distance(before, next) else return false
+  rest = distance(piece, next) else return false
+  (rest > 0) == (whole_way > 0) and (step == rest or step == -rest)
+}
+
+fn declared_stop(outline: Outline) -> i128? { parse_units(try well_value(outline, "STOP")) }
 
 fn well_value(outline: Outline, name: Str) -> Str? {
   from outline

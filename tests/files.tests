@@ -1,5 +1,7 @@
 // Made-up files for the tests of reading and of salvage.
 
+import ../las { Log }
+
 pub const null_line = "NULL. -999.25 :"
 
 // The header of a file with two curves, whose rows begin on line 14.
@@ -28,10 +30,30 @@ const drawn_row_count = 6
 
 // Returns a true header, and the lines of evenly spaced rows in which no two readings are alike.
 pub fn drawn_log(shape: Shape, start: i16, stride: Stride) -> (Text, List<Text>) {
+  log_with_readings(shape, start, stride, (at, curve) => "{curve}.{at}5")
+}
+
+// Here each reading could pass for a depth, as a true vertical depth can. It's `offset` tenths from
+// its row's depth, and its spelling shows its curve.
+pub fn lookalike_log(shape: [LineWidth], stride: Stride, offset: Int) -> (Text, List<Text>) {
+  log_with_readings(
+    shape,
+    0,
+    stride,
+    (at, curve) => "{at * stride + offset}.{"0".repeat(curve)}e-1",
+  )
+}
+
+fn log_with_readings(
+  shape: [LineWidth],
+  start: i16,
+  stride: Stride,
+  reading: fn(Size, Size) -> Text,
+) -> (Text, List<Text>) {
   depths = List.filled_by(drawn_row_count, at => "{Int(start) + at * Int(stride)}e-1")
   var lines = List<Text>()
   for at, depth in depths {
-    var values = [depth] + List.filled_by(shape.sum() - 1, curve => "{curve}.{at}5")
+    var values = [depth] + List.filled_by(shape.sum() - 1, curve => reading(at, curve))
     for width in shape {
       lines.push(values[..width].join(" ") + "\n")
       values.remove_range(0, width)
@@ -42,4 +64,15 @@ pub fn drawn_log(shape: Shape, start: i16, stride: Stride) -> (Text, List<Text>)
     + "~W\nSTRT.M {depths[0]} :\nSTOP.M {depths[drawn_row_count - 1]} :\nSTEP.M {stride}e-1 :\n"
     + "{null_line}\n~C\nDEPT.M :\n{"C.U :\n".repeat(shape.sum() - 1)}~A\n"
   (head, lines)
+}
+
+// Whether each sample of the log is one that the whole log has, in the same curve.
+pub fn is_part_of(log: Log, whole: Log) -> Bool {
+  for index in 0..log.header().curves.size {
+    own = log.curve(index) else panic("no curve")
+    all = whole.curve(index) else panic("no curve")
+    if not own.samples.all(sample => all.samples.has(sample)) { return false }
+  }
+
+  true
 }
