@@ -24,9 +24,10 @@ pub data DroppedLines {
   last_line: Int,
   // How many there are, without any blank lines or comments among them.
   count: Size,
-  // The depths of the kept rows before and after them in the file.
-  depth_before: Text?,
-  depth_after: Text?,
+  // The depths of the kept rows before and after them in the file. Each is empty if there's no such
+  // row. They aren't optional, since a `Text?` that C can see makes every reading 8 bytes larger.
+  depth_before: Text,
+  depth_after: Text,
 }
 
 pub fn Loss.first_line(self) -> Int {
@@ -62,12 +63,9 @@ fn escaped(bytes: [u8]) -> Text {
 
 fn DroppedLines.message(self) -> Text {
   lines = if @count == 1 { "line {@first_line}" } else { "lines {@first_line} to {@last_line}" }
-  match (@depth_before, @depth_after) {
-    (some(before), some(after)) => "{lines}: dropped, between depths {before} and {after}"
-    (some(before), none) => "{lines}: dropped, after depth {before}"
-    (none, some(after)) => "{lines}: dropped, before depth {after}"
-    (none, none) => "{lines}: dropped"
-  }
+  if @depth_before.is_empty() { return "{lines}: dropped, before depth {@depth_after}" }
+  if @depth_after.is_empty() { return "{lines}: dropped, after depth {@depth_before}" }
+  "{lines}: dropped, between depths {@depth_before} and {@depth_after}"
 }
 
 // The remark that tells whoever reads the clean file that something was lost.
@@ -108,8 +106,8 @@ pub fn find_dropped(lines: [Line], kept: [Row]) -> List<DroppedLines> {
         first_line: line.number,
         last_line: line.number,
         count: 1,
-        depth_before: kept.get(rows_above - 1).map(row => depth_text(row.depth)),
-        depth_after: kept.get(rows_above).map(row => depth_text(row.depth)),
+        depth_before: kept.get(rows_above - 1).map(row => depth_text(row.depth)) else "",
+        depth_after: kept.get(rows_above).map(row => depth_text(row.depth)) else "",
       })
     }
   }

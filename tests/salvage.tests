@@ -17,8 +17,7 @@ fn rows_in(log: Log) -> Text {
 fn shown(loss: Loss) -> Text {
   match loss {
     :unreadable(it) => "{it.line}: {it.bytes.utf8_lossy()} at {it.depth} in {it.curve}"
-    :dropped(run) =>
-      "{run.first_line}-{run.last_line}: {run.depth_before else ""}..{run.depth_after else ""}"
+    :dropped(run) => "{run.first_line}-{run.last_line}: {run.depth_before}..{run.depth_after}"
   }
 }
 

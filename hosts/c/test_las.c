@@ -110,7 +110,7 @@ static void test_salvage(void) {
   EXPECT(losses.data[1].kind == las_Loss_dropped);
   las_DroppedLines run = losses.data[1].dropped;
   EXPECT(run.first_line == 17 && run.last_line == 18 && run.count == 2);
-  EXPECT(run.depth_before.is_some && EQUALS(run.depth_before.value, "101.0") && !run.depth_after.is_some);
+  EXPECT(EQUALS(run.depth_before, "101.0") && run.depth_after.size == 0);
 
   las_Text message = las_loss_message(&losses.data[0]);
   EXPECT(EQUALS(message, "line 15, value 3: \"\\xb0\" at depth 101.0 is unreadable, so it's a gap"));
