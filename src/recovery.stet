@@ -8,13 +8,19 @@ import ./outline { Outline }
 import ./pieces
 import ./records { Record }
 import ./remarks
-import ./rows { Row }
+import ./rows { Row, fits }
 
 // Both lists are in the file's order.
 pub data Recovery { rows: List<Row>, losses: List<Loss> }
 
+pub spec fn Recovery.has_whole_rows(self, outline: Outline) -> Bool {
+  @rows.size > 0 and every row in @rows { fits(row, outline.header.curves.size, outline.marker) }
+}
+
 // Returns none if the file has to be refused.
 pub fn recover(outline: Outline) -> Recovery? {
+  claim if result is some(found) { found.has_whole_rows(outline) }
+
   lines = outline.parts.rows.map(line => records.split_bytes(line))
   if not outline.header.is_wrapped() { return keep_sound_rows(outline, lines) }
   if rebuild(outline, lines) is some(joined) and keep_sound_rows(outline, joined) is some(found) {
@@ -39,6 +45,8 @@ fn rebuild(outline: Outline, lines: [Record]) -> List<Record>? {
 
 // Each line that ends up in no kept row is reported as dropped, whether or not it's in a candidate.
 fn keep_sound_rows(outline: Outline, candidates: [Record]) -> Recovery? {
+  claim if result is some(found) { found.has_whole_rows(outline) }
+
   var kept = List<Row>(), lost = List<Loss>()
   for record in candidates {
     if record.words.size != outline.width() { continue }
@@ -62,6 +70,8 @@ fn keep_sound_rows(outline: Outline, candidates: [Record]) -> Recovery? {
 
 // Returns none if the record's depth would be refused.
 fn row_of(record: Record, marker: Marker) -> Row? {
+  claim if result is some(row) { fits(row, record.words.size - 1, marker) }
+
   depth = try rows.depth_of(record, marker)
   readings = record.words[1..].map(word => measurement(word, marker).map(text => Text(text)))
   Row { line: record.line, last_line: record.last_line, depth, readings }

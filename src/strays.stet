@@ -54,20 +54,22 @@ fn ends_with_row(title: Line, header: Header, marker: Marker) -> Bool {
   if not has_depth or not last[1..].all(word => is_value(word, marker)) { return false }
 
   names = ([header.depth] + header.curves).map(curve => curve.mnemonic.utf8_lossy()).join(" ")
-  last != names.words().list().last_items(last.size)
+  last != names.bytes.words().list().last_items(last.size)
 }
 
-fn ends_with_number(word: Str) -> Bool {
-  word.trim_suffix(".").bytes.last() is some(byte) and byte.is_digit()
+fn ends_with_number(word: [u8]) -> Bool {
+  (word.strip_suffix(".") else word).last() is some(byte) and byte.is_digit()
 }
 
 // A line that isn't UTF-8 can't be a row, so it's given no words.
-fn words_of(line: Line) -> List<Str> {
+fn words_of(line: Line) -> List<[u8]> {
   from line
 
   text = line.text.strip_prefix("~") else line.text
   record = records.split_words(Line { ..line, text }) catch _ { return [] }
-  record.words.filter_map(word => word.utf8())
+  record.words
 }
 
-fn is_value(word: Str, marker: Marker) -> Bool { is_number(word) or marker.matches(word) }
+fn is_value(word: [u8], marker: Marker) -> Bool {
+  word.utf8() is some(text) and (is_number(text) or marker.matches(text))
+}
