@@ -14,7 +14,7 @@ import ./src/number
 import ./src/outline { Outline }
 import ./src/problem { Problem }
 import ./src/records
-import ./src/recovery
+import ./src/recovery { explains_every_gap, makes_nothing_up }
 import ./src/remarks
 import ./src/rows { Row, are_rows_of }
 import ./src/sections { data_lines, lines_below_title }
@@ -82,6 +82,19 @@ export fn read(file: [u8]) -> Log fails Problem {
 // `losses` for what was left out. If the file can't be salvaged, the problem is the one from
 // `read`.
 export fn salvage(file: [u8]) -> Log fails Problem {
+  claim if read(file) succeeds {
+    succeeds and identical(result, read(file)) and result.losses.size == 0
+  }
+
+  claim if fails Problem(own) { read(file) fails Problem(first) and own == first }
+
+  // Each reading is spelled as in its row's lines, and each gap is the marker or a listed loss.
+  claim if succeeds and read(file) fails {
+    lines = sections.split(file).rows
+    makes_nothing_up(result.file_rows, lines, result.grid.marker)
+      and explains_every_gap(result.losses, result.file_rows, lines, result.grid.marker)
+  }
+
   read(file) catch problem {
     outline = Outline.parse(file)
     recovered = recovery.recover(outline) else fail problem

@@ -1,6 +1,6 @@
 // What a salvage couldn't keep.
 
-import ./depth { Depth, format_units }
+import ./depth { Depth, format_units, has_units }
 import ./number { max_padding }
 import ./rows { Row }
 import ./sections { Line }
@@ -28,6 +28,15 @@ pub data DroppedLines {
   // row. They aren't optional, since a `Text?` that C can see makes every reading 8 bytes larger.
   depth_before: Text,
   depth_after: Text,
+}
+
+// Whether the loss says that these bytes stood in this row, as this curve's reading.
+pub spec fn Loss.is_reading(self, row: Row, curve: Int, bytes: [u8]) -> Bool {
+  self is :unreadable(reading)
+    and reading.line == row.line
+    and has_units(reading.depth, row.depth.units)
+    and reading.curve == curve
+    and reading.bytes == bytes
 }
 
 pub fn Loss.first_line(self) -> Int {
@@ -84,6 +93,8 @@ pub fn summary(losses: [Loss]) -> List<u8> {
 // Each unreadable reading of a row repeats its depth, so a small file could fill the loader's
 // memory with a depth that has enough spare zeros.
 pub fn depth_text(depth: Depth) -> Text {
+  claim has_units(result, depth.units)
+
   if depth.text.size <= max_padding { return depth.text }
   plain = format_units(depth.units)
   if depth.text.size - plain.size <= max_padding { depth.text } else { plain }

@@ -5,7 +5,7 @@ import ./depth { StepBounds, Units, parse_units, step_bounds }
 import ./layout { Layout }
 import ./number { is_number }
 import ./outline { Outline }
-import ./records { Record, Width }
+import ./records { Record, Width, are_lines, are_runs_of, is_run_of, joins }
 import ./rows
 
 // `depth` is none if the first value would be refused as one.
@@ -15,6 +15,8 @@ data Piece { record: Record, depth: Units?, layout: Layout }
 // none if the pieces don't seem to begin at depths.
 pub fn find_trusted(outline: Outline, lines: [Record]) -> List<Record>? {
   from lines
+  proved require are_lines(lines)
+  claim if result is some(found) { are_runs_of(found, lines) }
 
   width = outline.width()
   first_numbered = try lines.find_where(line => starts_with_number(line))
@@ -32,6 +34,11 @@ pub fn find_trusted(outline: Outline, lines: [Record]) -> List<Record>? {
   row_layout = layout.shared_by(lines, width)
   var trusted = List<Record>()
   for at, piece in pieces {
+    invariant are_runs_of(trusted, lines)
+    invariant every done in trusted {
+      every later in at..pieces.size { done.last_line < pieces[later].record.line }
+    }
+
     // What looks like this piece's depth may be the last reading of the one before.
     if at > 0 and pieces[at - 1].record.words.size == width - 1 { continue }
     if row_layout is some(usual) and may_be_spliced(pieces, at, usual, exact_step) { continue }
@@ -60,19 +67,35 @@ fn begins_piece(lines: [Record], at: Size, width: Width) -> Bool {
   count == width or count == 1 and lines.get(at + 1) is some(next) and next.words.size > 1
 }
 
+spec fn are_pieces_of(pieces: [Piece], lines: [Record]) -> Bool {
+  every at, piece in pieces {
+    is_run_of(piece.record, lines)
+      and every above in 0..at { pieces[above].record.last_line < piece.record.line }
+  }
+}
+
 // The lines above the first piece are left out.
 fn cut(outline: Outline, lines: [Record]) -> List<Piece> {
   from lines
+  proved require are_lines(lines)
+  claim are_pieces_of(result, lines)
 
   var pieces = List<Piece>()
+  spec var start = 0
   for at, line in lines {
+    invariant are_pieces_of(pieces, lines)
+    invariant if pieces.size > 0 { joins(pieces[pieces.size - 1].record, lines, start, at) }
+
     if begins_piece(lines, at, outline.width()) {
+      spec start = at
+      proof records.joined_lines_are_run(line, lines, at, at + 1)
       depth = rows.depth_of(line, outline.marker)?.units
       pieces.push(Piece { record: line, depth, layout: [line.words.size] })
     } else if edit pieces.last() is some(piece) {
       piece.record.last_line = line.line
       piece.record.words.extend(line.words)
       piece.layout.push(line.words.size)
+      proof records.joined_lines_are_run(piece.record, lines, start, at + 1)
     }
   }
 

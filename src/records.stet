@@ -2,6 +2,8 @@
 // are wrapped over several lines. A word that's missing or extra would move the readings after it
 // to another curve or depth, so anything that doesn't add up is refused.
 
+part proofs/records
+
 import ./number { number_in }
 import ./problem { Problem }
 import ./sections { Line }
@@ -130,6 +132,34 @@ pub fn check_unwrapped(lines: [Record], width: Width) {
 
 pub spec fn words_in(records: [Record]) -> [List<u8>] { records.flat_map(record => record.words) }
 
+// Each record is one line, and they're in the file's order.
+pub spec fn are_lines(lines: [Record]) -> Bool {
+  (every line in lines { line.last_line == line.line }) and are_apart(lines)
+}
+
+// The records are in the file's order, and no two share a line.
+pub spec fn are_apart(records: [Record]) -> Bool {
+  every at in 0..records.size {
+    every above in 0..at { records[above].last_line < records[at].line }
+  }
+}
+
+// The record has just the words of the lines from its first to its last.
+pub spec fn is_run_of(record: Record, lines: [Record]) -> Bool {
+  opaque
+
+  record.line <= record.last_line
+    and record.words == words_between(lines, record.line, record.last_line)
+}
+
+pub spec fn words_between(lines: [Record], first: Int, last: Int) -> [List<u8>] {
+  lines.flat_map(line => if first <= line.line <= last { line.words } else { [] })
+}
+
+pub spec fn are_runs_of(records: [Record], lines: [Record]) -> Bool {
+  are_apart(records) and every record in records { is_run_of(record, lines) }
+}
+
 // Joins lines into rows of `width` words.
 pub fn unwrap(lines: [Record], width: Width) -> List<Record> {
   from lines
@@ -138,16 +168,26 @@ pub fn unwrap(lines: [Record], width: Width) -> List<Record> {
   claim if succeeds { words_in(result) == words_in(lines) }
 
   claim if succeeds { result.all(row => row.words.size == width) }
+  claim if succeeds and are_lines(lines) { are_runs_of(result, lines) }
 
   // LAS puts each depth on a line of its own. A file that begins that way is held to it, which
   // catches a short row that has swallowed the next depth.
   has_lone_depths = lines.first()?.words.size == 1
 
   var rows = List<Record>(), row = Record {}
+  spec var start = 0
   for at, line in lines {
     invariant words_in(rows) + row.words == words_in(lines[..at])
+    invariant if row.words.size > 0 { joins(row, lines, start, at) }
+    invariant if are_lines(lines) { are_runs_of(rows, lines) }
+    invariant if are_lines(lines) and at < lines.size {
+      every done in rows {
+        done.last_line < if row.words.size > 0 { row.line } else { lines[at].line }
+      }
+    }
 
     if row.words.is_empty() {
+      spec start = at
       row.line = line.line
       if has_lone_depths and line.words.size != 1 {
         fail Problem { line: line.line, reason: :depth_not_alone }
@@ -156,6 +196,7 @@ pub fn unwrap(lines: [Record], width: Width) -> List<Record> {
 
     row.last_line = line.line
     row.words.extend(line.words)
+    proof joined_lines_are_run(row, lines, start, at + 1)
     if row.words.size > width { fail Problem { line: row.line, reason: :wrong_row_size } }
     if row.words.size == width { rows.push(replace(edit row, Record {})) }
   }

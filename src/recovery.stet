@@ -1,39 +1,108 @@
 // Picks the sound rows out of a data section that ordinary reading refuses.
 
+part proofs/recovery
+
 import ./damage { Loss, UnreadableReading }
 import ./losses
 import ./marker { Marker }
-import ./number { is_number }
+import ./number { is_number, number_in }
 import ./outline { Outline }
 import ./pieces
-import ./records { Record }
+import ./records { Record, values_in }
 import ./remarks
 import ./rows { Row, fits }
+import ./sections { Line, are_in_order, texts_of }
 
 // Both lists are in the file's order.
 pub data Recovery { rows: List<Row>, losses: List<Loss> }
 
-pub spec fn Recovery.has_whole_rows(self, outline: Outline) -> Bool {
-  @rows.size > 0 and every row in @rows { fits(row, outline.header.curves.size, outline.marker) }
+spec fn values_between(lines: [Line], first: Int, last: Int) -> [List<u8>] {
+  opaque
+
+  texts_of(lines.filter(line => first <= line.number <= last)).flat_map(values_in)
+}
+
+// The row has these values as they're spelled, with a gap exactly where one is the marker or isn't
+// a number.
+spec fn has_values(row: Row, values: [List<u8>], marker: Marker) -> Bool {
+  opaque
+
+  values.size == row.readings.size + 1
+    and row.depth.text == values[0]
+    and every curve, reading in row.readings {
+      if is_measurement(values[curve + 1], marker) {
+        reading == some(values[curve + 1])
+      } else {
+        reading is none
+      }
+    }
+}
+
+spec fn is_measurement(value: [u8], marker: Marker) -> Bool {
+  number_in(value) is not none and not marker.is_spelled(value)
+}
+
+// Each row has just the values of the lines from its first to its last.
+pub spec fn makes_nothing_up(kept: [Row], lines: [Line], marker: Marker) -> Bool {
+  every row in kept {
+    has_values(row, values_between(lines, row.line, row.last_line), marker)
+  }
+}
+
+spec fn explains_gaps(lost: [Loss], row: Row, values: [List<u8>], marker: Marker) -> Bool {
+  every curve, reading in row.readings {
+    if reading is none {
+      values.get(curve + 1) is some(value)
+        and (marker.is_spelled(value) or any loss in lost { loss.is_reading(row, curve, value) })
+    }
+  }
+}
+
+pub spec fn explains_every_gap(lost: [Loss], kept: [Row], lines: [Line], marker: Marker) -> Bool {
+  every row in kept {
+    explains_gaps(lost, row, values_between(lines, row.line, row.last_line), marker)
+  }
+}
+
+pub spec fn Recovery.is_true_to(self, outline: Outline) -> Bool {
+  @rows.size > 0
+    and (every row in @rows { fits(row, outline.header.curves.size, outline.marker) })
+    and makes_nothing_up(@rows, outline.parts.rows, outline.marker)
+    and explains_every_gap(@losses, @rows, outline.parts.rows, outline.marker)
+}
+
+// The records are separate runs of these lines, in the file's order.
+spec fn are_taken_from(runs: [Record], lines: [Line]) -> Bool {
+  records.are_apart(runs) and every run in runs {
+    run.line <= run.last_line and run.words == values_between(lines, run.line, run.last_line)
+  }
 }
 
 // Returns none if the file has to be refused.
 pub fn recover(outline: Outline) -> Recovery? {
-  claim if result is some(found) { found.has_whole_rows(outline) }
+  proved require are_in_order(outline.parts.rows)
+  claim if result is some(found) { found.is_true_to(outline) }
 
   lines = outline.parts.rows.map(line => records.split_bytes(line))
+  proof records.lines_are_runs(lines)
+  proof runs_are_from_file(lines, lines, outline.parts.rows)
   if not outline.header.is_wrapped() { return keep_sound_rows(outline, lines) }
-  if rebuild(outline, lines) is some(joined) and keep_sound_rows(outline, joined) is some(found) {
-    return found
+
+  if rebuild(outline, lines) is some(joined) {
+    proof runs_are_from_file(joined, lines, outline.parts.rows)
+    if keep_sound_rows(outline, joined) is some(found) { return found }
   }
 
-  keep_sound_rows(outline, try pieces.find_trusted(outline, lines))
+  trusted = try pieces.find_trusted(outline, lines)
+  proof runs_are_from_file(trusted, lines, outline.parts.rows)
+  keep_sound_rows(outline, trusted)
 }
 
 // Joins wrapped lines as ordinary reading does. Returns none if the rows have any fault that it
 // would refuse, other than an unreadable reading.
 fn rebuild(outline: Outline, lines: [Record]) -> List<Record>? {
   from lines
+  claim if result is some(found) and records.are_lines(lines) { records.are_runs_of(found, lines) }
 
   joined = records.unwrap(lines, outline.width()) catch _ { return none }
   parsed = joined.filter_map(record => row_of(record, outline.marker))
@@ -45,10 +114,15 @@ fn rebuild(outline: Outline, lines: [Record]) -> List<Record>? {
 
 // Each line that ends up in no kept row is reported as dropped, whether or not it's in a candidate.
 fn keep_sound_rows(outline: Outline, candidates: [Record]) -> Recovery? {
-  claim if result is some(found) { found.has_whole_rows(outline) }
+  proved require are_taken_from(candidates, outline.parts.rows)
+  claim if result is some(found) { found.is_true_to(outline) }
 
   var kept = List<Row>(), lost = List<Loss>()
   for record in candidates {
+    invariant every row in kept { fits(row, outline.header.curves.size, outline.marker) }
+    invariant makes_nothing_up(kept, outline.parts.rows, outline.marker)
+    invariant explains_every_gap(lost, kept, outline.parts.rows, outline.marker)
+
     if record.words.size != outline.width() { continue }
     row = row_of(record, outline.marker) else continue
     unreadable = unreadable_in(record, row, outline.marker)
@@ -70,7 +144,9 @@ fn keep_sound_rows(outline: Outline, candidates: [Record]) -> Recovery? {
 
 // Returns none if the record's depth would be refused.
 fn row_of(record: Record, marker: Marker) -> Row? {
-  claim if result is some(row) { fits(row, record.words.size - 1, marker) }
+  claim if result is some(row) {
+    fits(row, record.words.size - 1, marker) and has_values(row, record.words, marker)
+  }
 
   depth = try rows.depth_of(record, marker)
   readings = record.words[1..].map(word => measurement(word, marker).map(text => Text(text)))
@@ -96,6 +172,7 @@ fn has_marker(record: Record, marker: Marker) -> Bool {
 // Returns a loss for each of the row's gaps that the marker doesn't explain.
 fn unreadable_in(record: Record, row: Row, marker: Marker) -> List<Loss> {
   require record.words.size == row.readings.size + 1
+  claim explains_gaps(result, row, record.words, marker)
 
   var lost = List<Loss>()
   for curve, reading in row.readings {

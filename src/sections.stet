@@ -48,6 +48,12 @@ table kind_of(letter: u8?) -> Kind {
 
 pub spec fn texts_of(lines: [Line]) -> [List<u8>] { lines.map(line => line.text) }
 
+pub spec fn are_in_order(lines: [Line]) -> Bool {
+  every at in 0..lines.size {
+    every above in 0..at { lines[above].number < lines[at].number }
+  }
+}
+
 pub spec fn is_title(text: [u8]) -> Bool { text.starts_with("~") }
 
 pub spec fn is_data_title(text: [u8]) -> Bool {
@@ -105,6 +111,7 @@ spec fn is_trimmed_line(text: [u8]) -> Bool {
 
 pub fn split(file: [u8]) -> Sections {
   claim if succeeds { result.has_tidy_lines() }
+  claim if succeeds { are_in_order(result.rows) }
 
   // Each line below the ~A title is in one of the two lists, once and in order.
   claim if succeeds {
@@ -202,12 +209,14 @@ pub spec fn lines_in(content: [u8]) -> [List<u8>] {
 fn lines_of(file: [u8]) -> List<Line> {
   claim texts_of(result) == lines_in(content_of(file))
   claim every line in result { is_trimmed_line(line.text) }
+  claim are_in_order(result)
 
   var rest = (file.strip_prefix(byte_order_mark) else file).trim_end_chars(end_padding)
   var lines = List<Line>(), number = 0
   proof first_line([], 0)
   while not rest.is_empty() {
     invariant texts_of(lines) + lines_in(rest) == lines_in(content_of(file))
+    invariant are_in_order(lines) and every line in lines { line.number <= number }
 
     number += 1
     end = rest.find_in_or_end(line_ends)
