@@ -3,7 +3,7 @@
 // A panic would end the loader's process, whatever file had caused it.
 must not panic
 
-import ./src/damage { Loss }
+import ./src/damage { Loss, accounts_for_each_line }
 import ./src/depth { has_units }
 import ./src/findings { Finding, reports_possible_marker, reports_range }
 import ./src/grid { Curve, Grid, Range, are_gaps_of, true_step }
@@ -93,6 +93,11 @@ export fn salvage(file: [u8]) -> Log fails Problem {
     lines = sections.split(file).rows
     makes_nothing_up(result.file_rows, lines, result.grid.marker)
       and explains_every_gap(result.losses, result.file_rows, lines, result.grid.marker)
+  }
+
+  // Each data line is in just one kept row or dropped run.
+  claim if succeeds and read(file) fails {
+    accounts_for_each_line(result.file_rows, result.losses, sections.split(file).rows)
   }
 
   read(file) catch problem {

@@ -1,9 +1,11 @@
 // What a salvage couldn't keep.
 
+part proofs/damage
+
 import ./depth { Depth, format_units, has_units }
 import ./number { max_padding }
 import ./rows { Row }
-import ./sections { Line }
+import ./sections { Line, are_in_order }
 
 pub type Loss = unreadable(UnreadableReading) | dropped(DroppedLines)
 
@@ -100,10 +102,61 @@ pub fn depth_text(depth: Depth) -> Text {
   if depth.text.size - plain.size <= max_padding { depth.text } else { plain }
 }
 
+spec fn is_in_row(line: Line, row: Row) -> Bool { row.line <= line.number <= row.last_line }
+
+spec fn is_in_dropped(line: Line, run: DroppedLines) -> Bool {
+  run.first_line <= line.number <= run.last_line
+}
+
+spec fn times_dropped(line: Line, lost: [Loss]) -> Int {
+  lost.count(loss => loss is :dropped(run) and is_in_dropped(line, run))
+}
+
+spec fn times_accounted(line: Line, kept: [Row], lost: [Loss]) -> Int {
+  kept.count(row => is_in_row(line, row)) + times_dropped(line, lost)
+}
+
+// Each line is in just one kept row or dropped run.
+pub spec fn accounts_for_each_line(kept: [Row], lost: [Loss], lines: [Line]) -> Bool {
+  every line in lines { times_accounted(line, kept, lost) == 1 }
+}
+
+// The rows are in the file's order, and no two share a line.
+pub spec fn are_separate(kept: [Row]) -> Bool {
+  every at, row in kept {
+    row.line <= row.last_line and every above in 0..at { kept[above].last_line < row.line }
+  }
+}
+
 // Returns the runs of lines that are in none of the rows. Both lists are in the file's order.
-pub fn find_dropped(lines: [Line], kept: [Row]) -> List<DroppedLines> {
+pub fn find_dropped(lines: [Line], kept: [Row]) -> List<Loss> {
+  proved require are_in_order(lines) and are_separate(kept)
+  claim accounts_for_each_line(kept, result, lines)
+
   var runs = List<DroppedLines>(), rows_above = 0, is_in_run = false
-  for line in lines {
+  for at, line in lines {
+    invariant 0 <= rows_above <= kept.size
+    invariant if at < lines.size {
+      every above in 0..rows_above { kept[above].last_line < lines[at].number }
+    }
+
+    invariant every run in runs {
+      at > 0 and run.first_line <= run.last_line <= lines[at - 1].number
+    }
+
+    invariant if is_in_run {
+      at > 0 and runs.size > 0 and runs[runs.size - 1].last_line == lines[at - 1].number
+    }
+
+    invariant every later in 0..runs.size {
+      every above in 0..later { runs[above].last_line < runs[later].first_line }
+    }
+
+    invariant every done in 0..at {
+      (any row in kept { is_in_row(lines[done], row) })
+        != any run in runs { is_in_dropped(lines[done], run) }
+    }
+
     while kept.get(rows_above) is some(row) and row.last_line < line.number { rows_above += 1 }
 
     if kept.get(rows_above) is some(row) and row.line <= line.number {
@@ -123,5 +176,11 @@ pub fn find_dropped(lines: [Line], kept: [Row]) -> List<DroppedLines> {
     }
   }
 
-  runs
+  lost = runs.map(run => Loss.dropped(run))
+  prove every line in lines { times_accounted(line, kept, lost) == 1 } by {
+    in_one_row_at_most(line, kept)
+    in_one_run_at_most(line, runs, lost)
+  }
+
+  lost
 }

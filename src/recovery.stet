@@ -2,7 +2,7 @@
 
 part proofs/recovery
 
-import ./damage { Loss, UnreadableReading }
+import ./damage { Loss, UnreadableReading, accounts_for_each_line }
 import ./losses
 import ./marker { Marker }
 import ./number { is_number, number_in }
@@ -69,6 +69,7 @@ pub spec fn Recovery.is_true_to(self, outline: Outline) -> Bool {
     and (every row in @rows { fits(row, outline.header.curves.size, outline.marker) })
     and makes_nothing_up(@rows, outline.parts.rows, outline.marker)
     and explains_every_gap(@losses, @rows, outline.parts.rows, outline.marker)
+    and accounts_for_each_line(@rows, @losses, outline.parts.rows)
 }
 
 // The records are separate runs of these lines, in the file's order.
@@ -114,11 +115,17 @@ fn rebuild(outline: Outline, lines: [Record]) -> List<Record>? {
 
 // Each line that ends up in no kept row is reported as dropped, whether or not it's in a candidate.
 fn keep_sound_rows(outline: Outline, candidates: [Record]) -> Recovery? {
-  proved require are_taken_from(candidates, outline.parts.rows)
+  proved require are_in_order(outline.parts.rows) and are_taken_from(candidates, outline.parts.rows)
   claim if result is some(found) { found.is_true_to(outline) }
 
   var kept = List<Row>(), lost = List<Loss>()
-  for record in candidates {
+  for at, record in candidates {
+    invariant every loss in lost { loss is :unreadable(_) }
+    invariant damage.are_separate(kept)
+    invariant every row in kept {
+      every later in at..candidates.size { row.last_line < candidates[later].line }
+    }
+
     invariant every row in kept { fits(row, outline.header.curves.size, outline.marker) }
     invariant makes_nothing_up(kept, outline.parts.rows, outline.marker)
     invariant explains_every_gap(lost, kept, outline.parts.rows, outline.marker)
@@ -137,7 +144,7 @@ fn keep_sound_rows(outline: Outline, candidates: [Record]) -> Recovery? {
   if kept.is_empty() { return none }
   remarks.check(outline.remarks(), outline.marker, kept) catch _ { return none }
 
-  for run in take damage.find_dropped(outline.parts.rows, kept) { lost.push(:dropped(run)) }
+  lost.append(damage.find_dropped(outline.parts.rows, kept))
   lost.sort_by_int(loss => loss.first_line())
   Recovery { rows: kept, losses: lost }
 }
@@ -173,6 +180,7 @@ fn has_marker(record: Record, marker: Marker) -> Bool {
 fn unreadable_in(record: Record, row: Row, marker: Marker) -> List<Loss> {
   require record.words.size == row.readings.size + 1
   claim explains_gaps(result, row, record.words, marker)
+  claim every loss in result { loss is :unreadable(_) }
 
   var lost = List<Loss>()
   for curve, reading in row.readings {
