@@ -1,7 +1,7 @@
 # Notes
 
 ## Open questions
-- **A lone reading in the middle of a wrapped row.** The ticket's three tests of a piece can break rule 8 there. Take rows such as `100.5 / 20 2.2 / 100.9 / 7`, where 100.9 is a true vertical depth. If the lines `7` and `101.0` are lost, the piece before is two values short, and the next row's readings would be kept at 100.9. So salvage drops that piece too, by the rule about layouts below. Should it simply drop every piece that follows a short one? That would also cover such a file with damage in two places, but would lose more good rows.
+- **A lone reading in the middle of a wrapped row.** The ticket's three tests of a piece can break rule 8 there. Take rows such as `100.5 / 20 2.2 / 100.9 / 7`, where 100.9 is a true vertical depth. If the lines `7` and `101.0` are lost, the piece before is two values short, and the next row's readings would be kept at 100.9. So salvage drops that piece too, by the rule about layouts below. Should it simply drop every piece that follows a short one? That would also cover such a file with damage in two places, but would lose more good rows. As built, salvage keeps rule 8 for such a reading only if the log's rows all have one layout. Otherwise the damaged file can be just like one whose piece the ticket says to keep.
 
 ## Rules that must always hold
 1. The declared missing-value marker never becomes a measurement, however it's spelled, and a measurement never becomes a gap.

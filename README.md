@@ -2,7 +2,7 @@
 
 A library for C programs that reads a well log in LAS 1.2 or 2.0. It rebuilds wrapped rows, copes with awkward header punctuation, and checks the declared start, stop and step against the actual depths. It returns the curves with their gaps, and writes a clean LAS 2.0 file in increasing depth.
 
-Depths and readings stay the decimal text that the file has, so nothing is rounded. A header that disagrees with the depths gives a *finding*, and the file is still read. Damage that leaves a reading in doubt is a *problem*, and the file is refused. But some damage looks like a good file, as Limits says below. NOTES.md has the rules for odd files.
+Depths and readings stay the decimal text that the file has, so nothing is rounded. A header that disagrees with the depths gives a *finding*, and the file is still read. Damage that leaves a reading in doubt is a *problem*, and the file is refused, unless you ask to *salvage* its sound rows. But some damage looks like a good file, as Limits says below. NOTES.md has the rules for odd files.
 
 ## Build and try it
 
@@ -21,6 +21,24 @@ The second prints:
     6502.000 2.5500
     gap from 6501.000 to 6501.500
 
+## Salvage a damaged file
+
+    out/las_load --salvage samples/damaged.las GR
+
+That file has `*****` for one reading, and a line that's a value short. The loader reports each *loss* before the findings, and exits with 3 if there's any:
+
+    samples/damaged.las: line 15, value 2: "*****" at depth 100.5 is unreadable, so it's a gap
+    samples/damaged.las: line 16: dropped, between depths 100.5 and 101.5
+    samples/damaged.las: line 17: STEP is 0.5, but the step to this depth is 1
+    100.0 10
+    100.5 missing
+    101.5 40
+    gap from 100.5 to 100.5
+
+Without `GR` it prints the clean file, whose ~O ends with `SALVAGED: unreadable readings 1, dropped lines 1`.
+
+An unreadable reading becomes a gap, and a bad row is dropped. If a wrapped file has any other damage, its rows are found by its STEP and STOP and the shapes of its lines, and a good row beside the damage may be dropped too. Such a file is still refused if no two neighbors are in step, as with a STEP of 0, or if its first row is neither one line nor a lone depth before a line of several readings. So is any file with a problem in its header, its sections or its marker. A good file is read as usual, with no losses.
+
 ## Call it from C
 
 hosts/c/las_load.c is a whole loader to start from, and out/las.h describes each type.
@@ -28,21 +46,25 @@ hosts/c/las_load.c is a whole loader to start from, and out/las.h describes each
 | Call | Returns | Free it with |
 |-|-|-|
 | `las_read(bytes)` | A log, or the problem and its line | `las_drop_Log(&result.ok)` |
+| `las_salvage(bytes)` | A log of the sound rows, or the problem that `las_read` gives | `las_drop_Log(&result.ok)` |
+| `las_Log_losses(&log)` | Each unreadable reading and each run of dropped lines, in the file's order | Nothing |
 | `las_Log_header(&log)` | The well, curve and other headers, as declared | `las_drop_Header` |
 | `las_Log_findings(&log)` | Where the header and the depths disagree | Nothing |
 | `las_Log_curve(&log, index)` | One curve's samples in increasing depth, and its gaps | `las_drop_Curve(&result.value)` |
 | `las_Log_range(&log)` | The true start, stop and step | `las_drop_Range` |
 | `las_Log_write(&log)` | The clean file's bytes | `las_drop_U8List` |
 | `las_nearest_float(bytes)` | A depth, a reading or a header's value as a `double` | Nothing |
-| `las_problem_message`, `las_finding_message` | A line of English | `las_drop_Text` |
+| `las_problem_message`, `las_finding_message`, `las_loss_message` | A line of English | `las_drop_Text` |
 
-Strings have a size, and no zero byte at the end. Findings, curves and ranges point into the log, so keep it while you use them. The file's bytes can be freed as soon as `las_read` returns.
+Strings have a size, and no zero byte at the end. Findings, losses, curves and ranges point into the log, so keep it while you use them. The file's bytes can be freed as soon as `las_read` or `las_salvage` returns.
 
 `las_nearest_float` takes bytes in any encoding, and returns none if they aren't a number or it's too large for a `double`. Pass a depth or a reading as `(las_Bytes){(const uint8_t *)text.data, text.size}`.
 
-A file of 105 MB, with 10 million readings, is read and written in about 3 seconds and 1.4 GB. Running out of memory aborts the process, unless you call the `las_try_` forms, which are in out/las_try.c and can take a limit. hosts/c/test_las.c shows how.
+A file of 105 MB, with 10 million readings, is read and written in about 3 seconds and 1.4 GB. Salvaging it with damage in every row takes up to about 7 seconds and 2.4 GB. Running out of memory aborts the process, unless you call the `las_try_` forms, which are in out/las_try.c and can take a limit. hosts/c/test_las.c shows how.
 
 ## Limits
+
+These apply to salvage too, though it drops rows where it can in place of refusing the file.
 
 **Lost lines.** A wrapped file is refused if a row of several lines is more than one and a half steps from the next, while some other neighbors are from half to one and a half steps apart. The step is the first STEP in ~W. An honest skip looks the same, and such a file is read once its STEP is 0. If the values that are left still add up, a reading can still get the wrong depth when:
 
@@ -60,13 +82,22 @@ Whole rows that are lost from either end, or after a row of one line, misplace n
 
 A cut between two rows shortens nothing, and gives at most a finding.
 
+**Salvage.** This damage still gets through, with no loss listed for it:
+
+- A digit, a sign or a point is changed or lost, and what's left is a number. That includes a damaged marker.
+- A line is broken or shortened inside its row's last reading, and has a line end. The row is kept with the shortened reading, even if the rest is dropped as a line of its own.
+- A row has lost one value and gained another, so the readings between them are in the wrong curves.
+- A remark looks like a row, as `2 RUNS 1986` does in a log with two curves. Its words are listed, but its numbers are kept.
+- Whole rows are missing. They leave no line to drop.
+- In a wrapped file, a reading that's alone on its line is in step with the depths, as a true vertical depth can be, and is taken for one. One lost run of lines between the first and last rows can't cause that if every row has the same count of values on each line. Other damage, or rows laid out in different ways, can.
+
 **Other markers.** Under another NULL, -999.25 is a measurement, with a finding that it may be an undeclared marker. Other undeclared markers, such as -9999, are measurements with no finding of their own.
 
 **Colons.** Some header lines can be read two ways. In LAS 1.2, `COMP. ARAMCO : COMPANY` has the value COMPANY, and `DATE. 13-DEC-86 12:30` has 30. Outside ~C, `BHT:1.DEGC 35 :` has the value `1.DEGC 35`, and `BS.MM 200:12 in` has `200:12 in`. The text is all kept, but in the wrong fields.
 
 ## What's proved
 
-These hold for every file that `las_read` accepts. The claims are in las.stet. They use definitions of their own for a file's lines (src/sections.stet), a line's values (src/records.stet) and a number's exact value (src/number.stet).
+Those about reading and writing hold for every file that `las_read` accepts. The claims are in las.stet. They use definitions of their own for a file's lines (src/sections.stet), a line's values (src/records.stet) and a number's exact value (src/number.stet).
 
 Reading
 - The log's rows hold every value between the ~A title and the next title, and nothing else, spelled as in the file. Taken in the file's order, each row is the next depth and one value for each curve. In an unwrapped file, each row is one line.
@@ -84,6 +115,13 @@ Writing
 - Below its ~A title, the clean file has one line for each row, in increasing depth, with just that row's depth and readings, and the marker for each gap.
 - The clean header has STRT, STOP and STEP lines for that range, and a NULL line for that marker. No other line in it that has a digit begins with the word STEP, apart from a curve's or a title.
 
+Salvage
+- A file that `las_read` accepts gives the same log, with no losses. A refusal gives the problem that `las_read` gives.
+- In any other file that's salvaged, each data line is in exactly one kept row or dropped run.
+- Each of its kept rows has just the values of its lines, in order and spelled as in the file, with a gap exactly where one is the marker or isn't a number.
+- Each gap that isn't the marker has a loss, with the row's first line and depth, the curve's index and the bytes.
+- What's said above of the marker, the order of the depths, the curves, the findings and writing holds for the kept rows too, except that an unreadable reading is also a gap.
+
 And for any file at all, the library doesn't panic. Running out of memory isn't covered.
 
 ## What's only tested
@@ -98,6 +136,8 @@ The proofs stop at these jobs:
 - Accepting a good file. It's only proved that good rows, one to a line in an unwrapped file, aren't themselves refused.
 - Keeping rows at one depth in the file's order, what a finding or a problem says, and the findings about units, order, repeats and a missing NULL.
 - The rest of the clean header, including the curves' names and order, the depths' unit, the items that are renamed with `ORIG_`, and which section each line is in.
+- Which rows salvage keeps and which files it refuses, and so that lost lines misplace no reading there, and a cut shortens none.
+- The losses' order and messages, that none is listed without cause, a dropped run's count and neighboring depths, the SALVAGED line, and that the clean file reads back.
 - The C interface, and `las_nearest_float`.
 
-The tests draw header lines, NULL and STEP lines in odd punctuation, and rows with titles, remarks and comments among them, and they damage files, lose runs of their lines and cut them short. They also run 1,000 made-up logs through the C loader and compare the output with Python's exact fractions, and one log of 100,000 rows. No file from a real archive was at hand, and no other LAS reader.
+The tests draw header lines, NULL and STEP lines in odd punctuation, and rows with titles, remarks and comments among them, and they damage files, lose runs of their lines and cut them short. They also run 1,000 made-up logs through the C loader and compare the output with Python's exact fractions, and one log of 100,000 rows. Salvage is compared with a Python model on 3,000 small logs, most of them damaged, and is run on 200,000 rows that are all damaged. No file from a real archive was at hand, and no other LAS reader.
