@@ -60,7 +60,7 @@ Strings have a size, and no zero byte at the end. Findings, losses, curves and r
 
 `las_nearest_float` takes bytes in any encoding, and returns none if they aren't a number or it's too large for a `double`. Pass a depth or a reading as `(las_Bytes){(const uint8_t *)text.data, text.size}`.
 
-A file of 105 MB, with 10 million readings, is read and written in about 3 seconds and 1.4 GB. Salvaging it with damage in every row takes up to about 7 seconds and 2.4 GB. Running out of memory aborts the process, unless you call the `las_try_` forms, which are in out/las_try.c and can take a limit. hosts/c/test_las.c shows how.
+A file of 105 MB, with 10 million readings, is read and written in about 3 seconds and 1.4 GB. Salvaging it with damage in every row takes up to about 6 seconds and 2.2 GB. Running out of memory aborts the process, unless you call the `las_try_` forms, which are in out/las_try.c and can take a limit. hosts/c/test_las.c shows how.
 
 ## Limits
 

@@ -79,8 +79,7 @@ export fn read(file: [u8]) -> Log fails Problem {
 }
 
 // Reads a file as `read` does, or if that refuses it, keeps its sound rows. Look at the log's
-// `losses` for what was left out. If the file can't be salvaged, the problem is the one from
-// `read`.
+// `losses` for what was left out. A refusal has the problem that `read` gives.
 export fn salvage(file: [u8]) -> Log fails Problem {
   claim if read(file) succeeds {
     succeeds and identical(result, read(file)) and result.losses.size == 0

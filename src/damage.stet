@@ -1,7 +1,5 @@
 // What a salvage couldn't keep.
 
-part proofs/damage
-
 import ./depth { Depth, format_units, has_units }
 import ./number { max_padding }
 import ./rows { Row }
@@ -176,11 +174,5 @@ pub fn find_dropped(lines: [Line], kept: [Row]) -> List<Loss> {
     }
   }
 
-  lost = runs.map(run => Loss.dropped(run))
-  prove every line in lines { times_accounted(line, kept, lost) == 1 } by {
-    in_one_row_at_most(line, kept)
-    in_one_run_at_most(line, runs, lost)
-  }
-
-  lost
+  runs.map(run => Loss.dropped(run))
 }

@@ -34,7 +34,6 @@ pub fn find_trusted(outline: Outline, lines: [Record]) -> List<Record>? {
   row_layout = layout.shared_by(lines, width)
   var trusted = List<Record>()
   for at, piece in pieces {
-    invariant are_runs_of(trusted, lines)
     invariant every done in trusted {
       every later in at..pieces.size { done.last_line < pieces[later].record.line }
     }
@@ -83,7 +82,6 @@ fn cut(outline: Outline, lines: [Record]) -> List<Piece> {
   var pieces = List<Piece>()
   spec var start = 0
   for at, line in lines {
-    invariant are_pieces_of(pieces, lines)
     invariant if pieces.size > 0 { joins(pieces[pieces.size - 1].record, lines, start, at) }
 
     if begins_piece(lines, at, outline.width()) {

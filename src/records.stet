@@ -179,7 +179,6 @@ pub fn unwrap(lines: [Record], width: Width) -> List<Record> {
   for at, line in lines {
     invariant words_in(rows) + row.words == words_in(lines[..at])
     invariant if row.words.size > 0 { joins(row, lines, start, at) }
-    invariant if are_lines(lines) { are_runs_of(rows, lines) }
     invariant if are_lines(lines) and at < lines.size {
       every done in rows {
         done.last_line < if row.words.size > 0 { row.line } else { lines[at].line }

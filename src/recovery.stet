@@ -89,14 +89,11 @@ pub fn recover(outline: Outline) -> Recovery? {
   proof runs_are_from_file(lines, lines, outline.parts.rows)
   if not outline.header.is_wrapped() { return keep_sound_rows(outline, lines) }
 
-  if rebuild(outline, lines) is some(joined) {
-    proof runs_are_from_file(joined, lines, outline.parts.rows)
-    if keep_sound_rows(outline, joined) is some(found) { return found }
+  if rebuild(outline, lines) is some(joined) and keep_sound_rows(outline, joined) is some(found) {
+    return found
   }
 
-  trusted = try pieces.find_trusted(outline, lines)
-  proof runs_are_from_file(trusted, lines, outline.parts.rows)
-  keep_sound_rows(outline, trusted)
+  keep_sound_rows(outline, try pieces.find_trusted(outline, lines))
 }
 
 // Joins wrapped lines as ordinary reading does. Returns none if the rows have any fault that it

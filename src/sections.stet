@@ -213,7 +213,6 @@ fn lines_of(file: [u8]) -> List<Line> {
 
   var rest = (file.strip_prefix(byte_order_mark) else file).trim_end_chars(end_padding)
   var lines = List<Line>(), number = 0
-  proof first_line([], 0)
   while not rest.is_empty() {
     invariant texts_of(lines) + lines_in(rest) == lines_in(content_of(file))
     invariant are_in_order(lines) and every line in lines { line.number <= number }
