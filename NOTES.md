@@ -1,7 +1,8 @@
 # Notes
 
 ## Open questions
-- **A lone reading in the middle of a wrapped row.** The ticket's three tests of a piece can break rule 8 there. Take rows such as `100.5 / 20 2.2 / 100.9 / 7`, where 100.9 is a true vertical depth. If the lines `7` and `101.0` are lost, the piece before is two values short, and the next row's readings would be kept at 100.9. So salvage drops that piece too, by the rule about layouts below. Should it simply drop every piece that follows a short one? That would also cover such a file with damage in two places, but would lose more good rows. As built, salvage keeps rule 8 for such a reading only if the log's rows all have one layout. Otherwise the damaged file can be just like one whose piece the ticket says to keep.
+- **A chosen marker that's also a reading.** The ticket doesn't name this case. Writing the file would turn a measurement into a gap, against rule 1, so the marker is refused. That includes -999.25 in a log whose finding says that it may be an undeclared marker. Should a caller be able to say that such readings are gaps?
+- **A remark that has the chosen marker and one other number,** such as `Null was -999.25 in run 2`. It doesn't give the old marker, so the ticket leaves it as it is. But if some reading is 2, this library then refuses the written file, by the rule about remarks below. Should such a line get `ORIG_` too?
 
 ## Rules that must always hold
 1. The declared missing-value marker never becomes a measurement, however it's spelled, and a measurement never becomes a gap.
@@ -11,10 +12,11 @@
 5. The written header claims a regular step only when every pair of neighboring depths has it.
 6. A declared start, stop or step that disagrees with the depths is reported, and never changes a depth.
 7. Nothing that a file holds crashes the loader.
-8. A wrapped log with a true STEP and two neighbors still in step never gives a reading at the wrong depth because one run of whole lines was lost between its first and last rows.
+8. A wrapped log with a true STEP and two neighbors still in step never gives a reading at the wrong depth because one run of whole lines was lost between its first and last rows. Where a lone reading in mid-row could pass for a depth, salvage keeps this only if the log's rows all have one layout.
 9. A log with a true STOP and no repeated depth never gives a shortened reading when it's cut off before its last row.
 10. Salvage loses nothing silently: every data line is in one kept row or one dropped run, and every gap is the marker or a listed loss.
 11. Salvage makes nothing up: each reading is spelled as in the file. Rules 1 to 9 hold for it too.
+12. In a file written with a chosen marker, NULL and every gap are that marker.
 
 ## Other rules
 A refusal here is ordinary reading's. The last list says what salvage does instead.
@@ -69,6 +71,13 @@ The clean file
 - A STRT, STOP or STEP in ~V or ~P stays in its section, with `ORIG_` in front of its name.
 - Any other header line that begins with the word STEP and has a digit, such as `STEP SIZE.M 0.5 :` or a step in ~O, gets `ORIG_` in front. Curves and titles keep their names.
 - A colon in a description becomes a semicolon, since other readers end the value at a line's last colon.
+
+A chosen marker
+- It's refused if a depth or a reading of the log has its value, in any spelling. The problem has the first such row in the file, and the first such value in it. Rows that salvage dropped don't count.
+- The old marker of a file with no NULL is -999.25.
+- A line *gives* the old marker if any number in it has that value, even in a description. A dot just before a number may be its point or not, so `.5` gives both 0.5 and 5. A marker that's a word has to be a whole word, in either case, other than the NULL that begins the line.
+- A second item named NULL in ~W is dropped, as in any clean file, and not renamed.
+- The loader takes whatever follows `--null` as the marker, even `--salvage`.
 
 Salvage
 - A file that ordinary reading accepts gives the same log, with no losses. A refusal gives the problem that ordinary reading gives.
