@@ -3,13 +3,14 @@
 // A panic would end the loader's process, whatever file had caused it.
 must not panic
 
+import ./src/choice
 import ./src/damage { Loss, accounts_for_each_line }
 import ./src/depth { has_units }
 import ./src/findings { Finding, reports_possible_marker, reports_range }
 import ./src/grid { Curve, Grid, Range, are_gaps_of, true_step }
 import ./src/header { Header }
 import ./src/losses { shows_lost_lines }
-import ./src/marker
+import ./src/marker { Marker }
 import ./src/number
 import ./src/outline { Outline }
 import ./src/problem { Problem }
@@ -185,11 +186,21 @@ export fn Log.curve(self, index: Int) -> Curve? {
 // Returns a clean file: LAS 2.0, with one line for each row, in increasing depth. If the log has
 // losses, a last line in ~O counts them.
 export fn Log.write(self) -> List<u8> {
-  claim writer.has_rows(result, @grid)
-  claim writer.has_range(result, @header, @header.depth_unit(), @range(), @grid.marker)
+  claim writer.has_rows(result, @grid, @grid.marker.text)
+  claim writer.has_range(result, @header, @header.depth_unit(), @range(), @grid.marker.text)
 
-  if @losses.is_empty() { return writer.write(@header, @grid) }
-  writer.write(Header { ..@header, other: @header.other + [damage.summary(@losses)] }, @grid)
+  @clean_file(@grid.marker)
+}
+
+// Returns the clean file with this marker as its NULL, and in every gap. The marker has to be one
+// number of at most 24 characters, whose value no depth or reading of the log has.
+export fn Log.write_with_marker(self, null: [u8]) -> List<u8> fails Problem {
+  @clean_file(choice.marker_for(@grid, null))
+}
+
+fn Log.clean_file(self, null: Marker) -> List<u8> {
+  if @losses.is_empty() { return writer.write(@header, @grid, null) }
+  writer.write(Header { ..@header, other: @header.other + [damage.summary(@losses)] }, @grid, null)
 }
 
 // Returns the float that's nearest to a depth, a reading or a header's value. Returns none if it

@@ -32,6 +32,16 @@ fn Marker.new(text: Str) -> Marker {
   Marker { text, value }
 }
 
+const max_chosen_size = 24
+
+// A marker that a caller asks for. Returns none unless it's a short number that NULL could declare.
+pub fn Marker.chosen(bytes: [u8]) -> Marker? {
+  if bytes.size > max_chosen_size { return none }
+  text = try bytes.utf8()
+  if not is_number(text) { return none }
+  Marker(text) catch _ { return none }
+}
+
 // The marker that nearly every file declares.
 pub fn Marker.customary() -> Marker {
   // This text is a number.

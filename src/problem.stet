@@ -1,5 +1,6 @@
-// Why a file can't be read. Each of these would leave some reading's depth, curve or value in
-// doubt, so ordinary reading returns nothing for such a file.
+// Why a file can't be read, or can't be written with a chosen marker. Each problem with reading
+// would leave some reading's depth, curve or value in doubt, so ordinary reading returns nothing
+// for such a file.
 
 pub data Problem {
   // This counts from 1, and is none if the problem is with the file as a whole. For a value in a
@@ -29,6 +30,8 @@ pub type Reason =
   | cut_marker
   | lost_lines
   | cut_reading
+  | unusable_marker
+  | marker_in_use
 
 pub Problem is Shown {
   fn text(self) -> Text {
@@ -58,5 +61,8 @@ fn explain(reason: Reason) -> Text {
     :cut_marker => "the file has no last line end, and may be cut off inside a missing-value marker"
     :lost_lines => "the depth jumps after this wrapped row, so lines may be lost there"
     :cut_reading => "the last row has no line end and isn't at STOP, so the file may be cut off"
+    :unusable_marker =>
+      "the chosen marker isn't one number that NULL could declare, in at most 24 characters"
+    :marker_in_use => "this value equals the chosen marker, so it would be taken for a gap"
   }
 }

@@ -17,16 +17,16 @@ import ./sections {
 const line_end = "\r\n"  // The standard asks for CR LF on every system.
 
 // A row's depth and readings as the file spelled them, with the marker for each gap.
-pub spec fn values_of(row: Row, marker: Marker) -> [List<u8>] {
-  [row.depth.text] + row.readings.map(reading => reading else marker.text)
+pub spec fn values_of(row: Row, null: [u8]) -> [List<u8>] {
+  [row.depth.text] + row.readings.map(reading => reading else null)
 }
 
 // Below its ~A title, the file has one line for each row, with just that row's values.
-pub spec fn has_rows(file: [u8], grid: Grid) -> Bool {
+pub spec fn has_rows(file: [u8], grid: Grid, null: [u8]) -> Bool {
   lines = data_lines(file)
   lines == lines_below_title(file)
     and lines.size == grid.rows.size
-    and every at, row in grid.rows { values_in(lines[at]) == values_of(row, grid.marker) }
+    and every at, row in grid.rows { values_in(lines[at]) == values_of(row, null) }
 }
 
 spec fn item_text(mnemonic: [u8], unit: [u8], value: [u8], description: [u8]) -> [u8] {
@@ -44,12 +44,12 @@ spec fn item_text(mnemonic: [u8], unit: [u8], value: [u8], description: [u8]) ->
 }
 
 // The lines that declare the range and the marker.
-spec fn range_lines(unit: [u8], range: Range, marker: Marker) -> [List<u8>] {
+spec fn range_lines(unit: [u8], range: Range, null: [u8]) -> [List<u8>] {
   [
     item_text("STRT", unit, range.start, "START DEPTH"),
     item_text("STOP", unit, range.stop, "STOP DEPTH"),
     item_text("STEP", unit, range.step, "STEP"),
-    item_text("NULL", "", marker.text, "NULL VALUE"),
+    item_text("NULL", "", null, "NULL VALUE"),
   ]
 }
 
@@ -63,15 +63,9 @@ spec fn is_about_step(line: [u8]) -> Bool {
 }
 
 // The header declares this range and marker, and nothing else in it but a curve is about a step.
-pub spec fn has_range(
-  file: [u8],
-  header: Header,
-  unit: [u8],
-  range: Range,
-  marker: Marker,
-) -> Bool {
+pub spec fn has_range(file: [u8], header: Header, unit: [u8], range: Range, null: [u8]) -> Bool {
   lines = lines_above_title(file)
-  declared = range_lines(unit, range, marker)
+  declared = range_lines(unit, range, null)
   curves = ([Item { ..header.depth, unit }] + header.curves).map(text_of)
   (every line in declared { lines.has(line.trim()) }) and every line in lines {
     if is_about_step(line) {
@@ -86,15 +80,15 @@ spec fn text_of(each_item: Item) -> [u8] {
 
 spec fn joined(lines: [List<u8>]) -> [u8] { lines.flat_map(line => line + line_end) }
 
-pub fn write(header: Header, grid: Grid) -> List<u8> {
+pub fn write(header: Header, grid: Grid, marker: Marker) -> List<u8> {
   require grid.curve_count == header.curves.size
   proved require header.is_tidy()
-  claim has_rows(result, grid)
-  claim has_range(result, header, header.depth_unit(), grid.range(), grid.marker)
+  claim has_rows(result, grid, marker.text)
+  claim has_range(result, header, header.depth_unit(), grid.range(), marker.text)
 
   columns = [Item { ..header.depth, unit: header.depth_unit() }] + header.curves
-  widths = column_widths(columns, grid)
-  head = header_lines(header, columns, grid)
+  widths = column_widths(columns, grid, marker)
+  head = header_lines(header, columns, grid, marker)
   title = title_line(columns, widths)
 
   var out = List<u8>()
@@ -105,37 +99,40 @@ pub fn write(header: Header, grid: Grid) -> List<u8> {
   for at, row in grid.rows {
     invariant out == joined(head) + title + line_end + joined(body)
     invariant body.size == at and every done in 0..at {
-      is_row_line(body[done], values_of(grid.rows[done], grid.marker))
+      is_row_line(body[done], values_of(grid.rows[done], marker.text))
     }
 
     spec start = out.size
-    proof row_has_values(row, grid.curve_count, grid.marker)
-    write_row(edit out, row, grid.marker, widths)
+    proof row_has_values(row, grid.curve_count, grid.marker, marker)
+    write_row(edit out, row, marker, widths)
     spec body = body + [out[start..]]
     out.extend(line_end)
   }
 
-  proof file_has_rows(out, head, title, body, grid)
+  proof file_has_rows(out, head, title, body, grid, marker.text)
   proof header_reads_back(
     head,
-    range_lines(header.depth_unit(), grid.range(), grid.marker),
+    range_lines(header.depth_unit(), grid.range(), marker.text),
     columns.map(text_of),
   )
   out
 }
 
-fn header_lines(header: Header, columns: [Item], grid: Grid) -> List<List<u8>> {
+fn header_lines(header: Header, columns: [Item], grid: Grid, marker: Marker) -> List<List<u8>> {
   proved require header.is_tidy() and every column in columns { column.is_tidy() }
   claim result.size > 0 and result[0] == "~Version"
   claim every line in result { is_header_line(line) }
 
-  spec declared = range_lines(header.depth_unit(), grid.range(), grid.marker)
+  spec declared = range_lines(header.depth_unit(), grid.range(), marker.text)
   claim every line in declared { result.has(line) }
   claim every line in result {
     if is_about_step(line) { declared.has(line) or columns.map(text_of).has(line) }
   }
 
-  version_lines(header) + well_lines(header, grid) + curve_lines(columns) + remaining_lines(header)
+  version_lines(header)
+    + well_lines(header, grid, marker)
+    + curve_lines(columns)
+    + remaining_lines(header)
 }
 
 fn version_lines(header: Header) -> List<List<u8>> {
@@ -150,11 +147,11 @@ fn version_lines(header: Header) -> List<List<u8>> {
   ] + kept_items(header.version, ["VERS", "WRAP", "DLM"])
 }
 
-fn well_lines(header: Header, grid: Grid) -> List<List<u8>> {
+fn well_lines(header: Header, grid: Grid, marker: Marker) -> List<List<u8>> {
   proved require header.is_tidy()
   claim every line in result { is_header_line(line) }
 
-  spec declared = range_lines(header.depth_unit(), grid.range(), grid.marker)
+  spec declared = range_lines(header.depth_unit(), grid.range(), marker.text)
   claim every line in declared { result.has(line) }
   claim every line in result {
     if is_about_step(line) { declared.has(line) }
@@ -162,14 +159,14 @@ fn well_lines(header: Header, grid: Grid) -> List<List<u8>> {
 
   range = grid.range()
   unit = header.depth_unit()
-  proof range_is_one_line(grid)
+  proof range_is_one_line(grid, marker)
   proof number_or_word_is_value(range.step)
   [
     copy "~Well".bytes,
     item_line("STRT", unit, range.start, "START DEPTH"),
     item_line("STOP", unit, range.stop, "STOP DEPTH"),
     item_line("STEP", unit, range.step, "STEP"),
-    item_line("NULL", "", grid.marker.text, "NULL VALUE"),
+    item_line("NULL", "", marker.text, "NULL VALUE"),
   ] + kept_items(header.well, ["STRT", "STOP", "STEP", "NULL"])
 }
 
@@ -268,8 +265,8 @@ fn write_row(edit out: List<u8>, row: Row, marker: Marker, widths: [Size]) {
   require widths.size == row.readings.size + 1
 
   spec start = old out.size
-  spec values = values_of(row, marker)
-  proved require every value in values_of(row, marker) { is_value(value) }
+  spec values = values_of(row, marker.text)
+  proved require every value in values_of(row, marker.text) { is_value(value) }
   claim out.starts_with(old out) and is_row_line(out[start..], values)
 
   out.extend("  ")
@@ -293,14 +290,14 @@ fn write_row(edit out: List<u8>, row: Row, marker: Marker, widths: [Size]) {
 // A longer value is still written whole, but doesn't widen every other row.
 const max_aligned_width = 24
 
-fn column_widths(columns: [Item], grid: Grid) -> List<Size> {
+fn column_widths(columns: [Item], grid: Grid, marker: Marker) -> List<Size> {
   require columns.size == grid.curve_count + 1
 
   var widths = columns.map(column => column.mnemonic.size)
   for row in grid.rows {
     widths[0] = max(widths[0], row.depth.text.size)
     for at, reading in row.readings {
-      widths[at + 1] = max(widths[at + 1], reading?.size else grid.marker.text.size)
+      widths[at + 1] = max(widths[at + 1], reading?.size else marker.text.size)
     }
   }
 

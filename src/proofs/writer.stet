@@ -20,15 +20,15 @@ proof fn number_or_word_is_value(text: [u8]) {
   claim is_value(text) and is_one_line(text)
 }
 
-proof fn row_has_values(row: Row, curve_count: Int, marker: Marker) {
-  require fits(row, curve_count, marker)
-  claim every value in values_of(row, marker) { is_value(value) } by {
+proof fn row_has_values(row: Row, curve_count: Int, own: Marker, marker: Marker) {
+  require fits(row, curve_count, own)
+  claim every value in values_of(row, marker.text) { is_value(value) } by {
     number_or_word_is_value(value)
   }
 }
 
-proof fn range_is_one_line(grid: Grid) {
-  claim is_one_line(grid.marker.text)
+proof fn range_is_one_line(grid: Grid, marker: Marker) {
+  claim is_one_line(marker.text)
   claim every row in grid.rows { is_one_line(row.depth.text) } by {
     number_or_word_is_value(row.depth.text)
   }
@@ -100,12 +100,19 @@ proof fn file_reads_back(lines: [List<u8>]) {
   joined_lines_read_back(others, last)
 }
 
-proof fn file_has_rows(file: [u8], head: [List<u8>], title: [u8], body: [List<u8>], grid: Grid) {
+proof fn file_has_rows(
+  file: [u8],
+  head: [List<u8>],
+  title: [u8],
+  body: [List<u8>],
+  grid: Grid,
+  null: [u8],
+) {
   require file == joined(head) + title + line_end + joined(body)
   require head.size > 0, head[0] == "~Version", every line in head { is_header_line(line) }
   require title.starts_with("~A"), is_one_line(title), body.size == grid.rows.size
-  require every at in 0..body.size { is_row_line(body[at], values_of(grid.rows[at], grid.marker)) }
-  claim has_rows(file, grid) and lines_above_title(file) == kept(head)
+  require every at in 0..body.size { is_row_line(body[at], values_of(grid.rows[at], null)) }
+  claim has_rows(file, grid, null) and lines_above_title(file) == kept(head)
 
   prove every at in 0..body.size {
     is_one_line(body[at])
@@ -113,9 +120,9 @@ proof fn file_has_rows(file: [u8], head: [List<u8>], title: [u8], body: [List<u8
       and is_value_byte(body[at][body[at].size - 1])
       and body[at].trim().size > 0
       and body[at].trim()[0] is not '#' | '~'
-      and values_in(body[at].trim()) == values_of(grid.rows[at], grid.marker)
+      and values_in(body[at].trim()) == values_of(grid.rows[at], null)
   } by {
-    row_line_reads_back(body[at], values_of(grid.rows[at], grid.marker))
+    row_line_reads_back(body[at], values_of(grid.rows[at], null))
   }
 
   lines = head + [title] + body
