@@ -271,6 +271,25 @@ test "the marker is found or the file is refused, however its line is punctuated
   }
 }
 
+test "no NULL line keeps the old marker once another is chosen, however it's punctuated" (
+  before: Marks,
+  between: Marks,
+  after: Marks,
+) {
+  lead = spelled(before.filter(mark => mark is not :unit | :word))
+  for own in ["-9999", "-999.75", " .5", " 1E30", " NaN "] {
+    line = "{lead}NULL{spelled(between)}{own}{spelled(after)}"
+    for head in heads + ["", "~O", "~Log_Parameter"] {
+      log = read(file_declaring(head, "{line}\n~P\nNULL. {own} :", own)) catch _ { continue }
+      clean = log.write_with_marker("-1")
+      expect has_one_gap(read(clean))
+      for written in clean.utf8_lossy().lines() {
+        if written.contains(own.trim()) { expect written.starts_with("ORIG_") }
+      }
+    }
+  }
+}
+
 // What may stand among the rows. A `row` is a good one, and the others damage the row after them.
 table Filler   | spelling: Str {
   row          | ""

@@ -197,7 +197,7 @@ fn may_declare_another(other: Item, marker: Marker) -> Bool {
 }
 
 const digits = ascii_set("0123456789")
-const word_bytes = ascii_set_where(byte => byte.is_letter() or byte is '*' | '/')
+pub const word_bytes = ascii_set_where(byte => byte.is_letter() or byte is '*' | '/')
 
 // A marker that's overlooked would turn into measurements. So it's also looked for where the unit
 // would be, as in `NULL.-999.25`, and after the colon, as in `NULL. NULL VALUE: -999.25`.

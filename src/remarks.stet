@@ -1,8 +1,9 @@
 // Looks for a marker among the remarks, where a lost or a stray title can leave the NULL item.
-// Remarks declare nothing, so the file is refused if one gives another number than the marker.
+// Remarks declare nothing, so the file is refused if one gives another number than the marker. The
+// writer also looks for the marker in such lines, when a caller replaces it.
 
-import ./item
-import ./marker { Marker, is_declaration }
+import ./item { Item }
+import ./marker { Marker, is_declaration, word_bytes }
 import ./number { Reduced, is_number }
 import ./problem { Problem }
 import ./rows { Row }
@@ -32,24 +33,53 @@ pub fn check(lines: [Line], marker: Marker, rows: [Row]) {
 
 fn declares_another(line: [u8], marker: Marker) -> Bool {
   null = item.parse(line)
-  field = if null.value.is_empty() { null.unit[..] } else { null.value[..] }
   is_declaration(null)
-    and field.utf8() is some(text)
+    and value_of(null).utf8() is some(text)
     and is_number(text)
     and not marker.matches(text)
+}
+
+// In `NULL.-9999`, the value stands where the unit would.
+fn value_of(null: Item) -> [u8] {
+  if null.value.is_empty() { null.unit } else { null.value }
+}
+
+// Whether the line begins with the word NULL, and has this marker anywhere else in it.
+pub fn gives_marker(line: [u8], marker: Marker) -> Bool {
+  if not item.begins_with_word(line, "NULL") { return false }
+
+  // The marker may itself be the word NULL.
+  lower = line.lower_ascii()
+  (before, after) = lower.cut_bytes("null")
+  rest = concat([before, " ", after else ""])
+  marker.matches(value_of(item.parse(line)).utf8_lossy())
+    or number_runs(line).any(run => may_spell(run, marker))
+    or rest
+      .split_where(byte => not word_bytes.has(byte))
+      .any(word => marker.matches(word.utf8_lossy()))
+}
+
+// A dot before the first digit may end a name, as in `NULL VALUE.5`, or be the number's point.
+fn may_spell(run: [u8], marker: Marker) -> Bool {
+  text = number_within(run) else return false
+  marker.matches(text) or run.contains(".{text}") and marker.matches(".{text}")
 }
 
 // If the line begins with the word NULL, and has one number besides the marker, returns that.
 fn mentioned_marker(line: [u8], marker: Marker) -> Reduced? {
   if not item.begins_with_word(line, "NULL") { return none }
-  runs = line.split_where(byte => not byte.is_digit() and not number_marks.has(byte))
-  others = runs.filter_map(run => number_within(run)).filter(text => not marker.matches(text))
+  others =
+    number_runs(line).filter_map(run => number_within(run)).filter(text => not marker.matches(text))
   [only] = others else return none
   number.reduce(only)
 }
 
 const digits = ascii_set("0123456789")
 const number_marks = ascii_set("+-.eE")
+
+fn number_runs(line: [u8]) -> List<[u8]> {
+  line.split_where(byte => not byte.is_digit() and not number_marks.has(byte))
+}
 
 // Drops the marks that aren't the number's own, as in the E.-9999. of `NULL VALUE.-9999.`
 fn number_within(run: [u8]) -> Text? {

@@ -8,6 +8,7 @@ import ./item { Item, first_word }
 import ./marker { Marker, is_word }
 import ./number { number_in }
 import ./records { values_in }
+import ./remarks { gives_marker }
 import ./rows { Row, fits }
 import ./sections {
   content_of, data_lines, is_data_title, is_header_line, is_one_line, lines_above_title,
@@ -129,13 +130,14 @@ fn header_lines(header: Header, columns: [Item], grid: Grid, marker: Marker) -> 
     if is_about_step(line) { declared.has(line) or columns.map(text_of).has(line) }
   }
 
-  version_lines(header)
-    + well_lines(header, grid, marker)
+  retired = if grid.marker.matches(marker.text) { none } else { some(grid.marker) }
+  version_lines(header, retired)
+    + well_lines(header, grid, marker, retired)
     + curve_lines(columns)
-    + remaining_lines(header)
+    + remaining_lines(header, retired)
 }
 
-fn version_lines(header: Header) -> List<List<u8>> {
+fn version_lines(header: Header, retired: Marker?) -> List<List<u8>> {
   proved require header.is_tidy()
   claim result.size > 0 and result[0] == "~Version"
   claim every line in result { is_header_line(line) and not is_about_step(line) }
@@ -144,10 +146,10 @@ fn version_lines(header: Header) -> List<List<u8>> {
     copy "~Version".bytes,
     item_line("VERS", "", "2.0", "CWLS LOG ASCII STANDARD - VERSION 2.0"),
     item_line("WRAP", "", "NO", "ONE LINE PER DEPTH STEP"),
-  ] + kept_items(header.version, ["VERS", "WRAP", "DLM"])
+  ] + kept_items(header.version, ["VERS", "WRAP", "DLM"], retired)
 }
 
-fn well_lines(header: Header, grid: Grid, marker: Marker) -> List<List<u8>> {
+fn well_lines(header: Header, grid: Grid, marker: Marker, retired: Marker?) -> List<List<u8>> {
   proved require header.is_tidy()
   claim every line in result { is_header_line(line) }
 
@@ -167,7 +169,7 @@ fn well_lines(header: Header, grid: Grid, marker: Marker) -> List<List<u8>> {
     item_line("STOP", unit, range.stop, "STOP DEPTH"),
     item_line("STEP", unit, range.step, "STEP"),
     item_line("NULL", "", marker.text, "NULL VALUE"),
-  ] + kept_items(header.well, ["STRT", "STOP", "STEP", "NULL"])
+  ] + kept_items(header.well, ["STRT", "STOP", "STEP", "NULL"], retired)
 }
 
 fn curve_lines(columns: [Item]) -> List<List<u8>> {
@@ -179,32 +181,42 @@ fn curve_lines(columns: [Item]) -> List<List<u8>> {
 }
 
 // The parameters, the remarks, and the sections that LAS doesn't define.
-fn remaining_lines(header: Header) -> List<List<u8>> {
+fn remaining_lines(header: Header, retired: Marker?) -> List<List<u8>> {
   proved require header.is_tidy()
   claim every line in result { is_header_line(line) and not is_about_step(line) }
 
-  var lines = kept_items(header.parameters, [])
+  var lines = kept_items(header.parameters, [], retired)
   if not lines.is_empty() { lines.insert(0, "~Parameter") }
   if not header.other.is_empty() { lines.push("~Other") }
-  lines + (header.other + header.custom).map(line => disowned(line))
+  lines + (header.other + header.custom).map(line => disowned(line, retired))
 }
 
-fn kept_items(items: [Item], replaced: [Str]) -> List<List<u8>> {
+fn kept_items(items: [Item], replaced: [Str], retired: Marker?) -> List<List<u8>> {
   proved require every each_item in items { each_item.is_tidy() }
   claim every line in result { is_header_line(line) and not is_about_step(line) }
 
   kept = items.filter(each_item => not replaced.any(name => each_item.is_named(name)))
-  kept.map(disowned_item)
+  kept.map(each_item => disowned_item(each_item, retired))
 }
 
-// An item is renamed if it could be taken for the log's start, stop or step.
-fn disowned_item(each_item: Item) -> List<u8> {
+// An item is renamed if it could be taken for the log's start, stop or step, or if it gives the
+// `retired` marker. That's the log's own, where the caller has chosen another value.
+fn disowned_item(each_item: Item, retired: Marker?) -> List<u8> {
   claim not is_about_step(result)
   claim if each_item.is_tidy() { is_header_line(result) }
 
   line = line_of(each_item)
-  if not item.is_range_name(each_item.mnemonic) and not may_declare_step(line) { return line }
+  is_misleading = item.is_range_name(each_item.mnemonic)
+    or may_declare_step(line)
+    or retired is some(marker) and item_gives_marker(each_item, marker)
+  if not is_misleading { return line }
   line_of(Item { ..each_item, mnemonic: concat([disowned_prefix, each_item.mnemonic]) })
+}
+
+// In LAS 1.2, the description came before the value.
+fn item_gives_marker(each_item: Item, marker: Marker) -> Bool {
+  swapped = Item { ..each_item, value: each_item.description, description: each_item.value }
+  gives_marker(line_of(each_item), marker) or gives_marker(line_of(swapped), marker)
 }
 
 const digits = ascii_set("0123456789")
@@ -220,11 +232,13 @@ fn may_declare_step(line: [u8]) -> Bool {
 // Such a line may be about something else, such as a tool's motor, so it's renamed and not dropped.
 const disowned_prefix = "ORIG_"
 
-fn disowned(line: [u8]) -> List<u8> {
+fn disowned(line: [u8], retired: Marker?) -> List<u8> {
   claim if is_header_line(line) { is_header_line(result) }
   claim not is_about_step(result)
 
-  if may_declare_step(line) { concat([disowned_prefix, line]) } else { copy line }
+  is_misleading = may_declare_step(line)
+    or retired is some(marker) and not line.starts_with("~") and gives_marker(line, marker)
+  if is_misleading { concat([disowned_prefix, line]) } else { copy line }
 }
 
 fn line_of(each_item: Item) -> List<u8> {

@@ -106,3 +106,78 @@ test "a marker is refused just if a row has its value, and otherwise every curve
   again = read(log.write_with_marker("{null}.00"))
   expect again.curve(0) == log.curve(0) and again.curve(1) == log.curve(1)
 }
+
+// A slash is a line end. The lines go above ~A.
+fn with_lines(file: Str, lines: Str) -> Text {
+  file.replace("~A", "{lines.replace("/", "\n")}\n~A")
+}
+
+const null_lines = "~P/NULL. -9999 :/~O/Null value = -9999/Null readings were checked"
+
+test "other lines that give the old marker are renamed" {
+  log = read(with_lines(file_with_rows(usual_rows), null_lines))
+  clean = log.write_with_marker("-999.25")
+  expect squeezed(clean).contains(
+    "/~Parameter/ORIG_NULL . -9999 :/~Other/ORIG_Null value = -9999/Null readings were checked/~A"
+  )
+  expect read(clean).findings().is_empty()
+}
+
+test "nothing is renamed for another spelling of the log's own marker" {
+  log = read(with_lines(file_with_rows(usual_rows), null_lines))
+  clean = squeezed(log.write_with_marker("-9999.00"))
+  expect clean.contains("/NULL . -9999.00 : NULL VALUE/") and not clean.contains("ORIG_")
+  expect clean.ends_with("/100.5 -9999.00 2.2/101.0 30 -9999.00")
+  expect log.write_with_marker("-9999") == log.write()
+}
+
+// Whether this line is renamed, in a log whose own marker gives way to -999.25.
+fn is_renamed(own: Str, title: Str, line: Str) -> Bool {
+  log = read("~C\nDEPT.M :\nGR. :\n~W\nNULL. {own} :\n{title}\n{line}\n~A\n1 7\n2 {own}\n")
+  clean = log.write_with_marker("-999.25")
+  expect read(clean).curve(0) == log.curve(0)
+  clean.contains("ORIG_")
+}
+
+test is_renamed {
+  "-9999", "~V", "null.-9.999E3"                      => true
+  "-9999", "", "NULL VALUE. -9999.0 :"                => true
+  "-9999", "~P", "NULL_GR. -9999 :"                   => true
+  "-9999", "~P", "NULL. NULL VALUE : -9999"           => true
+  "-9999", "~O", "(Null) was -9999, from 1986."       => true
+  "-9999", "~O", "NULL2.-9999"                        => true
+  "-9999", "~Tops", "NULL VALUE.-9999."               => true
+  ".5", "~P", "NULL. : .5"                            => true
+  ".5", "~O", "Null value=.50"                        => true
+  "NaN", "~P", "NULL. nan :"                          => true
+  "N/A", "~O", "Null value is \"N/A\"."               => true
+  "***", "~O", "NULL***"                              => true
+  "NULL", "~P", "NULL. null :"                        => true
+  "1E30", "", ". NULL VALUE : 1E30\n~V\nVERS. 1.2 :"  => true
+  "-9999", "", "NULL. -9999 :"                        => false
+  "-9999", "~P", "NULL. :"                            => false
+  "-9999", "~O", "Null isn't 9999, -99999 or -9999.5" => false
+  "-9999", "~O", "Nulls are -9999"                    => false
+  "-9999", "~O", "The null is -9999"                  => false
+  "-9999", "~Null -9999", ""                          => false
+  ".5", "~O", "Null values: 5"                        => false
+  "NaN", "~O", "Null during maintenance"              => false
+  "***", "~O", "Null isn't *****"                     => false
+  "NULL", "~O", "Null readings were checked"          => false
+}
+
+test "a curve that's named NULL keeps its name" {
+  log = read(file_with_rows(usual_rows).replace("GR.GAPI :", "NULL. -9999 :"))
+  expect not log.write_with_marker("-999.25").contains("ORIG_")
+}
+
+test "the old marker of a log with no NULL is -999.25" {
+  clean = read("~O\nNULL. -999.25 :\n~C\nDEPT.M :\n~A\n1\n").write_with_marker("-9999")
+  expect read(clean).header().other == ["ORIG_NULL. -999.25 :".bytes]
+}
+
+// NOTES.md has an open question about this.
+test "a remark with the chosen marker and a reading's value is kept, and leaves NULL in doubt" {
+  log = read(with_lines(file_with_rows(usual_rows), "~O/Null was -999.25 in run 10"))
+  expect read(log.write_with_marker("-999.25")) fails Problem { reason: :doubtful_marker, .. }
+}
