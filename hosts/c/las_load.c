@@ -1,9 +1,10 @@
 // A small loader. It reads a LAS file, says what it found, and prints the clean file or one curve.
 //
-//     las_load [--salvage] FILE          prints the clean file
-//     las_load [--salvage] FILE CURVE    prints that curve's depths and readings, and then its gaps
+//     las_load [--salvage] [--null MARKER] FILE    prints the clean file
+//     las_load [--salvage] FILE CURVE              prints that curve's samples, and then its gaps
 //
-// With --salvage, it keeps the sound rows of a damaged file, and reports each loss.
+// With --salvage, it keeps the sound rows of a damaged file, and reports each loss. With --null,
+// the clean file has that marker. The two may come in either order.
 //
 // It exits with 1 if the library refuses the file, and with 2 for any other trouble. Otherwise it
 // exits with 3 if anything was lost.
@@ -57,6 +58,19 @@ static int print_clean_file(const las_Log *log) {
   return DONE;
 }
 
+static int print_with_marker(const las_Log *log, const char *path, const char *marker) {
+  las_Bytes bytes = {(const uint8_t *)marker, strlen(marker)};
+  las_U8ListOrProblem clean = las_Log_write_with_marker(log, bytes);
+  if (clean.kind == las_U8ListOrProblem_failed) {
+    report(path, las_problem_message(&clean.failed));
+    return TROUBLE;
+  }
+
+  print(stdout, clean.ok.data, clean.ok.size);
+  las_drop_U8List(&clean.ok);
+  return DONE;
+}
+
 // Returns the index of the first curve that has this name, or -1.
 static int64_t find_curve(const las_Log *log, const char *name) {
   las_Header header = las_Log_header(log);
@@ -99,22 +113,44 @@ static int print_curve(const las_Log *log, const char *name) {
   return DONE;
 }
 
+// The marker and the curve are NULL if they aren't given.
+typedef struct {
+  bool salvages;
+  const char *marker, *path, *curve;
+} Options;
+
+// Returns false for a usage error.
+static bool parse_options(int argc, char **argv, Options *options) {
+  *options = (Options){0};
+  int at = 1;
+  for (; at < argc; at++) {
+    if (strcmp(argv[at], "--salvage") == 0 && !options->salvages) {
+      options->salvages = true;
+    } else if (strcmp(argv[at], "--null") == 0) {
+      if (options->marker || at + 1 == argc) return false;
+      options->marker = argv[++at];
+    } else {
+      break;
+    }
+  }
+
+  if (at < argc) options->path = argv[at++];
+  if (at < argc) options->curve = argv[at++];
+  return options->path && at == argc && !(options->marker && options->curve);
+}
+
 int main(int argc, char **argv) {
   // There may be a loss in every row, so each report is made in one write.
   setvbuf(stderr, NULL, _IOLBF, BUFSIZ);
 
-  bool salvages = argc > 1 && strcmp(argv[1], "--salvage") == 0;
-  if (salvages) {
-    argc--;
-    argv++;
-  }
-
-  if (argc != 2 && argc != 3) {
+  Options options;
+  if (!parse_options(argc, argv, &options)) {
     fputs("usage: las_load [--salvage] FILE [CURVE]\n", stderr);
+    fputs("       las_load [--salvage] --null MARKER FILE\n", stderr);
     return TROUBLE;
   }
 
-  const char *path = argv[1];
+  const char *path = options.path;
   size_t size;
   uint8_t *file = read_file(path, &size);
   if (!file) {
@@ -123,7 +159,7 @@ int main(int argc, char **argv) {
   }
 
   las_Bytes bytes = {file, size};
-  las_LogOrProblem result = salvages ? las_salvage(bytes) : las_read(bytes);
+  las_LogOrProblem result = options.salvages ? las_salvage(bytes) : las_read(bytes);
   free(file);
   if (result.kind == las_LogOrProblem_failed) {
     report(path, las_problem_message(&result.failed));
@@ -136,7 +172,11 @@ int main(int argc, char **argv) {
   las_FindingSlice findings = las_Log_findings(&result.ok);
   for (size_t at = 0; at < findings.size; at++) report(path, las_finding_message(&findings.data[at]));
 
-  int status = argc == 3 ? print_curve(&result.ok, argv[2]) : print_clean_file(&result.ok);
+  int status;
+  if (options.curve) status = print_curve(&result.ok, options.curve);
+  else if (options.marker) status = print_with_marker(&result.ok, path, options.marker);
+  else status = print_clean_file(&result.ok);
+
   if (status == DONE && losses.size > 0) status = DONE_WITH_LOSSES;
   las_drop_Log(&result.ok);
   if (fflush(stdout) != 0 || ferror(stdout)) {

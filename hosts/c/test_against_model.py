@@ -151,6 +151,27 @@ class MadeUpLogs(unittest.TestCase):
             [(row[0], None if row[curve + 1] == null else row[curve + 1]) for row in expected],
         )
 
+        self.check_chosen_marker(rng, file, rows, row_lines, items)
+
+    def check_chosen_marker(self, rng, file, rows, row_lines, items):
+        null = items["NULL"]
+        chosen = rng.choice([null, Decimal("-999.25"), Decimal(rng.randint(-9, 9)), rng.choice(rng.choice(rows))])
+        marker = spell(rng, chosen)
+        run = load("--null", marker, "/dev/stdin", file=file)
+        places = [
+            f"line {lines[0]}, value {row.index(chosen) + 1}: "
+            for row, lines in zip(rows, row_lines)
+            if chosen != null and chosen in row
+        ]
+        if len(marker) > 24 or places:
+            self.assertEqual((run.returncode, run.stdout), (2, b""))
+            self.assertIn("24 characters" if len(marker) > 24 else places[0], run.stderr.decode().splitlines()[-1])
+            return
+
+        marked = [[Fraction(chosen if value == null else value) for value in row] for row in rows]
+        self.assertEqual(run.returncode, 0)
+        self.assertEqual(read_clean(run.stdout), (items | {"NULL": chosen}, sorted(marked, key=lambda row: row[0])))
+
     def test_small_logs(self):
         for seed in range(1000):
             with self.subTest(seed=seed):

@@ -85,6 +85,28 @@ static void test_writing(const las_Log *log) {
   las_drop_Log(&again.ok);
 }
 
+static void test_chosen_marker(const las_Log *log) {
+  const uint8_t marker[] = {'2', '.', '4', '1', 0xB0};
+  las_U8ListOrProblem clean = las_Log_write_with_marker(log, (las_Bytes){marker, 4});
+  EXPECT(clean.kind == las_U8ListOrProblem_ok);
+  las_LogOrProblem again = las_read((las_Bytes){clean.ok.data, clean.ok.size});
+  las_drop_U8List(&clean.ok);
+  EXPECT(again.kind == las_LogOrProblem_ok);
+  test_curves(&again.ok);
+
+  las_Header header = las_Log_header(&again.ok);
+  EXPECT(EQUALS(header.well.data[3].value, "2.41"));
+  las_drop_Header(&header);
+  las_drop_Log(&again.ok);
+
+  clean = las_Log_write_with_marker(log, (las_Bytes){marker, 5});
+  EXPECT(clean.kind == las_U8ListOrProblem_failed && clean.failed.reason == las_Reason_unusable_marker);
+
+  clean = las_Log_write_with_marker(log, (las_Bytes){marker, 3});
+  EXPECT(clean.kind == las_U8ListOrProblem_failed && clean.failed.reason == las_Reason_marker_in_use);
+  EXPECT(clean.failed.line.value == 17 && clean.failed.column.value == 3);
+}
+
 static void test_refusal(void) {
   las_LogOrProblem result = read_text(HEADER "~C\n");
   EXPECT(result.kind == las_LogOrProblem_failed);
@@ -185,6 +207,7 @@ static void test_running_out_of_memory(void) {
 int main(void) {
   las_LogOrProblem result = read_text(sample);
   EXPECT(result.kind == las_LogOrProblem_ok);
+  test_chosen_marker(&result.ok);  // This comes first, so the rest show that the log is unchanged.
   test_header(&result.ok);
   test_curves(&result.ok);
   test_findings(&result.ok);

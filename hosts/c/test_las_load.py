@@ -87,3 +87,72 @@ class Salvage(unittest.TestCase):
         count = 100_000
         file = "~C\nDEPT.M :\nGR. :\n" + "C. :\n" * count + f"~A\n1.{'0' * 1_000_000} 7" + " *" * count
         self.assert_losses(file, count, 0, count)
+
+
+class ChosenMarker(unittest.TestCase):
+    HEAD = (
+        b"~V\nVERS. 2.0 :\nWRAP. NO :\n~W\nSTRT.M 100.0 :\nSTOP.M 101.0 :\nSTEP.M 0.5 :\nNULL. -9999 :\n"
+        b"~C\nDEPT.M :\nGR.GAPI :\nRHOB.G/C3 :\n~A\n"
+    )
+    FILE = HEAD + b"100.0 10 2.1\n100.5 -9999.0 2.2\n101.0 30 -9999\n"
+    DAMAGED = FILE.replace(b"-9999.0", b"*****")
+    CUSTOMARY = FILE.replace(b"-9999.0", b"-9999").replace(b"-9999", b"-999.25")
+    UNUSABLE = b"the chosen marker isn't one number that NULL could declare, in at most 24 characters\n"
+
+    def test_clean_file(self):
+        run = load("--null", "-999.25", "/dev/stdin", file=self.FILE)
+        expected = load("/dev/stdin", file=self.CUSTOMARY).stdout
+        self.assertEqual((run.returncode, run.stdout, run.stderr), (0, expected, b""))
+
+    def test_either_side_of_salvage(self):
+        remark = b"~Other\r\nSALVAGED: unreadable readings 1, dropped lines 0\r\n"
+        expected = load("/dev/stdin", file=self.CUSTOMARY).stdout.replace(b"~A", remark + b"~A")
+        loss = b'/dev/stdin: line 15, value 2: "*****" at depth 100.5 is unreadable, so it\'s a gap\n'
+        for args in [["--salvage", "--null", "-999.25"], ["--null", "-999.25", "--salvage"]]:
+            run = load(*args, "/dev/stdin", file=self.DAMAGED)
+            self.assertEqual((run.returncode, run.stdout, run.stderr), (3, expected, loss))
+
+    def test_refused_file(self):
+        problem = load("/dev/stdin", file=self.DAMAGED).stderr
+        for marker in ["-999.25", "NaN"]:
+            run = load("--null", marker, "/dev/stdin", file=self.DAMAGED)
+            self.assertEqual((run.returncode, run.stdout, run.stderr), (1, b"", problem))
+
+    def test_undeclared_null_is_still_reported(self):
+        file = self.HEAD.replace(b"NULL. -9999 :", b"# None") + b"100.0 10 2.1\n100.5 20 2.2\n101.0 30 2.3\n"
+        run, plain = load("--null", "-9999", "/dev/stdin", file=file), load("/dev/stdin", file=file)
+        expected = plain.stdout.replace(b"-999.25", b"-9999  ")
+        self.assertEqual((run.returncode, run.stdout, run.stderr), (0, expected, plain.stderr))
+        self.assertIn(b"NULL", run.stderr)
+
+    def test_unusable_marker(self):
+        longest = "-999.25".ljust(24, "0")
+        for marker in ["", "NaN", "-999,25", "-999.25 0", " -999.25", b"\xb0", longest + "0", "--salvage"]:
+            run = load("--null", marker, "/dev/stdin", file=self.FILE)
+            self.assertEqual((run.returncode, run.stdout, run.stderr), (2, b"", b"/dev/stdin: " + self.UNUSABLE))
+
+        run = load("--null", longest, "/dev/stdin", file=self.FILE)
+        self.assertEqual((run.returncode, run.stdout.count(longest.encode())), (0, 3))
+
+    def test_problem_follows_losses_and_findings(self):
+        run, plain = load("--salvage", "--null", "40", "samples/damaged.las"), load("--salvage", "samples/damaged.las")
+        problem = b"line 17, value 2: this value equals the chosen marker, so it would be taken for a gap\n"
+        self.assertEqual((run.returncode, run.stdout), (2, b""))
+        self.assertEqual(run.stderr, plain.stderr + b"samples/damaged.las: " + problem)
+
+    def test_usage(self):
+        null, file = ["--null", "-999.25"], "samples/clean.las"
+        twice = [[*null, *null, file], [*null, "--salvage", *null, file], [*null, "--null"]]
+        for args in [[*null, file, "GR"], ["--null", file], ["--null"], [file, *null], *twice]:
+            run = load(*args)
+            self.assertEqual((run.returncode, run.stdout, run.stderr[:6]), (2, b"", b"usage:"), args)
+
+    # If the work grew with the square of the size, this would run out of time.
+    def test_many_gaps_and_null_lines(self):
+        count = 200_000
+        remarks = "Null is -9\n" * count + "Null" + " 8" * count + f" -9.{'0' * count}\n"
+        rows = "".join(f"{at} -9 0.5\n" for at in range(count))
+        file = f"~W\nNULL. -9.{'0' * count} :\n~O\n{remarks}~C\nDEPT.M :\nA. :\nB. :\n~A\n{rows}"
+        run = load("--null", "-999.25", "/dev/stdin", file=file.encode())
+        self.assertEqual(run.returncode, 0)
+        self.assertEqual((run.stdout.count(b"ORIG_Null"), run.stdout.count(b"-999.25")), (count + 1, count + 1))
