@@ -195,10 +195,30 @@ export fn Log.write(self) -> List<u8> {
 // Returns the clean file with this marker as its NULL, and in every gap. The marker has to be one
 // number of at most 24 characters, whose value no depth or reading of the log has.
 export fn Log.write_with_marker(self, null: [u8]) -> List<u8> fails Problem {
+  // NULL and every gap are the marker as it was given, and the rows and the range are as usual.
+  claim if succeeds { writer.has_rows(result, @grid, null) }
+  claim if succeeds {
+    writer.has_range(result, @header, @header.depth_unit(), @range(), null)
+  }
+
+  // Whoever reads the file can't take a depth or a measurement for a gap.
+  claim if succeeds {
+    number.number_in(null) is some(value) and every row in @grid.rows {
+      not number.spells(row.depth.text, value) and every reading in row.readings {
+        if reading is some(text) { not number.spells(text, value) }
+      }
+    }
+  }
+
+  claim succeeds == (marker.may_be_chosen(null) and not choice.is_in_use(null, @grid.rows))
+
   @clean_file(choice.marker_for(@grid, null))
 }
 
 fn Log.clean_file(self, null: Marker) -> List<u8> {
+  claim writer.has_rows(result, @grid, null.text)
+  claim writer.has_range(result, @header, @header.depth_unit(), @range(), null.text)
+
   if @losses.is_empty() { return writer.write(@header, @grid, null) }
   writer.write(Header { ..@header, other: @header.other + [damage.summary(@losses)] }, @grid, null)
 }

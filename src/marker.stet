@@ -32,10 +32,19 @@ fn Marker.new(text: Str) -> Marker {
   Marker { text, value }
 }
 
+pub spec fn may_be_chosen(text: [u8]) -> Bool {
+  text.size <= 24
+    and number_in(text) is not none
+    and -max_scale <= number.true_scale(text) <= max_scale
+}
+
 const max_chosen_size = 24
 
 // A marker that a caller asks for. Returns none unless it's a short number that NULL could declare.
 pub fn Marker.chosen(bytes: [u8]) -> Marker? {
+  claim (result is not none) == may_be_chosen(bytes)
+  claim if result is some(marker) { marker.text == bytes }
+
   if bytes.size > max_chosen_size { return none }
   text = try bytes.utf8()
   if not is_number(text) { return none }
