@@ -39,6 +39,24 @@ Without `GR` it prints the clean file, whose ~O ends with `SALVAGED: unreadable 
 
 An unreadable reading becomes a gap, and a bad row is dropped. If a wrapped file has any other damage, its rows are found by its STEP and STOP and the shapes of its lines, and a good row beside the damage may be dropped too. Such a file is still refused if no two neighbors are in step, as with a STEP of 0, or if its first row is neither one line nor a lone depth before a line of several readings. So is any file with a problem in its header, its sections or its marker. A good file is read as usual, with no losses.
 
+## Choose the clean file's marker
+
+    out/las_load --null -9999 samples/wrapped.las
+
+That file's own marker is -999.2500. The chosen one becomes NULL's value, and stands in every gap:
+
+    ~A     DEPT     GR   RHOB   NPHI      ILD
+       6500.500  -9999 2.4875 0.1500   87.000
+       6501.000 52.000  -9999 0.1410 1.05E+02
+       6501.500 47.250  -9999 0.1350   98.100
+       6502.000 45.100 2.5500 0.1200  105.600
+
+If the two differ in value, any other header line that begins with the word NULL and gives the old marker gets `ORIG_` in front, unless it's a curve or a title. `--null` goes on either side of `--salvage`, and can't be given with a curve's name.
+
+The marker has to be one number that NULL could declare, in at most 24 characters. And no depth or reading may have its value, since that would turn into a gap. Otherwise the loader reports the problem after the losses and findings, prints no file, and exits with 2. With `--null 52`, the problem is:
+
+    samples/wrapped.las: line 34, value 2: this value equals the chosen marker, so it would be taken for a gap
+
 ## Call it from C
 
 hosts/c/las_load.c is a whole loader to start from, and out/las.h describes each type.
@@ -53,6 +71,7 @@ hosts/c/las_load.c is a whole loader to start from, and out/las.h describes each
 | `las_Log_curve(&log, index)` | One curve's samples in increasing depth, and its gaps | `las_drop_Curve(&result.value)` |
 | `las_Log_range(&log)` | The true start, stop and step | `las_drop_Range` |
 | `las_Log_write(&log)` | The clean file's bytes | `las_drop_U8List` |
+| `las_Log_write_with_marker(&log, bytes)` | The clean file with that marker, or the problem with the marker. The log doesn't change | `las_drop_U8List(&result.ok)` |
 | `las_nearest_float(bytes)` | A depth, a reading or a header's value as a `double` | Nothing |
 | `las_problem_message`, `las_finding_message`, `las_loss_message` | A line of English | `las_drop_Text` |
 
@@ -91,7 +110,9 @@ A cut between two rows shortens nothing, and gives at most a finding.
 - Whole rows are missing. They leave no line to drop.
 - In a wrapped file, a reading that's alone on its line is in step with the depths, as a true vertical depth can be, and is taken for one. One lost run of lines between the first and last rows can't cause that if every row has the same count of values on each line. Other damage, or rows laid out in different ways, can.
 
-**Other markers.** Under another NULL, -999.25 is a measurement, with a finding that it may be an undeclared marker. Other undeclared markers, such as -9999, are measurements with no finding of their own.
+**Other markers.** Under another NULL, -999.25 is a measurement, with a finding that it may be an undeclared marker. Other undeclared markers, such as -9999, are measurements with no finding of their own. Choosing such a value as the clean file's marker doesn't make them gaps: it's refused.
+
+**Remarks about a chosen marker.** A remark such as `Null was -999.25 in run 2` is kept as it is when -999.25 replaces another marker. If some reading is 2, this library then refuses the written file, since the remark may declare that number.
 
 **Colons.** Some header lines can be read two ways. In LAS 1.2, `COMP. ARAMCO : COMPANY` has the value COMPANY, and `DATE. 13-DEC-86 12:30` has 30. Outside ~C, `BHT:1.DEGC 35 :` has the value `1.DEGC 35`, and `BS.MM 200:12 in` has `200:12 in`. The text is all kept, but in the wrong fields.
 
@@ -115,12 +136,16 @@ Writing
 - Below its ~A title, the clean file has one line for each row, in increasing depth, with just that row's depth and readings, and the marker for each gap.
 - The clean header has STRT, STOP and STEP lines for that range, and a NULL line for that marker. No other line in it that has a digit begins with the word STEP, apart from a curve's or a title.
 
+A chosen marker
+- It's used exactly when it's one number of at most 24 characters, with an exponent within ±2^55, whose value no depth or reading has in any spelling. So no measurement in the rows can pass for a gap.
+- All that's said of writing then holds with that marker, spelled as it was given, in the NULL line and in every gap.
+
 Salvage
 - A file that `las_read` accepts gives the same log, with no losses. A refusal gives the problem that `las_read` gives.
 - In any other file that's salvaged, each data line is in exactly one kept row or dropped run.
 - Each of its kept rows has just the values of its lines, in order and spelled as in the file, with a gap exactly where one is the marker or isn't a number.
 - Each gap that isn't the marker has a loss, with the row's first line and depth, the curve's index and the bytes.
-- What's said above of the marker, the order of the depths, the curves, the findings and writing holds for the kept rows too, except that an unreadable reading is also a gap.
+- What's said above of the marker, the order of the depths, the curves, the findings, writing and a chosen marker holds for the kept rows too, except that an unreadable reading is also a gap.
 
 And for any file at all, the library doesn't panic. Running out of memory isn't covered.
 
@@ -136,8 +161,9 @@ The proofs stop at these jobs:
 - Accepting a good file. It's only proved that good rows, one to a line in an unwrapped file, aren't themselves refused.
 - Keeping rows at one depth in the file's order, what a finding or a problem says, and the findings about units, order, repeats and a missing NULL.
 - The rest of the clean header, including the curves' names and order, the depths' unit, the items that are renamed with `ORIG_`, and which section each line is in.
+- That no other NULL line is left giving the old marker once another is chosen, and that the file reads back.
 - Which rows salvage keeps and which files it refuses, and so that lost lines misplace no reading there, and a cut shortens none.
 - The losses' order and messages, that none is listed without cause, a dropped run's count and neighboring depths, the SALVAGED line, and that the clean file reads back.
 - The C interface, and `las_nearest_float`.
 
-The tests draw header lines, NULL and STEP lines in odd punctuation, and rows with titles, remarks and comments among them, and they damage files, lose runs of their lines and cut them short. They also run 1,000 made-up logs through the C loader and compare the output with Python's exact fractions, and one log of 100,000 rows. Salvage is compared with a Python model on 3,000 small logs, most of them damaged, and is run on 200,000 rows that are all damaged. No file from a real archive was at hand, and no other LAS reader.
+The tests draw header lines, NULL and STEP lines in odd punctuation, and rows with titles, remarks and comments among them, and they damage files, lose runs of their lines and cut them short. They also run 1,000 made-up logs through the C loader, with and without a chosen marker, and compare the output with Python's exact fractions, and one log of 100,000 rows. Salvage is compared with a Python model on 3,000 small logs, most of them damaged, and is run on 200,000 rows that are all damaged. No file from a real archive was at hand, and no other LAS reader.
