@@ -93,6 +93,8 @@ These apply to salvage too, though it drops rows where it can in place of refusi
 
 Whole rows that are lost from either end, or after a row of one line, misplace nothing and give at most a finding.
 
+**Lost blocks.** If the bytes from the middle of one row to the middle of a later one are lost, what's left may pass for one row, even in an unwrapped file. The later readings then get the earlier depth, and only a finding about STEP or STOP may show it. Salvage keeps such a row too when the bytes were overwritten with zeros, and lists them as one unreadable reading.
+
 **Cut files.** A file with no space or line end after its last reading is refused if the first STOP in ~W is a number other than the last depth, or if the reading begins like the marker. An honest file is read once its last line is ended. A shortened reading still gets through when:
 
 - the cut is in the log's last row, or in another row whose depth is the STOP
@@ -118,34 +120,37 @@ A cut between two rows shortens nothing, and gives at most a finding.
 
 ## What's proved
 
-Those about reading and writing hold for every file that `las_read` accepts. The claims are in las.stet. They use definitions of their own for a file's lines (src/sections.stet), a line's values (src/records.stet) and a number's exact value (src/number.stet).
+The rules for reading and writing hold for every file that `las_read` accepts. The claims are in las.stet, and the next section says where they stop. Two limits apply throughout:
+
+- The proofs compare a log with the file as it stands. If damage has left something that looks like a good row, a reading can still be wrong or at the wrong depth, as Limits says.
+- They cover the *data lines*, which are those between the ~A title and the next title, apart from blank lines and comments. So a row that begins with # is left out, and so is a row below a stray ~ if it has an unreadable value. Salvage lists no loss for either.
 
 Reading
-- The log's rows hold every value between the ~A title and the next title, and nothing else, spelled as in the file. Taken in the file's order, each row is the next depth and one value for each curve. In an unwrapped file, each row is one line.
-- No line of numbers below the ~A title is left out of the rows. Comment lines don't count.
+- The log's rows hold every value of the data lines, and nothing else, spelled as in the file. Taken in the file's order, each row is the next depth and one value for each curve. In an unwrapped file, each row is one line.
+- A file is refused if a later section, below the data lines, has a line of nothing but numbers and markers.
 - A row has a gap exactly where its value is the marker. For a number, that means exactly the marker's value, in any spelling.
-- If the header that was read has a NULL item in ~V, ~W or ~P whose value is a number, the marker has that value, and no curve has a reading with it.
+- If a NULL item in ~V, ~W or ~P has a number as its value, that number is the marker, and no curve has it as a reading.
 - Depths are ordered and subtracted by their exact values. Sorting moves whole rows and loses none, and a log's depths never decrease.
 - Each sample of a curve has one row's depth and that row's reading, and the curve's gaps cover just the samples that have no reading.
 - The start, the stop and the step each get a finding exactly when a declared one disagrees with the depths, or none is declared. A step of 0 disagrees with nothing, and nor does any step if there's only one row.
 - There's a finding about -999.25 exactly when a measurement has that value, in any spelling, and it has the line of the first such row.
-- If some neighbors are in step with the first STEP in ~W, no row that was counted as several lines is followed by a jump. That's for a STEP other than 0 with at most 15 digits before the point and 22 after it.
+- A file is refused if a row of several lines is more than one and a half steps from the next, while some neighbors are from half to one and a half steps apart. The step is the first STEP in ~W, if it isn't 0 and has at most 15 digits before the point and 22 after it.
 
 Writing
 - The range starts and stops at the first and last depths. Its step is the exact distance between every pair of neighboring depths, or 0 if they don't all have the same one.
 - Below its ~A title, the clean file has one line for each row, in increasing depth, with just that row's depth and readings, and the marker for each gap.
-- The clean header has STRT, STOP and STEP lines for that range, and a NULL line for that marker. No other line in it that has a digit begins with the word STEP, apart from a curve's or a title.
+- The clean header has STRT, STOP and STEP lines for that range, and a NULL line for that marker. No other header line both begins with the word STEP and has a digit, unless it's a curve or a title.
 
 A chosen marker
-- It's used exactly when it's one number of at most 24 characters, with an exponent within ±2^55, whose value no depth or reading has in any spelling. So no measurement in the rows can pass for a gap.
-- All that's said of writing then holds with that marker, spelled as it was given, in the NULL line and in every gap.
+- It's refused if a depth or a reading has its value, in any spelling, so no measurement is written as a gap. Otherwise it's accepted exactly when it's one number of at most 24 characters, with an exponent within ±2^55.
+- The rules for writing then hold, and the NULL line and every gap have that marker, spelled as it was given.
 
 Salvage
 - A file that `las_read` accepts gives the same log, with no losses. A refusal gives the problem that `las_read` gives.
 - In any other file that's salvaged, each data line is in exactly one kept row or dropped run.
 - Each of its kept rows has just the values of its lines, in order and spelled as in the file, with a gap exactly where one is the marker or isn't a number.
 - Each gap that isn't the marker has a loss, with the row's first line and depth, the curve's index and the bytes.
-- What's said above of the marker, the order of the depths, the curves, the findings, writing and a chosen marker holds for the kept rows too, except that an unreadable reading is also a gap.
+- The rules above about NULL's number, the order of the depths, the curves, the findings, writing and a chosen marker hold for the kept rows too.
 
 And for any file at all, the library doesn't panic. Running out of memory isn't covered.
 
@@ -154,15 +159,16 @@ And for any file at all, the library doesn't panic. Running out of memory isn't 
 The proofs stop at these jobs:
 
 - Sorting the header's lines into sections, and cutting them into fields. So the proofs take it as given how many curves there are, whether the file is wrapped, and what NULL, STRT, STOP and STEP say.
-- Finding a marker that's a word or isn't in NULL's value, and refusing a file whose marker is in doubt, undeclared or cut short.
+- Finding the marker when NULL's value isn't a number, or there's no NULL, and refusing a file whose marker is in doubt, undeclared or cut short.
 - Noticing a row that's joined to a title, and some of the damaged wrapped rows whose values still add up.
-- Numbering and counting a row's lines, and comparing distances with a STEP that has more digits. That the rule about jumps catches a lost run of lines is only tested too.
+- Numbering and counting a row's lines, and comparing distances with a STEP that has more digits than a depth may. That the check against STEP catches a lost run of lines is only tested too.
 - Refusing a file that stops in a reading, short of its STOP.
 - Accepting a good file. It's only proved that good rows, one to a line in an unwrapped file, aren't themselves refused.
 - Keeping rows at one depth in the file's order, what a finding or a problem says, and the findings about units, order, repeats and a missing NULL.
 - The rest of the clean header, including the curves' names and order, the depths' unit, the items that are renamed with `ORIG_`, and which section each line is in.
 - That no other NULL line is left giving the old marker once another is chosen, and that the file reads back.
-- Which rows salvage keeps and which files it refuses, and so that lost lines misplace no reading there, and a cut shortens none.
+- Which rows salvage keeps and which files it refuses. So it's only tested that, in a salvage, lost lines misplace no reading and a cut shortens none.
+- That a salvage's findings take the kept rows in the file's order.
 - The losses' order and messages, that none is listed without cause, a dropped run's count and neighboring depths, the SALVAGED line, and that the clean file reads back.
 - The C interface, and `las_nearest_float`.
 
