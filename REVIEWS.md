@@ -56,3 +56,46 @@ I saw each of these, and each could hurt a user. README.md and NOTES.md didn't n
 - **Other markers.** A reading of -9999, or a damaged marker such as -99.25, is a measurement with no finding. That includes -9999 under `NULLVALUE. -9999`, which is only reported as no NULL.
 - **A file that we write and then refuse.** With NULL -9999, `~O / Null was -999.25 in run 10` and `--null -999.25`, the loader exits with 0, but refuses its own output. This is NOTES.md's second open question. It was the only way that a drawn file failed to read back.
 - **Header text in the wrong fields.** In LAS 1.2, `COMP. ARAMCO : COMPANY` is written with the value COMPANY. `BHT=35.5` is written as `BHT=35 .5`. A `~PERFORATIONS` section is taken for ~P, and its line `1000.5 1010.5` is written as `1000  .5  1010.5 :`.
+
+## 2027-01-07, at d67b478
+
+The code is as the review above found it, so its bugs and gaps stand, and I don't repeat them. I built the release for C, and tried:
+
+- a C caller of my own, with sanitizers: 8 threads on one log, about 5,400 memory limits on each of two samples, empty bytes, and curve indexes out of range
+- 48,413 single damages to the header and the rows, in 9 layouts, salvaged and compared with the true rows. A byte was deleted, replaced or inserted, or a line was repeated, swapped, inserted or lost.
+- 80,000 drawn header lines. Each clean file read back with no finding, and wrote itself byte for byte.
+- by hand, 28 spellings of NULL in both versions, files with no last line end, odd titles, and bytes before ~V.
+
+No file crashed the loader. The cases use the 13 lines and the three rows of the review above.
+
+### Bugs, worst first
+
+**1. A wrapped file whose ~C lists twice the curves that its rows have gives readings at the wrong depth.**
+- Input: WRAP YES, STOP 101.5, the three lines of ~C twice under one title, and the rows `100.0 / 10 2.0 / 100.5 / 20 2.2 / 101.0 / 30 2.3 / 101.5 / 40 2.4`.
+- Right: refused, as the same rows are in an unwrapped file. 20 and 2.2 were measured at 100.5, and SPEC.md and rule 2 of NOTES.md keep a reading with its own depth. README.md's Limits don't name this damage.
+- Got: two rows, `100.0 10 2.0 100.5 20 2.2` and `101.0 30 2.3 101.5 40 2.4`, and a clean file with STEP 1. The exit is 0, with findings about STOP and STEP alone. Salvage gives the same, with no loss.
+- Likewise with each row on one line, or with NPHI, ILD and SP in place of the second three curves. NPHI's readings are then the depths 100.5 and 101.5.
+
+**2. A whole file with no last line end is refused when its last reading is zero.**
+- Input: NULL 9999, and `101.0 30 0.0` for the last row, with no line end.
+- Right: the file is read. Its STOP is true, and NOTES.md then refuses only a reading that "begins like" the marker. 0.0 has no digit in common with 9999. With 0.1 in its place, the file is read.
+- Got: exit 1, `line 16, value 3: the file has no last line end, and may be cut off inside a missing-value marker`. Salvage drops that good row. `-0.0000` under -999.25 is refused too.
+
+**3. A finding says that a declared STEP isn't declared.**
+- Input: `~P / STEP.M : tool`.
+- Right: the step in ~W is 0.5, and true. So there's no finding, or one about the blank item in ~P.
+- Got: `line 17: STEP is not declared, but the step to this depth is 0.5`. The readings are right.
+
+### For the owner to decide
+
+I saw each of these, and each could hurt a user.
+
+- **A header value that's the old marker outlives `--null`.** With `~P / BHT.DEGC -999.25 :` and `--null -9999`, the clean file declares -9999 and still has BHT -999.25, which now looks like a temperature. Nothing is reported. The ticket keeps the rest of the file as it is, but SPEC.md says that the marker never becomes a measurement.
+- **Repeated lines in a wrapped file.** With WRAP YES, `100.0 / 10 2.0 / 100.5 / 10 2.0 / 100.5 / 20 2.2 / 101.0 / 30 2.3` gives 100.0's readings at 100.5 too. It exits with 0, and has findings about STEP and a repeat. It looks just like an honest repeat, but Limits names only lost lines.
+- **A marker that its writer rounded.** Under NULL -999.99, `-999.989990` is a measurement with no finding, though that's how a 32-bit float prints the marker.
+- **Bytes before ~V hide the version.** After two zero bytes or a second byte order mark, VERS and WRAP go to ~O, with nothing reported. LAS 3.0 is then accepted, and LAS 1.2 is read as 2.0, so `COMP. COMPANY: ARAMCO` gets the value COMPANY.
+- **The depths' unit from a tool's setting.** With no unit on DEPT, STRT, STOP or STEP, and `~P / STEP.DEG 0.5 : tool`, the clean file's depths are in DEG. Nothing is reported.
+- **A title's text is lost.** `~PARAMETER RUN 1 / BS.IN 12.25 : / ~PARAMETER RUN 2 / BS.IN 8.5 :` is written as one section with two bit sizes and no runs. `~OTHER Depths are 2 m too deep` vanishes.
+- **Good files that are refused.** A `~COMMENTS` section is taken for a second ~C, even by salvage. `NULL.NaN :` doesn't declare NaN, so a reading of NaN gets the file refused.
+- **Freeing as README.md says, after a `las_try_` call.** `las_try_read` with a heap, and then `las_drop_Log(&result.ok)`, aborts with `free(): invalid pointer`. README.md doesn't say that its table doesn't apply to those forms, though the test that it points to frees the heap correctly.
+- **Time that grows as the square, on a hostile file.** Name the curves `D D … D 1`, `2` and `3`, with 80,000 Ds, and put 80,000 lines of `~X 1 2 3` after the rows. That's 880 KB and takes 30 s, and half of it takes 8 s.
