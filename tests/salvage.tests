@@ -223,3 +223,30 @@ test "a wrapped file with an undeclared marker is cut into pieces, and only the 
   expect salvaged(head.file("100/1 2/100.5/3 -999.25/"))
     == "100 1 2, 16-17: 100.., stop_differs, no_marker"
 }
+
+const five_rows = "100.0 10 2.1/100.5 20 2.2/101.0 30 2.3/101.5 40 2.4/102.0 50 2.5/"
+const five_wrapped_rows = "100.0/10 2.1/100.5/20 2.2/101.0/30 2.3/101.5/40 2.4/102.0/50 2.5/"
+
+// The zeros run from the 0 of `20` through the 4 of `40`.
+fn with_zeroed_block(data: Str) -> Text { data[..20] + "\u{0}".repeat(26) + data[46..] }
+
+test "a row with a zeroed block in it is dropped" {
+  expect salvaged(Head { stop: "102.0" }.file(with_zeroed_block(five_rows)))
+    == "100.0 10 2.1/102.0 50 2.5, 15-15: 100.0..102.0, step_differs"
+}
+
+test "a wrapped row with a zeroed block in it is dropped" {
+  head = Head { wrap: "YES", stop: "102.0", step: "0" }
+  expect salvaged(head.file(with_zeroed_block(five_wrapped_rows)))
+    == "100.0 10 2.1/102.0 50 2.5, 16-17: 100.0..102.0"
+}
+
+test "zeros at the file's end cost no row" {
+  padding = "\u{0}".repeat(512)
+  file = Head {}.file("100.0 10 2.0/100.5 20 2.2/101.0 30 2.3{each("/", "")}")
+  log = salvage(file + padding)
+  expect log.losses().is_empty() and log.write() == read(file).write()
+
+  damaged = file.replace("20 2.2", "* 2.2")
+  expect salvaged(damaged + padding) == salvaged(damaged)
+}
