@@ -15,7 +15,7 @@ import ./src/number
 import ./src/outline { Outline }
 import ./src/problem { Problem }
 import ./src/records
-import ./src/recovery { explains_every_gap, makes_nothing_up }
+import ./src/recovery { explains_every_gap, keeps_no_zero_byte, makes_nothing_up }
 import ./src/remarks
 import ./src/rows { Row, are_rows_of }
 import ./src/sections { data_lines, lines_below_title }
@@ -98,6 +98,11 @@ export fn salvage(file: [u8]) -> Log fails Problem {
   // Each data line is in just one kept row or dropped run.
   claim if succeeds and read(file) fails {
     accounts_for_each_line(result.file_rows, result.losses, sections.split(file).rows)
+  }
+
+  // Zeros may have overwritten line ends, so no row is kept from lines that have one.
+  claim if succeeds and read(file) fails {
+    keeps_no_zero_byte(result.file_rows, sections.split(file).rows)
   }
 
   read(file) catch problem {

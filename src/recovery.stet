@@ -49,6 +49,12 @@ pub spec fn makes_nothing_up(kept: [Row], lines: [Line], marker: Marker) -> Bool
   }
 }
 
+pub spec fn keeps_no_zero_byte(kept: [Row], lines: [Line]) -> Bool {
+  every row in kept {
+    every value in values_between(lines, row.line, row.last_line) { not value.has(0) }
+  }
+}
+
 spec fn explains_gaps(lost: [Loss], row: Row, values: [List<u8>], marker: Marker) -> Bool {
   every curve, reading in row.readings {
     if reading is none {
@@ -68,6 +74,7 @@ pub spec fn Recovery.is_true_to(self, outline: Outline) -> Bool {
   @rows.size > 0
     and (every row in @rows { fits(row, outline.header.curves.size, outline.marker) })
     and makes_nothing_up(@rows, outline.parts.rows, outline.marker)
+    and keeps_no_zero_byte(@rows, outline.parts.rows)
     and explains_every_gap(@losses, @rows, outline.parts.rows, outline.marker)
     and accounts_for_each_line(@rows, @losses, outline.parts.rows)
 }

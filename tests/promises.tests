@@ -1,4 +1,4 @@
-// Tries salvage against the promises about lost lines and cut files.
+// Tries salvage against the promises about lost lines, cut files and zeroed blocks.
 
 import ../las { Log, nearest_float, read, salvage }
 import ./files { LineWidth, Shape, Stride, drawn_log, is_part_of, lookalike_log }
@@ -93,4 +93,36 @@ test kept_depths {
 
   // Rows needn't have one layout.
   "100.5/20 2.2/101.1/30 2.3/101.4 8" => "100.0 101.1 101.5 102.0"
+}
+
+fn zeroed(data: Str, start: Size, end: Size) -> Text {
+  data[..start] + "\u{0}".repeat(end - start) + data[end..]
+}
+
+type RowWidth = Int where 2 <= it <= 3
+
+test "wherever an unwrapped log's rows are zeroed, just the rows that the zeros touch are lost" (
+  width: RowWidth,
+  stride: Stride,
+  position: u8,
+) {
+  (head, lines) = drawn_log([width], 0, stride)
+  data = lines.join("")
+  start = Int(position) % data.size
+  for end in start + 1..=data.size {
+    damaged = zeroed(data, start, end)
+
+    // Zeros with no value after them are ignored, which leaves a file that's been cut off.
+    expected = if end >= data.size - 1 {
+      data[..start] + data[end..]
+    } else {
+      lines.filter(line => damaged.lines().has(line.trim())).join("")
+    }
+
+    expect salvaged_readings(head + damaged) == salvaged_readings(head + expected)
+  }
+}
+
+fn salvaged_readings(file: Str) -> List<(Int, F64?, Text?)>? {
+  readings_of(salvage(file) catch _ { return none })
 }

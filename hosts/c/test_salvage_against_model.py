@@ -93,6 +93,8 @@ class Model:
         readings = values_of(row)[1:]
         if len(readings) + 1 != self.head.width or self.depth(row) is None or self.is_cut_off(row):
             return False
+        if any("\0" in reading for reading in readings):
+            return False
         return not readings or any(number(reading) is not None for reading in readings)
 
     def kept_rows(self):
@@ -151,11 +153,15 @@ def make_file(rng):
         damage(rng, lines)
     data = "".join(" ".join(line) + "\n" for line in lines)
     data = data[: len(data) - rng.choice([0, 0, 1, rng.randrange(len(data))])]
+    if data.strip() and rng.random() < 0.2:
+        # The last value's last byte is spared, since zeros at the file's end are ignored.
+        start, end = sorted(rng.choices(range(len(data.rstrip())), k=2))
+        data = data[:start] + "\0" * (end - start) + data[end:]
 
     top = f"~V\nWRAP. {'YES' if head.is_wrapped else 'NO'} :\n~W\nSTOP.M {head.stop} :\nSTEP.M {head.step} :\n"
     top += f"NULL. {head.null} :\n~C\n" + "C.M :\n" * head.width + "~A\n"
     numbered = [Line(at, text.split()) for at, text in enumerate(data.split("\n"), top.count("\n") + 1)]
-    data_lines = [line for line in numbered if line.values and line.values[0] != "#"]
+    data_lines = [line for line in numbered if line.values and not line.values[0].startswith("#")]
     is_unended = numbered[-1] in data_lines and not data.endswith(" ")
     return (top + data).encode("latin-1"), Model(head, data_lines, is_unended)
 
