@@ -17,6 +17,7 @@
 10. Salvage loses nothing silently: every data line is in one kept row or one dropped run, and every gap is the marker or a listed loss.
 11. Salvage makes nothing up: each reading is spelled as in the file. Rules 1 to 9 hold for it too.
 12. In a file written with a chosen marker, NULL and every gap are that marker.
+13. In an unwrapped log, overwriting bytes of the rows with zeros never moves a reading to another depth.
 
 ## Other rules
 A refusal here is ordinary reading's. The last list says what salvage does instead.
@@ -81,8 +82,8 @@ A chosen marker
 
 Salvage
 - A file that ordinary reading accepts gives the same log, with no losses. A refusal gives the problem that ordinary reading gives.
-- A reading that's neither a number nor the marker is *unreadable*, whatever its bytes, and becomes a gap.
-- A row is dropped if it has too few or too many values, a depth that would be refused, or readings that are all unreadable, or if the file stops in it and would be refused as cut off. In an unwrapped file, each line is a row.
+- A reading that's neither a number nor the marker is *unreadable*, whatever its bytes. It becomes a gap if its row is kept.
+- A row is dropped if it has too few or too many values, a zero byte, a depth that would be refused, or readings that are all unreadable, or if the file stops in it and would be refused as cut off. In an unwrapped file, each line is a row.
 - A wrapped file that would be accepted but for unreadable readings has its rows rebuilt as usual. Any other is cut into *pieces*. One begins at each line with a whole row's count of values, and at each line of one value whose next line has several. Lines above the first piece are dropped, and aren't a piece.
 - A piece is a row, but is also dropped if the piece before it is exactly one value short, if the next piece's first value isn't a depth in step with its own, or if it's the last and its depth isn't the first STOP in ~W.
 - A row's *layout* is the count of values on each of its lines. Say that the last row's begins with a lone depth and a line of several readings, and every row would have it but for one lost run of lines. Then a piece with another layout is dropped. So is one whose depth stands where the piece before it lacks a lone reading, unless it's exactly one STEP before the next piece.

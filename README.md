@@ -37,7 +37,7 @@ That file has `*****` for one reading, and a line that's a value short. The load
 
 Without `GR` it prints the clean file, whose ~O ends with `SALVAGED: unreadable readings 1, dropped lines 1`.
 
-An unreadable reading becomes a gap, and a bad row is dropped. If a wrapped file has any other damage, its rows are found by its STEP and STOP and the shapes of its lines, and a good row beside the damage may be dropped too. Such a file is still refused if no two neighbors are in step, as with a STEP of 0, or if its first row is neither one line nor a lone depth before a line of several readings. So is any file with a problem in its header, its sections or its marker. A good file is read as usual, with no losses.
+An unreadable reading becomes a gap, and a bad row is dropped. That includes any row with a zero byte in it, though zeros at the file's end are ignored. If a wrapped file has any other damage, its rows are found by its STEP and STOP and the shapes of its lines, and a good row beside the damage may be dropped too. Such a file is still refused if no two neighbors are in step, as with a STEP of 0, or if its first row is neither one line nor a lone depth before a line of several readings. So is any file with a problem in its header, its sections or its marker. A good file is read as usual, with no losses.
 
 ## Choose the clean file's marker
 
@@ -93,13 +93,13 @@ These apply to salvage too, though it drops rows where it can in place of refusi
 
 Whole rows that are lost from either end, or after a row of one line, misplace nothing and give at most a finding.
 
-**Lost blocks.** If the bytes from the middle of one row to the middle of a later one are lost, what's left may pass for one row, even in an unwrapped file. The later readings then get the earlier depth, and only a finding about STEP or STOP may show it. Salvage keeps such a row too when the bytes were overwritten with zeros, and lists them as one unreadable reading.
+**Lost blocks.** If the bytes from the middle of one row to the middle of a later one are lost, what's left may pass for one row, even in an unwrapped file. The later readings then get the earlier depth, and only a finding about STEP or STOP may show it.
 
 **Cut files.** A file with no space or line end after its last reading is refused if the first STOP in ~W is a number other than the last depth, or if the reading begins like the marker. An honest file is read once its last line is ended. A shortened reading still gets through when:
 
 - the cut is in the log's last row, or in another row whose depth is the STOP
 - that STOP is missing or isn't a number, as when ~W came after the rows and was cut off too
-- a space or a line end was added after the cut.
+- a space or a line end was added after the cut, or the rest of the file was zeroed but for its last line end.
 
 A cut between two rows shortens nothing, and gives at most a finding.
 
@@ -149,6 +149,7 @@ Salvage
 - A file that `las_read` accepts gives the same log, with no losses. A refusal gives the problem that `las_read` gives.
 - In any other file that's salvaged, each data line is in exactly one kept row or dropped run.
 - Each of its kept rows has just the values of its lines, in order and spelled as in the file, with a gap exactly where one is the marker or isn't a number.
+- None of those values has a zero byte.
 - Each gap that isn't the marker has a loss, with the row's first line and depth, the curve's index and the bytes.
 - The rules above about NULL's number, the order of the depths, the curves, the findings, writing and a chosen marker hold for the kept rows too.
 
@@ -167,9 +168,9 @@ The proofs stop at these jobs:
 - Keeping rows at one depth in the file's order, what a finding or a problem says, and the findings about units, order, repeats and a missing NULL.
 - The rest of the clean header, including the curves' names and order, the depths' unit, the items that are renamed with `ORIG_`, and which section each line is in.
 - That no other NULL line is left giving the old marker once another is chosen, and that the file reads back.
-- Which rows salvage keeps and which files it refuses. So it's only tested that, in a salvage, lost lines misplace no reading and a cut shortens none.
+- Which rows salvage keeps and which files it refuses. So it's only tested that, in a salvage, lost lines misplace no reading, nor do zeros in an unwrapped log, and a cut shortens none.
 - That a salvage's findings take the kept rows in the file's order.
 - The losses' order and messages, that none is listed without cause, a dropped run's count and neighboring depths, the SALVAGED line, and that the clean file reads back.
 - The C interface, and `las_nearest_float`.
 
-The tests draw header lines, NULL and STEP lines in odd punctuation, and rows with titles, remarks and comments among them, and they damage files, lose runs of their lines and cut them short. They also run 1,000 made-up logs through the C loader, with and without a chosen marker, and compare the output with Python's exact fractions, and one log of 100,000 rows. Salvage is compared with a Python model on 3,000 small logs, most of them damaged, and is run on 200,000 rows that are all damaged. No file from a real archive was at hand, and no other LAS reader.
+The tests draw header lines, NULL and STEP lines in odd punctuation, and rows with titles, remarks and comments among them, and they damage files, lose runs of their lines, zero runs of their bytes and cut them short. They also run 1,000 made-up logs through the C loader, with and without a chosen marker, and compare the output with Python's exact fractions, and one log of 100,000 rows. Salvage is compared with a Python model on 3,000 small logs, most of them damaged, and is run on 200,000 rows that are all damaged. No file from a real archive was at hand, and no other LAS reader.

@@ -132,9 +132,10 @@ fn keep_sound_rows(outline: Outline, candidates: [Record]) -> Recovery? {
 
     invariant every row in kept { fits(row, outline.header.curves.size, outline.marker) }
     invariant makes_nothing_up(kept, outline.parts.rows, outline.marker)
+    invariant keeps_no_zero_byte(kept, outline.parts.rows)
     invariant explains_every_gap(lost, kept, outline.parts.rows, outline.marker)
 
-    if record.words.size != outline.width() { continue }
+    if record.words.size != outline.width() or has_zero_byte(record) { continue }
     row = row_of(record, outline.marker) else continue
     unreadable = unreadable_in(record, row, outline.marker)
     may_be_remark = not row.readings.is_empty() and unreadable.size == row.readings.size
@@ -152,6 +153,9 @@ fn keep_sound_rows(outline: Outline, candidates: [Record]) -> Recovery? {
   lost.sort_by_int(loss => loss.first_line())
   Recovery { rows: kept, losses: lost }
 }
+
+// A zeroed block can hide line ends, so the readings after it may be a later row's.
+fn has_zero_byte(record: Record) -> Bool { record.words.any(word => word.has(0)) }
 
 // Returns none if the record's depth would be refused.
 fn row_of(record: Record, marker: Marker) -> Row? {
