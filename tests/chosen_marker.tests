@@ -181,3 +181,22 @@ test "a remark with the chosen marker and a reading's value is kept, and leaves 
   log = read(with_lines(file_with_rows(usual_rows), "~O/Null was -999.25 in run 10"))
   expect read(log.write_with_marker("-999.25")) fails Problem { reason: :doubtful_marker, .. }
 }
+
+const plain_rows = "100.0 10 2.0/100.5 20 2.2/101.0 30 2.3/"
+
+test "a header value that was the marker becomes the chosen one" {
+  parameters = "~P/BHT.DEGC -999.25 : was -999.25/RM.OHMM -999.2 :/RMF.OHMM -9999 :/NULL. -999.25 :"
+  file = with_lines(Head {}.file(plain_rows), parameters).replace("~C", "EKB.M -999.2500 :\n~C")
+  log = read(file)
+  clean = squeezed(log.write_with_marker("-9999"))
+  expect clean.contains("/EKB .M -9999 :/")
+  expect clean.contains(
+    "/BHT .DEGC -9999 : was -999.25/RM .OHMM -999.2 :/RMF .OHMM -9999 :/ORIG_NULL . -999.25 :/"
+  )
+
+  for same in [squeezed(log.write_with_marker("-999.250")), squeezed(log.write())] {
+    expect same.contains("/EKB .M -999.2500 :/") and same.contains("/BHT .DEGC -999.25 : was")
+  }
+
+  expect log.header() == read(file).header()
+}
