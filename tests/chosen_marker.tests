@@ -200,3 +200,52 @@ test "a header value that was the marker becomes the chosen one" {
 
   expect log.header() == read(file).header()
 }
+
+table Place | lines: Str {
+  version   | "~V\nNAME.U VALUE : TEXT"
+  well      | "NAME.U VALUE : TEXT"
+  old_well  | "NAME.U TEXT : VALUE\n~V\nVERS. 1.2 :"
+  parameter | "~P\nNAME.U VALUE : TEXT"
+}
+
+test "a header value is missing after a marker is chosen if it was before, and otherwise is kept" (
+  own: Small,
+  chosen: Small,
+  place: Place,
+) {
+  for name in ["BHT", "STEP SIZE", "NULLS", "ORIG_NULL", "RUN 2"] {
+    for value in -3..=3 {
+      for spelled in ["{value}", "{value}.0", "{value}0e-1"] {
+        line = place.lines.replace("NAME", name).replace("VALUE", spelled).replace("TEXT", "{own}")
+        log = read("~W\nNULL. {own} :\n{line}\n~C\nDEPT.M :\nGR. {own} :\n~O\n{own}\n~A\n7 8\n")
+        written = read(log.write_with_marker("{chosen}.00")).header()
+        kept = try written.declarations().first_where(item => item.unit == "U".bytes)
+        expected = if value == own and own != chosen { "{chosen}.00" } else { spelled }
+        expect kept.value == expected.bytes and kept.description == "{own}".bytes
+        expect written.curves == log.header().curves and written.other == log.header().other
+      }
+    }
+  }
+}
+
+// How this parameter is written, in a log whose own marker gives way to -9999.
+fn written_parameter(own: Str, line: Str) -> Text {
+  log = read(with_lines(Head { null: own }.file(plain_rows), "~P/{line}"))
+  clean = log.write_with_marker("-9999")
+  expect read(clean).curve(0) == log.curve(0)
+  (squeezed(clean).cut_text("~Parameter/").1 else "").cut('/').0
+}
+
+test written_parameter {
+  "", "BHT -999.25"               => "BHT . -9999 :"
+  "-999.25", "STRT.M -999.25 :"   => "ORIG_STRT .M -9999 :"
+  "-999.25", "NULL_GR. -999.25 :" => "ORIG_NULL_GR . -999.25 :"
+  "-999.25", "BHT. -999.25 C :"   => "BHT . -999.25 C :"
+  "-999.25", "BHT. -9999.0 :"     => "BHT . -9999.0 :"
+  "NaN", "BHT. NaN :"             => "BHT . NaN :"
+}
+
+test "a written step that equals the old marker is still the step" {
+  clean = read(Head { null: "0.5" }.file(plain_rows)).write_with_marker("-9999")
+  expect squeezed(clean).contains("/STEP .M 0.5 : STEP/")
+}
