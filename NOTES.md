@@ -18,6 +18,7 @@
 11. Salvage makes nothing up: each reading is spelled as in the file. Rules 1 to 9 hold for it too.
 12. In a file written with a chosen marker, NULL and every gap are that marker.
 13. In an unwrapped log, overwriting bytes of the rows with zeros never moves a reading to another depth.
+14. A header value that was the marker never passes for a measurement in a written file.
 
 ## Other rules
 A refusal here is ordinary reading's. The last list says what salvage does instead.
@@ -77,6 +78,7 @@ A chosen marker
 - It's refused if a depth or a reading of the log has its value, in any spelling. The problem has the first such row in the file, and the first such value in it. Rows that salvage dropped don't count.
 - The old marker of a file with no NULL is -999.25.
 - A line *gives* the old marker if any number in it has that value, even in a description. A dot just before a number may be its point or not, so `.5` gives both 0.5 and 5. A marker that's a word has to be a whole word, in either case, other than the NULL that begins the line.
+- An item that's renamed as a start, stop or step still gets the chosen marker if its value was the old one. So does one such as `NULLS`, which doesn't begin with the word NULL.
 - A second item named NULL in ~W is dropped, as in any clean file, and not renamed.
 - The loader takes whatever follows `--null` as the marker, even `--salvage`.
 

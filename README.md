@@ -51,7 +51,7 @@ That file's own marker is -999.2500. The chosen one becomes NULL's value, and st
        6501.500 47.250  -9999 0.1350   98.100
        6502.000 45.100 2.5500 0.1200  105.600
 
-If the two differ in value, any other header line that begins with the word NULL and gives the old marker gets `ORIG_` in front, unless it's a curve or a title. `--null` goes on either side of `--salvage`, and can't be given with a curve's name.
+If the two differ in value, any other header line that begins with the word NULL and gives the old marker gets `ORIG_` in front, unless it's a curve or a title. Any other item in ~V, ~W or ~P whose whole value is a number equal to the old marker gets the chosen one, apart from the written range. `--null` goes on either side of `--salvage`, and can't be given with a curve's name.
 
 The marker has to be one number that NULL could declare, in at most 24 characters. And no depth or reading may have its value, since that would turn into a gap. Otherwise the loader reports the problem after the losses and findings, prints no file, and exits with 2. With `--null 52`, the problem is:
 
@@ -114,6 +114,8 @@ A cut between two rows shortens nothing, and gives at most a finding.
 
 **Other markers.** Under another NULL, -999.25 is a measurement, with a finding that it may be an undeclared marker. Other undeclared markers, such as -9999, are measurements with no finding of their own. Choosing such a value as the clean file's marker doesn't make them gaps: it's refused.
 
+**Header values under a chosen marker.** Only an item's whole value is replaced. The old marker stays in descriptions, curves, remarks and unknown sections, in a longer value such as `-999.25 C`, and where it's read as another field, as in `BHT.-999.25` or under Colons below. A marker that's a word, such as NaN, stays too. An item that already has the chosen value is kept, with nothing reported, and then looks missing.
+
 **Remarks about a chosen marker.** A remark such as `Null was -999.25 in run 2` is kept as it is when -999.25 replaces another marker. If some reading is 2, this library then refuses the written file, since the remark may declare that number.
 
 **Colons.** Some header lines can be read two ways. In LAS 1.2, `COMP. ARAMCO : COMPANY` has the value COMPANY, and `DATE. 13-DEC-86 12:30` has 30. Outside ~C, `BHT:1.DEGC 35 :` has the value `1.DEGC 35`, and `BS.MM 200:12 in` has `200:12 in`. The text is all kept, but in the wrong fields.
@@ -167,7 +169,7 @@ The proofs stop at these jobs:
 - Accepting a good file. It's only proved that good rows, one to a line in an unwrapped file, aren't themselves refused.
 - Keeping rows at one depth in the file's order, what a finding or a problem says, and the findings about units, order, repeats and a missing NULL.
 - The rest of the clean header, including the curves' names and order, the depths' unit, the items that are renamed with `ORIG_`, and which section each line is in.
-- That no other NULL line is left giving the old marker once another is chosen, and that the file reads back.
+- That no other NULL line is left giving the old marker once another is chosen, that a header value which was the old marker becomes the chosen one, and that the file reads back.
 - Which rows salvage keeps and which files it refuses. So it's only tested that, in a salvage, lost lines misplace no reading, nor do zeros in an unwrapped log, and a cut shortens none.
 - That a salvage's findings take the kept rows in the file's order.
 - The losses' order and messages, that none is listed without cause, a dropped run's count and neighboring depths, the SALVAGED line, and that the clean file reads back.

@@ -197,8 +197,9 @@ export fn Log.write(self) -> List<u8> {
   @clean_file(@grid.marker)
 }
 
-// Returns the clean file with this marker as its NULL, and in every gap. The marker has to be one
-// number of at most 24 characters, whose value no depth or reading of the log has.
+// Returns the clean file with this marker as its NULL, in every gap, and for each header value that
+// was the old marker's number. The marker has to be one number of at most 24 characters, whose
+// value no depth or reading of the log has.
 export fn Log.write_with_marker(self, null: [u8]) -> List<u8> fails Problem {
   // NULL and every gap are the marker as it was given, and the rows and the range are as usual.
   claim if succeeds { writer.has_rows(result, @grid, null) }

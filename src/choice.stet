@@ -1,10 +1,12 @@
-// Decides whether a log can be written with a marker that the caller has chosen.
+// Decides whether a log can be written with a marker that the caller has chosen, and what that
+// changes in its header.
 
 import ./grid { Grid }
 import ./marker { Marker, may_be_chosen }
-import ./number { number_in, spells }
+import ./number { is_number, number_in, spells }
 import ./problem { Problem }
 import ./rows { Row }
+import ./sections { is_one_line }
 
 // Some depth or reading has this number's value, in any spelling.
 pub spec fn is_in_use(null: [u8], rows: [Row]) -> Bool {
@@ -38,4 +40,22 @@ fn column_with(marker: Marker, row: Row) -> Int? {
   if marker.matches(row.depth.text) { return 1 }
   at = try row.readings.find_where(reading => reading is some(text) and marker.matches(text))
   at + 2
+}
+
+// The log's own marker gives way to a chosen one that has another value.
+pub data MarkerChange { own: Marker, chosen: Marker }
+
+// Returns none if the two markers have the same value.
+pub fn MarkerChange.of(grid: Grid, chosen: Marker) -> MarkerChange? {
+  if grid.marker.matches(chosen.text) { return none }
+  MarkerChange { own: grid.marker, chosen }
+}
+
+// An item's value that was missing has to stay so. A word such as NaN can't pass for a measurement,
+// and is kept.
+pub fn MarkerChange.value_for(self, value: [u8]) -> List<u8> {
+  claim if is_one_line(value) { is_one_line(result) }
+
+  is_missing = value.utf8() is some(text) and is_number(text) and @own.matches(text)
+  if is_missing { @chosen.text.bytes } else { value }
 }

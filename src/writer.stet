@@ -2,6 +2,7 @@
 
 part proofs/writer
 
+import ./choice { MarkerChange }
 import ./grid { Grid, Range }
 import ./header { Header }
 import ./item { Item, first_word }
@@ -130,14 +131,14 @@ fn header_lines(header: Header, columns: [Item], grid: Grid, marker: Marker) -> 
     if is_about_step(line) { declared.has(line) or columns.map(text_of).has(line) }
   }
 
-  retired = if grid.marker.matches(marker.text) { none } else { some(grid.marker) }
-  version_lines(header, retired)
-    + well_lines(header, grid, marker, retired)
+  change = MarkerChange.of(grid, marker)
+  version_lines(header, change)
+    + well_lines(header, grid, marker, change)
     + curve_lines(columns)
-    + remaining_lines(header, retired)
+    + remaining_lines(header, change)
 }
 
-fn version_lines(header: Header, retired: Marker?) -> List<List<u8>> {
+fn version_lines(header: Header, change: MarkerChange?) -> List<List<u8>> {
   proved require header.is_tidy()
   claim result.size > 0 and result[0] == "~Version"
   claim every line in result { is_header_line(line) and not is_about_step(line) }
@@ -146,10 +147,10 @@ fn version_lines(header: Header, retired: Marker?) -> List<List<u8>> {
     copy "~Version".bytes,
     item_line("VERS", "", "2.0", "CWLS LOG ASCII STANDARD - VERSION 2.0"),
     item_line("WRAP", "", "NO", "ONE LINE PER DEPTH STEP"),
-  ] + kept_items(header.version, ["VERS", "WRAP", "DLM"], retired)
+  ] + kept_items(header.version, ["VERS", "WRAP", "DLM"], change)
 }
 
-fn well_lines(header: Header, grid: Grid, marker: Marker, retired: Marker?) -> List<List<u8>> {
+fn well_lines(header: Header, grid: Grid, marker: Marker, change: MarkerChange?) -> List<List<u8>> {
   proved require header.is_tidy()
   claim every line in result { is_header_line(line) }
 
@@ -169,7 +170,7 @@ fn well_lines(header: Header, grid: Grid, marker: Marker, retired: Marker?) -> L
     item_line("STOP", unit, range.stop, "STOP DEPTH"),
     item_line("STEP", unit, range.step, "STEP"),
     item_line("NULL", "", marker.text, "NULL VALUE"),
-  ] + kept_items(header.well, ["STRT", "STOP", "STEP", "NULL"], retired)
+  ] + kept_items(header.well, ["STRT", "STOP", "STEP", "NULL"], change)
 }
 
 fn curve_lines(columns: [Item]) -> List<List<u8>> {
@@ -181,36 +182,38 @@ fn curve_lines(columns: [Item]) -> List<List<u8>> {
 }
 
 // The parameters, the remarks, and the sections that LAS doesn't define.
-fn remaining_lines(header: Header, retired: Marker?) -> List<List<u8>> {
+fn remaining_lines(header: Header, change: MarkerChange?) -> List<List<u8>> {
   proved require header.is_tidy()
   claim every line in result { is_header_line(line) and not is_about_step(line) }
 
-  var lines = kept_items(header.parameters, [], retired)
+  var lines = kept_items(header.parameters, [], change)
   if not lines.is_empty() { lines.insert(0, "~Parameter") }
   if not header.other.is_empty() { lines.push("~Other") }
-  lines + (header.other + header.custom).map(line => disowned(line, retired))
+  lines + (header.other + header.custom).map(line => disowned(line, change))
 }
 
-fn kept_items(items: [Item], replaced: [Str], retired: Marker?) -> List<List<u8>> {
+fn kept_items(items: [Item], replaced: [Str], change: MarkerChange?) -> List<List<u8>> {
   proved require every each_item in items { each_item.is_tidy() }
   claim every line in result { is_header_line(line) and not is_about_step(line) }
 
   kept = items.filter(each_item => not replaced.any(name => each_item.is_named(name)))
-  kept.map(each_item => disowned_item(each_item, retired))
+  kept.map(each_item => kept_item(each_item, change))
 }
 
-// An item is renamed if it could be taken for the log's start, stop or step, or if it gives the
-// `retired` marker. That's the log's own, where the caller has chosen another value.
-fn disowned_item(each_item: Item, retired: Marker?) -> List<u8> {
+// An item is renamed if it could be taken for the log's start, stop or step, or for a marker that
+// has been replaced.
+fn kept_item(each_item: Item, change: MarkerChange?) -> List<u8> {
   claim not is_about_step(result)
   claim if each_item.is_tidy() { is_header_line(result) }
 
-  line = line_of(each_item)
-  is_misleading = item.is_range_name(each_item.mnemonic)
-    or may_declare_step(line)
-    or retired is some(marker) and item_gives_marker(each_item, marker)
+  is_old_null = change is some(markers) and item_gives_marker(each_item, markers.own)
+  var kept = each_item
+  if change is some(markers) and not is_old_null { kept.value = markers.value_for(each_item.value) }
+
+  line = line_of(kept)
+  is_misleading = is_old_null or item.is_range_name(kept.mnemonic) or may_declare_step(line)
   if not is_misleading { return line }
-  line_of(Item { ..each_item, mnemonic: concat([disowned_prefix, each_item.mnemonic]) })
+  line_of(Item { ..kept, mnemonic: concat([disowned_prefix, kept.mnemonic]) })
 }
 
 // In LAS 1.2, the description came before the value.
@@ -232,12 +235,12 @@ fn may_declare_step(line: [u8]) -> Bool {
 // Such a line may be about something else, such as a tool's motor, so it's renamed and not dropped.
 const disowned_prefix = "ORIG_"
 
-fn disowned(line: [u8], retired: Marker?) -> List<u8> {
+fn disowned(line: [u8], change: MarkerChange?) -> List<u8> {
   claim if is_header_line(line) { is_header_line(result) }
   claim not is_about_step(result)
 
   is_misleading = may_declare_step(line)
-    or retired is some(marker) and not line.starts_with("~") and gives_marker(line, marker)
+    or change is some(markers) and not line.starts_with("~") and gives_marker(line, markers.own)
   if is_misleading { concat([disowned_prefix, line]) } else { copy line }
 }
 
