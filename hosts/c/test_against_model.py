@@ -96,6 +96,20 @@ def line_before_jump(step, depths, row_lines):
     return next((lines[0] for count, lines in zip(steps, row_lines) if count > 1.5 and len(lines) > 1), None)
 
 
+def look_joined(declared, depths, later_starts):
+    """`later_starts` has, for each row, the numbers that begin its later lines."""
+    step = abs(Fraction(declared["STEP"]))
+
+    def in_step(a, b):
+        return 0 < step / 2 <= abs(Fraction(a) - Fraction(b)) <= step * 3 / 2
+
+    return (
+        not any(map(in_step, depths, depths[1:]))
+        and all(any(in_step(depth, start) for start in starts) for depth, starts in zip(depths, later_starts))
+        and depths[-1] != declared["STOP"]
+    )
+
+
 class MadeUpLogs(unittest.TestCase):
     def assert_refused(self, file, message):
         run = load("/dev/stdin", file=file)
@@ -129,6 +143,12 @@ class MadeUpLogs(unittest.TestCase):
         if declared["STOP"] != depths[-1] and not file.endswith(b"\n"):
             self.assert_refused(file, f"line {row_lines[-1][0]}: .* the file may be cut off")
             file += b"\n"
+
+        # One whose rows look joined is read once its STEP is 0.
+        later_starts = [[file.splitlines()[at - 1].split()[0].decode() for at in lines[1:]] for lines in row_lines]
+        if look_joined(declared, depths, later_starts):
+            self.assert_refused(file, f"line {row_lines[0][0]}: .* too many curves")
+            file, declared["STEP"] = re.sub(rb"STEP[^\r\n]*", b"STEP.M 0 :", file), 0
 
         run = load("/dev/stdin", file=file)
         self.assertEqual(run.returncode, 0, run.stderr)

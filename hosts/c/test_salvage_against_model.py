@@ -37,9 +37,11 @@ class Model:
         word = row[0].values[0]
         return None if number(word) is None or self.is_marker(word) or number(word) >= 10**15 else number(word)
 
-    def in_step(self, row, other):
-        a, b = self.depth(row), self.depth(other)
+    def a_step_apart(self, a, b):
         return None not in (a, b) and 0 < self.step / 2 <= abs(a - b) <= self.step * 3 / 2
+
+    def in_step(self, row, other):
+        return self.a_step_apart(self.depth(row), self.depth(other))
 
     def is_cut_off(self, row):
         if not self.is_unended or row[-1] != self.lines[-1] or self.head.width == 1:
@@ -51,16 +53,27 @@ class Model:
     def has_undeclared_marker(self, rows):
         return not self.head.null and any(self.is_marker(value) for row in rows for value in values_of(row))
 
-    def rebuilt(self):
-        """The rows, if the file would be accepted but for unreadable readings."""
+    def counted(self):
+        """The rows, if the values add up and each row has a depth."""
         rows = []
         for line in self.lines:
             if not rows or len(values_of(rows[-1])) >= self.head.width:
                 rows.append([])
             rows[-1].append(line)
         if any(len(values_of(row)) != self.head.width or self.depth(row) is None for row in rows):
-            return None
+            return []
+        return rows
 
+    def are_joined(self, rows):
+        return (
+            not any(self.in_step(a, b) for a, b in zip(rows, rows[1:]))
+            and all(any(self.a_step_apart(self.depth(row), number(line.values[0])) for line in row[1:]) for row in rows)
+            and self.depth(rows[-1]) != number(self.head.stop)
+        )
+
+    def rebuilt(self):
+        """The rows, if the file would be accepted but for unreadable readings."""
+        rows = self.counted()
         pairs = list(zip(rows, rows[1:]))
         moves = [self.depth(b) - self.depth(a) for a, b in pairs]
         is_alone = [len(row[0].values) == 1 for row in rows]
@@ -99,6 +112,8 @@ class Model:
 
     def kept_rows(self):
         """This is empty if the file is refused."""
+        if self.head.is_wrapped and self.counted() and self.are_joined(self.counted()):
+            return []
         rows = (self.rebuilt() or self.trusted_pieces()) if self.head.is_wrapped else [[line] for line in self.lines]
         kept = [row for row in rows if self.is_sound(row)]
         return [] if self.has_undeclared_marker(kept) else kept
@@ -133,7 +148,8 @@ def make_log(rng):
 
     is_wrapped = len(shape) > 1 or rng.random() < 0.3
     declared = usually(step, "0", "", "1"), usually(depths[-1], "", "99"), usually(CUSTOMARY, "", "-9999")
-    return Head(is_wrapped, sum(shape), *declared), lines
+    width = sum(shape) * (2 if is_wrapped and rng.random() < 0.15 else 1)
+    return Head(is_wrapped, width, *declared), lines
 
 
 def damage(rng, lines):
