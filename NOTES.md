@@ -57,6 +57,8 @@ Rows
 - Such a file is also refused, at its last row, if the first STOP in ~W is a number other than that row's depth. A gap counts as a reading here, but the depth of a log with no other curve doesn't.
 - A STEP or STOP in ~V or ~P never gets a file refused, even if ~W has none, since it may be a tool's setting.
 - Of those three problems, a cut marker comes first, then lost lines, and then a cut reading.
+- Joined rows, which README.md describes, come after every other problem, and are refused at the first row. A STOP that's missing or isn't a number isn't the last row's depth, and a single row has no neighbor in step.
+- The number that begins a row's later line may be the marker. If it has over 22 places, it's in step when the numbers of 22 places on both sides of it are.
 
 Findings
 - STRT, STOP and STEP are compared exactly with the rows in the file's own order, so a log that runs upward should declare a negative step. One that's missing or isn't a number is reported too. The step isn't checked if there's only one row.
@@ -86,6 +88,7 @@ Salvage
 - A file that ordinary reading accepts gives the same log, with no losses. A refusal gives the problem that ordinary reading gives.
 - A reading that's neither a number nor the marker is *unreadable*, whatever its bytes. It becomes a gap if its row is kept.
 - A row is dropped if it has too few or too many values, a zero byte, a depth that would be refused, or readings that are all unreadable, or if the file stops in it and would be refused as cut off. In an unwrapped file, each line is a row.
+- A wrapped file whose values add up to rows that look joined is refused, whatever else is wrong with it. Rows that would be dropped count too.
 - A wrapped file that would be accepted but for unreadable readings has its rows rebuilt as usual. Any other is cut into *pieces*. One begins at each line with a whole row's count of values, and at each line of one value whose next line has several. Lines above the first piece are dropped, and aren't a piece.
 - A piece is a row, but is also dropped if the piece before it is exactly one value short, if the next piece's first value isn't a depth in step with its own, or if it's the last and its depth isn't the first STOP in ~W.
 - A row's *layout* is the count of values on each of its lines. Say that the last row's begins with a lone depth and a line of several readings, and every row would have it but for one lost run of lines. Then a piece with another layout is dropped. So is one whose depth stands where the piece before it lacks a lone reading, unless it's exactly one STEP before the next piece.

@@ -37,7 +37,7 @@ That file has `*****` for one reading, and a line that's a value short. The load
 
 Without `GR` it prints the clean file, whose ~O ends with `SALVAGED: unreadable readings 1, dropped lines 1`.
 
-An unreadable reading becomes a gap, and a bad row is dropped. That includes any row with a zero byte in it, though zeros at the file's end are ignored. If a wrapped file has any other damage, its rows are found by its STEP and STOP and the shapes of its lines, and a good row beside the damage may be dropped too. Such a file is still refused if no two neighbors are in step, as with a STEP of 0, or if its first row is neither one line nor a lone depth before a line of several readings. So is any file with a problem in its header, its sections or its marker. A good file is read as usual, with no losses.
+An unreadable reading becomes a gap, and a bad row is dropped. That includes any row with a zero byte in it, though zeros at the file's end are ignored. If a wrapped file has any other damage, its rows are found by its STEP and STOP and the shapes of its lines, and a good row beside the damage may be dropped too. Such a file is still refused if no two neighbors are in step, as with a STEP of 0, or if its first row is neither one line nor a lone depth before a line of several readings. So is any file with a problem in its header, its sections or its marker, and one whose rows look joined. A good file is read as usual, with no losses.
 
 ## Choose the clean file's marker
 
@@ -92,6 +92,12 @@ These apply to salvage too, though it drops rows where it can in place of refusi
 - the lost lines run into the last row, so that no jump follows them. Only a finding about STOP may show it.
 
 Whole rows that are lost from either end, or after a row of one line, misplace nothing and give at most a finding.
+
+**Joined rows.** If ~C lists twice the curves that a wrapped file's rows have, each pair of rows passes for one. So a wrapped file is refused, even by salvage, when no two neighbors are in step, every row has a later line that begins with a number in step with its depth, and the last row's depth isn't the first STOP in ~W. An honest file can look the same, if STEP and STOP are both wrong and a curve such as true vertical depth begins a line. It's read once either is put right. Rows are still joined when:
+
+- STEP is missing, 0 or not a number, or some joined rows are in step
+- STOP is the depth of the last joined row
+- in even one pair, the second depth is damaged, isn't in step with the first, or doesn't begin a line.
 
 **Lost blocks.** If the bytes from the middle of one row to the middle of a later one are lost, what's left may pass for one row, even in an unwrapped file. The later readings then get the earlier depth, and only a finding about STEP or STOP may show it.
 
@@ -163,7 +169,7 @@ The proofs stop at these jobs:
 
 - Sorting the header's lines into sections, and cutting them into fields. So the proofs take it as given how many curves there are, whether the file is wrapped, and what NULL, STRT, STOP and STEP say.
 - Finding the marker when NULL's value isn't a number, or there's no NULL, and refusing a file whose marker is in doubt, undeclared or cut short.
-- Noticing a row that's joined to a title, and some of the damaged wrapped rows whose values still add up.
+- Noticing a row that's joined to a title, wrapped rows that are joined to each other, and some of the damaged wrapped rows whose values still add up.
 - Numbering and counting a row's lines, and comparing distances with a STEP that has more digits than a depth may. That the check against STEP catches a lost run of lines is only tested too.
 - Refusing a file that stops in a reading, short of its STOP.
 - Accepting a good file. It's only proved that good rows, one to a line in an unwrapped file, aren't themselves refused.

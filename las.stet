@@ -75,6 +75,7 @@ export fn read(file: [u8]) -> Log fails Problem {
   if outline.is_unended { rows.check_cut_marker(last_row, null) }
   losses.check_lost_lines(declared, in_file_order)
   if outline.is_unended { losses.check_cut_reading(declared, last_row) }
+  losses.check_joined_rows(declared, outline.parts.rows, in_file_order)
 
   Log(outline, in_file_order, [])
 }

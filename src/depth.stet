@@ -123,6 +123,25 @@ pub spec fn StepBounds.are_for(self, step: Int) -> Bool {
 // Whether two depths that are this far apart are in step.
 pub fn StepBounds.allow(self, distance: i128) -> Bool { @least <= distance <= @most }
 
+// Whether the text is a number that's in step with this depth. One that has more places than a
+// depth is in step if the whole units on both sides of it are.
+pub fn StepBounds.allow_number(self, text: Str, depth: Units) -> Bool {
+  around = units_around(text) else return false
+  around.all(units => {
+    max(units, depth).checked_sub(min(units, depth)) is some(distance) and @allow(distance)
+  })
+}
+
+// Returns the number in whole units, rounded toward zero and away from it.
+fn units_around(text: Str) -> [i128; 2]? {
+  if parse_units(text) is some(units) { return [units, units] }
+
+  reduced = try number.reduce(text)
+  is_under_one_unit = reduced.scale <= -places - reduced.digits.size
+  inner: i128 = if is_under_one_unit { 0 } else { (try split_units(text)).0 }
+  [inner, try inner.checked_add(if reduced.is_negative { -1 } else { 1 })]
+}
+
 // No two depths are even half of this apart.
 const step_limit: i128 = 4 * units_limit
 
@@ -147,12 +166,12 @@ pub fn step_bounds(step: Str) -> StepBounds? {
   StepBounds { least: (rounded_up + 1) / 2, most: (3 * size + carry) / 2 }
 }
 
-// A step may have more places than a depth. This returns its whole units, and the digits after
-// those. It returns none for a step that's too large to count, or is under a tenth of a unit.
-fn split_units(step: Str) -> (i128, Text)? {
-  if parse_units(step) is some(units) { return (units, "") }
+// A step or a reading may have more places than a depth. This returns its whole units, and the
+// digits after those. It returns none if it's too large to count, or is under a tenth of a unit.
+fn split_units(text: Str) -> (i128, Text)? {
+  if parse_units(text) is some(units) { return (units, "") }
 
-  reduced = try number.reduce(step)
+  reduced = try number.reduce(text)
   if not -places - reduced.digits.size <= reduced.scale < -places { return none }
   fraction = reduced.digits.last_bytes(-places - reduced.scale)
   whole = reduced.digits.first_bytes(reduced.digits.size - fraction.size)

@@ -1,5 +1,6 @@
 // All that a file says apart from its rows.
 
+import ./depth { parse_units }
 import ./item { Item }
 import ./number { is_number }
 import ./problem { Problem }
@@ -60,6 +61,15 @@ pub fn Header.well_item(self, name: Str) -> read Item? {
 
   @well.first_where(each_item => each_item.is_named(name))
 }
+
+pub fn Header.well_value(self, name: Str) -> Str? {
+  from self
+
+  (try @well_item(name)).value.utf8()
+}
+
+// Returns the first STOP in ~W, counted as depths are.
+pub fn Header.stop(self) -> i128? { parse_units(try @well_value("STOP")) }
 
 // The items that may declare the range or the marker. LAS puts those in ~W, but not every file
 // does.

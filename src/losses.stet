@@ -1,11 +1,14 @@
-// Looks for signs that part of the data has been lost, though what's left adds up. Only the
-// declared range can show that, so an honest file with the same signs is refused too.
+// Looks for signs that part of the data has been lost, or rows have been joined, though the values
+// add up. Only the declared range can show that, so an honest file with the same signs is refused
+// too.
 
 import ./depth { StepBounds, Units, has_units, parse_units, step_bounds }
 import ./header { Header }
 import ./number { is_number }
 import ./problem { Problem }
+import ./records
 import ./rows { Row, distance_to }
+import ./sections { Line }
 
 spec fn distance_between(a: Row, b: Row) -> Int {
   max(a.depth.units, b.depth.units) - min(a.depth.units, b.depth.units)
@@ -78,4 +81,30 @@ pub fn check_cut_reading(header: Header, row: Row) {
   if not row.readings.is_empty() and is_number(text) and parse_units(text) != row.depth.units {
     fail Problem { line: row.line, reason: :cut_reading }
   }
+}
+
+// If ~C lists twice the curves that wrapped rows have, each pair of rows passes for one. A wrong
+// STEP can look the same, so a file is refused only if it has every sign of that.
+pub fn check_joined_rows(header: Header, lines: [Line], rows: [Row]) {
+  if look_joined(header, lines, rows) and rows.first() is some(first) {
+    fail Problem { line: first.line, reason: :joined_rows }
+  }
+}
+
+fn look_joined(header: Header, lines: [Line], rows: [Row]) -> Bool {
+  bounds = step_bounds(header.well_value("STEP") else return false) else return false
+  (every at in 1..rows.size { not bounds.allow(distance_to(rows, at).abs()) })
+    and rows.all(row => has_second_depth(row, lines, bounds))
+    and rows.last() is some(last)
+    and header.stop() != last.depth.units
+}
+
+// Whether one of the row's later lines begins with a number that's in step with its depth.
+fn has_second_depth(row: Row, lines: [Line], bounds: StepBounds) -> Bool {
+  below = lines[lines.partition_point(line => line.number <= row.line)..]
+  below[..below.partition_point(line => line.number <= row.last_line)].any(line => {
+    records.split_bytes(line).words.first() is some(word)
+      and word.utf8() is some(text)
+      and bounds.allow_number(text, row.depth.units)
+  })
 }

@@ -23,14 +23,14 @@ pub fn find_trusted(outline: Outline, lines: [Record]) -> List<Record>? {
   if not begins_piece(lines, first_numbered, width) { return none }
 
   pieces = cut(outline, lines)
-  step = try well_value(outline, "STEP")
+  step = try outline.header.well_value("STEP")
   bounds = try step_bounds(step)
   if not any at in 1..pieces.size { are_in_step(pieces[at - 1], pieces[at], bounds) } {
     return none
   }
 
   exact_step = parse_units(step)
-  stop = declared_stop(outline)
+  stop = outline.header.stop()
   row_layout = layout.shared_by(lines, width)
   var trusted = List<Record>()
   for at, piece in pieces {
@@ -124,12 +124,4 @@ fn is_one_step_before(before: Piece, piece: Piece, next: Piece, step: i128?) -> 
   whole_way = distance(before, next) else return false
   rest = distance(piece, next) else return false
   (rest > 0) == (whole_way > 0) and (step == rest or step == -rest)
-}
-
-fn declared_stop(outline: Outline) -> i128? { parse_units(try well_value(outline, "STOP")) }
-
-fn well_value(outline: Outline, name: Str) -> Str? {
-  from outline
-
-  (try outline.header.well_item(name)).value.utf8()
 }

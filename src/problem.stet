@@ -32,6 +32,7 @@ pub type Reason =
   | cut_reading
   | unusable_marker
   | marker_in_use
+  | joined_rows
 
 pub Problem is Shown {
   fn text(self) -> Text {
@@ -64,5 +65,6 @@ fn explain(reason: Reason) -> Text {
     :unusable_marker =>
       "the chosen marker isn't one number that NULL could declare, in at most 24 characters"
     :marker_in_use => "this value equals the chosen marker, so it would be taken for a gap"
+    :joined_rows => "each wrapped row seems to hold a second depth, so ~C may list too many curves"
   }
 }

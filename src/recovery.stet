@@ -96,22 +96,26 @@ pub fn recover(outline: Outline) -> Recovery? {
   proof runs_are_from_file(lines, lines, outline.parts.rows)
   if not outline.header.is_wrapped() { return keep_sound_rows(outline, lines) }
 
-  if rebuild(outline, lines) is some(joined) and keep_sound_rows(outline, joined) is some(found) {
-    return found
-  }
+  rebuilt = rebuild(outline, lines) catch _ { return none }
+  if rebuilt is some(joined) and keep_sound_rows(outline, joined) is some(found) { return found }
 
   keep_sound_rows(outline, try pieces.find_trusted(outline, lines))
 }
 
 // Joins wrapped lines as ordinary reading does. Returns none if the rows have any fault that it
-// would refuse, other than an unreadable reading.
+// would refuse, other than an unreadable reading. Fails if ~C may list too many curves, which
+// leaves every row in doubt.
 fn rebuild(outline: Outline, lines: [Record]) -> List<Record>? {
   from lines
-  claim if result is some(found) and records.are_lines(lines) { records.are_runs_of(found, lines) }
+  claim if succeeds and result is some(found) and records.are_lines(lines) {
+    records.are_runs_of(found, lines)
+  }
 
   joined = records.unwrap(lines, outline.width()) catch _ { return none }
   parsed = joined.filter_map(record => row_of(record, outline.marker))
-  if parsed.size < joined.size or is_cut_off(outline, try parsed.last()) { return none }
+  if parsed.size < joined.size { return none }
+  losses.check_joined_rows(outline.header, outline.parts.rows, parsed)
+  if is_cut_off(outline, try parsed.last()) { return none }
   rows.check_wrapping(lines, outline.width(), parsed) catch _ { return none }
   losses.check_lost_lines(outline.header, parsed) catch _ { return none }
   joined

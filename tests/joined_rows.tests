@@ -70,7 +70,7 @@ test verdict {
 
   // Only the first STOP in ~W counts, by its value.
   "1", "1.00\nSTOP. 2", "1 7 7/2 7 7/"                => "read"
-  "1", "2\nSTOP. 1", "1 7 7/2 7 7/"                   => "joined_rows at 17"
+  "1", "2\nSTOP. 1", "1 7 7/2 7 7/"                   => "joined_rows at 18"
 
   // Each row has to have the number, at the start of one of its own lines.
   "1", "4", "1 7 7/2 7 7/3 7 7/7 4 7/"                => "read"
