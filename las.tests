@@ -842,3 +842,11 @@ test "a long field doesn't make the clean file's other rows long" (size: Padding
     expect read(clean).write() == clean
   }
 }
+
+test "NULL's description doesn't override NaN, though it may follow a label" {
+  (line, gap) = each(("NaN : 10", "NaN"), ("NaN : IEEE 754", "NaN"), ("MISSING : -9999", "-9999"))
+  file = Head {}.file("100.0 10 2.0/100.5 {gap} 2.2/101.0 30 2.3/")
+  log = read(file.replace(null_line, "NULL. {line}"))
+  expect shown(try log.curve(0)) == "100.0=10 100.5=_ 101.0=30" and log.findings().is_empty()
+  expect read(log.write()).header().well_value("NULL") == gap
+}
