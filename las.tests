@@ -850,3 +850,16 @@ test "NULL's description doesn't override NaN, though it may follow a label" {
   expect shown(try log.curve(0)) == "100.0=10 100.5=_ 101.0=30" and log.findings().is_empty()
   expect read(log.write()).header().well_value("NULL") == gap
 }
+
+test "when NULL is NaN, a log is the same whatever the description says" (pieces: List<Piece>) {
+  description = pieces.map(piece => Text(piece.spelling)).join("")
+  for head in heads {
+    for declaration in ["NULL. NaN", "null.M nan", "NULL NAN"] {
+      for tail in [description, "75", "-999"] {
+        log = read(file_declaring(head, "{declaration} : {tail}", "NaN"))
+        expect has_one_gap(log) and has_one_gap(read(log.write()))
+        expect has_one_gap(read(log.write_with_marker("-1")))
+      }
+    }
+  }
+}

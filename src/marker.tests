@@ -23,6 +23,10 @@ test marker_in {
   "NULL. -1 :\nNULLIFIED. 3 :"         => "-1"
   "NULL. -1 :\nNULL POLICY. strict :"  => "-1"
   "NULL. NaN : Not a number"           => "NaN"
+  "NULL VALUE. nan : -9999"            => "nan"
+  "NULL VALUE. NaN : Note : 10"        => "NaN"
+  "NULL. NONE : -9999"                 => "-9999"
+  "NULL.-9999 NaN :"                   => "-9999"
   "NULL. -999.25 :\nNULL. -999.2500 :" => "-999.25"
   "NULL. : NULL VALUE"                 => "undeclared"
   "NULL VALUE :"                       => "undeclared"
@@ -38,6 +42,7 @@ test marker_in {
   "NULL. 1e99999999999999999999 :"     => "unreadable_marker"
   "NULL. not given :"                  => "unreadable_marker"
   "NULL. -999.25 :\nNULL. -9999 :"     => "conflicting_markers"
+  "NULL. -1 :\nNULL. NaN : -1"         => "conflicting_markers"
 }
 
 test "a marker matches its value in any spelling, and nothing near it" {
