@@ -39,6 +39,7 @@ Header lines
 
 The marker
 - NULL, or NULL VALUE, counts in ~V, ~W or ~P. It's one number, or one word such as NaN. A blank one declares nothing. Anything else is refused, as are two that differ, and a number whose exponent is beyond ±2^55.
+- If NULL's value isn't a number, one that stands for its unit or its description is the marker, and any other digit there gets the file refused. But if the value is NaN, in either case, the description makes no difference, even if it has a colon.
 - Another line there that begins with the word NULL and has a digit, such as `"NULL" -9999` or `NULL_GR. -9999`, gets the file refused, unless its value is the marker.
 - A NULL in ~O, in an unknown section or before the first title declares nothing. If its value is a number other than the marker, the file is refused. So it is if a line there begins with the word NULL and has just one number besides the marker, as in `Null value = -9999`, and some reading has that value.
 - A number matches it only if their values are exactly equal. So with -999.25 declared, -999.2500 is a gap, and -999.2 is a measurement.

@@ -120,6 +120,8 @@ A cut between two rows shortens nothing, and gives at most a finding.
 
 **Other markers.** Under another NULL, -999.25 is a measurement, with a finding that it may be an undeclared marker. Other undeclared markers, such as -9999, are measurements with no finding of their own. Choosing such a value as the clean file's marker doesn't make them gaps: it's refused.
 
+**NaN and labels.** When NULL's value is NaN, in either case, its description is ignored. So under `NULL. NaN : -9999`, -9999 is a measurement. Any other word may be a label, as in `NULL. MISSING : -9999`. So `NULL. NONE : 10` makes gaps of the readings of 10, with nothing reported, and `NULL. NONE : Run 10` is refused. NaN isn't the value in `NULL.NaN : 10`, where it stands for the unit, or in LAS 1.2's `NULL VALUE. NaN : 10`, whose value follows the colon. Both declare 10.
+
 **Header values under a chosen marker.** Only an item's whole value is replaced. The old marker stays in descriptions, curves, remarks and unknown sections, in a longer value such as `-999.25 C`, and where it's read as another field, as in `BHT.-999.25` or under Colons below. A marker that's a word, such as NaN, stays too. An item that already has the chosen value is kept, with nothing reported, and then looks missing.
 
 **Remarks about a chosen marker.** A remark such as `Null was -999.25 in run 2` is kept as it is when -999.25 replaces another marker. If some reading is 2, this library then refuses the written file, since the remark may declare that number.

@@ -220,6 +220,13 @@ fn declared_by(null: Item) -> Marker? {
     fail Problem { line: none, reason: :unreadable_marker }
   }
 
+  // Another word may be a label for a number in the description, but NaN is the marker itself. It's
+  // cut at a colon, since the value of NULL VALUE runs to the line's last one.
+  first = null.value.cut(':').0.trim()
+  if first.equals_no_case_ascii("NaN") and null.unit.find_in(digits) is none {
+    return Marker(first.span(word_bytes).as_str())
+  }
+
   for field in [null.value[..], null.unit[..], null.description[..]] {
     if field.utf8() is some(text) and is_number(text) { return Marker(text) }
     if field.find_in(digits) is not none { fail Problem { line: none, reason: :unreadable_marker } }
