@@ -176,10 +176,12 @@ test "the old marker of a log with no NULL is -999.25" {
   expect read(clean).header().other == ["ORIG_NULL. -999.25 :".bytes]
 }
 
-// NOTES.md has an open question about this.
-test "a remark with the chosen marker and a reading's value is kept, and leaves NULL in doubt" {
-  log = read(with_lines(file_with_rows(usual_rows), "~O/Null was -999.25 in run 10"))
-  expect read(log.write_with_marker("-999.25")) fails Problem { reason: :doubtful_marker, .. }
+test "a remark is renamed if it would get the written file refused" {
+  (run, prefix) = each((10, "ORIG_"), (7, ""))
+  log = read(with_lines(file_with_rows(usual_rows), "~O/Null was -999.25 in run {run}"))
+  clean = log.write_with_marker("-999.25")
+  expect squeezed(clean).contains("/~Other/{prefix}Null was -999.25 in run {run}/")
+  expect read(clean).curve(0) == log.curve(0)
 }
 
 const plain_rows = "100.0 10 2.0/100.5 20 2.2/101.0 30 2.3/"
