@@ -251,3 +251,40 @@ test "a written step that equals the old marker is still the step" {
   clean = read(Head { null: "0.5" }.file(plain_rows)).write_with_marker("-9999")
   expect squeezed(clean).contains("/STEP .M 0.5 : STEP/")
 }
+
+table Word | spelling: Str {
+  own      | "OWN"
+  chosen   | "-999.25"
+  reading  | "10"
+  fraction | ".5"
+  unused   | "7"
+  dot      | "."
+  colon    | ":"
+  value    | "value"
+}
+
+type Words = List<Word> where it.size <= 4
+
+test "a written file reads back with the same curves, whatever a line says about NULL" (
+  words: Words,
+) {
+  for own in ["-9999", "NaN"] {
+    rest = words.map(word => word.spelling.replace("OWN", own)).join(" ")
+    for above in ["", "~O\n", "~Tops\n", "~", "~V\n", "~P\n", "~V\nVERS. 1.2 :\n~W\n"] {
+      for start in ["Null", "Null was -999.25", "2 NULL.", "NULL2."] {
+        file =
+          "{above}{start} {rest}\n~C\nDEPT.M :\nGR. :\n~P\nNULL. {own} :\n~A\n1 10\n2 {own}\n3 .5\n"
+        log = read(file) catch _ { continue }
+        for clean in [log.write(), log.write_with_marker("-999.25")] {
+          expect read(clean).curve(0) == log.curve(0)
+        }
+      }
+    }
+  }
+}
+
+test "a title that would get the written file refused is renamed, and is still a title" {
+  log = read(with_lines(file_with_rows(usual_rows), "~Null was -999.25 in run 10/ARAB 7"))
+  expect squeezed(log.write_with_marker("-999.25"))
+    .contains("/~ORIG_Null was -999.25 in run 10/ARAB 7/~A")
+}
