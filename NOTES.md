@@ -1,8 +1,9 @@
 # Notes
 
 ## Open questions
-- **A chosen marker that's also a reading.** The ticket doesn't name this case. Writing the file would turn a measurement into a gap, against rule 1, so the marker is refused. That includes -999.25 in a log whose finding says that it may be an undeclared marker. Should a caller be able to say that such readings are gaps?
-- **A remark that has the chosen marker and one other number,** such as `Null was -999.25 in run 2`. It doesn't give the old marker, so the ticket leaves it as it is. But if some reading is 2, this library then refuses the written file, by the rule about remarks below. Should such a line get `ORIG_` too?
+- **Zeros before the file's last line end.** Salvage is to drop a row with a zero byte, but zeros at the file's end are still ignored, and that has always included zeros with only spaces or line ends after them. So if the last reading `2.3` becomes `2` and two zeros, ordinary reading accepts it as 2, and so does salvage. Should such a file count as cut off?
+- **Joined rows with a damaged depth.** The rule asks for a second depth in every row. If just one of those is unreadable or zeroed, salvage keeps the other joined rows. Should the rule pass over damaged rows?
+- **A title that would get the written file refused,** such as `~Null was -999.25 in run 10`. Titles keep their names, but rule 15 comes first, so it's written as `~ORIG_Null was -999.25 in run 10`. A reader then takes its section for ~O. Is that the right name?
 
 ## Rules that must always hold
 1. The declared missing-value marker never becomes a measurement, however it's spelled, and a measurement never becomes a gap.
@@ -19,6 +20,7 @@
 12. In a file written with a chosen marker, NULL and every gap are that marker.
 13. In an unwrapped log, overwriting bytes of the rows with zeros never moves a reading to another depth.
 14. A header value that was the marker never passes for a measurement in a written file.
+15. Ordinary reading accepts every file that we write, and gives the same curves.
 
 ## Other rules
 A refusal here is ordinary reading's. The last list says what salvage does instead.

@@ -51,7 +51,7 @@ That file's own marker is -999.2500. The chosen one becomes NULL's value, and st
        6501.500 47.250  -9999 0.1350   98.100
        6502.000 45.100 2.5500 0.1200  105.600
 
-If the two differ in value, any other header line that begins with the word NULL and gives the old marker gets `ORIG_` in front, unless it's a curve or a title. Any other item in ~V, ~W or ~P whose whole value is a number equal to the old marker gets the chosen one, apart from the written range. `--null` goes on either side of `--salvage`, and can't be given with a curve's name.
+If the two differ in value, any other header line that begins with the word NULL and gives the old marker gets `ORIG_` in front, unless it's a curve or a title. So does a line that would get the written file refused, as `Null was -999.25 in run 10` would if -999.25 is chosen and some reading is 10. A title like that gets it after the `~`. Any other item in ~V, ~W or ~P whose whole value is a number equal to the old marker gets the chosen one, apart from the written range. `--null` goes on either side of `--salvage`, and can't be given with a curve's name.
 
 The marker has to be one number that NULL could declare, in at most 24 characters. And no depth or reading may have its value, since that would turn into a gap. Otherwise the loader reports the problem after the losses and findings, prints no file, and exits with 2. With `--null 52`, the problem is:
 
@@ -123,8 +123,6 @@ A cut between two rows shortens nothing, and gives at most a finding.
 **NaN and labels.** When NULL's value is NaN, in either case, its description is ignored. So under `NULL. NaN : -9999`, -9999 is a measurement. Any other word may be a label, as in `NULL. MISSING : -9999`. So `NULL. NONE : 10` makes gaps of the readings of 10, with nothing reported, and `NULL. NONE : Run 10` is refused. NaN isn't the value in `NULL.NaN : 10`, where it stands for the unit, or in LAS 1.2's `NULL VALUE. NaN : 10`, whose value follows the colon. Both declare 10.
 
 **Header values under a chosen marker.** Only an item's whole value is replaced. The old marker stays in descriptions, curves, remarks and unknown sections, in a longer value such as `-999.25 C`, and where it's read as another field, as in `BHT.-999.25` or under Colons below. A marker that's a word, such as NaN, stays too. An item that already has the chosen value is kept, with nothing reported, and then looks missing.
-
-**Remarks about a chosen marker.** A remark such as `Null was -999.25 in run 2` is kept as it is when -999.25 replaces another marker. If some reading is 2, this library then refuses the written file, since the remark may declare that number.
 
 **Colons.** Some header lines can be read two ways. In LAS 1.2, `COMP. ARAMCO : COMPANY` has the value COMPANY, and `DATE. 13-DEC-86 12:30` has 30. Outside ~C, `BHT:1.DEGC 35 :` has the value `1.DEGC 35`, and `BS.MM 200:12 in` has `200:12 in`. The text is all kept, but in the wrong fields.
 

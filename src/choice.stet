@@ -2,9 +2,11 @@
 // changes in its header.
 
 import ./grid { Grid }
+import ./header { Header }
 import ./marker { Marker, may_be_chosen }
 import ./number { is_number, number_in, spells }
 import ./problem { Problem }
+import ./remarks
 import ./rows { Row }
 import ./sections { is_one_line }
 
@@ -43,12 +45,14 @@ fn column_with(marker: Marker, row: Row) -> Int? {
 }
 
 // The log's own marker gives way to a chosen one that has another value.
-pub data MarkerChange { own: Marker, chosen: Marker }
+pub data MarkerChange { own: Marker, chosen: Marker, misleading_remarks: Set<List<u8>> }
 
 // Returns none if the two markers have the same value.
-pub fn MarkerChange.of(grid: Grid, chosen: Marker) -> MarkerChange? {
+pub fn MarkerChange.of(header: Header, grid: Grid, chosen: Marker) -> MarkerChange? {
   if grid.marker.matches(chosen.text) { return none }
-  MarkerChange { own: grid.marker, chosen }
+  misleading_remarks =
+    remarks.misleading(header.other + header.custom, grid.marker, chosen, grid.rows)
+  MarkerChange { own: grid.marker, chosen, misleading_remarks }
 }
 
 // An item's value that was missing has to stay so. A word such as NaN can't pass for a measurement,

@@ -31,6 +31,30 @@ pub fn check(lines: [Line], marker: Marker, rows: [Row]) {
   }
 }
 
+// Returns the remarks that can't stand once the chosen marker replaces the log's own. Each gives
+// the old marker and isn't a title, or would get the written file refused.
+pub fn misleading(lines: [List<u8>], own: Marker, chosen: Marker, rows: [Row]) -> Set<List<u8>> {
+  var found = Set<List<u8>>(), lines_by_number = Map<Reduced, List<List<u8>>>()
+  for line in lines {
+    if not line.starts_with("~") and gives_marker(line, own) {
+      found.add(line)
+    } else if mentioned_marker(line, chosen) is some(value) {
+      lines_by_number.get_or_insert(value, []).push(line)
+    }
+  }
+
+  for row in rows {
+    if lines_by_number.is_empty() { break }
+    for reading in row.readings {
+      text = reading else continue
+      value = number.reduce(text) else continue
+      if lines_by_number.swap_remove(value) is some(doubtful) { found.extend(doubtful) }
+    }
+  }
+
+  found
+}
+
 fn declares_another(line: [u8], marker: Marker) -> Bool {
   null = item.parse(line)
   is_declaration(null)

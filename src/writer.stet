@@ -131,7 +131,7 @@ fn header_lines(header: Header, columns: [Item], grid: Grid, marker: Marker) -> 
     if is_about_step(line) { declared.has(line) or columns.map(text_of).has(line) }
   }
 
-  change = MarkerChange.of(grid, marker)
+  change = MarkerChange.of(header, grid, marker)
   version_lines(header, change)
     + well_lines(header, grid, marker, change)
     + curve_lines(columns)
@@ -239,9 +239,13 @@ fn disowned(line: [u8], change: MarkerChange?) -> List<u8> {
   claim if is_header_line(line) { is_header_line(result) }
   claim not is_about_step(result)
 
-  is_misleading = may_declare_step(line)
-    or change is some(markers) and not line.starts_with("~") and gives_marker(line, markers.own)
-  if is_misleading { concat([disowned_prefix, line]) } else { copy line }
+  is_misleading =
+    may_declare_step(line) or change is some(markers) and markers.misleading_remarks.has(line)
+  if not is_misleading { return copy line }
+
+  // A title has to stay one, or the lines below it would join the section above.
+  if line.strip_prefix("~") is some(name) { return concat(["~", disowned_prefix, name]) }
+  concat([disowned_prefix, line])
 }
 
 fn line_of(each_item: Item) -> List<u8> {
