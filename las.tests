@@ -863,3 +863,16 @@ test "when NULL is NaN, a log is the same whatever the description says" (pieces
     }
   }
 }
+
+const plain_rows = "100.0 10 2.0/100.5 20 2.2/101.0 30 2.3/"
+
+test "a remark that begins with a number is about neither NULL nor STEP" {
+  text = "2. Null values are -999.25.\r\n10 null readings were edited out\r\n~TOPS\r\n100.7 STEP FAULT\r\n"
+  log = read(Head {}.file(plain_rows).replace("~A", "~O\n{text}~A"))
+  expect log.findings().is_empty() and log.write().contains("~Other\r\n{text}~A")
+}
+
+test "a numbered NULL among the items is still in doubt" {
+  file = Head {}.file(plain_rows).replace(null_line, "1 NULL. -9999 :")
+  expect verdict(file) == "doubtful_marker at 0"
+}
