@@ -876,3 +876,24 @@ test "a numbered NULL among the items is still in doubt" {
   file = Head {}.file(plain_rows).replace(null_line, "1 NULL. -9999 :")
   expect verdict(file) == "doubtful_marker at 0"
 }
+
+test "a line with a digit before its first letter is written as it was, however it's punctuated" (
+  before: Marks,
+  between: Marks,
+) {
+  lead = spelled(before.filter(mark => mark is not :unit | :word)).trim_start()
+  for rest in ["NULL", "null is -9999", "STEP", "Step.M 1 :"] {
+    line = "{lead}75{spelled(between)}{rest}"
+    for title in ["", "~O", "~Tops"] {
+      log = read(file_declaring(title, "{line}\n~W\nNULL. -9999 :", "-9999"))
+      for clean in [log.write(), log.write_with_marker("-1")] {
+        expect clean.contains("\n{line}\r") and has_one_gap(read(clean))
+      }
+    }
+  }
+
+  for head in heads {
+    step = file_declaring(head, "{lead}75 STEP{spelled(between)}1", "7")
+    expect not read(step).write().contains("ORIG_")
+  }
+}
