@@ -38,11 +38,12 @@ Header lines
 - The number of a STRT, STOP or STEP may touch its dot, or a unit of letters, as in `STRT.M1670.0`.
 - A value ends at the last colon that follows a space, or else at the last that isn't between a digit and two more, as in 12:30. For a curve, and for VERS, WRAP, STRT, STOP, STEP and NULL, it ends at the first colon outside the unit.
 - In LAS 1.2, the other well items have their value after the first colon.
+- A line with a digit before its first letter doesn't begin with the word NULL or STEP. Punctuation there makes no difference.
 
 The marker
 - NULL, or NULL VALUE, counts in ~V, ~W or ~P. It's one number, or one word such as NaN. A blank one declares nothing. Anything else is refused, as are two that differ, and a number whose exponent is beyond ±2^55.
 - If NULL's value isn't a number, one that stands for its unit or its description is the marker, and any other digit there gets the file refused. But if the value is NaN, in either case, the description makes no difference, even if it has a colon.
-- Another line there that begins with the word NULL and has a digit, such as `"NULL" -9999` or `NULL_GR. -9999`, gets the file refused, unless its value is the marker.
+- Another line there whose first letters are the word NULL and that has a digit, such as `"NULL" -9999`, `1 NULL. -9999` or `NULL_GR. -9999`, gets the file refused, unless its value is the marker.
 - A NULL in ~O, in an unknown section or before the first title declares nothing. If its value is a number other than the marker, the file is refused. So it is if a line there begins with the word NULL and has just one number besides the marker, as in `Null value = -9999`, and some reading has that value.
 - A number matches it only if their values are exactly equal. So with -999.25 declared, -999.2500 is a gap, and -999.2 is a measurement.
 - A row whose depth is the marker is refused, even if it fits the step.

@@ -147,7 +147,7 @@ Reading
 Writing
 - The range starts and stops at the first and last depths. Its step is the exact distance between every pair of neighboring depths, or 0 if they don't all have the same one.
 - Below its ~A title, the clean file has one line for each row, in increasing depth, with just that row's depth and readings, and the marker for each gap.
-- The clean header has STRT, STOP and STEP lines for that range, and a NULL line for that marker. No other header line both begins with the word STEP and has a digit, unless it's a curve or a title.
+- The clean header has STRT, STOP and STEP lines for that range, and a NULL line for that marker. No other header line both begins with the word STEP and has a digit, unless it's a curve or a title. A line with a digit before its first letter, such as `100.7 STEP FAULT`, doesn't begin with that word.
 
 A chosen marker
 - It's refused if a depth or a reading has its value, in any spelling, so no measurement is written as a gap. Otherwise it's accepted exactly when it's one number of at most 24 characters, with an exponent within ±2^55.

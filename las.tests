@@ -897,3 +897,8 @@ test "a line with a digit before its first letter is written as it was, however 
     expect not read(step).write().contains("ORIG_")
   }
 }
+
+test "what a line begins with goes by the order of its fields in the file" {
+  expect clean_header("~V\nVERS. 1.2 :\n~W\n- STEP: 0.5").contains(" ORIG_- . 0.5 : STEP")
+  expect clean_header("~W\n- 0.5 : STEP").contains(" - . 0.5 : STEP")
+}

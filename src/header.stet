@@ -55,6 +55,9 @@ pub fn Header.is_wrapped(self) -> Bool {
   setting(@version, "WRAP") is some(word) and word.starts_with_no_case_ascii("Y")
 }
 
+// Whether the file was LAS 1.2.
+pub fn Header.is_old(self) -> Bool { major_version(@version) == '1' }
+
 // Returns the first item in ~W that has this name.
 pub fn Header.well_item(self, name: Str) -> read Item? {
   from self
@@ -104,12 +107,15 @@ fn is_unit(field: [u8]) -> Bool { not field.is_empty() and not is_number(field.u
 
 // A file that gives no version is read as LAS 2.0. Version 3 lays out its data in other ways.
 fn is_version_1(version: [Item]) -> Bool {
-  text = setting(version, "VERS") else return false
-  match text.first_where(byte => byte.is_digit()) {
+  match major_version(version) {
     some('1') => true
     some('2') | none => false
     else => fail Problem { line: none, reason: :unsupported_version }
   }
+}
+
+fn major_version(version: [Item]) -> u8? {
+  (try setting(version, "VERS")).first_where(byte => byte.is_digit())
 }
 
 // With no space after its dot, as in `WRAP.YES`, a setting stands where a unit would.

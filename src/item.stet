@@ -96,17 +96,30 @@ pub fn starts_with_number(text: [u8]) -> Bool {
   is_digit_at(unsigned.strip_prefix(".") else unsigned, 0)
 }
 
+// This is empty if a digit comes before the first letter.
 pub spec fn first_word(text: [u8]) -> [u8] {
-  start = text.find_where(byte => byte.is_letter()) else text.size
+  start = text.find_where(byte => byte.is_letter() or byte.is_digit()) else text.size
   text[start..text.skip(start, letters)]
 }
 
-// Whether the text's first letters are this word, whatever punctuation is around it.
+const letters_and_digits = ascii_set_where(byte => byte.is_letter() or byte.is_digit())
+
+// Whether the text begins with this word, whatever punctuation is around it.
 pub fn begins_with_word(text: [u8], word: Str) -> Bool {
   claim result == first_word(text).equals_no_case_ascii(word)
 
-  start = text.find_in_or_end(letters)
+  start = text.find_in_or_end(letters_and_digits)
   text[start..text.skip(start, letters)].equals_no_case_ascii(word)
+}
+
+// Whether a digit comes before the text's first letter.
+pub fn is_numbered(text: [u8]) -> Bool {
+  is_digit_at(text, text.find_in_or_end(letters_and_digits))
+}
+
+// Whether the text's first letters are this word, even if a number comes before them.
+pub fn first_letters_are(text: [u8], word: Str) -> Bool {
+  begins_with_word(text[text.find_in_or_end(letters)..], word)
 }
 
 fn parse_as(line: [u8], usual_layout: Layout) -> Item {

@@ -193,14 +193,14 @@ fn Marker.without_padding(self) -> Marker {
 
 pub fn is_declaration(null: Item) -> Bool { null.is_named("NULL") or null.is_named("NULL VALUE") }
 
-// A line such as `"NULL" -9999` or `NULL_GR. -9999` can't be trusted to give the marker. But if it
-// were ignored, the number in it might be handed out as a measurement.
-fn may_declare_another(other: Item, marker: Marker) -> Bool {
+// A line such as `"NULL" -9999`, `1 NULL. -9999` or `NULL_GR. -9999` can't be trusted to give the
+// marker. But if it were ignored, the number in it might be handed out as a measurement.
+pub fn may_declare_another(other: Item, marker: Marker) -> Bool {
   // In LAS 1.2, the description comes before the value.
   name = concat([other.mnemonic, " ", other.unit, " "])
   texts = [concat([name, other.value]), concat([name, other.description])]
   not is_declaration(other)
-    and texts.any(text => item.begins_with_word(text, "NULL"))
+    and texts.any(text => item.first_letters_are(text, "NULL"))
     and texts.any(text => text.find_in(digits) is not none)
     and not (other.value.utf8() is some(value) and marker.matches(value))
 }

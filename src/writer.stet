@@ -6,7 +6,7 @@ import ./choice { MarkerChange }
 import ./grid { Grid, Range }
 import ./header { Header }
 import ./item { Item, first_word }
-import ./marker { Marker, is_word }
+import ./marker { Marker, is_word, may_declare_another }
 import ./number { number_in }
 import ./records { values_in }
 import ./remarks { gives_marker }
@@ -170,7 +170,7 @@ fn well_lines(header: Header, grid: Grid, marker: Marker, change: MarkerChange?)
     item_line("STOP", unit, range.stop, "STOP DEPTH"),
     item_line("STEP", unit, range.step, "STEP"),
     item_line("NULL", "", marker.text, "NULL VALUE"),
-  ] + kept_items(header.well, ["STRT", "STOP", "STEP", "NULL"], change)
+  ] + kept_items(header.well, ["STRT", "STOP", "STEP", "NULL"], change, header.is_old())
 }
 
 fn curve_lines(columns: [Item]) -> List<List<u8>> {
@@ -192,34 +192,52 @@ fn remaining_lines(header: Header, change: MarkerChange?) -> List<List<u8>> {
   lines + (header.other + header.custom).map(line => disowned(line, change))
 }
 
-fn kept_items(items: [Item], replaced: [Str], change: MarkerChange?) -> List<List<u8>> {
+// `are_swapped` says that the log's own file had each description before its value.
+fn kept_items(
+  items: [Item],
+  replaced: [Str],
+  change: MarkerChange?,
+  are_swapped: Bool = false,
+) -> List<List<u8>> {
   proved require every each_item in items { each_item.is_tidy() }
   claim every line in result { is_header_line(line) and not is_about_step(line) }
 
   kept = items.filter(each_item => not replaced.any(name => each_item.is_named(name)))
-  kept.map(each_item => kept_item(each_item, change))
+  kept.map(each_item => kept_item(each_item, change, are_swapped))
 }
 
-// An item is renamed if it could be taken for the log's start, stop or step, or for a marker that
-// has been replaced.
-fn kept_item(each_item: Item, change: MarkerChange?) -> List<u8> {
+// An item is renamed if it could be taken for the log's start, stop or step, or for a marker other
+// than the chosen one.
+fn kept_item(each_item: Item, change: MarkerChange?, is_swapped: Bool) -> List<u8> {
   claim not is_about_step(result)
   claim if each_item.is_tidy() { is_header_line(result) }
 
-  is_old_null = change is some(markers) and item_gives_marker(each_item, markers.own)
+  original = line_of(if is_swapped { swapped(each_item) } else { each_item })
+  is_old_null = change is some(markers)
+    and not item.is_numbered(original)
+    and item_gives_marker(each_item, markers.own)
   var kept = each_item
   if change is some(markers) and not is_old_null { kept.value = markers.value_for(each_item.value) }
-
   line = line_of(kept)
-  is_misleading = is_old_null or item.is_range_name(kept.mnemonic) or may_declare_step(line)
+
+  // LAS 1.2's `- STEP: 0.5` is written with its number in front of the word.
+  was_step = may_declare_step(original) and item.first_letters_are(line, "STEP")
+  is_misleading = item.is_range_name(kept.mnemonic)
+    or may_declare_step(line)
+    or was_step
+    or is_old_null
+    or change is some(markers) and may_declare_another(kept, markers.chosen)
   if not is_misleading { return line }
   line_of(Item { ..kept, mnemonic: concat([disowned_prefix, kept.mnemonic]) })
 }
 
-// In LAS 1.2, the description came before the value.
 fn item_gives_marker(each_item: Item, marker: Marker) -> Bool {
-  swapped = Item { ..each_item, value: each_item.description, description: each_item.value }
-  gives_marker(line_of(each_item), marker) or gives_marker(line_of(swapped), marker)
+  gives_marker(line_of(each_item), marker) or gives_marker(line_of(swapped(each_item)), marker)
+}
+
+// In LAS 1.2, the description came before the value.
+fn swapped(each_item: Item) -> Item {
+  Item { ..each_item, value: each_item.description, description: each_item.value }
 }
 
 const digits = ascii_set("0123456789")

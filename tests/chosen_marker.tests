@@ -246,7 +246,8 @@ test written_parameter {
   "-999.25", "BHT. -9999.0 :"     => "BHT . -9999.0 :"
   "NaN", "BHT. NaN :"             => "BHT . NaN :"
 
-  // These don't begin with the word NULL, but the second would get the written file refused.
+  // These don't begin with the word NULL, but the last would get the written file refused.
+  "-999.25", ". -999.25 : NULL"   => ". -9999 : NULL"
   "-999.25", "2 NULL. -999.25 :"  => "2 NULL . -9999 :"
   "NaN", "2 NULL. NaN :"          => "ORIG_2 NULL . NaN :"
 }
