@@ -902,3 +902,17 @@ test "what a line begins with goes by the order of its fields in the file" {
   expect clean_header("~V\nVERS. 1.2 :\n~W\n- STEP: 0.5").contains(" ORIG_- . 0.5 : STEP")
   expect clean_header("~W\n- 0.5 : STEP").contains(" - . 0.5 : STEP")
 }
+
+fn verdict_with_remark(remark: Str, reading: Str) -> Text {
+  verdict(Head {}.file(plain_rows.replace("20", reading)).replace("~A", "~O\n{remark}\n~A"))
+}
+
+test verdict_with_remark {
+  "Null value = .1E+31", ".1E+31" => "doubtful_marker at 14"
+  "Null value = .5", "0.5"        => "doubtful_marker at 14"
+  "Null value = .5", "5"          => ""
+  "Null value....9999", "9999"    => "doubtful_marker at 14"
+
+  // A number has only one point.
+  "Null is .999.25", "999.25"     => "doubtful_marker at 14"
+}
