@@ -916,3 +916,23 @@ test verdict_with_remark {
   // A number has only one point.
   "Null is .999.25", "999.25"     => "doubtful_marker at 14"
 }
+
+test "a remark puts just its own number in doubt, however that's spelled and punctuated" (
+  marks: Marks,
+) {
+  for word in ["Null is", "Null code"] {
+    lead = "{word}{spelled(marks)}"
+    for half in ["0.5", ".5", "+.5", ".50.", ".05E+1", "5e-1", "5.E-1"] {
+      is_point_lost = half.starts_with(".") and (marks.is_empty() or marks.last() == :dot)
+      (doubtful, sound) = if is_point_lost { (half.trim_chars("."), "0.5") } else { ("0.5", "5") }
+      expect verdict_with_remark(lead + half, doubtful) == "doubtful_marker at 14"
+      expect verdict_with_remark(lead + half, sound) == ""
+    }
+  }
+}
+
+test "a remark may repeat a marker that has a leading point" {
+  remark = each("Null value = .5", "Null value .5", "NULL .5 :")
+  file = Head { null: "0.5" }.file(plain_rows.replace("20", "5"))
+  expect verdict(file.replace("~A", "~O\n{remark}\n~A")) == ""
+}
