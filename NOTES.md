@@ -45,6 +45,7 @@ The marker
 - If NULL's value isn't a number, one that stands for its unit or its description is the marker, and any other digit there gets the file refused. But if the value is NaN, in either case, the description makes no difference, even if it has a colon.
 - Another line there whose first letters are the word NULL and that has a digit, such as `"NULL" -9999`, `1 NULL. -9999` or `NULL_GR. -9999`, gets the file refused, unless its value is the marker.
 - A NULL in ~O, in an unknown section or before the first title declares nothing. If its value is a number other than the marker, the file is refused. So it is if a line there begins with the word NULL and has just one number besides the marker, as in `Null value = -9999`, and some reading has that value.
+- In such a remark, a point just before a number's digits is its own, unless it follows a letter or another point, or the number has a later point.
 - A number matches it only if their values are exactly equal. So with -999.25 declared, -999.2500 is a gap, and -999.2 is a measurement.
 - A row whose depth is the marker is refused, even if it fits the step.
 - A file with no NULL is refused if it holds -999.25. Otherwise it's read with no gaps, that's reported, and the clean file declares -999.25.

@@ -924,7 +924,14 @@ test "a remark puts just its own number in doubt, however that's spelled and pun
     lead = "{word}{spelled(marks)}"
     for half in ["0.5", ".5", "+.5", ".50.", ".05E+1", "5e-1", "5.E-1"] {
       is_point_lost = half.starts_with(".") and (marks.is_empty() or marks.last() == :dot)
-      (doubtful, sound) = if is_point_lost { (half.trim_chars("."), "0.5") } else { ("0.5", "5") }
+      (doubtful, sound) = if is_point_lost {
+        (half.trim_chars("."), "0.5")
+      } else if not half.has('.') and marks is [.., before, :dot] and before is not :dot {
+        ("0.05", "0.5")
+      } else {
+        ("0.5", "5")
+      }
+
       expect verdict_with_remark(lead + half, doubtful) == "doubtful_marker at 14"
       expect verdict_with_remark(lead + half, sound) == ""
     }

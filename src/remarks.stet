@@ -57,10 +57,11 @@ pub fn misleading(lines: [List<u8>], own: Marker, chosen: Marker, rows: [Row]) -
 
 fn declares_another(line: [u8], marker: Marker) -> Bool {
   null = item.parse(line)
-  is_declaration(null)
-    and value_of(null).utf8() is some(text)
-    and is_number(text)
-    and not marker.matches(text)
+  text = value_of(null).utf8() else return false
+  if not is_declaration(null) or not is_number(text) or marker.matches(text) { return false }
+
+  // In `NULL .5`, what would be an item's dot may be the marker's own point.
+  not (marker.matches(".{text}") and numbers_in(line).has(".{text}"))
 }
 
 // In `NULL.-9999`, the value stands where the unit would.
@@ -92,18 +93,37 @@ fn may_spell(run: [u8], marker: Marker) -> Bool {
 // If the line begins with the word NULL, and has one number besides the marker, returns that.
 fn mentioned_marker(line: [u8], marker: Marker) -> Reduced? {
   if not item.begins_with_word(line, "NULL") { return none }
-  others =
-    number_runs(line).filter_map(run => number_within(run)).filter(text => not marker.matches(text))
-  [only] = others else return none
+  [only] = numbers_in(line).filter(text => not marker.matches(text)) else return none
   number.reduce(only)
+}
+
+fn numbers_in(line: [u8]) -> List<Text> {
+  var numbers = List<Text>(), start: Size = 0
+  while start < line.size {
+    end = line.skip(start, number_bytes)
+    if number_within(line[start..end]) is some(text) {
+      lacks_point =
+        not text.has('.') and ends_with_own_point(line[..line.skip(start, number_marks)])
+      numbers.push(if lacks_point { ".{text}" } else { text })
+    }
+
+    start = end + 1
+  }
+
+  numbers
+}
+
+// A point before a number's digits is its own, unless it ends a word or a row of dots.
+fn ends_with_own_point(before_digits: [u8]) -> Bool {
+  before_point = before_digits.strip_suffix(".") else return false
+  not (before_point.last() is some(byte) and (byte.is_letter() or byte == '.'))
 }
 
 const digits = ascii_set("0123456789")
 const number_marks = ascii_set("+-.eE")
+const number_bytes = ascii_set_where(byte => byte.is_digit() or number_marks.has(byte))
 
-fn number_runs(line: [u8]) -> List<[u8]> {
-  line.split_where(byte => not byte.is_digit() and not number_marks.has(byte))
-}
+fn number_runs(line: [u8]) -> List<[u8]> { line.split_where(byte => not number_bytes.has(byte)) }
 
 // Drops the marks that aren't the number's own, as in the E.-9999. of `NULL VALUE.-9999.`
 fn number_within(run: [u8]) -> Text? {
