@@ -42,6 +42,11 @@ class Examples(unittest.TestCase):
 
 
 class Salvage(unittest.TestCase):
+    HEAD = (
+        b"~V\nVERS. 2.0 :\nWRAP. NO :\n~W\nSTRT.M 100.0 :\nSTOP.M 101.0 :\nSTEP.M 0.5 :\nNULL. -999.25 :\n"
+        b"~C\nDEPT.M :\nGR.GAPI :\nRHOB.G/C3 :\n~A\n"
+    )
+
     def test_both_forms(self):
         clean, curve = load("--salvage", "samples/damaged.las"), load("--salvage", "samples/damaged.las", "GR")
         for run in [clean, curve]:
@@ -67,6 +72,18 @@ class Salvage(unittest.TestCase):
         for args in [[], ["samples/absent.las"], ["samples/damaged.las", "SP"], ["samples/damaged.las", "GR", "GR"]]:
             run = load("--salvage", *args)
             self.assertEqual((run.returncode, run.stdout), (2, b""), args)
+
+    def test_zeroed_block(self):
+        rows = b"100.0 10 2.1\n100.5 2" + bytes(26) + b"0 2.4\n102.0 50 2.5\n"
+        run = load("--salvage", "/dev/stdin", "RHOB", file=self.HEAD.replace(b"101.0", b"102.0") + rows)
+        self.assertEqual((run.returncode, run.stdout), (3, b"100.0 2.1\n102.0 2.5\n"))
+        self.assertIn(b"line 15: dropped, between depths 100.0 and 102.0\n", run.stderr)
+
+    def test_marker_with_a_leading_point(self):
+        head = self.HEAD.replace(b"~A", b"~O\nNull value = .1E+31\n~A")
+        run = load("--salvage", "/dev/stdin", file=head + b"100.0 10 2.0\n100.5 .1E+31 2.2\n101.0 30 2.3\n")
+        self.assertEqual((run.returncode, run.stdout), (1, b""))
+        self.assertIn(b"line 14: a misplaced or misnamed NULL", run.stderr)
 
     def assert_losses(self, file, readings, lines, reports):
         run = load("--salvage", "/dev/stdin", file=file.encode())
