@@ -93,7 +93,7 @@ These apply to salvage too, though it drops rows where it can in place of refusi
 
 Whole rows that are lost from either end, or after a row of one line, misplace nothing and give at most a finding.
 
-**Joined rows.** If ~C lists twice the curves that a wrapped file's rows have, each pair of rows passes for one. So a wrapped file is refused, even by salvage, when no two neighbors are in step, every row has a later line that begins with a number in step with its depth, and the last row's depth isn't the first STOP in ~W. An honest file can look the same, if STEP and STOP are both wrong and a curve such as true vertical depth begins a line. It's read once either is put right. Rows are still joined when:
+**Joined rows.** If ~C lists twice the curves that a wrapped file's rows have, each pair of rows passes for one. So a wrapped file is refused, even by salvage, when no two neighbors are in step, every row has a later line that begins with a number in step with its depth, and the last row's depth isn't the first STOP in ~W. An honest file with a wrong STEP, or with only one row, can look the same if a curve such as true vertical depth begins a line. It's read once its STOP is true or its STEP is 0. Rows are still joined when:
 
 - STEP is missing, 0 or not a number, or some joined rows are in step
 - STOP is the depth of the last joined row
