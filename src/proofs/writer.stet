@@ -140,10 +140,6 @@ proof fn first_letter_hides_step(line: [u8]) {
   claim if line.size > 0 and line[0] is 'O' | 'V' | 'W' { not is_about_step(line) }
 }
 
-proof fn trimming_shows_no_step(line: [u8]) {
-  claim if is_about_step(line.trim()) { is_about_step(line) }
-}
-
 proof fn header_reads_back(head: [List<u8>], declared: [List<u8>], curves: [List<u8>]) {
   require every line in declared { head.has(line) and line.size > 0 and line[0].is_letter() }
   require every line in head {
@@ -159,7 +155,5 @@ proof fn header_reads_back(head: [List<u8>], declared: [List<u8>], curves: [List
 
   prove every line in head {
     if is_about_step(line.trim()) { is_about_step(line) }
-  } by {
-    trimming_shows_no_step(line)
   }
 }
