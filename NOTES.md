@@ -1,10 +1,5 @@
 # Notes
 
-## Open questions
-- **Zeros before the file's last line end.** Salvage is to drop a row with a zero byte, but zeros at the file's end are still ignored, and that has always included zeros with only spaces or line ends after them. So if the last reading `2.3` becomes `2` and two zeros, ordinary reading accepts it as 2, and so does salvage. Should such a file count as cut off?
-- **Joined rows with a damaged depth.** The rule asks for a second depth in every row. If just one of those is unreadable or zeroed, salvage keeps the other joined rows. Should the rule pass over damaged rows?
-- **A title that would get the written file refused,** such as `~Null was -999.25 in run 10`. Titles keep their names, but rule 15 comes first, so it's written as `~ORIG_Null was -999.25 in run 10`. A reader then takes its section for ~O. Is that the right name?
-
 ## Rules that must always hold
 1. The declared missing-value marker never becomes a measurement, however it's spelled, and a measurement never becomes a gap.
 2. Every reading stays with its own depth and its own curve. No row is made up. Ordinary reading loses no row, and refuses a file whose rows don't add up.

@@ -97,7 +97,7 @@ Whole rows that are lost from either end, or after a row of one line, misplace n
 
 - STEP is missing, 0 or not a number, or some joined rows are in step
 - STOP is the depth of the last joined row
-- in even one pair, the second depth is damaged, isn't in step with the first, or doesn't begin a line.
+- in even one pair, the second depth is damaged, isn't in step with the first, or doesn't begin a line. If it's unreadable or zeroed, ordinary reading refuses the file for that, but salvage keeps the other joined rows.
 
 **Lost blocks.** If the bytes from the middle of one row to the middle of a later one are lost, what's left may pass for one row, even in an unwrapped file. The later readings then get the earlier depth, and only a finding about STEP or STOP may show it.
 
@@ -105,7 +105,8 @@ Whole rows that are lost from either end, or after a row of one line, misplace n
 
 - the cut is in the log's last row, or in another row whose depth is the STOP
 - that STOP is missing or isn't a number, as when ~W came after the rows and was cut off too
-- a space or a line end was added after the cut, or the rest of the file was zeroed but for its last line end.
+- a space or a line end was added after the cut
+- the rest of the file was zeroed but for its last line end. Zero bytes there are ignored, so a last reading of `2.3` that has become `2` and two zero bytes is read as 2, with no finding or loss.
 
 A cut between two rows shortens nothing, and gives at most a finding.
 
