@@ -1,6 +1,8 @@
 import ./src/grid { Gap }
 import ./src/item { Item }
-import ./tests/files { Head, Shape, Stride, drawn_log, is_part_of, null_line }
+import ./tests/files {
+  Head, Shape, Stride, drawn_log, is_part_of, null_line, plain_rows, with_lines,
+}
 
 // A file with one curve. A slash separates its rows.
 fn file_with(well: Str, data: Str) -> Text {
@@ -780,7 +782,7 @@ test doubted_lines {
 
 test "a parameter that's named STEP is checked as a step, and is kept under another name" {
   plain = Head {}.file("100.0 10 2.1/100.5 20 2.2/101.0 30 2.3/")
-  file = plain.replace("~A", "~P\nSTEP.MS 4 : TOOL STEP\n~A")
+  file = with_lines(plain, "~P\nSTEP.MS 4 : TOOL STEP")
   expect findings_in(file)
     == "line 17: STEP is 4, but the step to this depth is 0.5; "
       + "the range is in MS, but the depths are in M"
@@ -864,11 +866,9 @@ test "when NULL is NaN, a log is the same whatever the description says" (pieces
   }
 }
 
-const plain_rows = "100.0 10 2.0/100.5 20 2.2/101.0 30 2.3/"
-
 test "a remark that begins with a number is about neither NULL nor STEP" {
   text = "2. Null values are -999.25.\r\n10 null readings were edited out\r\n~TOPS\r\n100.7 STEP FAULT\r\n"
-  log = read(Head {}.file(plain_rows).replace("~A", "~O\n{text}~A"))
+  log = read(with_lines(Head {}.file(plain_rows), "~O\n{text}"))
   expect log.findings().is_empty() and log.write().contains("~Other\r\n{text}~A")
 }
 
@@ -904,7 +904,7 @@ test "what a line begins with goes by the order of its fields in the file" {
 }
 
 fn verdict_with_remark(remark: Str, reading: Str) -> Text {
-  verdict(Head {}.file(plain_rows.replace("20", reading)).replace("~A", "~O\n{remark}\n~A"))
+  verdict(with_lines(Head {}.file(plain_rows.replace("20", reading)), "~O\n{remark}"))
 }
 
 test verdict_with_remark {
@@ -941,5 +941,5 @@ test "a remark puts just its own number in doubt, however that's spelled and pun
 test "a remark may repeat a marker that has a leading point" {
   remark = each("Null value = .5", "Null value .5", "NULL .5 :")
   file = Head { null: "0.5" }.file(plain_rows.replace("20", "5"))
-  expect verdict(file.replace("~A", "~O\n{remark}\n~A")) == ""
+  expect verdict(with_lines(file, "~O\n{remark}")) == ""
 }

@@ -1,6 +1,6 @@
 import ../las { problem_message, read, salvage }
 import ../src/problem { Problem }
-import ./files { Head }
+import ./files { Head, plain_rows, with_lines }
 
 const usual_rows = "100.0 10 2.1/100.5 -9999.0 2.2/101.0 30 -9999/"
 
@@ -107,12 +107,7 @@ test "a marker is refused just if a row has its value, and otherwise every curve
   expect again.curve(0) == log.curve(0) and again.curve(1) == log.curve(1)
 }
 
-// A slash is a line end. The lines go above ~A.
-fn with_lines(file: Str, lines: Str) -> Text {
-  file.replace("~A", "{lines.replace("/", "\n")}\n~A")
-}
-
-const null_lines = "~P/NULL. -9999 :/~O/Null value = -9999/Null readings were checked"
+const null_lines = "~P\nNULL. -9999 :\n~O\nNull value = -9999\nNull readings were checked"
 
 test "other lines that give the old marker are renamed" {
   log = read(with_lines(file_with_rows(usual_rows), null_lines))
@@ -178,16 +173,15 @@ test "the old marker of a log with no NULL is -999.25" {
 
 test "a remark is renamed if it would get the written file refused" {
   (run, prefix) = each((10, "ORIG_"), (7, ""))
-  log = read(with_lines(file_with_rows(usual_rows), "~O/Null was -999.25 in run {run}"))
+  log = read(with_lines(file_with_rows(usual_rows), "~O\nNull was -999.25 in run {run}"))
   clean = log.write_with_marker("-999.25")
   expect squeezed(clean).contains("/~Other/{prefix}Null was -999.25 in run {run}/")
   expect read(clean).curve(0) == log.curve(0)
 }
 
-const plain_rows = "100.0 10 2.0/100.5 20 2.2/101.0 30 2.3/"
-
 test "a header value that was the marker becomes the chosen one" {
-  parameters = "~P/BHT.DEGC -999.25 : was -999.25/RM.OHMM -999.2 :/RMF.OHMM -9999 :/NULL. -999.25 :"
+  parameters =
+    "~P\nBHT.DEGC -999.25 : was -999.25\nRM.OHMM -999.2 :\nRMF.OHMM -9999 :\nNULL. -999.25 :"
   file = with_lines(Head {}.file(plain_rows), parameters).replace("~C", "EKB.M -999.2500 :\n~C")
   log = read(file)
   clean = squeezed(log.write_with_marker("-9999"))
@@ -232,7 +226,7 @@ test "a header value is missing after a marker is chosen if it was before, and o
 
 // How this parameter is written, in a log whose own marker gives way to -9999.
 fn written_parameter(own: Str, line: Str) -> Text {
-  log = read(with_lines(Head { null: own }.file(plain_rows), "~P/{line}"))
+  log = read(with_lines(Head { null: own }.file(plain_rows), "~P\n{line}"))
   clean = log.write_with_marker("-9999")
   expect read(clean).curve(0) == log.curve(0)
   (squeezed(clean).cut_text("~Parameter/").1 else "").cut('/').0
@@ -289,7 +283,7 @@ test "a written file reads back with the same curves, whatever a line says about
 }
 
 test "a title that would get the written file refused is renamed, and is still a title" {
-  log = read(with_lines(file_with_rows(usual_rows), "~Null was -999.25 in run 10/ARAB 7"))
+  log = read(with_lines(file_with_rows(usual_rows), "~Null was -999.25 in run 10\nARAB 7"))
   expect squeezed(log.write_with_marker("-999.25"))
     .contains("/~ORIG_Null was -999.25 in run 10/ARAB 7/~A")
 }

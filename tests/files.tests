@@ -20,6 +20,12 @@ pub fn Head.file(self, data: Str) -> Text {
     + "~C\nDEPT.M :\nGR.GAPI :\nRHOB.G/C3 :\n~A\n{data.replace("/", "\n")}"
 }
 
+// The rows that the usual header describes.
+pub const plain_rows = "100.0 10 2.0/100.5 20 2.2/101.0 30 2.3/"
+
+// Puts the lines above ~A. A slash stays a slash, since a unit or a remark may have one.
+pub fn with_lines(file: Str, lines: Str) -> Text { file.replace("~A", "{lines}\n~A") }
+
 pub type LineWidth = Int where 1 <= it <= 3
 
 // How many values are on each line of a row.

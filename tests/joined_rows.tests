@@ -2,19 +2,19 @@
 
 import ../las { problem_message, read, salvage }
 import ../src/problem { Problem }
-import ./files { Head, Shape, Stride, drawn_log, lookalike_log }
+import ./files { Head, Shape, Stride, drawn_log, lookalike_log, with_lines }
 
 const four_rows = "100.0/10 2.0/100.5/20 2.2/101.0/30 2.3/101.5/40 2.4/"
-const same_curves = "DEPT.M :\nGR.GAPI :\nRHOB.G/C3 :\n"
+const same_curves = "DEPT.M :\nGR.GAPI :\nRHOB.G/C3 :"
 
 // The file lists six curves, and its rows begin on line 17.
 fn doubled(step: Str, stop: Str, data: Str, extra_curves: Str = same_curves) -> Text {
-  Head { wrap: "YES", step, stop }.file(data).replace("~A", "{extra_curves}~A")
+  with_lines(Head { wrap: "YES", step, stop }.file(data), extra_curves)
 }
 
 test "a wrapped file that lists twice its curves is refused, by salvage too" {
   data = each(four_rows, "100.0 10 2.0/100.5 20 2.2/101.0 30 2.3/101.5 40 2.4/")
-  file = doubled("0.5", "101.5", data, each(same_curves, "NPHI. :\nILD. :\nSP. :\n"))
+  file = doubled("0.5", "101.5", data, each(same_curves, "NPHI. :\nILD. :\nSP. :"))
   expect read(file) fails Problem { line: 17, column: none, .. }
   expect salvage(file) fails Problem { line: 17, column: none, .. }
   _ = read(file) catch problem {
@@ -37,7 +37,7 @@ test "rows are never joined, however they're wrapped and however often ~C lists 
   (head, lines) = drawn_log(shape, start, stride)
   for copies in 1..=5 {
     extra_curves = "X.U :\n".repeat(copies * shape.sum())
-    file = head.replace("NO", "YES").replace("~A", "{extra_curves}~A") + lines.join("")
+    file = with_lines(head.replace("NO", "YES"), extra_curves) + lines.join("")
     expect read(file) fails Problem { .. }
     expect salvage(file) fails Problem { .. }
   }

@@ -1,7 +1,7 @@
 import ../las { Log, loss_message, read, salvage }
 import ../src/damage { Loss, UnreadableReading }
 import ../src/problem { Problem }
-import ./files { Head }
+import ./files { Head, plain_rows, with_lines }
 
 // A slash separates the rows, and an underscore is a gap.
 fn rows_in(log: Log) -> Text {
@@ -187,7 +187,7 @@ test "a wrapped row that has another's readings is dropped" {
 test "a last reading that looks like the next depth isn't taken for it" {
   // The line `101.0` has been lost.
   data = "100.0/10 2.1/100.4/100.5/20 2.2/100.9/30 2.3/101.4/101.5/40 2.4/101.9/102.0/50 2.5/102.4/"
-  file = Head { wrap: "YES", stop: "102.0" }.file(data).replace("~A", "TVD.M :\n~A")
+  file = with_lines(Head { wrap: "YES", stop: "102.0" }.file(data), "TVD.M :")
   expect salvaged(file)
     == "100.0 10 2.1 100.4/101.5 40 2.4 101.9/102.0 50 2.5 102.4, 18-22: 100.0..101.5, step_differs"
 }
@@ -243,7 +243,7 @@ test "a wrapped row with a zeroed block in it is dropped" {
 
 test "zeros at the file's end cost no row" {
   padding = "\u{0}".repeat(512)
-  file = Head {}.file("100.0 10 2.0/100.5 20 2.2/101.0 30 2.3{each("/", "")}")
+  file = Head {}.file(plain_rows.trim_suffix("/") + each("/", ""))
   log = salvage(file + padding)
   expect log.losses().is_empty() and log.write() == read(file).write()
 

@@ -4,6 +4,12 @@ import subprocess
 import unittest
 from pathlib import Path
 
+# The header of a file with two curves, whose rows begin on line 14.
+HEAD = (
+    b"~V\nVERS. 2.0 :\nWRAP. NO :\n~W\nSTRT.M 100.0 :\nSTOP.M 101.0 :\nSTEP.M 0.5 :\nNULL. -999.25 :\n"
+    b"~C\nDEPT.M :\nGR.GAPI :\nRHOB.G/C3 :\n~A\n"
+)
+
 
 def load(*args, file=b""):
     return subprocess.run([os.environ["LAS_LOAD"], *args], input=file, capture_output=True, timeout=120)
@@ -42,11 +48,6 @@ class Examples(unittest.TestCase):
 
 
 class Salvage(unittest.TestCase):
-    HEAD = (
-        b"~V\nVERS. 2.0 :\nWRAP. NO :\n~W\nSTRT.M 100.0 :\nSTOP.M 101.0 :\nSTEP.M 0.5 :\nNULL. -999.25 :\n"
-        b"~C\nDEPT.M :\nGR.GAPI :\nRHOB.G/C3 :\n~A\n"
-    )
-
     def test_both_forms(self):
         clean, curve = load("--salvage", "samples/damaged.las"), load("--salvage", "samples/damaged.las", "GR")
         for run in [clean, curve]:
@@ -75,12 +76,12 @@ class Salvage(unittest.TestCase):
 
     def test_zeroed_block(self):
         rows = b"100.0 10 2.1\n100.5 2" + bytes(26) + b"0 2.4\n102.0 50 2.5\n"
-        run = load("--salvage", "/dev/stdin", "RHOB", file=self.HEAD.replace(b"101.0", b"102.0") + rows)
+        run = load("--salvage", "/dev/stdin", "RHOB", file=HEAD.replace(b"101.0", b"102.0") + rows)
         self.assertEqual((run.returncode, run.stdout), (3, b"100.0 2.1\n102.0 2.5\n"))
         self.assertIn(b"line 15: dropped, between depths 100.0 and 102.0\n", run.stderr)
 
     def test_marker_with_a_leading_point(self):
-        head = self.HEAD.replace(b"~A", b"~O\nNull value = .1E+31\n~A")
+        head = HEAD.replace(b"~A", b"~O\nNull value = .1E+31\n~A")
         run = load("--salvage", "/dev/stdin", file=head + b"100.0 10 2.0\n100.5 .1E+31 2.2\n101.0 30 2.3\n")
         self.assertEqual((run.returncode, run.stdout), (1, b""))
         self.assertIn(b"line 14: a misplaced or misnamed NULL", run.stderr)
@@ -107,11 +108,7 @@ class Salvage(unittest.TestCase):
 
 
 class ChosenMarker(unittest.TestCase):
-    HEAD = (
-        b"~V\nVERS. 2.0 :\nWRAP. NO :\n~W\nSTRT.M 100.0 :\nSTOP.M 101.0 :\nSTEP.M 0.5 :\nNULL. -9999 :\n"
-        b"~C\nDEPT.M :\nGR.GAPI :\nRHOB.G/C3 :\n~A\n"
-    )
-    FILE = HEAD + b"100.0 10 2.1\n100.5 -9999.0 2.2\n101.0 30 -9999\n"
+    FILE = HEAD.replace(b"-999.25", b"-9999") + b"100.0 10 2.1\n100.5 -9999.0 2.2\n101.0 30 -9999\n"
     DAMAGED = FILE.replace(b"-9999.0", b"*****")
     CUSTOMARY = FILE.replace(b"-9999.0", b"-9999").replace(b"-9999", b"-999.25")
     UNUSABLE = b"the chosen marker isn't one number that NULL could declare, in at most 24 characters\n"
@@ -136,7 +133,7 @@ class ChosenMarker(unittest.TestCase):
             self.assertEqual((run.returncode, run.stdout, run.stderr), (1, b"", problem))
 
     def test_undeclared_null_is_still_reported(self):
-        file = self.HEAD.replace(b"NULL. -9999 :", b"# None") + b"100.0 10 2.1\n100.5 20 2.2\n101.0 30 2.3\n"
+        file = HEAD.replace(b"NULL. -999.25 :", b"# None") + b"100.0 10 2.1\n100.5 20 2.2\n101.0 30 2.3\n"
         run, plain = load("--null", "-9999", "/dev/stdin", file=file), load("/dev/stdin", file=file)
         expected = plain.stdout.replace(b"-999.25", b"-9999  ")
         self.assertEqual((run.returncode, run.stdout, run.stderr), (0, expected, plain.stderr))
