@@ -1,5 +1,6 @@
 import ./src/grid { Gap }
 import ./src/item { Item }
+import ./tests/answers { curve_at, findings_in, first_curve, refusal_or, verdict }
 import ./tests/files {
   Head, Shape, Stride, drawn_log, is_part_of, null_line, plain_rows, with_lines,
 }
@@ -9,13 +10,7 @@ fn file_with(well: Str, data: Str) -> Text {
   "~V\nVERS. 2.0 :\nWRAP. NO :\n~W\n{well}\n~C\nDEPT.M :\nGR.API :\n~A\n{data.replace("/", "\n")}\n"
 }
 
-fn shown(curve: Curve) -> Text {
-  curve.samples.map(sample => "{sample.depth}={sample.reading else "_"}").join(" ")
-}
-
-fn samples_of(data: Str) -> Text {
-  shown(read(file_with(null_line, data)).curve(0) else panic("no curve"))
-}
+fn samples_of(data: Str) -> Text { first_curve(read(file_with(null_line, data))) }
 
 test samples_of {
   "3 0.30/2 -999.25/1 0.10" => "1=0.10 2=_ 3=0.30"
@@ -32,17 +27,17 @@ test "gaps are the runs of samples that have no reading" {
 
 test "only the declared marker is a gap" {
   log = read(file_with("NULL. -9999 :", "1 -999.25/2 -9999.0"))
-  expect shown(try log.curve(0)) == "1=-999.25 2=_"
+  expect first_curve(log) == "1=-999.25 2=_"
 }
 
 test "a marker that's declared among the parameters still counts" {
   log = read(file_with("~P\nNULL. -9999 :", "1 5/2 -9999"))
-  expect shown(try log.curve(0)) == "1=5 2=_"
-  expect shown(try read(log.write()).curve(0)) == "1=5 2=_"
+  expect first_curve(log) == "1=5 2=_"
+  expect first_curve(read(log.write())) == "1=5 2=_"
 }
 
 test "with no declared marker, the customary one is neither a gap nor a measurement" {
-  expect shown(try read(file_with("", "1 5")).curve(0)) == "1=5"
+  expect first_curve(read(file_with("", "1 5"))) == "1=5"
   expect read(file_with("", "1 5/2 -999.25")) fails Problem {
     line: 11,
     reason: :undeclared_marker,
@@ -54,8 +49,6 @@ expect read(file_with(null_line, "")) fails Problem { reason: :no_rows, .. }
 
 expect nearest_float("45.10") == 45.1 and nearest_float("+.5") == 0.5 and nearest_float("5.") == 5.0
 expect nearest_float("1e999") is none
-
-fn findings_in(file: Str) -> Text { read(file).findings().map(finding_message).join("; ") }
 
 // The rows begin on line 13.
 fn range_findings(start: Str, stop: Str, step: Str, depths: Str) -> Text {
@@ -215,9 +208,7 @@ fn file_declaring(head: Str, line: Str, marker: Str) -> Text {
   "{head}\n{line}\n~C\nDEPT.M :\nGR.API :\n~A\n1 75\n2 {marker}\n3 -999\n4 0.75"
 }
 
-fn has_one_gap(log: Log) -> Bool {
-  log.curve(0) is some(curve) and shown(curve) == "1=75 2=_ 3=-999 4=0.75"
-}
+fn has_one_gap(log: Log) -> Bool { first_curve(log) == "1=75 2=_ 3=-999 4=0.75" }
 
 const heads: List<Text> = ["~V", "~W", "~P", "~V\nVERS. 1.2 :\n~W"]
 
@@ -329,27 +320,23 @@ test "each line of numbers after ~A is in a row, or the file is refused" (
     return
   }
 
-  expect shown(try log.curve(0)) == expected
+  expect first_curve(log) == expected
 }
 
 // A slash separates the lines. The ~A title is line 4.
-fn outcome(data: Str) -> Text {
-  log = read("~C\nDEPT.M :\nGR.API :\n{data.replace("/", "\n")}") catch problem {
-    return "{problem.reason.name} at {problem.line else 0}"
-  }
-
-  shown(log.curve(0) else panic("no curve"))
+fn below_curves(lines: Str) -> Text {
+  refusal_or("~C\nDEPT.M :\nGR.API :\n{lines.replace("/", "\n")}", first_curve)
 }
 
-test outcome {
-  "~A/1 5/~/2 6"                         => "stray_row at 7"
-  "~A/1 5/~O/Run 2/2.0-6.0"              => "stray_row at 8"
-  "~A/1 5/~2 6"                          => "stray_row at 6"
-  "~A/1 5/~ 6"                           => "stray_row at 6"
-  "~A 1 5/2 6"                           => "stray_row at 4"
-  "~A DEPT GR 1 5/2 6"                   => "stray_row at 4"
-  "~ASCII1 5/2 6"                        => "stray_row at 4"
-  "~A/1 5/~Other2 6"                     => "stray_row at 6"
+test below_curves {
+  "~A/1 5/~/2 6"                         => "stray_row at line 7"
+  "~A/1 5/~O/Run 2/2.0-6.0"              => "stray_row at line 8"
+  "~A/1 5/~2 6"                          => "stray_row at line 6"
+  "~A/1 5/~ 6"                           => "stray_row at line 6"
+  "~A 1 5/2 6"                           => "stray_row at line 4"
+  "~A DEPT GR 1 5/2 6"                   => "stray_row at line 4"
+  "~ASCII1 5/2 6"                        => "stray_row at line 4"
+  "~A/1 5/~Other2 6"                     => "stray_row at line 6"
 
   // Remarks may follow the rows, and a table of numbers may come before them.
   "~A Run 1/1 5/~O/12 edits/~T/ARAB 1 2" => "1=5"
@@ -358,10 +345,10 @@ test outcome {
 
 test "a title may list curves whose names are numbers" {
   log = read("~C\n0.M :\n1 2. :\n~A\n1 5")
-  expect shown(try read(log.write()).curve(0)) == "1=5"
+  expect first_curve(read(log.write())) == "1=5"
 
   odd = read(concat(["~C\n", [0xB5], "1.M :\n2. :\n~A\n1 5"]))
-  expect shown(try read(odd.write()).curve(0)) == "1=5"
+  expect first_curve(read(odd.write())) == "1=5"
 }
 
 // The lines that a reader could take for a step: they begin with that word, and have a digit.
@@ -422,10 +409,10 @@ test "a marker that the file's end has cut short isn't a measurement" {
 }
 
 test "a last reading needs no line end, unless it begins like the marker" {
-  expect shown(try read(file_with(null_line, "1 -99")).curve(0)) == "1=-99"
+  expect first_curve(read(file_with(null_line, "1 -99"))) == "1=-99"
 
   reading = each("99", "0.0", "-98", "-9.0", "-9E1", "-999.26", "-999.251")
-  expect shown(try read(file_with(null_line, "1 {reading}").trim()).curve(0)) == "1={reading}"
+  expect first_curve(read(file_with(null_line, "1 {reading}").trim())) == "1={reading}"
 }
 
 type Zeros = Int where 0 <= it <= 3
@@ -446,7 +433,7 @@ test "wherever a file is cut off, a gap never becomes a measurement" (
   (wrap, space) = each(("NO", " "), ("YES", "\n"))
   head = "~V\nWRAP. {wrap} :\n~W\nNULL. {sign}{digits}e{scale} :\n~C\nDEPT.M :\nGR.API :\n~A\n"
   data = "1{space}{gap}\r\n2{space}{gap}\r\n"
-  expect shown(try read(head + data).curve(0)) == "1=_ 2=_"
+  expect first_curve(read(head + data)) == "1=_ 2=_"
 
   for end in 0..data.size {
     for padding in ["", "\u{0}\u{0}", "\u{1A}"] {
@@ -580,7 +567,7 @@ test "a wrapped file is read in each of the usual ways to punctuate its WRAP lin
     rest = "{end}\n~W\n{null_line}\n~C\nDEPT.M :\nGR.API :\n~A\n1\n5\n2\n6\n"
     for word in ["YES", "yes", "Y"] {
       log = read("~V\n{name}{dot}{word}{rest}")
-      expect shown(try log.curve(0)) == "1=5 2=6"
+      expect first_curve(log) == "1=5 2=6"
       expect log.write() == read(file_with(null_line, "1 5/2 6")).write()
     }
 
@@ -615,21 +602,15 @@ test "a curve keeps its name and its unit, whatever marks the name has" (marks: 
   }
 }
 
-// Where the file is refused, or else the kinds of its findings.
-fn verdict(file: Str) -> Text {
-  log = read(file) catch problem { return "{problem.reason.name} at {problem.line else 0}" }
-  log.findings().map(finding => finding.kind.name).join(" ")
-}
-
 // These have lost the lines `20 2.2` and `101.0`.
 const spliced_rows = "100.0/10 2.1/100.5/30 2.3/101.5/40 2.4/"
 
 test "a wrapped file that has lost the end of one row and the start of the next is refused" {
   downward = Head { wrap: "YES", stop: "101.5" }
-  expect verdict(downward.file(spliced_rows)) == "lost_lines at 16"
+  expect verdict(downward.file(spliced_rows)) == "lost_lines at line 16"
 
   upward = Head { wrap: "YES", start: "101.5", stop: "100.0", step: "-0.5" }
-  expect verdict(upward.file("101.5/30 2.3/100.5/20 2.2/100.0/10 2.1/")) == "lost_lines at 14"
+  expect verdict(upward.file("101.5/30 2.3/100.5/20 2.2/100.0/10 2.1/")) == "lost_lines at line 14"
 }
 
 test "a skip is read if STEP is 0 or simply wrong, or if each row is one line" {
@@ -671,26 +652,25 @@ test "whichever run of lines is lost, no reading is given at another's depth" (
 }
 
 // A slash separates the lines. The rows have one curve, and begin on line 7.
-fn wrapped_verdict(well: Str, data: Str) -> Text {
+fn with_step(well: Str, data: Str) -> Text {
   file = "~V/WRAP. YES :/~C/DEPT.M :/GR.API :/~A/{data}/~W/{well}/".replace("/", "\n")
-  _ = read(file) catch _ { return verdict(file) }
-  "read"
+  refusal_or(file, _ => "read")
 }
 
-test wrapped_verdict {
-  "STEP. -1", "1/7/2/7/4/7/6/7"                        => "lost_lines at 9"
-  "STEP. 1", "6/7/4/7/3/7"                             => "lost_lines at 7"
-  "STEP. 1", "1/7/1.5/7/3.0001/7"                      => "lost_lines at 9"
+test with_step {
+  "STEP. -1", "1/7/2/7/4/7/6/7"                        => "lost_lines at line 9"
+  "STEP. 1", "6/7/4/7/3/7"                             => "lost_lines at line 7"
+  "STEP. 1", "1/7/1.5/7/3.0001/7"                      => "lost_lines at line 9"
   "STEP. 1", "1/7/1.4999/7/4/7"                        => "read"
   "STEP. 1", "1/7/1/7/1.1/7/2/7"                       => "read"
-  "STEP. 0.100000000000000005551115", ".1/7/.2/7/.4/7" => "lost_lines at 9"
+  "STEP. 0.100000000000000005551115", ".1/7/.2/7/.4/7" => "lost_lines at line 9"
 
   // Only the jump's first row counts, and a comment isn't one of its lines.
   "STEP. 1", "1 7/2 7/# Run 2/4/7/5/7"                 => "read"
-  "STEP. 1", "1 7/2 7/4/7/6 7"                         => "lost_lines at 9"
+  "STEP. 1", "1 7/2 7/4/7/6 7"                         => "lost_lines at line 9"
 
   // Only the first STEP in ~W counts.
-  "STEP. 1/STEP. 0", "1/7/2/7/4/7"                     => "lost_lines at 9"
+  "STEP. 1/STEP. 0", "1/7/2/7/4/7"                     => "lost_lines at line 9"
   "STEP. VARIES/STEP. 1", "1/7/2/7/4/7"                => "read"
   "~P/STEP. 1", "1/7/2/7/4/7"                          => "read"
 }
@@ -705,7 +685,7 @@ test "a last reading is in doubt only if the file stops at it, whatever else fol
   (wrap, above, last) = each(("NO", "", "100.0 10 -99"), ("YES", "100.0\r10\r", "-99"))
   file = Head { wrap, stop: "100.0" }.file("{above} {last}")
   for padding in ["", "\u{0}\u{0}", "\u{1A}"] {
-    expect verdict(file + padding) == "cut_marker at 14"
+    expect verdict(file + padding) == "cut_marker at line 14, value 3"
     for space in [" ", "\t", "\n", "\r", "\r\n"] { expect verdict(file + space + padding) == "" }
     for below in ["\n#", "\r#", "\n~O\nRun ", "\n~P\nELEV.M ", "\n~Tops\nARAB "] {
       expect verdict("{file}{below}{spelled(marks)}{last}{padding}") == ""
@@ -715,7 +695,7 @@ test "a last reading is in doubt only if the file stops at it, whatever else fol
 
 test "a file that's cut inside a reading, short of its STOP, is refused" {
   data = "100.0 10 2.1/100.5 20 2"
-  expect verdict(Head {}.file(data)) == "cut_reading at 15"
+  expect verdict(Head {}.file(data)) == "cut_reading at line 15"
   expect verdict(Head {}.file("{data}/")) == "stop_differs"
   expect verdict(Head { stop: "100.50" }.file(data)) == ""
 }
@@ -735,15 +715,15 @@ test "wherever a log is cut off before its last row, no reading is shortened" (
   }
 }
 
-fn unended_verdict(stop: Str, data: Str) -> Text { verdict(Head { wrap: "YES", stop }.file(data)) }
+fn with_stop(stop: Str, data: Str) -> Text { verdict(Head { wrap: "YES", stop }.file(data)) }
 
-test unended_verdict {
-  "101", "100.0/10/2"                         => "cut_reading at 14"
-  "99", "100.0 10 2"                          => "cut_reading at 14"
-  "1e99", "100.0 10 2"                        => "cut_reading at 14"
-  "100.00000000000000000000001", "100.0 10 2" => "cut_reading at 14"
-  "101", "100.0 10 -999.25"                   => "cut_reading at 14"
-  "101", "100.0 10 -999.2"                    => "cut_marker at 14"
+test with_stop {
+  "101", "100.0/10/2"                         => "cut_reading at line 14"
+  "99", "100.0 10 2"                          => "cut_reading at line 14"
+  "1e99", "100.0 10 2"                        => "cut_reading at line 14"
+  "100.00000000000000000000001", "100.0 10 2" => "cut_reading at line 14"
+  "101", "100.0 10 -999.25"                   => "cut_reading at line 14"
+  "101", "100.0 10 -999.2"                    => "cut_marker at line 14, value 3"
   "101", "100.0 10 2 "                        => "stop_differs"
   "TD", "100.0 10 2"                          => "stop_differs"
 
@@ -761,8 +741,8 @@ test "under another marker, -999.25 is a measurement and is reported" {
   data = "100.0 -9999 2.1/100.5 20 -999.2500/101.0 -999.25 2.3/"
   (null, first) = each(("-9999", "_"), ("UNKNOWN", "-9999"))
   file = Head { null }.file(data)
-  expect shown(try read(file).curve(0)) == "100.0={first} 100.5=20 101.0=-999.25"
-  expect shown(try read(file).curve(1)) == "100.0=2.1 100.5=-999.2500 101.0=2.3"
+  expect first_curve(read(file)) == "100.0={first} 100.5=20 101.0=-999.25"
+  expect curve_at(read(file), 1) == "100.0=2.1 100.5=-999.2500 101.0=2.3"
   expect findings_in(file) == "line 15: -999.25 may be an undeclared marker, though NULL is {null}"
 
   expect findings_in(Head { null: "-999.250" }.file(data)) == ""
@@ -840,7 +820,7 @@ test "a long field doesn't make the clean file's other rows long" (size: Padding
     head = "~W\nNULL. {null} :\n~C\nD{zeros}.M :\nG{zeros}.API :\n~A\n"
     clean = read("{head}1.{zeros} 7.{zeros}\n2 {gap}\n3 7\n").write()
     expect clean.utf8_lossy().lines().last_items(2).all(line => line.size < 128)
-    expect shown(try read(clean).curve(0)) == "1.{zeros}=7.{zeros} 2=_ 3=7"
+    expect first_curve(read(clean)) == "1.{zeros}=7.{zeros} 2=_ 3=7"
     expect read(clean).write() == clean
   }
 }
@@ -849,7 +829,7 @@ test "NULL's description doesn't override NaN, though it may follow a label" {
   (line, gap) = each(("NaN : 10", "NaN"), ("NaN : IEEE 754", "NaN"), ("MISSING : -9999", "-9999"))
   file = Head {}.file("100.0 10 2.0/100.5 {gap} 2.2/101.0 30 2.3/")
   log = read(file.replace(null_line, "NULL. {line}"))
-  expect shown(try log.curve(0)) == "100.0=10 100.5=_ 101.0=30" and log.findings().is_empty()
+  expect first_curve(log) == "100.0=10 100.5=_ 101.0=30" and log.findings().is_empty()
   expect read(log.write()).header().well_value("NULL") == gap
 }
 
@@ -874,7 +854,7 @@ test "a remark that begins with a number is about neither NULL nor STEP" {
 
 test "a numbered NULL among the items is still in doubt" {
   file = Head {}.file(plain_rows).replace(null_line, "1 NULL. -9999 :")
-  expect verdict(file) == "doubtful_marker at 0"
+  expect verdict(file) == "doubtful_marker"
 }
 
 test "a line with a digit before its first letter is written as it was, however it's punctuated" (
@@ -903,18 +883,18 @@ test "what a line begins with goes by the order of its fields in the file" {
   expect clean_header("~W\n- 0.5 : STEP").contains(" - . 0.5 : STEP")
 }
 
-fn verdict_with_remark(remark: Str, reading: Str) -> Text {
+fn with_remark(remark: Str, reading: Str) -> Text {
   verdict(with_lines(Head {}.file(plain_rows.replace("20", reading)), "~O\n{remark}"))
 }
 
-test verdict_with_remark {
-  "Null value = .1E+31", ".1E+31" => "doubtful_marker at 14"
-  "Null value = .5", "0.5"        => "doubtful_marker at 14"
+test with_remark {
+  "Null value = .1E+31", ".1E+31" => "doubtful_marker at line 14"
+  "Null value = .5", "0.5"        => "doubtful_marker at line 14"
   "Null value = .5", "5"          => ""
-  "Null value....9999", "9999"    => "doubtful_marker at 14"
+  "Null value....9999", "9999"    => "doubtful_marker at line 14"
 
   // A number has only one point.
-  "Null is .999.25", "999.25"     => "doubtful_marker at 14"
+  "Null is .999.25", "999.25"     => "doubtful_marker at line 14"
 }
 
 test "a remark puts just its own number in doubt, however that's spelled and punctuated" (
@@ -932,8 +912,8 @@ test "a remark puts just its own number in doubt, however that's spelled and pun
         ("0.5", "5")
       }
 
-      expect verdict_with_remark(lead + half, doubtful) == "doubtful_marker at 14"
-      expect verdict_with_remark(lead + half, sound) == ""
+      expect with_remark(lead + half, doubtful) == "doubtful_marker at line 14"
+      expect with_remark(lead + half, sound) == ""
     }
   }
 }

@@ -1,5 +1,6 @@
-import ../las { problem_message, read, salvage }
+import ../las { read, salvage }
 import ../src/problem { Problem }
+import ./answers { refusal, squeezed }
 import ./files { Head, plain_rows, with_lines }
 
 const usual_rows = "100.0 10 2.1/100.5 -9999.0 2.2/101.0 30 -9999/"
@@ -9,11 +10,6 @@ fn file_with_rows(data: Str) -> Text { Head { null: "-9999" }.file(data) }
 // The ordinary clean file of a log with the usual rows, whose own marker is -999.25.
 fn customary_file() -> List<u8> {
   read(Head {}.file("100.0 10 2.1/100.5 -999.25 2.2/101.0 30 -999.25/")).write()
-}
-
-// A slash is a line end, and each run of spaces is one space.
-fn squeezed(file: [u8]) -> Text {
-  file.utf8_lossy().lines().map(line => line.words().list().join(" ")).join("/")
 }
 
 test "the chosen marker is NULL's value and stands in every gap, and the log doesn't change" {
@@ -65,16 +61,13 @@ test "a marker is spelled as it was given" {
   expect read(clean).write() == clean
 }
 
-fn verdict(null: Str, data: Str) -> Text {
+fn choosing(null: Str, data: Str) -> Text {
   log = salvage(file_with_rows(data))
-  _ = log.write_with_marker(null) catch problem {
-    return "{problem.reason.name} at {problem_message(problem).cut(':').0}"
-  }
-
+  _ = log.write_with_marker(null) catch problem { return refusal(problem) }
   "written"
 }
 
-test verdict {
+test choosing {
   "-999.25", "1 7 -999.25/"                             => "marker_in_use at line 14, value 3"
   "-999.25", "1 -9.992500E2 7/"                         => "marker_in_use at line 14, value 2"
   "0", "1 7 7/2 -0.00 0/"                               => "marker_in_use at line 15, value 2"

@@ -2,6 +2,7 @@
 
 import ../las { problem_message, read, salvage }
 import ../src/problem { Problem }
+import ./answers { curve_at, refusal_or }
 import ./files { Head, Shape, Stride, drawn_log, lookalike_log, with_lines }
 
 const four_rows = "100.0/10 2.0/100.5/20 2.2/101.0/30 2.3/101.5/40 2.4/"
@@ -25,8 +26,7 @@ test "a wrapped file that lists twice its curves is refused, by salvage too" {
 test "such a file is read if its STEP or its STOP fits the longer rows, or its STEP is 0" {
   (step, stop) = each(("1", "101.5"), ("0", "101.5"), ("0.5", "101.0"))
   log = read(doubled(step, stop, four_rows))
-  expect (try log.curve(2)).samples.map(sample => "{sample.depth}={sample.reading else "_"}")
-    == ["100.0=100.5", "101.0=101.5"]
+  expect curve_at(log, 2) == "100.0=100.5 101.0=101.5"
 }
 
 test "rows are never joined, however they're wrapped and however often ~C lists their curves" (
@@ -53,34 +53,31 @@ test "a log whose readings look like depths is read if its STEP or its STOP is t
 }
 
 // Salvage has to give the same answer as ordinary reading.
-fn verdict(step: Str, stop: Str, data: Str) -> Text {
+fn with_six_curves(step: Str, stop: Str, data: Str) -> Text {
   file = doubled(step, stop, data)
-  _ = read(file) catch problem {
-    expect salvage(file) fails Problem { .. }
-    return "{problem.reason.name} at {problem.line else 0}"
-  }
-
-  "read"
+  answer = refusal_or(file, _ => "read")
+  if answer != "read" { expect salvage(file) fails Problem { .. } }
+  answer
 }
 
-test verdict {
-  "-1", "1", "4 7 7/3 7 7/2 7 7/1 7 7/"               => "joined_rows at 17"
-  "1", "", "1 7 7/2 7 7/"                             => "joined_rows at 17"
-  "1", "TD", "# Run 1/1 7 7/# Run 2/2-7.5 7/"         => "joined_rows at 18"
+test with_six_curves {
+  "-1", "1", "4 7 7/3 7 7/2 7 7/1 7 7/"               => "joined_rows at line 17"
+  "1", "", "1 7 7/2 7 7/"                             => "joined_rows at line 17"
+  "1", "TD", "# Run 1/1 7 7/# Run 2/2-7.5 7/"         => "joined_rows at line 18"
 
   // Only the first STOP in ~W counts, by its value.
   "1", "1.00\nSTOP. 2", "1 7 7/2 7 7/"                => "read"
-  "1", "2\nSTOP. 1", "1 7 7/2 7 7/"                   => "joined_rows at 18"
+  "1", "2\nSTOP. 1", "1 7 7/2 7 7/"                   => "joined_rows at line 18"
 
   // Each row has to have the number, at the start of one of its own lines.
   "1", "4", "1 7 7/2 7 7/3 7 7/7 4 7/"                => "read"
   "1", "4", "1 7 7 2 7 7/3 7 7/2 7 7/"                => "read"
 
   // The ends are in step, and nothing is rounded.
-  "1", "2", "1 7 7/1.5 7 7/"                          => "joined_rows at 17"
-  "1", "2", "1 7 7/-0.5 7 7/"                         => "joined_rows at 17"
-  "1", "2", "1 7 7/2.0000000000000000000000001 7 7/"  => "joined_rows at 17"
-  "1", "2", "0.5 7 7/-1e-99 7 7/"                     => "joined_rows at 17"
+  "1", "2", "1 7 7/1.5 7 7/"                          => "joined_rows at line 17"
+  "1", "2", "1 7 7/-0.5 7 7/"                         => "joined_rows at line 17"
+  "1", "2", "1 7 7/2.0000000000000000000000001 7 7/"  => "joined_rows at line 17"
+  "1", "2", "0.5 7 7/-1e-99 7 7/"                     => "joined_rows at line 17"
   "1", "2", "0.5 7 7/1e-99 7 7/"                      => "read"
   "1", "2", "1 7 7/1.4999999999999999999999999 7 7/"  => "read"
   "1", "2", "1 7 7/-0.5000000000000000000000001 7 7/" => "read"
@@ -88,11 +85,11 @@ test verdict {
   "1", "2", "-9e14 7 7/1.7e16 7 7/"                   => "read"
 
   // Any other problem comes first, and salvage still refuses the file.
-  "1", "4", "1 7 7/2 7 7/3 7 7/4 7 7"                 => "cut_reading at 19"
-  "1", "4", "1 7 7/2 7 7/3 7 */4 7 7/"                => "not_a_number at 19"
-  "1", "4", "1 7 7/2 7 7/3 7 7/4 7 7/~O/Null is 7"    => "doubtful_marker at 22"
+  "1", "4", "1 7 7/2 7 7/3 7 7/4 7 7"                 => "cut_reading at line 19"
+  "1", "4", "1 7 7/2 7 7/3 7 */4 7 7/"                => "not_a_number at line 19, value 3"
+  "1", "4", "1 7 7/2 7 7/3 7 7/4 7 7/~O/Null is 7"    => "doubtful_marker at line 22"
 
   // Cut into pieces, these would give a row at depth 2.
-  "1", "6", "1/7 7/2/7 7/3/7/7/3.5/7 7/"              => "joined_rows at 17"
-  "1", "6", "1/7 7/2/7 7/3/7/7/3.5/7 7"               => "cut_reading at 21"
+  "1", "6", "1/7 7/2/7 7/3/7/7/3.5/7 7/"              => "joined_rows at line 17"
+  "1", "6", "1/7 7/2/7 7/3/7/7/3.5/7 7"               => "cut_reading at line 21"
 }

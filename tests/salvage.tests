@@ -1,6 +1,7 @@
 import ../las { Log, loss_message, read, salvage }
 import ../src/damage { Loss, UnreadableReading }
 import ../src/problem { Problem }
+import ./answers { refusal }
 import ./files { Head, plain_rows, with_lines }
 
 // A slash separates the rows, and an underscore is a gap.
@@ -25,7 +26,7 @@ fn shown(loss: Loss) -> Text {
 fn salvaged(file: [u8]) -> Text {
   problem = problem_with(file) else panic("the file isn't damaged")
   log = salvage(file) catch own {
-    return if own == problem { "{own.reason.name} at {own.line else 0}" } else { "another problem" }
+    return if own == problem { refusal(own) } else { "another problem" }
   }
 
   kinds = log.findings().map(finding => Text(finding.kind.name))
@@ -93,19 +94,19 @@ test after_good_row {
   "?/99 * 4/?/98 5 ?/"   => "98 5 _/99 _ 4/100 1 2, 15-15: 100..99, 16: * at 99 in 0, 17-17: 99..98, 18: ? at 98 in 1, stop_differs"
 
   // A refusal has the first problem that ordinary reading meets.
-  "101 * 4/~A/"          => "repeated_section at 16"
-  "101 * 4/~/102 5 6/"   => "stray_row at 17"
-  "101 * 4/~P/NULL. 7"   => "conflicting_markers at 0"
-  "101 * 4/~O/NULL. 7"   => "not_a_number at 15"
+  "101 * 4/~A/"          => "repeated_section at line 16"
+  "101 * 4/~/102 5 6/"   => "stray_row at line 17"
+  "101 * 4/~P/NULL. 7"   => "conflicting_markers"
+  "101 * 4/~O/NULL. 7"   => "not_a_number at line 15, value 2"
 
   // Only a kept row's reading puts the marker in doubt.
-  "101 * 7/~O/Null is 7" => "not_a_number at 15"
+  "101 * 7/~O/Null is 7" => "not_a_number at line 15, value 2"
   "101 7/~O/Null is 7"   => "100 1 2, 15-15: 100.., stop_differs"
 }
 
 test "a file with no row left is refused" {
-  expect salvaged(Head {}.file("")) == "no_rows at 0"
-  expect salvaged(Head {}.file("100.0 * */100.5 20/")) == "wrong_row_size at 15"
+  expect salvaged(Head {}.file("")) == "no_rows"
+  expect salvaged(Head {}.file("100.0 * */100.5 20/")) == "wrong_row_size at line 15"
 }
 
 fn with_no_null(last: Str) -> Text {
@@ -114,7 +115,7 @@ fn with_no_null(last: Str) -> Text {
 
 test with_no_null {
   "30 2.3"      => "100.0 10 2.1/100.5 _ 2.2/101.0 30 2.3, 15: NaN at 100.5 in 0, no_marker"
-  "-999.25 2.3" => "not_a_number at 15"
+  "-999.25 2.3" => "not_a_number at line 15, value 2"
   "-999.25"     => "100.0 10 2.1/100.5 _ 2.2, 15: NaN at 100.5 in 0, 16-16: 100.5.., stop_differs, no_marker"
 }
 
@@ -170,10 +171,10 @@ test wrapped_with_no_step {
   "100 1/*/100.5 */*/101 5/6/"                 => "100 1 _/101 5 6, 14: * at 100 in 1, 16-17: 100..101"
 
   // Each of these has another fault, and no step to find its rows by.
-  "100.0/10 2.1/100.5/2.2/101.0/30 2.3/"       => "depth_not_alone at 19"
-  "100/1 2/*/3 4/101/5 6/"                     => "not_a_number at 16"
-  "100 1/*/99 3/4/101 5/6/"                    => "not_a_number at 14"
-  "100/1 */100.5/3 4"                          => "not_a_number at 14"
+  "100.0/10 2.1/100.5/2.2/101.0/30 2.3/"       => "depth_not_alone at line 19"
+  "100/1 2/*/3 4/101/5 6/"                     => "not_a_number at line 16, value 1"
+  "100 1/*/99 3/4/101 5/6/"                    => "not_a_number at line 14, value 3"
+  "100/1 */100.5/3 4"                          => "not_a_number at line 14, value 3"
 }
 
 test "a wrapped row that has another's readings is dropped" {
@@ -213,13 +214,13 @@ test in_pieces {
   "-998.25/1 2/-998.75/3 4/-999.25/5 6/"       => "-998.25 1 2, 16-19: -998.25.., start_differs, stop_differs"
 
   // The depths aren't alone, or none are in step.
-  "100.0 10/2.0/100.5 20/2.5/101.0 30/"        => "wrong_row_size at 18"
-  "100/1 2 3 4/101/5 6/"                       => "wrong_row_size at 14"
+  "100.0 10/2.0/100.5 20/2.5/101.0 30/"        => "wrong_row_size at line 18"
+  "100/1 2 3 4/101/5 6/"                       => "wrong_row_size at line 14"
 }
 
 test "a wrapped file with an undeclared marker is cut into pieces, and only the kept ones count" {
   head = Head { wrap: "YES", null: "" }
-  expect salvaged(head.file("100/1 -999.25/100.5/3 4/")) == "undeclared_marker at 14"
+  expect salvaged(head.file("100/1 -999.25/100.5/3 4/")) == "undeclared_marker at line 14"
   expect salvaged(head.file("100/1 2/100.5/3 -999.25/"))
     == "100 1 2, 16-17: 100.., stop_differs, no_marker"
 }
