@@ -1,14 +1,11 @@
 import ./src/grid { Gap }
 import ./src/item { Item }
-import ./tests/answers { curve_at, findings_in, first_curve, refusal_or, verdict }
+import ./tests/answers { findings_in, first_curve, has_one_gap, refusal_or, verdict }
 import ./tests/files {
-  Head, Shape, Stride, drawn_log, is_part_of, null_line, plain_rows, with_lines,
+  Head, Shape, Stride, drawn_log, file_declaring, file_with, heads, is_part_of, null_line,
+  plain_rows, with_lines,
 }
-
-// A file with one curve. A slash separates its rows.
-fn file_with(well: Str, data: Str) -> Text {
-  "~V\nVERS. 2.0 :\nWRAP. NO :\n~W\n{well}\n~C\nDEPT.M :\nGR.API :\n~A\n{data.replace("/", "\n")}\n"
-}
+import ./tests/punctuation { Marks, Piece, lead_of, line_of, spelled }
 
 fn samples_of(data: Str) -> Text { first_curve(read(file_with(null_line, data))) }
 
@@ -23,26 +20,6 @@ test "gaps are the runs of samples that have no reading" {
   expect (try log.curve(0)).gaps
     == [Gap { start: 0, end: 1 }, Gap { start: 2, end: 4 }, Gap { start: 5, end: 6 }]
   expect log.curve(1) is none and log.curve(-1) is none
-}
-
-test "only the declared marker is a gap" {
-  log = read(file_with("NULL. -9999 :", "1 -999.25/2 -9999.0"))
-  expect first_curve(log) == "1=-999.25 2=_"
-}
-
-test "a marker that's declared among the parameters still counts" {
-  log = read(file_with("~P\nNULL. -9999 :", "1 5/2 -9999"))
-  expect first_curve(log) == "1=5 2=_"
-  expect first_curve(read(log.write())) == "1=5 2=_"
-}
-
-test "with no declared marker, the customary one is neither a gap nor a measurement" {
-  expect first_curve(read(file_with("", "1 5"))) == "1=5"
-  expect read(file_with("", "1 5/2 -999.25")) fails Problem {
-    line: 11,
-    reason: :undeclared_marker,
-    ..,
-  }
 }
 
 expect read(file_with(null_line, "")) fails Problem { reason: :no_rows, .. }
@@ -132,18 +109,6 @@ test "a clean file has no findings, and is written as it was" {
   expect log.findings().is_empty() and log.write() == clean_sample
 }
 
-table Piece | spelling: Str {
-  dot       | "."
-  colon     | ":"
-  space     | " "
-  letter    | "A"
-  digits    | "12"
-  minus     | "-"
-  hash      | "#"
-  step      | "STEP"
-  null      | "NULL"
-}
-
 fn item_fields(header: Header) -> List<List<List<u8>>> {
   replaced = ["STRT", "STOP", "STEP", "NULL"]
   kept = header.well.filter(item => not replaced.any(name => item.is_named(name)))
@@ -155,7 +120,7 @@ fn item_fields(header: Header) -> List<List<List<u8>>> {
 test "a header line means the same in the clean file, however it's punctuated" (
   pieces: List<Piece>,
 ) {
-  line = pieces.map(piece => Text(piece.spelling)).join("")
+  line = line_of(pieces)
   (well, curve, parameter) =
     each((line, Text("GR."), Text()), (Text(), "G{line}", Text()), (Text(), Text("GR."), line))
   file = "~V\nVERS. {each("1.2", "2.0")} :\n~W\nSTRT. 1 :\nSTOP. 1 :\n{well}\n~C\nDEPT. :\n{curve}\n~P\n{parameter}\n~A\n1 7"
@@ -182,61 +147,6 @@ test "a wrapped file that has lost any one value is refused" {
   }
 }
 
-table Mark   | spelling: Str {
-  dot        | "."
-  colon      | ":"
-  space      | " "
-  tab        | "\t"
-  equals     | "="
-  comma      | ","
-  semicolon  | ";"
-  quote      | "\""
-  bracket    | "("
-  slash      | "/"
-  underscore | "_"
-  dash       | "- "
-  unit       | " M "
-  word       | " VALUE "
-}
-
-type Marks = List<Mark> where it.size <= 4
-
-fn spelled(marks: [Mark]) -> Text { marks.map(mark => Text(mark.spelling)).join("") }
-
-// The second row has the marker, and the others have pieces of it.
-fn file_declaring(head: Str, line: Str, marker: Str) -> Text {
-  "{head}\n{line}\n~C\nDEPT.M :\nGR.API :\n~A\n1 75\n2 {marker}\n3 -999\n4 0.75"
-}
-
-fn has_one_gap(log: Log) -> Bool { first_curve(log) == "1=75 2=_ 3=-999 4=0.75" }
-
-const heads: List<Text> = ["~V", "~W", "~P", "~V\nVERS. 1.2 :\n~W"]
-
-test "the marker is found in each of the usual ways to punctuate its line" {
-  name = each("NULL", "null ")
-  dot = each(".", ". ", ".M ", ". :", " ", "\t", ":", ": ", "=", " = ", ", ")
-  for marker in ["-9999", "-9999.", "-999.75", "999.75", "-1e30"] {
-    for end in ["", ":", " : NULL VALUE", " :No data.", " : Since 1986 : see note 1.2"] {
-      if dot == ". :" and not end.is_empty() { continue }
-      for head in heads {
-        expect has_one_gap(read(file_declaring(head, "{name}{dot}{marker}{end}", marker)))
-      }
-    }
-  }
-}
-
-// The marker's line is refused only as a line, and never through a row that it failed to match.
-fn expect_found_or_refused(line: Str, marker: Str) {
-  for head in heads + ["", "~O", "~W\n{null_line}\n~Log_Parameter"] {
-    log = read(file_declaring(head, line, marker)) catch problem {
-      expect problem.reason is :unreadable_marker | :doubtful_marker
-      continue
-    }
-
-    expect has_one_gap(log) and has_one_gap(read(log.write()))
-  }
-}
-
 test "a marker that a title has left among the remarks isn't overlooked" {
   head = each("", "~O", "~W\n~", "~W\nNULL. -999.25 :\n~Log_Parameter")
   line = each("NULL. -9999 : NULL VALUE", "NULL.-9999", "null = -9999")
@@ -248,28 +158,12 @@ test "a remark may repeat the marker, or talk about nulls" {
   expect has_one_gap(read(file_declaring("~W\nNULL. -9999 :\n~O", line, "-9999")))
 }
 
-test "in LAS 1.2, a marker that follows its description isn't overlooked" {
-  expect_found_or_refused(", NULL: VALUE -9999", "-9999")
-}
-
-test "the marker is found or the file is refused, however its line is punctuated" (
-  before: Marks,
-  between: Marks,
-  after: Marks,
-) {
-  lead = spelled(before.filter(mark => mark is not :unit | :word))
-  for marker in ["-9999", "-999.75", " 999.75"] {
-    expect_found_or_refused("NULL{spelled(between)}{marker}{spelled(after)}", marker)
-    expect_found_or_refused("{lead}NULL{spelled(between)}{marker}{spelled(after)}", marker)
-  }
-}
-
 test "no NULL line keeps the old marker once another is chosen, however it's punctuated" (
   before: Marks,
   between: Marks,
   after: Marks,
 ) {
-  lead = spelled(before.filter(mark => mark is not :unit | :word))
+  lead = lead_of(before)
   for own in ["-9999", "-999.75", " .5", " 1E30", " NaN "] {
     line = "{lead}NULL{spelled(between)}{own}{spelled(after)}"
     for head in heads + ["", "~O", "~Log_Parameter"] {
@@ -365,7 +259,7 @@ test "the clean file has one step, wherever the old one was declared and however
   between: Marks,
   after: Marks,
 ) {
-  lead = spelled(before.filter(mark => mark is not :unit | :word))
+  lead = lead_of(before)
   for name in ["STEP", "step", "{lead}STEP"] {
     line = "{name}{spelled(between)}0.5{spelled(after)}"
     for head in heads + ["", "~O", "~Log_Parameter", "~W\nSTEP.M 0.5 :"] {
@@ -452,17 +346,6 @@ test "a marker among the remarks isn't overlooked when it follows the word VALUE
   )
   file = file_declaring("~W\n{null_line}\n~O", line, "-9999")
   expect read(file) fails Problem { reason: :doubtful_marker, .. }
-}
-
-test "a NULL line that's left blank declares nothing, however it's punctuated" (marks: Marks) {
-  // A unit or a slash could be a marker that's a word.
-  rest = spelled(marks.filter(mark => mark is not :unit | :slash))
-  for head in heads {
-    expect read(file_declaring(head, "NULL{rest}", "-999.25")) fails Problem {
-      reason: :undeclared_marker | :unreadable_marker,
-      ..,
-    }
-  }
 }
 
 test "a title that has lost its line end never hides the row after it" (marks: Marks, depth: i16) {
@@ -737,29 +620,6 @@ test "a file needs no last line end if its STOP is outside ~W, or it has no read
   expect read("~W\nSTOP.M 2 :\n~C\nDEPT.M :\n~A\n1") succeeds
 }
 
-test "under another marker, -999.25 is a measurement and is reported" {
-  data = "100.0 -9999 2.1/100.5 20 -999.2500/101.0 -999.25 2.3/"
-  (null, first) = each(("-9999", "_"), ("UNKNOWN", "-9999"))
-  file = Head { null }.file(data)
-  expect first_curve(read(file)) == "100.0={first} 100.5=20 101.0=-999.25"
-  expect curve_at(read(file), 1) == "100.0=2.1 100.5=-999.2500 101.0=2.3"
-  expect findings_in(file) == "line 15: -999.25 may be an undeclared marker, though NULL is {null}"
-
-  expect findings_in(Head { null: "-999.250" }.file(data)) == ""
-}
-
-fn doubted_lines(data: Str) -> List<Int> {
-  log = read(Head { null: "-9999" }.file(data))
-  doubts = log.findings().filter(finding => finding.kind is :possible_marker)
-  doubts.filter_map(finding => finding.line)
-}
-
-test doubted_lines {
-  "3 7 7/2 -9.9925E2 7/1 7 -999.25/"         => [15]
-  "1 7 -099925e-2/"                          => [14]
-  "-999.25 999.25 -999.2500000000000000001/" => []
-}
-
 test "a parameter that's named STEP is checked as a step, and is kept under another name" {
   plain = Head {}.file("100.0 10 2.1/100.5 20 2.2/101.0 30 2.3/")
   file = with_lines(plain, "~P\nSTEP.MS 4 : TOOL STEP")
@@ -825,43 +685,17 @@ test "a long field doesn't make the clean file's other rows long" (size: Padding
   }
 }
 
-test "NULL's description doesn't override NaN, though it may follow a label" {
-  (line, gap) = each(("NaN : 10", "NaN"), ("NaN : IEEE 754", "NaN"), ("MISSING : -9999", "-9999"))
-  file = Head {}.file("100.0 10 2.0/100.5 {gap} 2.2/101.0 30 2.3/")
-  log = read(file.replace(null_line, "NULL. {line}"))
-  expect first_curve(log) == "100.0=10 100.5=_ 101.0=30" and log.findings().is_empty()
-  expect read(log.write()).header().well_value("NULL") == gap
-}
-
-test "when NULL is NaN, a log is the same whatever the description says" (pieces: List<Piece>) {
-  description = pieces.map(piece => Text(piece.spelling)).join("")
-  for head in heads {
-    for declaration in ["NULL. NaN", "null.M nan", "NULL NAN"] {
-      for tail in [description, "75", "-999"] {
-        log = read(file_declaring(head, "{declaration} : {tail}", "NaN"))
-        expect has_one_gap(log) and has_one_gap(read(log.write()))
-        expect has_one_gap(read(log.write_with_marker("-1")))
-      }
-    }
-  }
-}
-
 test "a remark that begins with a number is about neither NULL nor STEP" {
   text = "2. Null values are -999.25.\r\n10 null readings were edited out\r\n~TOPS\r\n100.7 STEP FAULT\r\n"
   log = read(with_lines(Head {}.file(plain_rows), "~O\n{text}"))
   expect log.findings().is_empty() and log.write().contains("~Other\r\n{text}~A")
 }
 
-test "a numbered NULL among the items is still in doubt" {
-  file = Head {}.file(plain_rows).replace(null_line, "1 NULL. -9999 :")
-  expect verdict(file) == "doubtful_marker"
-}
-
 test "a line with a digit before its first letter is written as it was, however it's punctuated" (
   before: Marks,
   between: Marks,
 ) {
-  lead = spelled(before.filter(mark => mark is not :unit | :word)).trim_start()
+  lead = lead_of(before).trim_start()
   for rest in ["NULL", "null is -9999", "STEP", "Step.M 1 :"] {
     line = "{lead}75{spelled(between)}{rest}"
     for title in ["", "~O", "~Tops"] {

@@ -11,6 +11,9 @@ pub fn curve_at(log: Log, index: Int) -> Text {
 
 pub fn first_curve(log: Log) -> Text { curve_at(log, 0) }
 
+// Whether this is the log that `file_declaring` is meant to give.
+pub fn has_one_gap(log: Log) -> Bool { first_curve(log) == "1=75 2=_ 3=-999 4=0.75" }
+
 // The problem's reason, and the place that its message gives.
 pub fn refusal(problem: Problem) -> Text {
   if problem.line is none { return problem.reason.name }

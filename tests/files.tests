@@ -26,6 +26,19 @@ pub const plain_rows = "100.0 10 2.0/100.5 20 2.2/101.0 30 2.3/"
 // Puts the lines above ~A. A slash stays a slash, since a unit or a remark may have one.
 pub fn with_lines(file: Str, lines: Str) -> Text { file.replace("~A", "{lines}\n~A") }
 
+// A file with one curve. A slash separates its rows.
+pub fn file_with(well: Str, data: Str) -> Text {
+  "~V\nVERS. 2.0 :\nWRAP. NO :\n~W\n{well}\n~C\nDEPT.M :\nGR.API :\n~A\n{data.replace("/", "\n")}\n"
+}
+
+// The second row has the marker, and the others have pieces of it.
+pub fn file_declaring(head: Str, line: Str, marker: Str) -> Text {
+  "{head}\n{line}\n~C\nDEPT.M :\nGR.API :\n~A\n1 75\n2 {marker}\n3 -999\n4 0.75"
+}
+
+// What may stand above an item that declares something.
+pub const heads: List<Text> = ["~V", "~W", "~P", "~V\nVERS. 1.2 :\n~W"]
+
 pub type LineWidth = Int where 1 <= it <= 3
 
 // How many values are on each line of a row.
