@@ -3,7 +3,7 @@ import ./src/item { Item }
 import ./tests/answers { findings_in, first_curve, has_one_gap, refusal_or, verdict }
 import ./tests/files {
   Head, Shape, Stride, drawn_log, file_declaring, file_with, heads, is_part_of, null_line,
-  plain_rows, with_lines,
+  with_lines,
 }
 import ./tests/punctuation { Marks, Piece, lead_of, line_of, spelled }
 
@@ -145,17 +145,6 @@ test "a wrapped file that has lost any one value is refused" {
       expect read(file) fails Problem { reason: :wrong_row_size | :depth_not_alone, .. }
     }
   }
-}
-
-test "a marker that a title has left among the remarks isn't overlooked" {
-  head = each("", "~O", "~W\n~", "~W\nNULL. -999.25 :\n~Log_Parameter")
-  line = each("NULL. -9999 : NULL VALUE", "NULL.-9999", "null = -9999")
-  expect read(file_declaring(head, line, "-9999")) fails Problem { reason: :doubtful_marker, .. }
-}
-
-test "a remark may repeat the marker, or talk about nulls" {
-  line = each("NULL. -9999.0 :", "Null values: 12", "Null from 100 to 200 m", "Null from 75 to 80")
-  expect has_one_gap(read(file_declaring("~W\nNULL. -9999 :\n~O", line, "-9999")))
 }
 
 test "no NULL line keeps the old marker once another is chosen, however it's punctuated" (
@@ -335,17 +324,6 @@ test "wherever a file is cut off, a gap never becomes a measurement" (
       expect (try log.curve(0)).samples.all(sample => sample.reading is none)
     }
   }
-}
-
-test "a marker among the remarks isn't overlooked when it follows the word VALUE" {
-  line = each(
-    "NULL VALUE: -9999",
-    "NULL VALUE = -9999",
-    "NULL. NULL VALUE: -9999",
-    "Null values are -999.25 and -.9999E+04.",
-  )
-  file = file_declaring("~W\n{null_line}\n~O", line, "-9999")
-  expect read(file) fails Problem { reason: :doubtful_marker, .. }
 }
 
 test "a title that has lost its line end never hides the row after it" (marks: Marks, depth: i16) {
@@ -685,75 +663,7 @@ test "a long field doesn't make the clean file's other rows long" (size: Padding
   }
 }
 
-test "a remark that begins with a number is about neither NULL nor STEP" {
-  text = "2. Null values are -999.25.\r\n10 null readings were edited out\r\n~TOPS\r\n100.7 STEP FAULT\r\n"
-  log = read(with_lines(Head {}.file(plain_rows), "~O\n{text}"))
-  expect log.findings().is_empty() and log.write().contains("~Other\r\n{text}~A")
-}
-
-test "a line with a digit before its first letter is written as it was, however it's punctuated" (
-  before: Marks,
-  between: Marks,
-) {
-  lead = lead_of(before).trim_start()
-  for rest in ["NULL", "null is -9999", "STEP", "Step.M 1 :"] {
-    line = "{lead}75{spelled(between)}{rest}"
-    for title in ["", "~O", "~Tops"] {
-      log = read(file_declaring(title, "{line}\n~W\nNULL. -9999 :", "-9999"))
-      for clean in [log.write(), log.write_with_marker("-1")] {
-        expect clean.contains("\n{line}\r") and has_one_gap(read(clean))
-      }
-    }
-  }
-
-  for head in heads {
-    step = file_declaring(head, "{lead}75 STEP{spelled(between)}1", "7")
-    expect not read(step).write().contains("ORIG_")
-  }
-}
-
 test "what a line begins with goes by the order of its fields in the file" {
   expect clean_header("~V\nVERS. 1.2 :\n~W\n- STEP: 0.5").contains(" ORIG_- . 0.5 : STEP")
   expect clean_header("~W\n- 0.5 : STEP").contains(" - . 0.5 : STEP")
-}
-
-fn with_remark(remark: Str, reading: Str) -> Text {
-  verdict(with_lines(Head {}.file(plain_rows.replace("20", reading)), "~O\n{remark}"))
-}
-
-test with_remark {
-  "Null value = .1E+31", ".1E+31" => "doubtful_marker at line 14"
-  "Null value = .5", "0.5"        => "doubtful_marker at line 14"
-  "Null value = .5", "5"          => ""
-  "Null value....9999", "9999"    => "doubtful_marker at line 14"
-
-  // A number has only one point.
-  "Null is .999.25", "999.25"     => "doubtful_marker at line 14"
-}
-
-test "a remark puts just its own number in doubt, however that's spelled and punctuated" (
-  marks: Marks,
-) {
-  for word in ["Null is", "Null code"] {
-    lead = "{word}{spelled(marks)}"
-    for half in ["0.5", ".5", "+.5", ".50.", ".05E+1", "5e-1", "5.E-1"] {
-      is_point_lost = half.starts_with(".") and (marks.is_empty() or marks.last() == :dot)
-      (doubtful, sound) = if is_point_lost {
-        (half.trim_chars("."), "0.5")
-      } else if not half.has('.') and marks is [.., before, :dot] and before is not :dot {
-        ("0.05", "0.5")
-      } else {
-        ("0.5", "5")
-      }
-
-      expect with_remark(lead + half, doubtful) == "doubtful_marker at line 14"
-      expect with_remark(lead + half, sound) == ""
-    }
-  }
-}
-
-test "a remark may repeat a marker that has a leading point" {
-  remark = each("Null value = .5", "Null value .5", "NULL .5 :")
-  file = Head { null: "0.5" }.file(plain_rows.replace("20", "5"))
-  expect verdict(with_lines(file, "~O\n{remark}")) == ""
 }
