@@ -1,6 +1,8 @@
 import ./src/grid { Gap }
 import ./src/item { Item }
-import ./tests/answers { findings_in, first_curve, has_one_gap, refusal_or, verdict }
+import ./tests/answers {
+  clean_header, findings_in, first_curve, has_one_gap, refusal_or, step_lines, verdict,
+}
 import ./tests/files {
   Head, Shape, Stride, drawn_log, file_declaring, file_with, heads, is_part_of, null_line,
   with_lines,
@@ -26,74 +28,6 @@ expect read(file_with(null_line, "")) fails Problem { reason: :no_rows, .. }
 
 expect nearest_float("45.10") == 45.1 and nearest_float("+.5") == 0.5 and nearest_float("5.") == 5.0
 expect nearest_float("1e999") is none
-
-// The rows begin on line 13.
-fn range_findings(start: Str, stop: Str, step: Str, depths: Str) -> Text {
-  well = "STRT.M {start} :\nSTOP.M {stop} :\nSTEP.M {step} :\n{null_line}"
-  findings_in(file_with(well, depths.words().map(depth => "{depth} 7").join("/")))
-}
-
-test range_findings {
-  "0.10", "3e-1", ".1", "0.1 0.2 0.3" => ""
-  "3", "1", "-1", "3 2 1"             => ""
-  "1", "4", "0", "1 2 4"              => ""
-  "1", "3", "0", "1 2 3"              => ""
-  "1", "1", "0.5", "1"                => ""
-  "0", "3", "1", "1 2 3"              => "line 13: STRT is 0, but the first depth is 1"
-  "top", "3", "1", "1 2 3"            => "line 13: STRT is top, but the first depth is 1"
-  "1", "", "1", "1 2 3"               => "line 15: STOP is not declared, but the last depth is 3"
-  "3", "1", "1", "3 2 1"              => "line 14: STEP is 1, but the step to this depth is -1"
-  "1", "4", "1", "1 2 2.9999 4"       => "line 15: STEP is 1, but the step to this depth is 0.9999"
-  "1", "2", "0", "1 3 2"              => "line 15: depth 2 is out of order"
-  "1", "2", "0", "1 1.0 2"            => "line 14: depth 1.0 is repeated"
-}
-
-test "every start, stop and step is checked, even a second one or one outside the well section" {
-  well = "STRT.M 1 :\nSTOP.M 3 :\nSTEP.M 1 :\n{null_line}{each("\n", "\n~P\n")}"
-  expect findings_in(file_with("{well}STRT. 1.0 :\nSTOP. 3.0 :\nSTEP. 0 :", "1 7/2 7/3 7")) == ""
-
-  log = read(file_with("{well}STRT. 0 :\nSTOP. 4 :\nSTEP. 2 :", "1 7/2 7/3 7"))
-  expect log.findings().map(finding => "{finding.kind.name} {finding.declared}")
-    == ["start_differs 0", "stop_differs 4", "step_differs 2"]
-}
-
-test "a range in another unit is reported, but not another spelling of the same one" {
-  rest = "STOP. 1 :\nSTEP.M 0 :\n{null_line}"
-  expect findings_in(file_with("STRT.metres 1 :\n{rest}", "1 7")) == ""
-  expect findings_in(file_with("STRT.FT 1 :\n{rest}", "1 7"))
-    == "the range is in FT, but the depths are in M"
-}
-
-test "the clean file has the depth curve's unit, or else the declared range's" {
-  (depth_unit, written) = each(("FT", "FT"), ("", "F"))
-  log = read("~W\nSTRT.F 1 :\nSTOP.F 1 :\n{null_line}\n~C\nDEPT.{depth_unit} :\n~A\n1")
-  expect log.findings().is_empty()
-
-  clean = read(log.write()).header()
-  expect clean.depth.unit == written.bytes and (try clean.well_item("STEP")).unit == written.bytes
-}
-
-test "an empty well section is reported, and the rows are still read" {
-  kinds = read(file_with("", "1 7/2 8")).findings().map(finding => finding.kind)
-  expect kinds == [:start_differs, :stop_differs, :step_differs, :no_marker]
-}
-
-fn written_step(depths: Str) -> Text {
-  log = read(file_with(null_line, depths.words().map(depth => "{depth} 7").join("/")))
-  clean = read(log.write()).header()
-  clean.well_item("STEP")?.value.utf8_lossy() else "missing"
-}
-
-test written_step {
-  "0.3 0.2 0.1"                  => "0.1"
-  "1000.1524 1000 1000.3048"     => "0.1524"
-  "-1 0 1.00 2e0"                => "1"
-  "1 2 3 5"                      => "0"
-  "1 2 2.9 4"                    => "0"
-  "1 2 3.0000000000000000000001" => "0"
-  "1 2 2 3"                      => "0"
-  "1"                            => "0"
-}
 
 const wrapped_sample: [u8] = embed "samples/wrapped.las"
 const clean_sample: [u8] = embed "samples/clean.las"
@@ -234,15 +168,6 @@ test "a title may list curves whose names are numbers" {
   expect first_curve(read(odd.write())) == "1=5"
 }
 
-// The lines that a reader could take for a step: they begin with that word, and have a digit.
-fn step_lines(clean: [u8]) -> List<Text> {
-  lines = clean.utf8_lossy().upper_ascii().lines().map(line => line.words().list().join(" "))
-  lines.filter(line => {
-    letters = line.bytes.split_where(byte => not byte.is_letter()).filter(run => run.size > 0)
-    letters.first() == "STEP".bytes and line.bytes.any(byte => byte.is_digit())
-  })
-}
-
 test "the clean file has one step, wherever the old one was declared and however it's punctuated" (
   before: Marks,
   between: Marks,
@@ -261,11 +186,6 @@ test "the clean file has one step, wherever the old one was declared and however
   }
 }
 
-fn clean_header(head: Str) -> Text {
-  clean = read("{head}\n~C\nDEPT. :\n~A\n1\n2\n4").write().utf8_lossy()
-  clean.cut_text("~A").0.words().list().join(" ")
-}
-
 test "a range that's declared outside the well section is written under other names" {
   section = each("~V", "~P")
   expect clean_header("{section}\nSTRT.M 7 :\nSTOP.M 9 :\nSTEP.M 1 :")
@@ -279,11 +199,6 @@ test "another line about a step is kept under another name, but a curve keeps it
 
   log = read("~C\nDEPT.M :\nSTEP.M : 2 Motor step\n~A\n1 5")
   expect read(log.write()).header().curves[0].mnemonic == "STEP".bytes
-}
-
-test "a step that stands where its unit would isn't written as the depths' unit" {
-  expect clean_header("~W\nSTEP.0.5 :") == clean_header("")
-  expect clean_header("~W\nSTEP..1IN 5 :").contains("STEP ..1IN 0 :")
 }
 
 test "a marker that the file's end has cut short isn't a measurement" {
@@ -344,78 +259,6 @@ test "a title that has lost its line end never hides the row after it" (marks: M
           reason: :stray_row,
           ..,
         }
-      }
-    }
-  }
-}
-
-test "a range's unit counts outside the well section too" {
-  range = "~P\nSTRT.FT 1 :\nSTOP.FT 1 :\nSTEP.FT 0 :\n{null_line}"
-  expect findings_in(file_with(range, "1 7")) == "the range is in FT, but the depths are in M"
-  expect clean_header(range).contains("DEPT .FT")
-}
-
-table RangeName | spelling: Str {
-  start         | "STRT"
-  stop          | "STOP"
-  step          | "step"
-}
-
-table Unit | spelling: Str {
-  blank    | ""
-  metres   | "M"
-  feet     | "FT"
-}
-
-data RangeLine { name: RangeName, unit: Unit }
-
-fn range_section(title: Str, lines: [RangeLine]) -> Text {
-  "{title}\n" + lines.map(line => "{line.name.spelling}.{line.unit.spelling} 1 :\n").join("")
-}
-
-test "the depths get a declared unit, and any other is reported, wherever it's declared" (
-  version: List<RangeLine>,
-  well: List<RangeLine>,
-  parameters: List<RangeLine>,
-  own: Unit,
-) {
-  head = range_section("~V", version) + range_section("~W", well) + range_section("~P", parameters)
-  log = read("{head}~C\nDEPT.{own.spelling} :\n~A\n1")
-  all = [own] + (well + version + parameters).map(line => line.unit)
-  units = all.filter(unit => unit is not :blank)
-
-  written = read(log.write()).header().depth.unit
-  if units.is_empty() {
-    expect written.is_empty()
-  } else {
-    expect units.any(unit => written == unit.spelling.bytes)
-  }
-
-  expect own is :blank or written == own.spelling.bytes
-  expect log.findings().any(finding => finding.kind is :unit_differs)
-    == (units.has(:metres) and units.has(:feet))
-}
-
-test "a range whose numbers touch their dots or units is still read" {
-  unit = each("", "M")
-  well = "STRT.{unit}1.0 :\nSTOP.{unit}3.0 :\nSTEP.{unit}1.0 :\n{null_line}"
-  expect findings_in(file_with(well, "1 7/2 7/3 7")) == ""
-  expect clean_header("~W\nSTEP.M0.5 :").contains("STEP .M 0 :")
-}
-
-test "a declared range is checked by its value, however it's spaced" (start: i16, is_true: Bool) {
-  (first, last) = ("{start}.25", "{Int(start) + if start < 0 { -2 } else { 2 }}.25")
-  step = if start < 0 { "-2" } else { "2" }
-  exponent = if is_true { each("", "E+00") } else { each("1", "E1") }
-  for unit in ["", "M", "ft"] {
-    for space in ["", " ", "\t"] {
-      for end in ["", ":", " : Since 1986"] {
-        items = [("STRT", first), ("STOP", last), ("STEP", step + ".0")]
-        well = items.map(((name, value)) => "{name}.{unit}{space}{value}{exponent}{end}\n").join("")
-        log = read("~W\n{well}{null_line}\n~C\nDEPT. :\n~A\n{first}\n{last}")
-        kinds = log.findings().map(finding => finding.kind.name).join(" ")
-        expect kinds == if is_true { "" } else { "start_differs stop_differs step_differs" }
-        expect read(log.write()).header().depth.unit == unit.bytes
       }
     }
   }

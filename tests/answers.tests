@@ -36,3 +36,18 @@ pub fn findings_in(file: Str) -> Text { read(file).findings().map(finding_messag
 pub fn squeezed(file: [u8]) -> Text {
   file.utf8_lossy().lines().map(line => line.words().list().join(" ")).join("/")
 }
+
+// The lines that a reader could take for a step: they begin with that word, and have a digit.
+pub fn step_lines(clean: [u8]) -> List<Text> {
+  lines = clean.utf8_lossy().upper_ascii().lines().map(line => line.words().list().join(" "))
+  lines.filter(line => {
+    letters = line.bytes.split_where(byte => not byte.is_letter()).filter(run => run.size > 0)
+    letters.first() == "STEP".bytes and line.bytes.any(byte => byte.is_digit())
+  })
+}
+
+// The clean header, on one line, of a file that begins like this and has uneven depths.
+pub fn clean_header(head: Str) -> Text {
+  clean = read("{head}\n~C\nDEPT. :\n~A\n1\n2\n4").write().utf8_lossy()
+  clean.cut_text("~A").0.words().list().join(" ")
+}
