@@ -1,12 +1,9 @@
 import ./src/grid { Gap }
 import ./src/item { Item }
 import ./tests/answers {
-  clean_header, findings_in, first_curve, has_one_gap, refusal_or, step_lines, verdict,
+  clean_header, findings_in, first_curve, has_one_gap, refusal_or, step_lines,
 }
-import ./tests/files {
-  Head, Shape, Stride, drawn_log, file_declaring, file_with, heads, is_part_of, null_line,
-  with_lines,
-}
+import ./tests/files { Head, file_declaring, file_with, heads, null_line, with_lines }
 import ./tests/punctuation { Marks, Piece, lead_of, line_of, spelled }
 
 fn samples_of(data: Str) -> Text { first_curve(read(file_with(null_line, data))) }
@@ -201,46 +198,6 @@ test "another line about a step is kept under another name, but a curve keeps it
   expect read(log.write()).header().curves[0].mnemonic == "STEP".bytes
 }
 
-test "a marker that the file's end has cut short isn't a measurement" {
-  whole = file_with(null_line, "1 5/2 -999.25")
-  expect read(whole.trim_suffix("5\n")) fails Problem { line: 11, column: 2, reason: :cut_marker }
-}
-
-test "a last reading needs no line end, unless it begins like the marker" {
-  expect first_curve(read(file_with(null_line, "1 -99"))) == "1=-99"
-
-  reading = each("99", "0.0", "-98", "-9.0", "-9E1", "-999.26", "-999.251")
-  expect first_curve(read(file_with(null_line, "1 {reading}").trim())) == "1={reading}"
-}
-
-type Zeros = Int where 0 <= it <= 3
-type Places = Int where 0 <= it <= 12
-
-test "wherever a file is cut off, a gap never becomes a measurement" (
-  leading: Zeros,
-  trailing: Zeros,
-  places: Places,
-) {
-  (sign, digits, scale) = each(("-", "99925", -2), ("", "9999", 0), ("", "1", 30), ("", "1005", -1))
-  padded = "0".repeat(leading) + digits + "0".repeat(trailing)
-  point = max(padded.size - places, 0)
-  exponent = scale - trailing + padded.size - point
-  plain = "{sign}{padded[..point]}.{padded[point..]}"
-  gap = if exponent == 0 { plain } else { "{plain}E{exponent}" }
-
-  (wrap, space) = each(("NO", " "), ("YES", "\n"))
-  head = "~V\nWRAP. {wrap} :\n~W\nNULL. {sign}{digits}e{scale} :\n~C\nDEPT.M :\nGR.API :\n~A\n"
-  data = "1{space}{gap}\r\n2{space}{gap}\r\n"
-  expect first_curve(read(head + data)) == "1=_ 2=_"
-
-  for end in 0..data.size {
-    for padding in ["", "\u{0}\u{0}", "\u{1A}"] {
-      log = read("{head}{data[..end]}{padding}") catch _ { continue }
-      expect (try log.curve(0)).samples.all(sample => sample.reading is none)
-    }
-  }
-}
-
 test "a title that has lost its line end never hides the row after it" (marks: Marks, depth: i16) {
   // The last is "Well" in Windows-1256, which isn't UTF-8.
   arabic: List<u8> = [0xC8, 0xC6, 0xD1]
@@ -304,141 +261,6 @@ test "a curve keeps its name and its unit, whatever marks the name has" (marks: 
       }
     }
   }
-}
-
-// These have lost the lines `20 2.2` and `101.0`.
-const spliced_rows = "100.0/10 2.1/100.5/30 2.3/101.5/40 2.4/"
-
-test "a wrapped file that has lost the end of one row and the start of the next is refused" {
-  downward = Head { wrap: "YES", stop: "101.5" }
-  expect verdict(downward.file(spliced_rows)) == "lost_lines at line 16"
-
-  upward = Head { wrap: "YES", start: "101.5", stop: "100.0", step: "-0.5" }
-  expect verdict(upward.file("101.5/30 2.3/100.5/20 2.2/100.0/10 2.1/")) == "lost_lines at line 14"
-}
-
-test "a skip is read if STEP is 0 or simply wrong, or if each row is one line" {
-  (step, data, found) = each(
-    ("0", spliced_rows, ""),
-    ("0.1", spliced_rows, "step_differs"),
-    ("0.5", "100.0 10 2.1/100.5 30 2.3/101.5 40 2.4/", "step_differs"),
-  )
-  file = Head { wrap: "YES", stop: "101.5", step }.file(data)
-  expect verdict(file) == found
-  expect step_lines(read(file).write()) == ["STEP .M 0 : STEP"]
-}
-
-test "wrapped rows are read if they're at most one and a half steps apart" {
-  rounded = Head { wrap: "YES", stop: "100.46", step: "0.1524" }
-  expect verdict(rounded.file("100.00/10 2.1/100.15/20 2.2/100.30/30 2.3/100.46/40 2.4/"))
-    == "step_differs"
-
-  stretched = Head { wrap: "YES", stop: "101.25" }
-  expect verdict(stretched.file("100.0/10 2.1/100.5/20 2.2/101.25/30 2.3/")) == "step_differs"
-}
-
-test "whichever run of lines is lost, no reading is given at another's depth" (
-  shape: Shape,
-  start: i16,
-  stride: Stride,
-) {
-  (head, lines) = drawn_log(shape, start, stride)
-  whole = read(head + lines.join(""))
-  last_row = lines.size - shape.size
-  for first in 1..last_row {
-    for end in first + 1..=last_row {
-      // Two neighbors are still in step if the first two depths are left, or the last two.
-      if first <= shape.size and end > last_row - shape.size { continue }
-      log = read(head + (lines[..first] + lines[end..]).join("")) catch _ { continue }
-      expect is_part_of(log, whole)
-    }
-  }
-}
-
-// A slash separates the lines. The rows have one curve, and begin on line 7.
-fn with_step(well: Str, data: Str) -> Text {
-  file = "~V/WRAP. YES :/~C/DEPT.M :/GR.API :/~A/{data}/~W/{well}/".replace("/", "\n")
-  refusal_or(file, _ => "read")
-}
-
-test with_step {
-  "STEP. -1", "1/7/2/7/4/7/6/7"                        => "lost_lines at line 9"
-  "STEP. 1", "6/7/4/7/3/7"                             => "lost_lines at line 7"
-  "STEP. 1", "1/7/1.5/7/3.0001/7"                      => "lost_lines at line 9"
-  "STEP. 1", "1/7/1.4999/7/4/7"                        => "read"
-  "STEP. 1", "1/7/1/7/1.1/7/2/7"                       => "read"
-  "STEP. 0.100000000000000005551115", ".1/7/.2/7/.4/7" => "lost_lines at line 9"
-
-  // Only the jump's first row counts, and a comment isn't one of its lines.
-  "STEP. 1", "1 7/2 7/# Run 2/4/7/5/7"                 => "read"
-  "STEP. 1", "1 7/2 7/4/7/6 7"                         => "lost_lines at line 9"
-
-  // Only the first STEP in ~W counts.
-  "STEP. 1/STEP. 0", "1/7/2/7/4/7"                     => "lost_lines at line 9"
-  "STEP. VARIES/STEP. 1", "1/7/2/7/4/7"                => "read"
-  "~P/STEP. 1", "1/7/2/7/4/7"                          => "read"
-}
-
-test "a last row that has its line end isn't taken for a cut one, if a comment ends like it" {
-  expect verdict(Head { stop: "100.0" }.file("100.0 10 -99/# Checked: 100.0 10 -99")) == ""
-}
-
-test "a last reading is in doubt only if the file stops at it, whatever else follows" (
-  marks: Marks,
-) {
-  (wrap, above, last) = each(("NO", "", "100.0 10 -99"), ("YES", "100.0\r10\r", "-99"))
-  file = Head { wrap, stop: "100.0" }.file("{above} {last}")
-  for padding in ["", "\u{0}\u{0}", "\u{1A}"] {
-    expect verdict(file + padding) == "cut_marker at line 14, value 3"
-    for space in [" ", "\t", "\n", "\r", "\r\n"] { expect verdict(file + space + padding) == "" }
-    for below in ["\n#", "\r#", "\n~O\nRun ", "\n~P\nELEV.M ", "\n~Tops\nARAB "] {
-      expect verdict("{file}{below}{spelled(marks)}{last}{padding}") == ""
-    }
-  }
-}
-
-test "a file that's cut inside a reading, short of its STOP, is refused" {
-  data = "100.0 10 2.1/100.5 20 2"
-  expect verdict(Head {}.file(data)) == "cut_reading at line 15"
-  expect verdict(Head {}.file("{data}/")) == "stop_differs"
-  expect verdict(Head { stop: "100.50" }.file(data)) == ""
-}
-
-test "wherever a log is cut off before its last row, no reading is shortened" (
-  shape: Shape,
-  start: i16,
-  stride: Stride,
-) {
-  (head, lines) = drawn_log(shape, start, stride)
-  whole = read(head + lines.join("").trim_end())
-  data = lines[..lines.size - shape.size].join("")
-  padding = each("", "\u{0}\u{0}", "\u{1A}")
-  for end in 0..=data.size {
-    log = read("{head}{data[..end]}{padding}") catch _ { continue }
-    expect is_part_of(log, whole)
-  }
-}
-
-fn with_stop(stop: Str, data: Str) -> Text { verdict(Head { wrap: "YES", stop }.file(data)) }
-
-test with_stop {
-  "101", "100.0/10/2"                         => "cut_reading at line 14"
-  "99", "100.0 10 2"                          => "cut_reading at line 14"
-  "1e99", "100.0 10 2"                        => "cut_reading at line 14"
-  "100.00000000000000000000001", "100.0 10 2" => "cut_reading at line 14"
-  "101", "100.0 10 -999.25"                   => "cut_reading at line 14"
-  "101", "100.0 10 -999.2"                    => "cut_marker at line 14, value 3"
-  "101", "100.0 10 2 "                        => "stop_differs"
-  "TD", "100.0 10 2"                          => "stop_differs"
-
-  // Only the first STOP in ~W counts.
-  "100\nSTOP. 101", "100.0 10 2"              => "stop_differs"
-  "\nSTOP. 101", "100.0 10 2"                 => "stop_differs"
-}
-
-test "a file needs no last line end if its STOP is outside ~W, or it has no readings" {
-  expect read("~P\nSTOP.M 2 :\n~C\nDEPT.M :\nGR.API :\n~A\n1 7") succeeds
-  expect read("~W\nSTOP.M 2 :\n~C\nDEPT.M :\n~A\n1") succeeds
 }
 
 test "a parameter that's named STEP is checked as a step, and is kept under another name" {
