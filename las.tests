@@ -1,10 +1,7 @@
 import ./src/grid { Gap }
-import ./src/item { Item }
-import ./tests/answers {
-  clean_header, findings_in, first_curve, has_one_gap, refusal_or, step_lines,
-}
-import ./tests/files { Head, file_declaring, file_with, heads, null_line, with_lines }
-import ./tests/punctuation { Marks, Piece, lead_of, line_of, spelled }
+import ./tests/answers { first_curve, refusal_or }
+import ./tests/files { file_with, null_line }
+import ./tests/punctuation { Marks, Piece, line_of, spelled }
 
 fn samples_of(data: Str) -> Text { first_curve(read(file_with(null_line, data))) }
 
@@ -78,25 +75,6 @@ test "a wrapped file that has lost any one value is refused" {
   }
 }
 
-test "no NULL line keeps the old marker once another is chosen, however it's punctuated" (
-  before: Marks,
-  between: Marks,
-  after: Marks,
-) {
-  lead = lead_of(before)
-  for own in ["-9999", "-999.75", " .5", " 1E30", " NaN "] {
-    line = "{lead}NULL{spelled(between)}{own}{spelled(after)}"
-    for head in heads + ["", "~O", "~Log_Parameter"] {
-      log = read(file_declaring(head, "{line}\n~P\nNULL. {own} :", own)) catch _ { continue }
-      clean = log.write_with_marker("-1")
-      expect has_one_gap(read(clean))
-      for written in clean.utf8_lossy().lines() {
-        if written.contains(own.trim()) { expect written.starts_with("ORIG_") }
-      }
-    }
-  }
-}
-
 // What may stand among the rows. A `row` is a good one, and the others damage the row after them.
 table Filler   | spelling: Str {
   row          | ""
@@ -165,39 +143,6 @@ test "a title may list curves whose names are numbers" {
   expect first_curve(read(odd.write())) == "1=5"
 }
 
-test "the clean file has one step, wherever the old one was declared and however it's punctuated" (
-  before: Marks,
-  between: Marks,
-  after: Marks,
-) {
-  lead = lead_of(before)
-  for name in ["STEP", "step", "{lead}STEP"] {
-    line = "{name}{spelled(between)}0.5{spelled(after)}"
-    for head in heads + ["", "~O", "~Log_Parameter", "~W\nSTEP.M 0.5 :"] {
-      for (rows, step) in [("1\n1.5\n3", "0"), ("3\n2\n1", "1")] {
-        clean = read("{head}\n{line}\n~C\nDEPT.M :\n~A\n{rows}").write()
-        expect step_lines(clean) == ["STEP .M {step} : STEP"]
-        expect read(clean).write() == clean
-      }
-    }
-  }
-}
-
-test "a range that's declared outside the well section is written under other names" {
-  section = each("~V", "~P")
-  expect clean_header("{section}\nSTRT.M 7 :\nSTOP.M 9 :\nSTEP.M 1 :")
-    == clean_header("~W\nSTRT.M :\n{section}\nORIG_STRT.M 7 :\nORIG_STOP.M 9 :\nORIG_STEP.M 1 :")
-}
-
-test "another line about a step is kept under another name, but a curve keeps its own" {
-  expect clean_header("~P\nSTEP SIZE.M 1 :").ends_with("~Parameter ORIG_STEP SIZE .M 1 :")
-  expect clean_header("~O\nSTEP.M 1 :\nStep out").ends_with("~Other ORIG_STEP.M 1 : Step out")
-  expect clean_header("~Step 1\nSTEPS 2").ends_with("~Step 1 STEPS 2")
-
-  log = read("~C\nDEPT.M :\nSTEP.M : 2 Motor step\n~A\n1 5")
-  expect read(log.write()).header().curves[0].mnemonic == "STEP".bytes
-}
-
 test "a title that has lost its line end never hides the row after it" (marks: Marks, depth: i16) {
   // The last is "Well" in Windows-1256, which isn't UTF-8.
   arabic: List<u8> = [0xC8, 0xC6, 0xD1]
@@ -263,50 +208,6 @@ test "a curve keeps its name and its unit, whatever marks the name has" (marks: 
   }
 }
 
-test "a parameter that's named STEP is checked as a step, and is kept under another name" {
-  plain = Head {}.file("100.0 10 2.1/100.5 20 2.2/101.0 30 2.3/")
-  file = with_lines(plain, "~P\nSTEP.MS 4 : TOOL STEP")
-  expect findings_in(file)
-    == "line 17: STEP is 4, but the step to this depth is 0.5; "
-      + "the range is in MS, but the depths are in M"
-
-  clean = read(file).write()
-  again = read(clean)
-  expect (try again.header().well_item("STEP")).value == "0.5".bytes
-  expect again.header().parameters
-    == [Item { mnemonic: "ORIG_STEP", unit: "MS", value: "4", description: "TOOL STEP" }]
-  expect again.findings().is_empty() and again.write() == clean
-}
-
-test "an item in ~V or ~P stays in its section, whatever its name and its punctuation" (
-  between: Marks,
-  after: Marks,
-) {
-  title = each("~V", "~P")
-  for name in ["STRT", "stop", "Step", "STEP SIZE", "STOPS", "ORIG_STEP", "BHT"] {
-    line = "{name}{spelled(between)}4{spelled(after)}"
-    log = read("{title}\n{line}\n{line}\n~C\nDEPT.M :\n~A\n1\n2\n")
-    again = read(log.write())
-    expect again.findings().is_empty() and again.write() == log.write()
-
-    // The clean file's ~V begins with its own VERS and WRAP.
-    (declared, written) = if title == "~V" {
-      (log.header.version[..], again.header.version[2..])
-    } else {
-      (log.header.parameters[..], again.header.parameters[..])
-    }
-
-    expect declared.size == 2 and written.size == 2
-    for at, own in declared {
-      mnemonic = written[at].mnemonic
-      is_range = ["STRT", "STOP", "STEP"].any(word => own.is_named(word))
-      expect mnemonic == concat(["ORIG_", own.mnemonic])
-        or mnemonic == own.mnemonic and not is_range
-      expect written[at] == Item { ..own, mnemonic, description: own.description.replace(":", ";") }
-    }
-  }
-}
-
 test "a marker's thousands of spare zeros aren't repeated in each gap" {
   data = List.filled_by(100, depth => "{depth} -999.25").join("/")
   file = file_with("NULL. -999.25{"0".repeat(5000)} :", data)
@@ -326,9 +227,4 @@ test "a long field doesn't make the clean file's other rows long" (size: Padding
     expect first_curve(read(clean)) == "1.{zeros}=7.{zeros} 2=_ 3=7"
     expect read(clean).write() == clean
   }
-}
-
-test "what a line begins with goes by the order of its fields in the file" {
-  expect clean_header("~V\nVERS. 1.2 :\n~W\n- STEP: 0.5").contains(" ORIG_- . 0.5 : STEP")
-  expect clean_header("~W\n- 0.5 : STEP").contains(" - . 0.5 : STEP")
 }

@@ -1,11 +1,9 @@
+// Writing with a marker that the caller chooses. renaming.tests has the lines that it renames.
+
 import ../las { read, salvage }
 import ../src/problem { Problem }
 import ./answers { refusal, squeezed }
-import ./files { Head, plain_rows, with_lines }
-
-const usual_rows = "100.0 10 2.1/100.5 -9999.0 2.2/101.0 30 -9999/"
-
-fn file_with_rows(data: Str) -> Text { Head { null: "-9999" }.file(data) }
+import ./files { Head, file_with_rows, plain_rows, usual_rows, with_lines }
 
 // The ordinary clean file of a log with the usual rows, whose own marker is -999.25.
 fn customary_file() -> List<u8> {
@@ -100,78 +98,6 @@ test "a marker is refused just if a row has its value, and otherwise every curve
   expect again.curve(0) == log.curve(0) and again.curve(1) == log.curve(1)
 }
 
-const null_lines = "~P\nNULL. -9999 :\n~O\nNull value = -9999\nNull readings were checked"
-
-test "other lines that give the old marker are renamed" {
-  log = read(with_lines(file_with_rows(usual_rows), null_lines))
-  clean = log.write_with_marker("-999.25")
-  expect squeezed(clean).contains(
-    "/~Parameter/ORIG_NULL . -9999 :/~Other/ORIG_Null value = -9999/Null readings were checked/~A"
-  )
-  expect read(clean).findings().is_empty()
-}
-
-test "nothing is renamed for another spelling of the log's own marker" {
-  log = read(with_lines(file_with_rows(usual_rows), null_lines))
-  clean = squeezed(log.write_with_marker("-9999.00"))
-  expect clean.contains("/NULL . -9999.00 : NULL VALUE/") and not clean.contains("ORIG_")
-  expect clean.ends_with("/100.5 -9999.00 2.2/101.0 30 -9999.00")
-  expect log.write_with_marker("-9999") == log.write()
-}
-
-// Whether this line is renamed, in a log whose own marker gives way to -999.25.
-fn is_renamed(own: Str, title: Str, line: Str) -> Bool {
-  log = read("~C\nDEPT.M :\nGR. :\n~W\nNULL. {own} :\n{title}\n{line}\n~A\n1 7\n2 {own}\n")
-  clean = log.write_with_marker("-999.25")
-  expect read(clean).curve(0) == log.curve(0)
-  clean.contains("ORIG_")
-}
-
-test is_renamed {
-  "-9999", "~V", "null.-9.999E3"                      => true
-  "-9999", "", "NULL VALUE. -9999.0 :"                => true
-  "-9999", "~P", "NULL_GR. -9999 :"                   => true
-  "-9999", "~P", "NULL. NULL VALUE : -9999"           => true
-  "-9999", "~O", "(Null) was -9999, from 1986."       => true
-  "-9999", "~O", "NULL2.-9999"                        => true
-  "-9999", "~Tops", "NULL VALUE.-9999."               => true
-  ".5", "~P", "NULL. : .5"                            => true
-  ".5", "~O", "Null value=.50"                        => true
-  "NaN", "~P", "NULL. nan :"                          => true
-  "N/A", "~O", "Null value is \"N/A\"."               => true
-  "***", "~O", "NULL***"                              => true
-  "NULL", "~P", "NULL. null :"                        => true
-  "1E30", "", ". NULL VALUE : 1E30\n~V\nVERS. 1.2 :"  => true
-  "-9999", "", "NULL. -9999 :"                        => false
-  "-9999", "~P", "NULL. :"                            => false
-  "-9999", "~O", "Null isn't 9999, -99999 or -9999.5" => false
-  "-9999", "~O", "Nulls are -9999"                    => false
-  "-9999", "~O", "The null is -9999"                  => false
-  "-9999", "~Null -9999", ""                          => false
-  ".5", "~O", "Null values: 5"                        => false
-  "NaN", "~O", "Null during maintenance"              => false
-  "***", "~O", "Null isn't *****"                     => false
-  "NULL", "~O", "Null readings were checked"          => false
-}
-
-test "a curve that's named NULL keeps its name" {
-  log = read(file_with_rows(usual_rows).replace("GR.GAPI :", "NULL. -9999 :"))
-  expect not log.write_with_marker("-999.25").contains("ORIG_")
-}
-
-test "the old marker of a log with no NULL is -999.25" {
-  clean = read("~O\nNULL. -999.25 :\n~C\nDEPT.M :\n~A\n1\n").write_with_marker("-9999")
-  expect read(clean).header().other == ["ORIG_NULL. -999.25 :".bytes]
-}
-
-test "a remark is renamed if it would get the written file refused" {
-  (run, prefix) = each((10, "ORIG_"), (7, ""))
-  log = read(with_lines(file_with_rows(usual_rows), "~O\nNull was -999.25 in run {run}"))
-  clean = log.write_with_marker("-999.25")
-  expect squeezed(clean).contains("/~Other/{prefix}Null was -999.25 in run {run}/")
-  expect read(clean).curve(0) == log.curve(0)
-}
-
 test "a header value that was the marker becomes the chosen one" {
   parameters =
     "~P\nBHT.DEGC -999.25 : was -999.25\nRM.OHMM -999.2 :\nRMF.OHMM -9999 :\nNULL. -999.25 :"
@@ -242,41 +168,4 @@ test written_parameter {
 test "a written step that equals the old marker is still the step" {
   clean = read(Head { null: "0.5" }.file(plain_rows)).write_with_marker("-9999")
   expect squeezed(clean).contains("/STEP .M 0.5 : STEP/")
-}
-
-table Word | spelling: Str {
-  own      | "OWN"
-  chosen   | "-999.25"
-  reading  | "10"
-  fraction | ".5"
-  unused   | "7"
-  dot      | "."
-  colon    | ":"
-  value    | "value"
-}
-
-type Words = List<Word> where it.size <= 4
-
-test "a written file reads back with the same curves, whatever a line says about NULL" (
-  words: Words,
-) {
-  for own in ["-9999", "NaN"] {
-    rest = words.map(word => word.spelling.replace("OWN", own)).join(" ")
-    for above in ["", "~O\n", "~Tops\n", "~", "~V\n", "~P\n", "~V\nVERS. 1.2 :\n~W\n"] {
-      for start in ["Null", "Null was -999.25", "2 NULL.", "NULL2."] {
-        file =
-          "{above}{start} {rest}\n~C\nDEPT.M :\nGR. :\n~P\nNULL. {own} :\n~A\n1 10\n2 {own}\n3 .5\n"
-        log = read(file) catch _ { continue }
-        for clean in [log.write(), log.write_with_marker("-999.25")] {
-          expect read(clean).curve(0) == log.curve(0)
-        }
-      }
-    }
-  }
-}
-
-test "a title that would get the written file refused is renamed, and is still a title" {
-  log = read(with_lines(file_with_rows(usual_rows), "~Null was -999.25 in run 10\nARAB 7"))
-  expect squeezed(log.write_with_marker("-999.25"))
-    .contains("/~ORIG_Null was -999.25 in run 10/ARAB 7/~A")
 }

@@ -23,6 +23,12 @@ pub fn Head.file(self, data: Str) -> Text {
 // The rows that the usual header describes.
 pub const plain_rows = "100.0 10 2.0/100.5 20 2.2/101.0 30 2.3/"
 
+// Such rows with a gap in each curve, for `file_with_rows`.
+pub const usual_rows = "100.0 10 2.1/100.5 -9999.0 2.2/101.0 30 -9999/"
+
+// A file whose own marker is -9999.
+pub fn file_with_rows(data: Str) -> Text { Head { null: "-9999" }.file(data) }
+
 // Puts the lines above ~A. A slash stays a slash, since a unit or a remark may have one.
 pub fn with_lines(file: Str, lines: Str) -> Text { file.replace("~A", "{lines}\n~A") }
 
