@@ -70,6 +70,14 @@ test with_stop {
   "\nSTOP. 101", "100.0 10 2"                 => "stop_differs"
 }
 
+test "a cut marker comes before lost lines, and those come before a cut reading" {
+  head = Head { wrap: "YES", stop: "102.0" }
+  data = "100.0/10 2.1/100.5/30 2.3/101.5/40"
+  expect verdict(head.file("{data} -99")) == "cut_marker at line 18, value 3"
+  expect verdict(head.file("{data} 2")) == "lost_lines at line 16"
+  expect verdict(Head { ..head, step: "0" }.file("{data} 2")) == "cut_reading at line 18"
+}
+
 test "a file needs no last line end if its STOP is outside ~W, or it has no readings" {
   expect read("~P\nSTOP.M 2 :\n~C\nDEPT.M :\nGR.API :\n~A\n1 7") succeeds
   expect read("~W\nSTOP.M 2 :\n~C\nDEPT.M :\n~A\n1") succeeds

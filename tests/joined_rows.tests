@@ -1,6 +1,6 @@
 // Wrapped files whose ~C lists more curves than their rows have.
 
-import ../las { problem_message, read, salvage }
+import ../las { loss_message, problem_message, read, salvage }
 import ../src/problem { Problem }
 import ./answers { curve_at, refusal_or }
 import ./files { Head, Shape, Stride, drawn_log, lookalike_log, with_lines }
@@ -27,6 +27,18 @@ test "such a file is read if its STEP or its STOP fits the longer rows, or its S
   (step, stop) = each(("1", "101.5"), ("0", "101.5"), ("0.5", "101.0"))
   log = read(doubled(step, stop, four_rows))
   expect curve_at(log, 2) == "100.0=100.5 101.0=101.5"
+}
+
+test "an unreadable reading in such a file is salvaged only if its STOP fits the longer rows" {
+  data = four_rows.replace("40", "*****")
+  file = doubled("0.5", "101.5", data)
+  expect read(file) fails Problem { line: 21, column: 5, reason: :not_a_number }
+  expect salvage(file) fails Problem { line: 21, column: 5, reason: :not_a_number }
+
+  log = salvage(doubled("0.5", "101.0", data))
+  expect curve_at(log, 3) == "100.0=20 101.0=_"
+  expect log.losses().map(loss_message)
+    == [`line 21, value 5: "*****" at depth 101.0 is unreadable, so it's a gap`]
 }
 
 test "rows are never joined, however they're wrapped and however often ~C lists their curves" (

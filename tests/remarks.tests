@@ -42,6 +42,12 @@ test with_remark {
   "Null is .999.25", "999.25"     => "doubtful_marker at line 14"
 }
 
+test "the remark that's refused is the one whose reading comes first, and a depth doesn't count" {
+  expect with_remark("Null is 30\nNull is 10", "20") == "doubtful_marker at line 15"
+  expect with_remark("Null is 10\nNull is 30", "20") == "doubtful_marker at line 14"
+  expect with_remark("Null below 100.5", "20") == ""
+}
+
 test "a remark puts just its own number in doubt, however that's spelled and punctuated" (
   marks: Marks,
 ) {
@@ -67,6 +73,12 @@ test "a remark may repeat a marker that has a leading point" {
   remark = each("Null value = .5", "Null value .5", "NULL .5 :")
   file = Head { null: "0.5" }.file(plain_rows.replace("20", "5"))
   expect verdict(with_lines(file, "~O\n{remark}")) == ""
+}
+
+test "reading takes a leading dot for the number's point, but writing allows that it may not be" {
+  file = with_lines(Head { null: "5" }.file(plain_rows), "~O\nNull value = .5")
+  expect read(file).write_with_marker("-9999").contains("\nORIG_Null value = .5\r")
+  expect verdict(file.replace("20", "0.5")) == "doubtful_marker at line 14"
 }
 
 test "a remark that begins with a number is about neither NULL nor STEP" {

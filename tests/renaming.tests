@@ -1,10 +1,10 @@
 // The header lines that get ORIG_ in the clean file: first those about the range, and then those
 // about a marker.
 
-import ../las { read }
+import ../las { read, salvage }
 import ../src/item { Item }
 import ./answers { clean_header, findings_in, has_one_gap, squeezed, step_lines }
-import ./files { Head, file_declaring, file_with_rows, heads, usual_rows, with_lines }
+import ./files { Head, file_declaring, file_with_rows, heads, plain_rows, usual_rows, with_lines }
 import ./punctuation { Marks, lead_of, spelled }
 
 test "a range that's declared outside the well section is written under other names" {
@@ -180,6 +180,19 @@ test "a remark is renamed if it would get the written file refused" {
   expect read(clean).curve(0) == log.curve(0)
 }
 
+test "only a kept reading gets a remark renamed, in any spelling, and a depth doesn't" {
+  (run, pass, depth) = ("in run 20", "in pass 20.0", "below 100.5")
+  was = "Null was -999.25"
+  (second_row, prefix) = each(("100.5 20 2.2", "ORIG_"), ("100.5 20", ""))
+  file = file_with_rows("100.0 10 2.0/{second_row}/101.0 30 2.3/")
+  log = salvage(with_lines(file, "~O\n{was} {run}\n{was} {pass}\n{was} {depth}"))
+  expect log.losses().is_empty() == (prefix == "ORIG_")
+
+  clean = log.write_with_marker("-999.25")
+  expect squeezed(clean).contains("/~Other/{prefix}{was} {run}/{prefix}{was} {pass}/{was} {depth}/")
+  expect read(clean).curve(0) == log.curve(0)
+}
+
 test "a title that would get the written file refused is renamed, and is still a title" {
   log = read(with_lines(file_with_rows(usual_rows), "~Null was -999.25 in run 10\nARAB 7"))
   expect squeezed(log.write_with_marker("-999.25"))
@@ -214,5 +227,16 @@ test "a written file reads back with the same curves, whatever a line says about
         }
       }
     }
+  }
+}
+
+test "a line is renamed only once, even if the marker is changed and then changed back" {
+  lines = "~P\nNULL. -999.25 :\nBHT.DEGC -999.25 :\nSTEP SIZE.M 4 :\n~O\nNull value = -999.25"
+  first = read(with_lines(Head {}.file(plain_rows), lines)).write_with_marker("-9999")
+  second = read(first).write_with_marker("-999.25")
+  for (clean, null) in [(first, "-9999"), (second, "-999.25")] {
+    parameters = "ORIG_NULL . -999.25 :/BHT .DEGC {null} :/ORIG_STEP SIZE .M 4 :"
+    expect squeezed(clean).contains("/~Parameter/{parameters}/~Other/ORIG_Null value = -999.25/~A")
+    expect not clean.contains("ORIG_ORIG_")
   }
 }

@@ -251,3 +251,16 @@ test "zeros at the file's end cost no row" {
   damaged = file.replace("20 2.2", "* 2.2")
   expect salvaged(damaged + padding) == salvaged(damaged)
 }
+
+test "zeros before the last line end are ignored, but before any other they cost the row" {
+  zeros = "\u{0}\u{0}"
+  last = Head {}.file(plain_rows.replace("2.3", "2{zeros}"))
+  for log in [read(last), salvage(last)] {
+    expect rows_in(log) == "100.0 10 2.0/100.5 20 2.2/101.0 30 2"
+    expect log.findings().is_empty() and log.losses().is_empty()
+  }
+
+  second = Head {}.file(plain_rows.replace("2.2", "2{zeros}"))
+  expect read(second) fails Problem { line: 15, column: 3, reason: :not_a_number }
+  expect salvaged(second) == "100.0 10 2.0/101.0 30 2.3, 15-15: 100.0..101.0, step_differs"
+}
