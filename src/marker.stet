@@ -3,7 +3,7 @@
 import decimal
 import ./item { Item }
 import ./number {
-  Number, Reduced, is_number, is_reduction_of, max_padding, max_scale, number_in, spells,
+  Number, Reduced, has_digit, is_number, is_reduction_of, max_padding, max_scale, number_in, spells,
 }
 import ./problem { Problem }
 
@@ -201,11 +201,10 @@ pub fn may_declare_another(other: Item, marker: Marker) -> Bool {
   texts = [concat([name, other.value]), concat([name, other.description])]
   not is_declaration(other)
     and texts.any(text => item.first_letters_are(text, "NULL"))
-    and texts.any(text => text.find_in(digits) is not none)
+    and texts.any(text => has_digit(text))
     and not (other.value.utf8() is some(value) and marker.matches(value))
 }
 
-const digits = ascii_set("0123456789")
 pub const word_bytes = ascii_set_where(byte => byte.is_letter() or byte is '*' | '/')
 
 // A marker that's overlooked would turn into measurements. So it's also looked for where the unit
@@ -216,20 +215,20 @@ fn declared_by(null: Item) -> Marker? {
   }
 
   // Either number in `NULL.-9999 0` could be the marker.
-  if item.starts_with_number(null.unit) and null.value.find_in(digits) is not none {
+  if item.starts_with_number(null.unit) and has_digit(null.value) {
     fail Problem { line: none, reason: :unreadable_marker }
   }
 
   // Another word may be a label for a number in the description, but NaN is the marker itself. It's
   // cut at a colon, since the value of NULL VALUE runs to the line's last one.
   first = null.value.cut(':').0.trim()
-  if first.equals_no_case_ascii("NaN") and null.unit.find_in(digits) is none {
+  if first.equals_no_case_ascii("NaN") and not has_digit(null.unit) {
     return Marker(first.span(word_bytes).as_str())
   }
 
   for field in [null.value[..], null.unit[..], null.description[..]] {
     if field.utf8() is some(text) and is_number(text) { return Marker(text) }
-    if field.find_in(digits) is not none { fail Problem { line: none, reason: :unreadable_marker } }
+    if has_digit(field) { fail Problem { line: none, reason: :unreadable_marker } }
   }
 
   // With no dot, the second word of a blank `NULL VALUE :` stands where the value would.

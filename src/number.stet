@@ -37,8 +37,6 @@ pub spec fn signed(is_negative: Bool, digits: [u8]) -> Int {
 
 spec data Parts { is_negative: Bool, whole: List<u8>, fraction: List<u8>, exponent: Int }
 
-const digit_set = ascii_set("0123456789")
-
 spec fn parts_of(text: [u8]) -> Parts? {
   start = if text.size > 0 and text[0] is '+' | '-' { 1 } else { 0 }
   point = text.skip(start, digit_set)
@@ -59,6 +57,14 @@ pub fn is_number(text: Str) -> Bool {
   claim result == (number_in(text) is not none)
 
   split(text) is not none
+}
+
+pub const digit_set = ascii_set("0123456789")
+
+pub fn has_digit(text: [u8]) -> Bool {
+  claim result == any byte in text { byte.is_digit() }
+
+  text.find_in(digit_set) is not none
 }
 
 // A number with no zero at either end of its digits, so that each value has just one form. Zero has

@@ -4,7 +4,7 @@
 
 part proofs/records
 
-import ./number { number_in }
+import ./number { digit_set, number_in }
 import ./problem { Problem }
 import ./sections { Line }
 
@@ -40,7 +40,7 @@ spec fn is_cut_before(word: [u8], at: Int) -> Bool {
   0 < at < word.size
     and word[at] == '-'
     and word[at - 1] is '0'..='9' | '.'
-    and word.get(word.skip(at + 1, digits)) == '.'
+    and word.get(word.skip(at + 1, digit_set)) == '.'
 }
 
 // One number is never taken for two.
@@ -112,13 +112,13 @@ fn push_pieces(edit words: List<[u8]>, word: [u8]) {
   words.push(word[start..])
 }
 
-const digits = ascii_set("0123456789")
-
 fn starts_next_number(word: [u8], at: Size) -> Bool {
   require 1 <= at < word.size
   claim result == is_cut_before(word, at)
 
-  word[at] == '-' and word[at - 1] is '0'..='9' | '.' and word.get(word.skip(at + 1, digits)) == '.'
+  word[at] == '-'
+    and word[at - 1] is '0'..='9' | '.'
+    and word.get(word.skip(at + 1, digit_set)) == '.'
 }
 
 // Checks that each line is a whole row.

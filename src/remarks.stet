@@ -4,7 +4,7 @@
 
 import ./item { Item }
 import ./marker { Marker, is_declaration, word_bytes }
-import ./number { Reduced, is_number }
+import ./number { Reduced, digit_set, is_number }
 import ./problem { Problem }
 import ./rows { Row }
 import ./sections { Line }
@@ -119,7 +119,6 @@ fn ends_with_own_point(before_digits: [u8]) -> Bool {
   not (before_point.last() is some(byte) and (byte.is_letter() or byte == '.'))
 }
 
-const digits = ascii_set("0123456789")
 const number_marks = ascii_set("+-.eE")
 const number_bytes = ascii_set_where(byte => byte.is_digit() or number_marks.has(byte))
 
@@ -128,7 +127,7 @@ fn number_runs(line: [u8]) -> List<[u8]> { line.split_where(byte => not number_b
 // Drops the marks that aren't the number's own, as in the E.-9999. of `NULL VALUE.-9999.`
 fn number_within(run: [u8]) -> Text? {
   text = run.trim_end_chars(number_marks)
-  start = try text.find_in(digits)
+  start = try text.find_in(digit_set)
   lead = if text[..start].ends_with("-.") {
     "-."
   } else if text[..start].ends_with("-") {

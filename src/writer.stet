@@ -7,7 +7,7 @@ import ./grid { Grid, Range }
 import ./header { Header }
 import ./item { Item, first_word }
 import ./marker { Marker, is_word, may_declare_another }
-import ./number { number_in }
+import ./number { has_digit, number_in }
 import ./records { values_in }
 import ./remarks { gives_marker }
 import ./rows { Row, fits }
@@ -240,14 +240,10 @@ fn swapped(each_item: Item) -> Item {
   Item { ..each_item, value: each_item.description, description: each_item.value }
 }
 
-const digits = ascii_set("0123456789")
-
 fn may_declare_step(line: [u8]) -> Bool {
   claim result == is_about_step(line)
 
-  not line.starts_with("~")
-    and item.begins_with_word(line, "STEP")
-    and line.find_in(digits) is not none
+  not line.starts_with("~") and item.begins_with_word(line, "STEP") and has_digit(line)
 }
 
 // Such a line may be about something else, such as a tool's motor, so it's renamed and not dropped.
