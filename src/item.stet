@@ -18,7 +18,7 @@ pub spec fn Item.is_tidy(self) -> Bool {
 }
 
 // Where a line's value is, and whether it can have a colon of its own.
-type Layout = plain_value | free_value | value_after_colon
+type ValueStyle = plain_value | free_value | value_after_colon
 
 // The items whose value is a number or a single word in every version of LAS.
 const control_names: List<Text> = ["VERS", "WRAP", "STRT", "STOP", "STEP", "NULL"]
@@ -122,19 +122,19 @@ pub fn first_letters_are(text: [u8], word: Str) -> Bool {
   begins_with_word(text[text.find_in_or_end(letters)..], word)
 }
 
-fn parse_as(line: [u8], usual_layout: Layout) -> Item {
+fn parse_as(line: [u8], usual_style: ValueStyle) -> Item {
   claim if is_item_line(line) { result.is_tidy() }
 
   (mnemonic, after_dot) = cut_mnemonic(line)
-  layout = if is_control(mnemonic) { Layout.plain_value } else { usual_layout }
+  style = if is_control(mnemonic) { ValueStyle.plain_value } else { usual_style }
 
   // In `WELL: AIN DAR 12`, the colon stands for the dot.
   rest = if after_dot is some(text) { text } else { line[mnemonic.size..] }
-  if after_dot is none and layout is :free_value and rest.trim().strip_prefix(":") is some(text) {
-    return parse_fields(mnemonic, concat([" ", text]), layout)
+  if after_dot is none and style is :free_value and rest.trim().strip_prefix(":") is some(text) {
+    return parse_fields(mnemonic, concat([" ", text]), style)
   }
 
-  parse_fields(mnemonic, rest, layout)
+  parse_fields(mnemonic, rest, style)
 }
 
 const spaces = ascii_set_where(byte => byte.is_space())
@@ -159,13 +159,13 @@ fn is_decimal_point(before: [u8], after: [u8]) -> Bool {
 }
 
 // Parses all that follows the mnemonic and its dot.
-fn parse_fields(mnemonic: [u8], text: [u8], layout: Layout) -> Item {
+fn parse_fields(mnemonic: [u8], text: [u8], style: ValueStyle) -> Item {
   claim result.mnemonic == mnemonic
   claim if is_one_line(text) {
     is_one_line(result.unit) and is_one_line(result.value) and is_one_line(result.description)
   }
 
-  colon = if layout is :free_value { last_separator(text) } else { first_separator(text) }
+  colon = if style is :free_value { last_separator(text) } else { first_separator(text) }
   (left, right) = if colon is some(at) {
     (text[..at], text[at + 1..].trim())
   } else {
@@ -174,7 +174,7 @@ fn parse_fields(mnemonic: [u8], text: [u8], layout: Layout) -> Item {
 
   unit = left[..left.find_in_or_end(spaces)]
   middle = left[unit.size..].trim()
-  if layout is :value_after_colon and colon is not none {
+  if style is :value_after_colon and colon is not none {
     Item { mnemonic, unit, value: right, description: middle }
   } else {
     Item { mnemonic, unit, value: middle, description: right }

@@ -19,7 +19,7 @@ pub fn find_trusted(outline: Outline, lines: [Record]) -> List<Record>? {
   claim if result is some(found) { are_runs_of(found, lines) }
 
   width = outline.width()
-  first_numbered = try lines.find_where(line => starts_with_number(line))
+  first_numbered = try lines.find_where(line => first_value_is_number(line))
   if not begins_piece(lines, first_numbered, width) { return none }
 
   pieces = cut(outline, lines)
@@ -54,7 +54,7 @@ pub fn find_trusted(outline: Outline, lines: [Record]) -> List<Record>? {
   trusted
 }
 
-fn starts_with_number(line: Record) -> Bool {
+fn first_value_is_number(line: Record) -> Bool {
   line.words.first() is some(word) and word.utf8() is some(text) and is_number(text)
 }
 
