@@ -1,7 +1,7 @@
 // All that a file says apart from its rows.
 
 import ./depth { parse_units }
-import ./item { Item }
+import ./item { FieldOrder, Item }
 import ./number { is_number }
 import ./problem { Problem }
 import ./sections { Line, Sections, is_header_line, is_one_line }
@@ -34,13 +34,15 @@ pub fn parse(sections: Sections) -> Header {
   claim if succeeds and sections.has_tidy_lines() { result.is_tidy() }
 
   version = sections.version.map(line => item.parse(line.text))
-  is_old = is_version_1(version)
+  check_version(version)
+  order = well_order(version)
   depth = sections.curves.first() else fail Problem { line: none, reason: :no_curves }
 
   Header {
     version,
-    well: sections.well.map(line => {
-      if is_old { item.parse_old_well(line.text) } else { item.parse(line.text) }
+    well: sections.well.map(line => match order {
+      :value_first => item.parse(line.text)
+      :description_first => item.parse_old_well(line.text)
     }),
     depth: item.parse_curve(depth.text),
     curves: sections.curves[1..].map(line => item.parse_curve(line.text)),
@@ -54,9 +56,6 @@ pub fn parse(sections: Sections) -> Header {
 pub fn Header.is_wrapped(self) -> Bool {
   setting(@version, "WRAP") is some(word) and word.starts_with_no_case_ascii("Y")
 }
-
-// Whether the file was LAS 1.2.
-pub fn Header.is_old(self) -> Bool { major_version(@version) == '1' }
 
 // Returns the first item in ~W that has this name.
 pub fn Header.well_item(self, name: Str) -> read Item? {
@@ -106,12 +105,15 @@ pub fn Header.depth_unit(self) -> List<u8> {
 fn is_unit(field: [u8]) -> Bool { not field.is_empty() and not is_number(field.utf8_lossy()) }
 
 // A file that gives no version is read as LAS 2.0. Version 3 lays out its data in other ways.
-fn is_version_1(version: [Item]) -> Bool {
-  match major_version(version) {
-    some('1') => true
-    some('2') | none => false
-    else => fail Problem { line: none, reason: :unsupported_version }
+fn check_version(version: [Item]) {
+  if major_version(version) is some(major) and major is not '1' | '2' {
+    fail Problem { line: none, reason: :unsupported_version }
   }
+}
+
+// The order of the fields in ~W, given the items of ~V. LAS 1.2 puts the description first.
+pub fn well_order(version: [Item]) -> FieldOrder {
+  if major_version(version) == '1' { :description_first } else { :value_first }
 }
 
 fn major_version(version: [Item]) -> u8? {

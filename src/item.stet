@@ -17,6 +17,17 @@ pub spec fn Item.is_tidy(self) -> Bool {
     and is_one_line(@description)
 }
 
+// Which of an item's fields comes before the colon.
+pub type FieldOrder = value_first | description_first
+
+// Returns the item with the field that this order puts before the colon as its value.
+pub fn Item.in_order(self, order: FieldOrder) -> Item {
+  match order {
+    :value_first => self
+    :description_first => Item { ..self, value: @description, description: @value }
+  }
+}
+
 // Where a line's value is, and whether it can have a colon of its own.
 type ValueStyle = plain_value | free_value | value_after_colon
 

@@ -4,8 +4,8 @@ part proofs/writer
 
 import ./choice { MarkerChange }
 import ./grid { Grid, Range }
-import ./header { Header }
-import ./item { Item, first_word }
+import ./header { Header, well_order }
+import ./item { FieldOrder, Item, first_word }
 import ./marker { Marker, is_word, may_declare_another }
 import ./number { has_digit, number_in }
 import ./records { values_in }
@@ -170,7 +170,7 @@ fn well_lines(header: Header, grid: Grid, marker: Marker, change: MarkerChange?)
     item_line("STOP", unit, range.stop, "STOP DEPTH"),
     item_line("STEP", unit, range.step, "STEP"),
     item_line("NULL", "", marker.text, "NULL VALUE"),
-  ] + kept_items(header.well, ["STRT", "STOP", "STEP", "NULL"], change, header.is_old())
+  ] + kept_items(header.well, ["STRT", "STOP", "STEP", "NULL"], change, well_order(header.version))
 }
 
 fn curve_lines(columns: [Item]) -> List<List<u8>> {
@@ -192,27 +192,27 @@ fn remaining_lines(header: Header, change: MarkerChange?) -> List<List<u8>> {
   lines + (header.other + header.custom).map(line => disowned(line, change))
 }
 
-// `are_swapped` says that the log's own file had each description before its value.
+// `order` is the one that the items' fields had in the log's own file.
 fn kept_items(
   items: [Item],
   replaced: [Str],
   change: MarkerChange?,
-  are_swapped: Bool = false,
+  order: FieldOrder = :value_first,
 ) -> List<List<u8>> {
   proved require every each_item in items { each_item.is_tidy() }
   claim every line in result { is_header_line(line) and not is_about_step(line) }
 
   kept = items.filter(each_item => not replaced.any(name => each_item.is_named(name)))
-  kept.map(each_item => kept_item(each_item, change, are_swapped))
+  kept.map(each_item => kept_item(each_item, change, order))
 }
 
 // An item is renamed if it could be taken for the log's start, stop or step, or for a marker other
 // than the chosen one.
-fn kept_item(each_item: Item, change: MarkerChange?, is_swapped: Bool) -> List<u8> {
+fn kept_item(each_item: Item, change: MarkerChange?, order: FieldOrder) -> List<u8> {
   claim not is_about_step(result)
   claim if each_item.is_tidy() { is_header_line(result) }
 
-  original = line_of(if is_swapped { swapped(each_item) } else { each_item })
+  original = line_of(each_item.in_order(order))
   is_old_null = change is some(markers)
     and not item.is_numbered(original)
     and item_gives_marker(each_item, markers.own)
@@ -232,12 +232,7 @@ fn kept_item(each_item: Item, change: MarkerChange?, is_swapped: Bool) -> List<u
 }
 
 fn item_gives_marker(each_item: Item, marker: Marker) -> Bool {
-  gives_marker(line_of(each_item), marker) or gives_marker(line_of(swapped(each_item)), marker)
-}
-
-// In LAS 1.2, the description came before the value.
-fn swapped(each_item: Item) -> Item {
-  Item { ..each_item, value: each_item.description, description: each_item.value }
+  FieldOrder.all.any(order => gives_marker(line_of(each_item.in_order(order)), marker))
 }
 
 fn may_declare_step(line: [u8]) -> Bool {
