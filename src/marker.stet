@@ -207,23 +207,30 @@ pub fn may_declare_another(other: Item, marker: Marker) -> Bool {
 
 pub const word_bytes = ascii_set_where(byte => byte.is_letter() or byte is '*' | '/')
 
-// A marker that's overlooked would turn into measurements. So it's also looked for where the unit
-// would be, as in `NULL.-999.25`, and after the colon, as in `NULL. NULL VALUE: -999.25`.
-fn declared_by(null: Item) -> Marker? {
-  claim if succeeds and number_in(null.value) is not none {
-    result is some(marker) and marker.text == null.value
+// Returns none if the item is blank.
+fn declared_by(declaration: Item) -> Marker? {
+  claim if succeeds and number_in(declaration.value) is not none {
+    result is some(marker) and marker.text == declaration.value
   }
 
+  null = without_nan_description(declaration)
+  declared_number(null) else declared_word(null.value)
+}
+
+// Another word may be a label for a number in the description, but NaN is the marker itself.
+fn without_nan_description(null: Item) -> Item {
+  // The value of NULL VALUE runs to the line's last colon, so it may hold part of the description.
+  value = null.value.cut(':').0.trim()
+  if not value.equals_no_case_ascii("NaN") or has_digit(null.unit) { return null }
+  Item { ..null, value, description: [] }
+}
+
+// A marker that's overlooked would turn into measurements. So it's also looked for where the unit
+// would be, as in `NULL.-999.25`, and after the colon, as in `NULL. NULL VALUE: -999.25`.
+fn declared_number(null: Item) -> Marker? {
   // Either number in `NULL.-9999 0` could be the marker.
   if item.starts_with_number(null.unit) and has_digit(null.value) {
     fail Problem { line: none, reason: :unreadable_marker }
-  }
-
-  // Another word may be a label for a number in the description, but NaN is the marker itself. It's
-  // cut at a colon, since the value of NULL VALUE runs to the line's last one.
-  first = null.value.cut(':').0.trim()
-  if first.equals_no_case_ascii("NaN") and not has_digit(null.unit) {
-    return Marker(first.span(word_bytes).as_str())
   }
 
   for field in [null.value[..], null.unit[..], null.description[..]] {
@@ -231,9 +238,13 @@ fn declared_by(null: Item) -> Marker? {
     if has_digit(field) { fail Problem { line: none, reason: :unreadable_marker } }
   }
 
+  none
+}
+
+fn declared_word(value: [u8]) -> Marker? {
   // With no dot, the second word of a blank `NULL VALUE :` stands where the value would.
-  if null.value.is_empty() or null.value.equals_no_case_ascii("VALUE") { return none }
-  word = null.value.span(word_bytes).as_str()
-  if word.size < null.value.size { fail Problem { line: none, reason: :unreadable_marker } }
+  if value.is_empty() or value.equals_no_case_ascii("VALUE") { return none }
+  word = value.span(word_bytes).as_str()
+  if word.size < value.size { fail Problem { line: none, reason: :unreadable_marker } }
   Marker(word)
 }
