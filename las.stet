@@ -4,12 +4,12 @@
 must not panic
 
 import ./src/choice
-import ./src/damage { Loss, accounts_for_each_line }
+import ./src/losses { Loss, accounts_for_each_line }
 import ./src/depth { has_units }
 import ./src/findings { Finding, reports_possible_marker, reports_range }
 import ./src/grid { Curve, Grid, Range, are_gaps_of, true_step }
 import ./src/header { Header }
-import ./src/losses { shows_lost_lines }
+import ./src/hidden_damage { shows_lost_lines }
 import ./src/marker { Marker }
 import ./src/number
 import ./src/outline { Outline }
@@ -73,9 +73,9 @@ export fn read(file: [u8]) -> Log fails Problem {
 
   last_row = in_file_order[in_file_order.size - 1]
   if outline.is_unended { rows.check_cut_marker(last_row, null) }
-  losses.check_lost_lines(declared, in_file_order)
-  if outline.is_unended { losses.check_cut_reading(declared, last_row) }
-  losses.check_joined_rows(declared, outline.parts.rows, in_file_order)
+  hidden_damage.check_lost_lines(declared, in_file_order)
+  if outline.is_unended { hidden_damage.check_cut_reading(declared, last_row) }
+  hidden_damage.check_joined_rows(declared, outline.parts.rows, in_file_order)
 
   Log(outline, in_file_order, [])
 }
@@ -227,7 +227,7 @@ fn Log.clean_file(self, null: Marker) -> List<u8> {
   claim writer.has_range(result, @header, @header.depth_unit(), @range(), null.text)
 
   if @losses.is_empty() { return writer.write(@header, @grid, null) }
-  writer.write(Header { ..@header, other: @header.other + [damage.summary(@losses)] }, @grid, null)
+  writer.write(Header { ..@header, other: @header.other + [losses.summary(@losses)] }, @grid, null)
 }
 
 // Returns the float that's nearest to a depth, a reading or a header's value. Returns none if it

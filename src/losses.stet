@@ -1,110 +1,178 @@
-// Looks for signs that part of the data has been lost, or rows have been joined, though the values
-// add up. Only the declared range can show that, so an honest file with the same signs is refused
-// too.
+// What a salvage couldn't keep.
 
-import ./depth { StepBounds, Units, has_units, parse_units, step_bounds }
-import ./header { Header }
-import ./number { is_number }
-import ./problem { Problem }
-import ./records
-import ./rows { Row, distance_to }
-import ./sections { Line }
+import ./depth { Depth, format_units, has_units }
+import ./number { max_padding }
+import ./rows { Row }
+import ./sections { Line, are_in_order }
 
-spec fn distance_between(a: Row, b: Row) -> Int {
-  max(a.depth.units, b.depth.units) - min(a.depth.units, b.depth.units)
+pub type Loss = unreadable(UnreadableReading) | dropped(DroppedLines)
+
+// A reading of a kept row that's neither a number nor the marker, and has become a gap.
+pub data UnreadableReading {
+  // The line that the row begins on.
+  line: Int,
+  depth: Text,
+  // The curve's index in the header's `curves`.
+  curve: Size,
+  // What stood there, which needn't be UTF-8.
+  bytes: List<u8>,
 }
 
-// Some neighbors are in step, and a row of several lines is followed by a jump.
-spec fn has_wrapped_jump(rows: [Row], step: Int) -> Bool {
-  opaque
+// Data lines that were dropped, with no kept row between them.
+pub data DroppedLines {
+  first_line: Int,
+  last_line: Int,
+  // How many there are, without any blank lines or comments among them.
+  count: Size,
+  // The depths of the kept rows before and after them in the file. Each is empty if there's no such
+  // row. They aren't optional, since a `Text?` that C can see makes every reading 8 bytes larger.
+  depth_before: Text,
+  depth_after: Text,
+}
 
-  (any at in 1..rows.size {
-    step <= 2 * distance_between(rows[at - 1], rows[at]) <= 3 * step
-  })
-    and any at in 1..rows.size {
-      rows[at - 1].last_line > rows[at - 1].line
-        and 2 * distance_between(rows[at - 1], rows[at]) > 3 * step
+// Whether the loss says that these bytes stood in this row, as this curve's reading.
+pub spec fn Loss.is_reading(self, row: Row, curve: Int, bytes: [u8]) -> Bool {
+  self is :unreadable(reading)
+    and reading.line == row.line
+    and has_units(reading.depth, row.depth.units)
+    and reading.curve == curve
+    and reading.bytes == bytes
+}
+
+pub fn Loss.first_line(self) -> Int {
+  match self {
+    :unreadable(reading) => reading.line
+    :dropped(run) => run.first_line
+  }
+}
+
+pub Loss is Shown {
+  fn text(self) -> Text {
+    match self {
+      :unreadable(reading) => reading.message()
+      :dropped(run) => run.message()
     }
-}
-
-// This leaves out a step that has more digits than a depth may.
-pub spec fn shows_lost_lines(header: Header, rows: [Row]) -> Bool {
-  opaque
-
-  header.well_item("STEP") is some(step) and any units: Units {
-    has_units(step.value, units) and units != 0 and has_wrapped_jump(rows, max(units, -units))
   }
 }
 
-// If the end of one wrapped row is lost with the start of a later one, the first depth gets the
-// later row's readings. All that shows it is the jump to the next depth.
-pub fn check_lost_lines(header: Header, rows: [Row]) {
-  claim if shows_lost_lines(header, rows) { fails }
-
-  step = header.well_item("STEP") else return
-  text = step.value.utf8() else return
-  bounds = step_bounds(text) else return
-  if first_wrapped_jump(rows, bounds) is some(line) { fail Problem { line, reason: :lost_lines } }
+// Values are counted as in a problem, where the depth is the first.
+fn UnreadableReading.message(self) -> Text {
+  "line {@line}, value {@curve + 2}: \"{escaped(@bytes)}\" at depth {@depth} is unreadable, so it's a gap"
 }
 
-// Returns the first line of the row before the jump.
-fn first_wrapped_jump(rows: [Row], bounds: StepBounds) -> Int? {
-  claim every step: Int {
-    if bounds.are_for(step) { (result is not none) == has_wrapped_jump(rows, step) }
+// Damage can leave any bytes, even some that a terminal would obey.
+fn escaped(bytes: [u8]) -> Text {
+  var text = Text()
+  for byte in bytes {
+    if byte is '!'..='~' and byte != '\\' { text.push(byte) } else { text.add("\\x{byte.hex(2)}") }
   }
 
-  var is_any_in_step = false, line: Int? = none
-  for at in 1..rows.size {
-    invariant is_any_in_step == any done in 1..at {
-      bounds.least <= distance_between(rows[done - 1], rows[done]) <= bounds.most
+  text
+}
+
+fn DroppedLines.message(self) -> Text {
+  lines = if @count == 1 { "line {@first_line}" } else { "lines {@first_line} to {@last_line}" }
+  if @depth_before.is_empty() { return "{lines}: dropped, before depth {@depth_after}" }
+  if @depth_after.is_empty() { return "{lines}: dropped, after depth {@depth_before}" }
+  "{lines}: dropped, between depths {@depth_before} and {@depth_after}"
+}
+
+// The remark that tells whoever reads the clean file that something was lost.
+pub fn summary(losses: [Loss]) -> List<u8> {
+  var readings = 0, lines: i128 = 0
+  for loss in losses {
+    match loss {
+      :unreadable(_) => readings += 1
+      :dropped(run) => lines += run.count
+    }
+  }
+
+  "SALVAGED: unreadable readings {readings}, dropped lines {lines}".into_bytes()
+}
+
+// Each unreadable reading of a row repeats its depth, so a small file could fill the loader's
+// memory with a depth that has enough spare zeros.
+pub fn depth_text(depth: Depth) -> Text {
+  claim has_units(result, depth.units)
+
+  if depth.text.size <= max_padding { return depth.text }
+  plain = format_units(depth.units)
+  if depth.text.size - plain.size <= max_padding { depth.text } else { plain }
+}
+
+spec fn is_in_row(line: Line, row: Row) -> Bool { row.line <= line.number <= row.last_line }
+
+spec fn is_in_dropped(line: Line, run: DroppedLines) -> Bool {
+  run.first_line <= line.number <= run.last_line
+}
+
+spec fn times_dropped(line: Line, lost: [Loss]) -> Int {
+  lost.count(loss => loss is :dropped(run) and is_in_dropped(line, run))
+}
+
+spec fn times_accounted(line: Line, kept: [Row], lost: [Loss]) -> Int {
+  kept.count(row => is_in_row(line, row)) + times_dropped(line, lost)
+}
+
+// Each line is in just one kept row or dropped run.
+pub spec fn accounts_for_each_line(kept: [Row], lost: [Loss], lines: [Line]) -> Bool {
+  every line in lines { times_accounted(line, kept, lost) == 1 }
+}
+
+// The rows are in the file's order, and no two share a line.
+pub spec fn are_separate(kept: [Row]) -> Bool {
+  every at, row in kept {
+    row.line <= row.last_line and every above in 0..at { kept[above].last_line < row.line }
+  }
+}
+
+// Returns the runs of lines that are in none of the rows. Both lists are in the file's order.
+pub fn find_dropped(lines: [Line], kept: [Row]) -> List<Loss> {
+  proved require are_in_order(lines) and are_separate(kept)
+  claim accounts_for_each_line(kept, result, lines)
+
+  var runs = List<DroppedLines>(), rows_above = 0, is_in_run = false
+  for at, line in lines {
+    invariant 0 <= rows_above <= kept.size
+    invariant if at < lines.size {
+      every above in 0..rows_above { kept[above].last_line < lines[at].number }
     }
 
-    invariant (line is not none) == any done in 1..at {
-      rows[done - 1].last_line > rows[done - 1].line
-        and distance_between(rows[done - 1], rows[done]) > bounds.most
+    invariant every run in runs {
+      at > 0 and run.first_line <= run.last_line <= lines[at - 1].number
     }
 
-    row = rows[at - 1]
-    distance = distance_to(rows, at).abs()
-    if bounds.allow(distance) { is_any_in_step = true }
-    if line is none and distance > bounds.most and row.last_line > row.line { line = row.line }
+    invariant if is_in_run {
+      at > 0 and runs.size > 0 and runs[runs.size - 1].last_line == lines[at - 1].number
+    }
+
+    invariant every later in 0..runs.size {
+      every above in 0..later { runs[above].last_line < runs[later].first_line }
+    }
+
+    invariant every done in 0..at {
+      (any row in kept { is_in_row(lines[done], row) })
+        != any run in runs { is_in_dropped(lines[done], run) }
+    }
+
+    while kept.get(rows_above) is some(row) and row.last_line < line.number { rows_above += 1 }
+
+    if kept.get(rows_above) is some(row) and row.line <= line.number {
+      is_in_run = false
+    } else if is_in_run and edit runs.last() is some(run) {
+      run.last_line = line.number
+      run.count += 1
+    } else {
+      is_in_run = true
+      runs.push(DroppedLines {
+        first_line: line.number,
+        last_line: line.number,
+        count: 1,
+        depth_before: kept.get(rows_above - 1).map(row => depth_text(row.depth)) else "",
+        depth_after: kept.get(rows_above).map(row => depth_text(row.depth)) else "",
+      })
+    }
   }
 
-  // A step that no neighbors have is simply wrong, and says nothing about the rows.
-  if is_any_in_step { line } else { none }
-}
-
-// The file stops at this row's last character. Many whole files do, but not short of their STOP.
-pub fn check_cut_reading(header: Header, row: Row) {
-  stop = header.well_item("STOP") else return
-  text = stop.value.utf8() else return
-  if not row.readings.is_empty() and is_number(text) and parse_units(text) != row.depth.units {
-    fail Problem { line: row.line, reason: :cut_reading }
-  }
-}
-
-// If ~C lists twice the curves that wrapped rows have, each pair of rows passes for one. A wrong
-// STEP can look the same, so a file is refused only if it has every sign of that.
-pub fn check_joined_rows(header: Header, lines: [Line], rows: [Row]) {
-  if look_joined(header, lines, rows) and rows.first() is some(first) {
-    fail Problem { line: first.line, reason: :joined_rows }
-  }
-}
-
-fn look_joined(header: Header, lines: [Line], rows: [Row]) -> Bool {
-  bounds = step_bounds(header.well_value("STEP") else return false) else return false
-  (every at in 1..rows.size { not bounds.allow(distance_to(rows, at).abs()) })
-    and rows.all(row => has_second_depth(row, lines, bounds))
-    and rows.last() is some(last)
-    and header.stop() != last.depth.units
-}
-
-// Whether one of the row's later lines begins with a number that's in step with its depth.
-fn has_second_depth(row: Row, lines: [Line], bounds: StepBounds) -> Bool {
-  below = lines[lines.partition_point(line => line.number <= row.line)..]
-  below[..below.partition_point(line => line.number <= row.last_line)].any(line => {
-    records.split_bytes(line).words.first() is some(word)
-      and word.utf8() is some(text)
-      and bounds.allow_number(text, row.depth.units)
-  })
+  runs.map(run => Loss.dropped(run))
 }

@@ -2,8 +2,8 @@
 
 part proofs/recovery
 
-import ./damage { Loss, UnreadableReading, accounts_for_each_line }
-import ./losses
+import ./losses { Loss, UnreadableReading, accounts_for_each_line }
+import ./hidden_damage
 import ./marker { Marker }
 import ./number { is_number, number_in }
 import ./outline { Outline }
@@ -114,10 +114,10 @@ fn rebuild(outline: Outline, lines: [Record]) -> List<Record>? {
   joined = records.unwrap(lines, outline.width()) catch _ { return none }
   parsed = joined.filter_map(record => row_of(record, outline.marker))
   if parsed.size < joined.size { return none }
-  losses.check_joined_rows(outline.header, outline.parts.rows, parsed)
+  hidden_damage.check_joined_rows(outline.header, outline.parts.rows, parsed)
   if is_cut_off(outline, try parsed.last()) { return none }
   rows.check_wrapping(lines, outline.width(), parsed) catch _ { return none }
-  losses.check_lost_lines(outline.header, parsed) catch _ { return none }
+  hidden_damage.check_lost_lines(outline.header, parsed) catch _ { return none }
   joined
 }
 
@@ -129,7 +129,7 @@ fn keep_sound_rows(outline: Outline, candidates: [Record]) -> Recovery? {
   var kept = List<Row>(), lost = List<Loss>()
   for at, record in candidates {
     invariant every loss in lost { loss is :unreadable(_) }
-    invariant damage.are_separate(kept)
+    invariant losses.are_separate(kept)
     invariant every row in kept {
       every later in at..candidates.size { row.last_line < candidates[later].line }
     }
@@ -153,7 +153,7 @@ fn keep_sound_rows(outline: Outline, candidates: [Record]) -> Recovery? {
   if kept.is_empty() { return none }
   remarks.check(outline.remarks(), outline.marker, kept) catch _ { return none }
 
-  lost.append(damage.find_dropped(outline.parts.rows, kept))
+  lost.append(losses.find_dropped(outline.parts.rows, kept))
   lost.sort_by_int(loss => loss.first_line())
   Recovery { rows: kept, losses: lost }
 }
@@ -198,7 +198,7 @@ fn unreadable_in(record: Record, row: Row, marker: Marker) -> List<Loss> {
   for curve, reading in row.readings {
     bytes = record.words[curve + 1]
     if reading is none and not is_marker(bytes, marker) {
-      depth = damage.depth_text(row.depth)
+      depth = losses.depth_text(row.depth)
       lost.push(:unreadable(UnreadableReading { line: row.line, depth, curve, bytes }))
     }
   }
@@ -209,6 +209,6 @@ fn unreadable_in(record: Record, row: Row, marker: Marker) -> List<Loss> {
 fn is_cut_off(outline: Outline, row: Row) -> Bool {
   if not outline.is_unended or outline.parts.rows.last()?.number != row.last_line { return false }
   rows.check_cut_marker(row, outline.marker) catch _ { return true }
-  losses.check_cut_reading(outline.header, row) catch _ { return true }
+  hidden_damage.check_cut_reading(outline.header, row) catch _ { return true }
   false
 }

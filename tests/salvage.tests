@@ -1,5 +1,5 @@
 import ../las { Log, loss_message, read, salvage }
-import ../src/damage { Loss, UnreadableReading }
+import ../src/losses { Loss, UnreadableReading }
 import ../src/problem { Problem }
 import ./answers { refusal }
 import ./files { Head, plain_rows, with_lines }

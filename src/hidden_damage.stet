@@ -1,0 +1,110 @@
+// Looks for signs that part of the data has been lost, or rows have been joined, though the values
+// add up. Only the declared range can show that, so an honest file with the same signs is refused
+// too.
+
+import ./depth { StepBounds, Units, has_units, parse_units, step_bounds }
+import ./header { Header }
+import ./number { is_number }
+import ./problem { Problem }
+import ./records
+import ./rows { Row, distance_to }
+import ./sections { Line }
+
+spec fn distance_between(a: Row, b: Row) -> Int {
+  max(a.depth.units, b.depth.units) - min(a.depth.units, b.depth.units)
+}
+
+// Some neighbors are in step, and a row of several lines is followed by a jump.
+spec fn has_wrapped_jump(rows: [Row], step: Int) -> Bool {
+  opaque
+
+  (any at in 1..rows.size {
+    step <= 2 * distance_between(rows[at - 1], rows[at]) <= 3 * step
+  })
+    and any at in 1..rows.size {
+      rows[at - 1].last_line > rows[at - 1].line
+        and 2 * distance_between(rows[at - 1], rows[at]) > 3 * step
+    }
+}
+
+// This leaves out a step that has more digits than a depth may.
+pub spec fn shows_lost_lines(header: Header, rows: [Row]) -> Bool {
+  opaque
+
+  header.well_item("STEP") is some(step) and any units: Units {
+    has_units(step.value, units) and units != 0 and has_wrapped_jump(rows, max(units, -units))
+  }
+}
+
+// If the end of one wrapped row is lost with the start of a later one, the first depth gets the
+// later row's readings. All that shows it is the jump to the next depth.
+pub fn check_lost_lines(header: Header, rows: [Row]) {
+  claim if shows_lost_lines(header, rows) { fails }
+
+  step = header.well_item("STEP") else return
+  text = step.value.utf8() else return
+  bounds = step_bounds(text) else return
+  if first_wrapped_jump(rows, bounds) is some(line) { fail Problem { line, reason: :lost_lines } }
+}
+
+// Returns the first line of the row before the jump.
+fn first_wrapped_jump(rows: [Row], bounds: StepBounds) -> Int? {
+  claim every step: Int {
+    if bounds.are_for(step) { (result is not none) == has_wrapped_jump(rows, step) }
+  }
+
+  var is_any_in_step = false, line: Int? = none
+  for at in 1..rows.size {
+    invariant is_any_in_step == any done in 1..at {
+      bounds.least <= distance_between(rows[done - 1], rows[done]) <= bounds.most
+    }
+
+    invariant (line is not none) == any done in 1..at {
+      rows[done - 1].last_line > rows[done - 1].line
+        and distance_between(rows[done - 1], rows[done]) > bounds.most
+    }
+
+    row = rows[at - 1]
+    distance = distance_to(rows, at).abs()
+    if bounds.allow(distance) { is_any_in_step = true }
+    if line is none and distance > bounds.most and row.last_line > row.line { line = row.line }
+  }
+
+  // A step that no neighbors have is simply wrong, and says nothing about the rows.
+  if is_any_in_step { line } else { none }
+}
+
+// The file stops at this row's last character. Many whole files do, but not short of their STOP.
+pub fn check_cut_reading(header: Header, row: Row) {
+  stop = header.well_item("STOP") else return
+  text = stop.value.utf8() else return
+  if not row.readings.is_empty() and is_number(text) and parse_units(text) != row.depth.units {
+    fail Problem { line: row.line, reason: :cut_reading }
+  }
+}
+
+// If ~C lists twice the curves that wrapped rows have, each pair of rows passes for one. A wrong
+// STEP can look the same, so a file is refused only if it has every sign of that.
+pub fn check_joined_rows(header: Header, lines: [Line], rows: [Row]) {
+  if look_joined(header, lines, rows) and rows.first() is some(first) {
+    fail Problem { line: first.line, reason: :joined_rows }
+  }
+}
+
+fn look_joined(header: Header, lines: [Line], rows: [Row]) -> Bool {
+  bounds = step_bounds(header.well_value("STEP") else return false) else return false
+  (every at in 1..rows.size { not bounds.allow(distance_to(rows, at).abs()) })
+    and rows.all(row => has_second_depth(row, lines, bounds))
+    and rows.last() is some(last)
+    and header.stop() != last.depth.units
+}
+
+// Whether one of the row's later lines begins with a number that's in step with its depth.
+fn has_second_depth(row: Row, lines: [Line], bounds: StepBounds) -> Bool {
+  below = lines[lines.partition_point(line => line.number <= row.line)..]
+  below[..below.partition_point(line => line.number <= row.last_line)].any(line => {
+    records.split_bytes(line).words.first() is some(word)
+      and word.utf8() is some(text)
+      and bounds.allow_number(text, row.depth.units)
+  })
+}
