@@ -1,6 +1,6 @@
 // All that a file says apart from its rows.
 
-import ./depth { parse_units }
+import ./depth { StepBounds, parse_units, step_bounds }
 import ./item { FieldOrder, Item }
 import ./number { is_number }
 import ./problem { Problem }
@@ -72,6 +72,12 @@ pub fn Header.well_value(self, name: Str) -> Str? {
 
 // Returns the first STOP in ~W, counted as depths are.
 pub fn Header.stop(self) -> i128? { parse_units(try @well_value("STOP")) }
+
+// Returns the first STEP in ~W, counted as depths are.
+pub fn Header.step(self) -> i128? { parse_units(try @well_value("STEP")) }
+
+// Returns the distances that are in step, or none if that STEP gives nothing to go by.
+pub fn Header.step_bounds(self) -> StepBounds? { step_bounds(try @well_value("STEP")) }
 
 // The items that may declare the range or the marker. LAS puts those in ~W, but not every file
 // does.

@@ -2,7 +2,7 @@
 // add up. Only the declared range can show that, so an honest file with the same signs is refused
 // too.
 
-import ./depth { StepBounds, Units, has_units, parse_units, step_bounds }
+import ./depth { StepBounds, Units, has_units, parse_units }
 import ./header { Header }
 import ./number { is_number }
 import ./problem { Problem }
@@ -41,9 +41,7 @@ pub spec fn shows_lost_lines(header: Header, rows: [Row]) -> Bool {
 pub fn check_lost_lines(header: Header, rows: [Row]) {
   claim if shows_lost_lines(header, rows) { fails }
 
-  step = header.well_item("STEP") else return
-  text = step.value.utf8() else return
-  bounds = step_bounds(text) else return
+  bounds = header.step_bounds() else return
   if first_wrapped_jump(rows, bounds) is some(line) { fail Problem { line, reason: :lost_lines } }
 }
 
@@ -76,9 +74,8 @@ fn first_wrapped_jump(rows: [Row], bounds: StepBounds) -> Int? {
 
 // The file stops at this row's last character. Many whole files do, but not short of their STOP.
 pub fn check_cut_reading(header: Header, row: Row) {
-  stop = header.well_item("STOP") else return
-  text = stop.value.utf8() else return
-  if not row.readings.is_empty() and is_number(text) and parse_units(text) != row.depth.units {
+  stop = header.well_value("STOP") else return
+  if not row.readings.is_empty() and is_number(stop) and parse_units(stop) != row.depth.units {
     fail Problem { line: row.line, reason: :cut_reading }
   }
 }
@@ -92,7 +89,7 @@ pub fn check_joined_rows(header: Header, lines: [Line], rows: [Row]) {
 }
 
 fn look_joined(header: Header, lines: [Line], rows: [Row]) -> Bool {
-  bounds = step_bounds(header.well_value("STEP") else return false) else return false
+  bounds = header.step_bounds() else return false
   (every at in 1..rows.size { not bounds.allow(distance_to(rows, at).abs()) })
     and rows.all(row => has_second_depth(row, lines, bounds))
     and rows.last() is some(last)

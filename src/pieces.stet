@@ -1,7 +1,7 @@
 // Looks for the rows of a wrapped file whose values don't add up. Counting can't say where a row
 // begins there, so the lines' shapes propose it, and the depths have to bear it out.
 
-import ./depth { StepBounds, Units, parse_units, step_bounds }
+import ./depth { StepBounds, Units }
 import ./layout { Layout }
 import ./number { is_number }
 import ./outline { Outline }
@@ -23,13 +23,12 @@ pub fn find_trusted(outline: Outline, lines: [Record]) -> List<Record>? {
   if not begins_piece(lines, first_numbered, width) { return none }
 
   pieces = cut(outline, lines)
-  step = try outline.header.well_value("STEP")
-  bounds = try step_bounds(step)
+  bounds = try outline.header.step_bounds()
   if not any at in 1..pieces.size { are_in_step(pieces[at - 1], pieces[at], bounds) } {
     return none
   }
 
-  exact_step = parse_units(step)
+  exact_step = outline.header.step()
   stop = outline.header.stop()
   row_layout = layout.shared_by(lines, width)
   var trusted = List<Record>()
