@@ -71,12 +71,7 @@ export fn read(file: [u8]) -> Log fails Problem {
     fail Problem { line: row.line, reason: :undeclared_marker }
   }
 
-  last_row = in_file_order[in_file_order.size - 1]
-  if outline.is_unended { rows.check_cut_marker(last_row, null) }
-  hidden_damage.check_lost_lines(declared, in_file_order)
-  if outline.is_unended { hidden_damage.check_cut_reading(declared, last_row) }
-  hidden_damage.check_joined_rows(declared, outline.parts.rows, in_file_order)
-
+  hidden_damage.check(outline, in_file_order)
   Log(outline, in_file_order, [])
 }
 

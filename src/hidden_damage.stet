@@ -1,14 +1,54 @@
-// Looks for signs that part of the data has been lost, or rows have been joined, though the values
-// add up. Only the declared range can show that, so an honest file with the same signs is refused
-// too.
+// Refuses a file whose values add up, but that seems to be cut off, to have lost lines or to have
+// joined rows. Only what the header declares can show that, so an honest file with the same signs
+// is refused too.
 
 import ./depth { StepBounds, Units, has_units, parse_units }
 import ./header { Header }
 import ./number { is_number }
+import ./outline { Outline }
 import ./problem { Problem }
 import ./records
 import ./rows { Row, distance_to }
 import ./sections { Line }
+
+// A file that has several of these problems is refused for the first.
+pub fn check(outline: Outline, rows: [Row]) {
+  require rows.size > 0
+  claim if shows_lost_lines(outline.header, rows) { fails }
+
+  last = rows[rows.size - 1]
+  if has_cut_marker(outline, last) {
+    fail Problem { line: last.line, column: last.readings.size + 1, reason: :cut_marker }
+  }
+
+  if find_lost_lines(outline.header, rows) is some(line) {
+    fail Problem { line, reason: :lost_lines }
+  }
+
+  if has_cut_reading(outline, last) { fail Problem { line: last.line, reason: :cut_reading } }
+  if look_joined(outline, rows) { fail Problem { line: rows[0].line, reason: :joined_rows } }
+}
+
+// Whether the file would be refused for being cut off in this row.
+pub fn is_cut_off(outline: Outline, row: Row) -> Bool {
+  has_cut_marker(outline, row) or has_cut_reading(outline, row)
+}
+
+// What's left of a marker would pass for a measurement, even in the row at STOP.
+fn has_cut_marker(outline: Outline, row: Row) -> Bool {
+  outline.unended_line == row.last_line
+    and row.readings.last() is some(some(text))
+    and outline.marker.may_begin_with(text)
+}
+
+// Many whole files stop at their last reading, but not short of their STOP.
+fn has_cut_reading(outline: Outline, row: Row) -> Bool {
+  outline.unended_line == row.last_line
+    and not row.readings.is_empty()
+    and outline.header.well_value("STOP") is some(stop)
+    and is_number(stop)
+    and parse_units(stop) != row.depth.units
+}
 
 spec fn distance_between(a: Row, b: Row) -> Int {
   max(a.depth.units, b.depth.units) - min(a.depth.units, b.depth.units)
@@ -38,11 +78,10 @@ pub spec fn shows_lost_lines(header: Header, rows: [Row]) -> Bool {
 
 // If the end of one wrapped row is lost with the start of a later one, the first depth gets the
 // later row's readings. All that shows it is the jump to the next depth.
-pub fn check_lost_lines(header: Header, rows: [Row]) {
-  claim if shows_lost_lines(header, rows) { fails }
+pub fn find_lost_lines(header: Header, rows: [Row]) -> Int? {
+  claim if shows_lost_lines(header, rows) { result is not none }
 
-  bounds = header.step_bounds() else return
-  if first_wrapped_jump(rows, bounds) is some(line) { fail Problem { line, reason: :lost_lines } }
+  first_wrapped_jump(rows, try header.step_bounds())
 }
 
 // Returns the first line of the row before the jump.
@@ -72,28 +111,14 @@ fn first_wrapped_jump(rows: [Row], bounds: StepBounds) -> Int? {
   if is_any_in_step { line } else { none }
 }
 
-// The file stops at this row's last character. Many whole files do, but not short of their STOP.
-pub fn check_cut_reading(header: Header, row: Row) {
-  stop = header.well_value("STOP") else return
-  if not row.readings.is_empty() and is_number(stop) and parse_units(stop) != row.depth.units {
-    fail Problem { line: row.line, reason: :cut_reading }
-  }
-}
-
 // If ~C lists twice the curves that wrapped rows have, each pair of rows passes for one. A wrong
 // STEP can look the same, so a file is refused only if it has every sign of that.
-pub fn check_joined_rows(header: Header, lines: [Line], rows: [Row]) {
-  if look_joined(header, lines, rows) and rows.first() is some(first) {
-    fail Problem { line: first.line, reason: :joined_rows }
-  }
-}
-
-fn look_joined(header: Header, lines: [Line], rows: [Row]) -> Bool {
-  bounds = header.step_bounds() else return false
+pub fn look_joined(outline: Outline, rows: [Row]) -> Bool {
+  bounds = outline.header.step_bounds() else return false
   (every at in 1..rows.size { not bounds.allow(distance_to(rows, at).abs()) })
-    and rows.all(row => has_second_depth(row, lines, bounds))
+    and rows.all(row => has_second_depth(row, outline.parts.rows, bounds))
     and rows.last() is some(last)
-    and header.stop() != last.depth.units
+    and outline.header.stop() != last.depth.units
 }
 
 // Whether one of the row's later lines begins with a number that's in step with its depth.

@@ -13,8 +13,8 @@ pub data Outline {
   // This is the customary one if none is declared.
   marker: Marker,
   is_marker_declared: Bool,
-  // Whether the file stops at the last character of its last data line.
-  is_unended: Bool,
+  // The number of the last data line, if the file stops at that line's last character.
+  unended_line: Int?,
 }
 
 pub fn Outline.parse(file: [u8]) -> Outline {
@@ -27,8 +27,13 @@ pub fn Outline.parse(file: [u8]) -> Outline {
   null = declared_marker else Marker.customary()
   strays.check(parts, declared, null)
 
-  is_unended = parts.rows.last() is some(line) and sections.stops_in(file, line)
-  Outline { parts, header: declared, marker: null, is_marker_declared, is_unended }
+  unended_line = if parts.rows.last() is some(line) and sections.stops_in(file, line) {
+    some(line.number)
+  } else {
+    none
+  }
+
+  Outline { parts, header: declared, marker: null, is_marker_declared, unended_line }
 }
 
 pub fn Outline.width(self) -> Width { @header.curves.size + 1 }

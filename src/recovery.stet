@@ -3,7 +3,7 @@
 part proofs/recovery
 
 import ./losses { Loss, UnreadableReading, accounts_for_each_line }
-import ./hidden_damage
+import ./hidden_damage { find_lost_lines, is_cut_off, look_joined }
 import ./marker { Marker }
 import ./number { is_number, number_in }
 import ./outline { Outline }
@@ -96,32 +96,40 @@ pub fn recover(outline: Outline) -> Recovery? {
   proof runs_are_from_file(lines, lines, outline.parts.rows)
   if not outline.header.is_wrapped() { return keep_sound_rows(outline, lines) }
 
-  rebuilt = rebuild(outline, lines) catch _ { return none }
-  if rebuilt is some(joined) and keep_sound_rows(outline, joined) is some(found) { return found }
+  match rebuild(outline, lines) {
+    :rows(whole_rows) => if keep_sound_rows(outline, whole_rows) is some(found) { return found }
+    :needs_pieces => {}
+    :refused => return none
+  }
 
   keep_sound_rows(outline, try pieces.find_trusted(outline, lines))
 }
 
-// Joins wrapped lines as ordinary reading does. Returns none if the rows have any fault that it
-// would refuse, other than an unreadable reading. Fails if ~C may list too many curves, which
-// leaves every row in doubt.
-fn rebuild(outline: Outline, lines: [Record]) -> List<Record>? {
-  from lines
-  claim if succeeds and result is some(found) and records.are_lines(lines) {
-    records.are_runs_of(found, lines)
-  }
+// What comes of joining a wrapped file's lines as ordinary reading does.
+type Rebuilt =
+  // The rows have no fault that ordinary reading would refuse, other than unreadable readings.
+  | rows(List<Record>)
+  // Counting values doesn't show where the rows begin.
+  | needs_pieces
+  // ~C may list too many curves, which leaves every row in doubt.
+  | refused
 
-  joined = records.unwrap(lines, outline.width()) catch _ { return none }
-  parsed = joined.filter_map(record => row_of(record, outline.marker))
-  if parsed.size < joined.size { return none }
-  hidden_damage.check_joined_rows(outline.header, outline.parts.rows, parsed)
-  if is_cut_off(outline, try parsed.last()) { return none }
-  rows.check_wrapping(lines, outline.width(), parsed) catch _ { return none }
-  hidden_damage.check_lost_lines(outline.header, parsed) catch _ { return none }
-  joined
+fn rebuild(outline: Outline, lines: [Record]) -> Rebuilt {
+  from lines
+  claim if result is :rows(found) and records.are_lines(lines) { records.are_runs_of(found, lines) }
+
+  whole_rows = records.unwrap(lines, outline.width()) catch _ { return :needs_pieces }
+  parsed = whole_rows.filter_map(record => row_of(record, outline.marker))
+  if parsed.is_empty() or parsed.size < whole_rows.size { return :needs_pieces }
+  if look_joined(outline, parsed) { return :refused }
+  if is_cut_off(outline, parsed[parsed.size - 1]) { return :needs_pieces }
+  rows.check_wrapping(lines, outline.width(), parsed) catch _ { return :needs_pieces }
+  if find_lost_lines(outline.header, parsed) is not none { return :needs_pieces }
+  :rows(whole_rows)
 }
 
 // Each line that ends up in no kept row is reported as dropped, whether or not it's in a candidate.
+// Returns none if no row is left, or if the kept ones put the marker in doubt.
 fn keep_sound_rows(outline: Outline, candidates: [Record]) -> Recovery? {
   proved require are_in_order(outline.parts.rows) and are_taken_from(candidates, outline.parts.rows)
   claim if result is some(found) { found.is_true_to(outline) }
@@ -204,11 +212,4 @@ fn unreadable_in(record: Record, row: Row, marker: Marker) -> List<Loss> {
   }
 
   lost
-}
-
-fn is_cut_off(outline: Outline, row: Row) -> Bool {
-  if not outline.is_unended or outline.parts.rows.last()?.number != row.last_line { return false }
-  rows.check_cut_marker(row, outline.marker) catch _ { return true }
-  hidden_damage.check_cut_reading(outline.header, row) catch _ { return true }
-  false
 }

@@ -150,13 +150,6 @@ fn problem_at(record: Record, word: Size, reason: Reason) -> Problem {
   Problem { line: record.line, column: word + 1, reason }
 }
 
-// The file stops at this row's last character, so its last reading could be part of the marker.
-pub fn check_cut_marker(row: Row, marker: Marker) {
-  if row.readings.last() is some(some(text)) and marker.may_begin_with(text) {
-    fail Problem { line: row.line, column: row.readings.size + 1, reason: :cut_marker }
-  }
-}
-
 // Returns how much deeper the row at this index is than the one before it.
 pub fn distance_to(rows: [Row], at: Size) -> i128 {
   require 1 <= at < rows.size
