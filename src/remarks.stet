@@ -4,7 +4,8 @@
 
 import ./item { Item }
 import ./marker { Marker, is_declaration, word_bytes }
-import ./number { Reduced, digit_set, is_number }
+import ./number { Reduced, is_number }
+import ./numerals { Numeral, numerals_in }
 import ./problem { Problem }
 import ./rows { Row }
 import ./sections { Line }
@@ -61,7 +62,8 @@ fn declares_another(line: [u8], marker: Marker) -> Bool {
   if not is_declaration(null) or not is_number(text) or marker.matches(text) { return false }
 
   // In `NULL .5`, what would be an item's dot may be the marker's own point.
-  not (marker.matches(".{text}") and numbers_in(line).has(".{text}"))
+  pointed = Numeral { dot: :likely_point, text }
+  not (marker.matches(pointed.likeliest()) and numerals_in(line).has(pointed))
 }
 
 // In `NULL.-9999`, the value stands where the unit would.
@@ -69,7 +71,8 @@ fn value_of(null: Item) -> [u8] {
   if null.value.is_empty() { null.unit } else { null.value }
 }
 
-// Whether the line begins with the word NULL, and has this marker anywhere else in it.
+// Whether the line begins with the word NULL, and has this marker anywhere else in it. A dot
+// is taken both ways here, since it does no harm to rename a line that meant something else.
 pub fn gives_marker(line: [u8], marker: Marker) -> Bool {
   if not item.begins_with_word(line, "NULL") { return false }
 
@@ -78,63 +81,17 @@ pub fn gives_marker(line: [u8], marker: Marker) -> Bool {
   (before, after) = lower.cut_bytes("null")
   rest = concat([before, " ", after else ""])
   marker.matches(value_of(item.parse(line)).utf8_lossy())
-    or number_runs(line).any(run => may_spell(run, marker))
+    or numerals_in(line).any(numeral => numeral.may_be(marker))
     or rest
       .split_where(byte => not word_bytes.has(byte))
       .any(word => marker.matches(word.utf8_lossy()))
 }
 
-// A dot before the first digit may end a name, as in `NULL VALUE.5`, or be the number's point.
-fn may_spell(run: [u8], marker: Marker) -> Bool {
-  text = number_within(run) else return false
-  marker.matches(text) or run.contains(".{text}") and marker.matches(".{text}")
-}
-
-// If the line begins with the word NULL, and has one number besides the marker, returns that.
+// If the line begins with the word NULL, and has one number besides the marker, returns that. A
+// dot is taken only the likelier way here, since the other could get a good file refused.
 fn mentioned_marker(line: [u8], marker: Marker) -> Reduced? {
   if not item.begins_with_word(line, "NULL") { return none }
-  [only] = numbers_in(line).filter(text => not marker.matches(text)) else return none
+  texts = numerals_in(line).map(numeral => numeral.likeliest())
+  [only] = texts.filter(text => not marker.matches(text)) else return none
   number.reduce(only)
-}
-
-fn numbers_in(line: [u8]) -> List<Text> {
-  var numbers = List<Text>(), start: Size = 0
-  while start < line.size {
-    end = line.skip(start, number_bytes)
-    if number_within(line[start..end]) is some(text) {
-      lacks_point =
-        not text.has('.') and ends_with_own_point(line[..line.skip(start, number_marks)])
-      numbers.push(if lacks_point { ".{text}" } else { text })
-    }
-
-    start = end + 1
-  }
-
-  numbers
-}
-
-// A point before a number's digits is its own, unless it ends a word or a row of dots.
-fn ends_with_own_point(before_digits: [u8]) -> Bool {
-  before_point = before_digits.strip_suffix(".") else return false
-  not (before_point.last() is some(byte) and (byte.is_letter() or byte == '.'))
-}
-
-const number_marks = ascii_set("+-.eE")
-const number_bytes = ascii_set_where(byte => byte.is_digit() or number_marks.has(byte))
-
-fn number_runs(line: [u8]) -> List<[u8]> { line.split_where(byte => not number_bytes.has(byte)) }
-
-// Drops the marks that aren't the number's own, as in the E.-9999. of `NULL VALUE.-9999.`
-fn number_within(run: [u8]) -> Text? {
-  text = run.trim_end_chars(number_marks)
-  start = try text.find_in(digit_set)
-  lead = if text[..start].ends_with("-.") {
-    "-."
-  } else if text[..start].ends_with("-") {
-    "-"
-  } else {
-    ""
-  }
-
-  lead + text[start..].utf8_lossy()
 }
