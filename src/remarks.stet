@@ -22,13 +22,8 @@ pub fn check(lines: [Line], marker: Marker, rows: [Row]) {
     if mentioned_marker(line.text, marker) is some(value) { line_by_number[value] = line.number }
   }
 
-  if line_by_number.is_empty() { return }
-  for row in rows {
-    for reading in row.readings {
-      text = reading else continue
-      value = number.reduce(text) else continue
-      if line_by_number.get(value) is some(line) { fail Problem { line, reason: :doubtful_marker } }
-    }
+  if find_by_readings(line_by_number, rows, limit: 1).first() is some(line) {
+    fail Problem { line, reason: :doubtful_marker }
   }
 }
 
@@ -44,12 +39,25 @@ pub fn misleading(lines: [List<u8>], own: Marker, chosen: Marker, rows: [Row]) -
     }
   }
 
+  for doubtful in find_by_readings(lines_by_number, rows) { found.extend(doubtful) }
+  found
+}
+
+// Returns what the map has for the readings' values, once for each value and in the rows' order.
+// It stops once it has found `limit` of them.
+fn find_by_readings<T: Owned>(
+  take by_number: Map<Reduced, T>,
+  rows: [Row],
+  limit: Size? = none,
+) -> List<T> {
+  var found = List<T>()
   for row in rows {
-    if lines_by_number.is_empty() { break }
+    if by_number.is_empty() { break }
     for reading in row.readings {
       text = reading else continue
       value = number.reduce(text) else continue
-      if lines_by_number.swap_remove(value) is some(doubtful) { found.extend(doubtful) }
+      found.push(by_number.swap_remove(value) else continue)
+      if found.size == limit { return found }
     }
   }
 
