@@ -3,6 +3,7 @@
 part proofs/writer
 
 import ./choice { MarkerChange }
+import ./formatting { item_line, item_text, line_of, padding, text_of, write_right }
 import ./grid { Grid, Range }
 import ./header { Header, well_order }
 import ./item { FieldOrder, Item, first_word }
@@ -29,20 +30,6 @@ pub spec fn has_rows(file: [u8], grid: Grid, null: [u8]) -> Bool {
   lines == lines_below_title(file)
     and lines.size == grid.rows.size
     and every at, row in grid.rows { values_in(lines[at]) == values_of(row, null) }
-}
-
-spec fn item_text(mnemonic: [u8], unit: [u8], value: [u8], description: [u8]) -> [u8] {
-  opaque
-
-  mnemonic
-    + padding(mnemonic, 5)
-    + "."
-    + unit
-    + padding(unit, 7)
-    + value
-    + padding(value, 24)
-    + (if description.size == 0 { ":" } else { ": " })
-    + description.replace(":", ";")
 }
 
 // The lines that declare the range and the marker.
@@ -74,10 +61,6 @@ pub spec fn has_range(file: [u8], header: Header, unit: [u8], range: Range, null
       any own in declared + curves { line == own.trim() }
     }
   }
-}
-
-spec fn text_of(each_item: Item) -> [u8] {
-  item_text(each_item.mnemonic, each_item.unit, each_item.value, each_item.description)
 }
 
 spec fn joined(lines: [List<u8>]) -> [u8] { lines.flat_map(line => line + line_end) }
@@ -257,30 +240,6 @@ fn disowned(line: [u8], change: MarkerChange?) -> List<u8> {
   concat([disowned_prefix, line])
 }
 
-fn line_of(each_item: Item) -> List<u8> {
-  claim result == text_of(each_item)
-  claim if each_item.is_tidy() { is_header_line(result) }
-
-  item_line(each_item.mnemonic, each_item.unit, each_item.value, each_item.description)
-}
-
-fn item_line(mnemonic: [u8], unit: [u8], value: [u8], description: [u8]) -> List<u8> {
-  claim result == item_text(mnemonic, unit, value, description)
-  claim if Item { mnemonic, unit, value, description }.is_tidy() { is_header_line(result) }
-
-  var line = List<u8>()
-  write_left(edit line, mnemonic, 5)
-  line.push('.')
-  write_left(edit line, unit, 7)
-  write_left(edit line, value, 24)
-  line.push(':')
-  if not description.is_empty() { line.push(' ') }
-
-  // Other readers end the value at the line's last colon, so the description can't have one.
-  line.extend(description.replace(":", ";"))
-  line
-}
-
 fn title_line(columns: [Item], widths: [Size]) -> List<u8> {
   require columns.size == widths.size
   proved require every column in columns { column.is_tidy() }
@@ -332,26 +291,6 @@ fn column_widths(columns: [Item], grid: Grid, marker: Marker) -> List<Size> {
   }
 
   widths.map(width => min(width, max_aligned_width))
-}
-
-spec fn padding(text: [u8], width: Int) -> [u8] {
-  repeated_byte(' ', max(width - text.size, 0) + 1)
-}
-
-// Pads the text on its right, and then always adds a space.
-fn write_left(edit out: List<u8>, text: [u8], width: Size) {
-  claim out == old out + text + padding(text, width)
-
-  out.extend(text)
-  out.grow_by(max(width - text.size, 0) + 1, ' ')
-}
-
-// Always adds a space, and then pads the text on its left.
-fn write_right(edit out: List<u8>, text: [u8], width: Size) {
-  claim out == old out + padding(text, width) + text
-
-  out.grow_by(max(width - text.size, 0) + 1, ' ')
-  out.extend(text)
 }
 
 fn write_lines(edit out: List<u8>, lines: [List<u8>]) {
