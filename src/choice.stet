@@ -2,11 +2,10 @@
 // changes in its header.
 
 import ./grid { Grid }
-import ./header { Header }
+import ./item { Item }
 import ./marker { Marker, may_be_chosen }
 import ./number { is_number, number_in, spells }
 import ./problem { Problem }
-import ./remarks
 import ./rows { Row }
 import ./sections { is_one_line }
 
@@ -45,21 +44,19 @@ fn column_with(marker: Marker, row: Row) -> Int? {
 }
 
 // The log's own marker gives way to a chosen one that has another value.
-pub data MarkerChange { own: Marker, chosen: Marker, misleading_remarks: Set<List<u8>> }
+pub data MarkerChange { own: Marker, chosen: Marker }
 
 // Returns none if the two markers have the same value.
-pub fn MarkerChange.of(header: Header, grid: Grid, chosen: Marker) -> MarkerChange? {
-  if grid.marker.matches(chosen.text) { return none }
-  misleading_remarks =
-    remarks.misleading(header.other + header.custom, grid.marker, chosen, grid.rows)
-  MarkerChange { own: grid.marker, chosen, misleading_remarks }
+pub fn MarkerChange.of(own: Marker, chosen: Marker) -> MarkerChange? {
+  if own.matches(chosen.text) { none } else { MarkerChange { own, chosen } }
 }
 
 // An item's value that was missing has to stay so. A word such as NaN can't pass for a measurement,
 // and is kept.
-pub fn MarkerChange.value_for(self, value: [u8]) -> List<u8> {
-  claim if is_one_line(value) { is_one_line(result) }
+pub fn with_chosen_marker(declared: Item, change: MarkerChange?) -> Item {
+  claim if declared.is_tidy() { result.is_tidy() }
 
-  is_missing = value.utf8() is some(text) and is_number(text) and @own.matches(text)
-  if is_missing { @chosen.text.bytes } else { value }
+  markers = change else return declared
+  is_missing = declared.value.utf8() is some(text) and is_number(text) and markers.own.matches(text)
+  if is_missing { Item { ..declared, value: markers.chosen.text.bytes } } else { declared }
 }

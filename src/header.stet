@@ -126,12 +126,10 @@ fn major_version(version: [Item]) -> u8? {
   (try setting(version, "VERS")).first_where(byte => byte.is_digit())
 }
 
-// With no space after its dot, as in `WRAP.YES`, a setting stands where a unit would.
 fn setting(items: [Item], name: Str) -> [u8]? {
   from items
 
-  found = try items.first_where(item => item.is_named(name))
-  if found.value.is_empty() { found.unit } else { found.value }
+  (try items.first_where(item => item.is_named(name))).value_or_unit()
 }
 
 fn texts_of(lines: [Line]) -> List<List<u8>> { lines.map(line => copy line.text) }

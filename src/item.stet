@@ -9,6 +9,11 @@ pub data Item { mnemonic: List<u8>, unit: List<u8>, value: List<u8>, description
 
 pub fn Item.is_named(self, name: Str) -> Bool { @mnemonic.equals_no_case_ascii(name) }
 
+// With no space after its dot, as in `NULL.-9999`, the value stands where a unit would.
+pub fn Item.value_or_unit(self) -> [u8] {
+  if @value.is_empty() { @unit } else { @value }
+}
+
 // The item can be written on one line, which won't be taken for a title.
 pub spec fn Item.is_tidy(self) -> Bool {
   (@mnemonic.size == 0 or is_item_line(@mnemonic))
@@ -19,14 +24,6 @@ pub spec fn Item.is_tidy(self) -> Bool {
 
 // Which of an item's fields comes before the colon.
 pub type FieldOrder = value_first | description_first
-
-// Returns the item with the field that this order puts before the colon as its value.
-pub fn Item.in_order(self, order: FieldOrder) -> Item {
-  match order {
-    :value_first => self
-    :description_first => Item { ..self, value: @description, description: @value }
-  }
-}
 
 // Where a line's value is, and whether it can have a colon of its own.
 type ValueStyle = plain_value | free_value | value_after_colon

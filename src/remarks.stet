@@ -1,9 +1,8 @@
 // Looks for a marker among the remarks, where a lost or a stray title can leave the NULL item.
-// Remarks declare nothing, so the file is refused if one gives another number than the marker. The
-// writer also looks for the marker in such lines, when a caller replaces it.
+// Remarks declare nothing, so the file is refused if one gives another number than the marker.
 
-import ./item { Item }
-import ./marker { Marker, is_declaration, word_bytes }
+import ./item
+import ./marker { Marker, is_declaration }
 import ./number { Reduced, is_number }
 import ./numerals { Numeral, numerals_in }
 import ./problem { Problem }
@@ -27,18 +26,15 @@ pub fn check(lines: [Line], marker: Marker, rows: [Row]) {
   }
 }
 
-// Returns the remarks that can't stand once the chosen marker replaces the log's own. Each gives
-// the old marker and isn't a title, or would get the written file refused.
-pub fn misleading(lines: [List<u8>], own: Marker, chosen: Marker, rows: [Row]) -> Set<List<u8>> {
-  var found = Set<List<u8>>(), lines_by_number = Map<Reduced, List<List<u8>>>()
+// Returns every looser remark that `check` would refuse under this marker.
+pub fn find_doubtful(lines: [List<u8>], marker: Marker, rows: [Row]) -> Set<List<u8>> {
+  var lines_by_number = Map<Reduced, List<List<u8>>>()
   for line in lines {
-    if not line.starts_with("~") and gives_marker(line, own) {
-      found.add(line)
-    } else if mentioned_marker(line, chosen) is some(value) {
-      lines_by_number.get_or_insert(value, []).push(line)
-    }
+    value = mentioned_marker(line, marker) else continue
+    lines_by_number.get_or_insert(value, []).push(line)
   }
 
+  var found = Set<List<u8>>()
   for doubtful in find_by_readings(lines_by_number, rows) { found.extend(doubtful) }
   found
 }
@@ -66,33 +62,12 @@ fn find_by_readings<T: Owned>(
 
 fn declares_another(line: [u8], marker: Marker) -> Bool {
   null = item.parse(line)
-  text = value_of(null).utf8() else return false
+  text = null.value_or_unit().utf8() else return false
   if not is_declaration(null) or not is_number(text) or marker.matches(text) { return false }
 
   // In `NULL .5`, what would be an item's dot may be the marker's own point.
   pointed = Numeral { dot: :likely_point, text }
   not (marker.matches(pointed.likeliest()) and numerals_in(line).has(pointed))
-}
-
-// In `NULL.-9999`, the value stands where the unit would.
-fn value_of(null: Item) -> [u8] {
-  if null.value.is_empty() { null.unit } else { null.value }
-}
-
-// Whether the line begins with the word NULL, and has this marker anywhere else in it. A dot
-// is taken both ways here, since it does no harm to rename a line that meant something else.
-pub fn gives_marker(line: [u8], marker: Marker) -> Bool {
-  if not item.begins_with_word(line, "NULL") { return false }
-
-  // The marker may itself be the word NULL.
-  lower = line.lower_ascii()
-  (before, after) = lower.cut_bytes("null")
-  rest = concat([before, " ", after else ""])
-  marker.matches(value_of(item.parse(line)).utf8_lossy())
-    or numerals_in(line).any(numeral => numeral.may_be(marker))
-    or rest
-      .split_where(byte => not word_bytes.has(byte))
-      .any(word => marker.matches(word.utf8_lossy()))
 }
 
 // If the line begins with the word NULL, and has one number besides the marker, returns that. A

@@ -6,11 +6,11 @@ import ./choice { MarkerChange }
 import ./formatting { item_line, item_text, line_of, padding, text_of, write_right }
 import ./grid { Grid, Range }
 import ./header { Header, well_order }
-import ./item { FieldOrder, Item, first_word }
-import ./marker { Marker, is_word, may_declare_another }
-import ./number { has_digit, number_in }
+import ./item { FieldOrder, Item }
+import ./marker { Marker, is_word }
+import ./number { number_in }
 import ./records { values_in }
-import ./remarks { gives_marker }
+import ./renaming { is_about_step }
 import ./rows { Row, fits }
 import ./sections {
   content_of, data_lines, is_data_title, is_header_line, is_one_line, lines_above_title,
@@ -40,15 +40,6 @@ spec fn range_lines(unit: [u8], range: Range, null: [u8]) -> [List<u8>] {
     item_text("STEP", unit, range.step, "STEP"),
     item_text("NULL", "", null, "NULL VALUE"),
   ]
-}
-
-// Some reader could take this line for the log's step, as in `STEP SIZE.M 0.5 :`
-spec fn is_about_step(line: [u8]) -> Bool {
-  opaque
-
-  not line.starts_with("~")
-    and first_word(line).equals_no_case_ascii("STEP")
-    and any byte in line { byte.is_digit() }
 }
 
 // The header declares this range and marker, and nothing else in it but a curve is about a step.
@@ -114,11 +105,11 @@ fn header_lines(header: Header, columns: [Item], grid: Grid, marker: Marker) -> 
     if is_about_step(line) { declared.has(line) or columns.map(text_of).has(line) }
   }
 
-  change = MarkerChange.of(header, grid, marker)
+  change = MarkerChange.of(grid.marker, marker)
   version_lines(header, change)
     + well_lines(header, grid, marker, change)
     + curve_lines(columns)
-    + remaining_lines(header, change)
+    + remaining_lines(header, grid, change)
 }
 
 fn version_lines(header: Header, change: MarkerChange?) -> List<List<u8>> {
@@ -165,14 +156,14 @@ fn curve_lines(columns: [Item]) -> List<List<u8>> {
 }
 
 // The parameters, the remarks, and the sections that LAS doesn't define.
-fn remaining_lines(header: Header, change: MarkerChange?) -> List<List<u8>> {
+fn remaining_lines(header: Header, grid: Grid, change: MarkerChange?) -> List<List<u8>> {
   proved require header.is_tidy()
   claim every line in result { is_header_line(line) and not is_about_step(line) }
 
   var lines = kept_items(header.parameters, [], change)
   if not lines.is_empty() { lines.insert(0, "~Parameter") }
   if not header.other.is_empty() { lines.push("~Other") }
-  lines + (header.other + header.custom).map(line => disowned(line, change))
+  lines + renaming.remarks_to_write(header.other + header.custom, change, grid.rows)
 }
 
 // `order` is the one that the items' fields had in the log's own file.
@@ -186,58 +177,7 @@ fn kept_items(
   claim every line in result { is_header_line(line) and not is_about_step(line) }
 
   kept = items.filter(each_item => not replaced.any(name => each_item.is_named(name)))
-  kept.map(each_item => kept_item(each_item, change, order))
-}
-
-// An item is renamed if it could be taken for the log's start, stop or step, or for a marker other
-// than the chosen one.
-fn kept_item(each_item: Item, change: MarkerChange?, order: FieldOrder) -> List<u8> {
-  claim not is_about_step(result)
-  claim if each_item.is_tidy() { is_header_line(result) }
-
-  original = line_of(each_item.in_order(order))
-  is_old_null = change is some(markers)
-    and not item.is_numbered(original)
-    and item_gives_marker(each_item, markers.own)
-  var kept = each_item
-  if change is some(markers) and not is_old_null { kept.value = markers.value_for(each_item.value) }
-  line = line_of(kept)
-
-  // LAS 1.2's `- STEP: 0.5` is written with its number in front of the word.
-  was_step = may_declare_step(original) and item.first_letters_are(line, "STEP")
-  is_misleading = item.is_range_name(kept.mnemonic)
-    or may_declare_step(line)
-    or was_step
-    or is_old_null
-    or change is some(markers) and may_declare_another(kept, markers.chosen)
-  if not is_misleading { return line }
-  line_of(Item { ..kept, mnemonic: concat([disowned_prefix, kept.mnemonic]) })
-}
-
-fn item_gives_marker(each_item: Item, marker: Marker) -> Bool {
-  FieldOrder.all.any(order => gives_marker(line_of(each_item.in_order(order)), marker))
-}
-
-fn may_declare_step(line: [u8]) -> Bool {
-  claim result == is_about_step(line)
-
-  not line.starts_with("~") and item.begins_with_word(line, "STEP") and has_digit(line)
-}
-
-// Such a line may be about something else, such as a tool's motor, so it's renamed and not dropped.
-const disowned_prefix = "ORIG_"
-
-fn disowned(line: [u8], change: MarkerChange?) -> List<u8> {
-  claim if is_header_line(line) { is_header_line(result) }
-  claim not is_about_step(result)
-
-  is_misleading =
-    may_declare_step(line) or change is some(markers) and markers.misleading_remarks.has(line)
-  if not is_misleading { return copy line }
-
-  // A title has to stay one, or the lines below it would join the section above.
-  if line.strip_prefix("~") is some(name) { return concat(["~", disowned_prefix, name]) }
-  concat([disowned_prefix, line])
+  kept.map(each_item => line_of(renaming.item_to_write(each_item, order, change)))
 }
 
 fn title_line(columns: [Item], widths: [Size]) -> List<u8> {

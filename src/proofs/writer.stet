@@ -135,11 +135,6 @@ proof fn file_has_rows(
   sections.title_divides(file, kept(head), title.trim(), kept(body))
 }
 
-proof fn first_letter_hides_step(line: [u8]) {
-  about is_about_step
-  claim if line.size > 0 and line[0] is 'O' | 'V' | 'W' { not is_about_step(line) }
-}
-
 proof fn header_reads_back(head: [List<u8>], declared: [List<u8>], curves: [List<u8>]) {
   require every line in declared { head.has(line) and line.size > 0 and line[0].is_letter() }
   require every line in head {
