@@ -208,32 +208,33 @@ pub fn may_declare_another(other: Item, marker: Marker) -> Bool {
 pub const word_bytes = ascii_set_where(byte => byte.is_letter() or byte is '*' | '/')
 
 // Returns none if the item is blank.
-fn declared_by(declaration: Item) -> Marker? {
-  claim if succeeds and number_in(declaration.value) is not none {
-    result is some(marker) and marker.text == declaration.value
+fn declared_by(null: Item) -> Marker? {
+  claim if succeeds and number_in(null.value) is not none {
+    result is some(marker) and marker.text == null.value
   }
 
-  null = without_nan_description(declaration)
-  declared_number(null) else declared_word(null.value)
+  (value, description) = value_and_description(null)
+  declared_number(value, null.unit, description) else declared_word(value)
 }
 
-// Another word may be a label for a number in the description, but NaN is the marker itself.
-fn without_nan_description(null: Item) -> Item {
+// Another word may be a label for a number in the description, but NaN is the marker itself. So its
+// description is left out.
+fn value_and_description(null: Item) -> ([u8], [u8]) {
   // The value of NULL VALUE runs to the line's last colon, so it may hold part of the description.
-  value = null.value.cut(':').0.trim()
-  if not value.equals_no_case_ascii("NaN") or has_digit(null.unit) { return null }
-  Item { ..null, value, description: [] }
+  first = null.value.cut(':').0.trim()
+  is_nan = first.equals_no_case_ascii("NaN") and not has_digit(null.unit)
+  if is_nan { (first, "".bytes) } else { (null.value, null.description) }
 }
 
 // A marker that's overlooked would turn into measurements. So it's also looked for where the unit
 // would be, as in `NULL.-999.25`, and after the colon, as in `NULL. NULL VALUE: -999.25`.
-fn declared_number(null: Item) -> Marker? {
+fn declared_number(value: [u8], unit: [u8], description: [u8]) -> Marker? {
   // Either number in `NULL.-9999 0` could be the marker.
-  if item.starts_with_number(null.unit) and has_digit(null.value) {
+  if item.starts_with_number(unit) and has_digit(value) {
     fail Problem { line: none, reason: :unreadable_marker }
   }
 
-  for field in [null.value[..], null.unit[..], null.description[..]] {
+  for field in [value, unit, description] {
     if field.utf8() is some(text) and is_number(text) { return Marker(text) }
     if has_digit(field) { fail Problem { line: none, reason: :unreadable_marker } }
   }

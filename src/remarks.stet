@@ -26,7 +26,7 @@ pub fn check(lines: [Line], marker: Marker, rows: [Row]) {
   }
 }
 
-// Returns every looser remark that `check` would refuse under this marker.
+// Returns each remark that `check` would refuse under this marker because its number is a reading.
 pub fn find_doubtful(lines: [List<u8>], marker: Marker, rows: [Row]) -> Set<List<u8>> {
   var lines_by_number = Map<Reduced, List<List<u8>>>()
   for line in lines {
@@ -74,7 +74,8 @@ fn declares_another(line: [u8], marker: Marker) -> Bool {
 // dot is taken only the likelier way here, since the other could get a good file refused.
 fn mentioned_marker(line: [u8], marker: Marker) -> Reduced? {
   if not item.begins_with_word(line, "NULL") { return none }
-  texts = numerals_in(line).map(numeral => numeral.likeliest())
-  [only] = texts.filter(text => not marker.matches(text)) else return none
+  var texts = numerals_in(line).map(numeral => numeral.likeliest())
+  texts.retain(text => not marker.matches(text))
+  [only] = texts else return none
   number.reduce(only)
 }
