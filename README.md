@@ -208,6 +208,14 @@ These are the rare cases in which the library refuses a good file or gives a wro
 
 Here STEP and STOP mean the first of each in ~W. Two depths are *in step* if they are from half to one and a half times STEP apart.
 
+### Good files that are refused
+
+- A section is named by its first letter, so `~COMMENTS` is taken for a second ~C, and even salvage refuses the file.
+- `NULL.NaN :`, with no space after the dot, declares no marker, so a reading of NaN gets the file refused.
+- A whole file with no last line end is refused if its last reading is a zero with the marker's sign, such as 0.0 under a marker of 9999. That is taken for the start of a marker, and salvage drops the row.
+- A remark such as `Null values: 10` gets the file refused if some reading is 10, since that may be its marker.
+- A good file can also show the signs of lost lines, joined rows or a cut. The next section says how to have such a file read.
+
 ### Damage that can get through
 
 **Lost lines.** A wrapped file is refused if a row of several lines is more than one and a half steps from the next, while some other neighbors are in step. An honest skip looks the same, and such a file is read once its STEP is 0. If the values that are left still add up, a reading can still get the wrong depth when:
@@ -217,6 +225,8 @@ Here STEP and STOP mean the first of each in ~W. Two depths are *in step* if the
 - the lost lines run into the last row, so that no jump follows them. Only a finding about STOP may show it.
 
 Whole rows that are lost from either end, or after a row of one line, misplace nothing and give at most a finding.
+
+**Repeated lines.** If a wrapped file repeats one row's readings and the next row's depth, those readings are given at that depth too. It looks like an honest repeat, and gets only findings about STEP and the repeated depth.
 
 **Joined rows.** If ~C lists twice the curves that a wrapped file's rows have, each pair of rows passes for one. So a wrapped file is refused, even by salvage, when no two neighbors are in step, every row has a later line that begins with a number in step with its depth, and the last row's depth isn't STOP. An honest file with a wrong STEP, or with only one row, can look the same if a curve such as true vertical depth begins a line. It's read once its STOP is true or its STEP is 0. Rows are still joined when:
 
@@ -235,10 +245,13 @@ Whole rows that are lost from either end, or after a row of one line, misplace n
 
 A cut between two rows shortens nothing, and gives at most a finding.
 
+**Rows that aren't seen.** A row that begins with #, as when a spreadsheet has written `#####` for its depth, is taken for a comment. Rows below a stray ~ are taken for header text if each has an unreadable value. Neither gives a problem or a loss, and only a finding about the range may show it.
+
 **Salvage.** This damage still gets through, with no loss listed for it:
 
 - A digit, a sign or a point is changed or lost, and what's left is a number. That includes a damaged marker.
 - A line is broken or shortened inside its row's last reading, and has a line end. The row is kept with the shortened reading, even if the rest is dropped as a line of its own.
+- A line is broken inside its depth, as when `100.5` becomes `10` and `0.5`. The first part is dropped, but the row is kept at depth 0.5.
 - A row has lost one value and gained another, so the readings between them are in the wrong curves.
 - A remark looks like a row, as `2 RUNS 1986` does in a log with two curves. Its words are listed, but its numbers are kept.
 - Whole rows are missing. They leave no line to drop.
@@ -246,7 +259,7 @@ A cut between two rows shortens nothing, and gives at most a finding.
 
 ### Markers that are missed or mistaken
 
-**Other markers.** Under another NULL, -999.25 is a measurement, with a finding that it may be an undeclared marker. Other undeclared markers, such as -9999, are measurements with no finding of their own. Choosing such a value as the clean file's marker doesn't make them gaps: it's refused.
+**Other markers.** Under another NULL, -999.25 is a measurement, with a finding that it may be an undeclared marker. Other undeclared markers, such as -9999, are measurements with no finding of their own. That includes -9999 under `NULLVALUE. -9999`, which declares nothing. It also includes a marker that its writer rounded, such as -999.989990 under a NULL of -999.99. Choosing such a value as the clean file's marker doesn't make them gaps: it's refused.
 
 **NaN and labels.** When NULL's value is NaN, in either case, its description is ignored. So under `NULL. NaN : -9999`, -9999 is a measurement. Any other word may be a label, as in `NULL. MISSING : -9999`. So `NULL. NONE : 10` makes gaps of the readings of 10, with nothing reported, and `NULL. NONE : Run 10` is refused. NaN isn't the value in `NULL.NaN : 10`, where it stands for the unit, or in LAS 1.2's `NULL VALUE. NaN : 10`, whose value follows the colon. Both declare 10.
 
@@ -255,3 +268,18 @@ A cut between two rows shortens nothing, and gives at most a finding.
 ### Header lines that are misread
 
 **Colons.** Some header lines can be read two ways. In LAS 1.2, `COMP. ARAMCO : COMPANY` has the value COMPANY, and `DATE. 13-DEC-86 12:30` has 30. Outside ~C, `BHT:1.DEGC 35 :` has the value `1.DEGC 35`, and `BS.MM 200:12 in` has `200:12 in`. The text is all kept, but in the wrong fields.
+
+**Dots.** A number's point can be taken for the dot after an item's name, so `BHT=35.5` is written as `BHT=35 .5`. A `~PERFORATIONS` section is taken for ~P, and its line `1000.5 1010.5` is written as `1000 .5 1010.5 :`.
+
+**Titles.** The clean file loses the text of a known section's title. So `~PARAMETER RUN 1` and `~PARAMETER RUN 2` become one section that names no run, and the remark in `~OTHER Depths are 2 m too deep` vanishes.
+
+**Bytes before ~V.** Stray bytes there, such as zeros or a second byte order mark, hide the title. VERS and WRAP then become remarks, with nothing reported, so LAS 1.2 and even 3.0 are read as unwrapped 2.0.
+
+**A STEP in ~P.** It's checked as the log's step, even if it's a tool's setting. A blank one, such as `STEP.M : tool`, gives the false finding that STEP is not declared, though ~W has the true step. If the depths and the rest of the range have no unit, `STEP.DEG 0.5` there puts the clean file's depths in DEG, with nothing reported.
+
+### Hostile files
+
+For two kinds of file, the cost grows as the square of the file's size.
+
+- A very long marker is written in every gap. With a NULL of 20,000 nines and 20,000 unreadable readings, salvage turns about 200 KB into a clean file of 400 MB. So a file of a few MB could exhaust memory, unless you use the `las_try_` forms with a limit.
+- Each title below the rows that ends in a row of numbers is compared with the curves' names. With a name of 80,000 words and 80,000 such titles, a file of 880 KB takes about 30 seconds.
