@@ -18,17 +18,17 @@
 15. Ordinary reading accepts every file that we write, and gives the same curves.
 
 ## Other rules
-A refusal here is ordinary reading's. The last list says what salvage does instead.
+These add to README.md, which explains the terms. STEP and STOP mean the first of each in ~W, except under Findings and The clean file, so one in ~V or ~P never gets a file refused. A refusal is ordinary reading's, and the last list says what salvage does instead.
 
 Lines and sections
 - A line ends with LF, CR LF or CR. A byte order mark, and Ctrl-Z or zeros at the end, are ignored.
-- A section is named by its first letter, in either case, and sections may come in any order. A second ~V, ~W, ~C or ~A is refused, as is a file with no curves or no rows.
-- A line of nothing but numbers or markers in a section after ~A gets the file refused, whatever the title, since a stray ~ may have cut it off from the rows. So does a title, from ~A on, that ends with a whole row of them, even one whose depth touches the word before, unless they're the curves' names. A line that begins with # is a comment, even among the rows, and a row in it is dropped.
-- LAS 3.0 is refused. A file with no VERS is read as 2.0, and one with no WRAP as unwrapped.
+- A title's letter may be in either case, and sections may come in any order. A second ~V, ~W, ~C or ~A is refused, as is a file with no curves or no rows.
+- A file is refused if a title after ~A is nothing but numbers and markers. So it is if a title, from ~A on, ends with a whole row of them, even one whose depth touches the word before, unless they're the curves' names.
+- LAS 3.0 is refused. A file with no VERS in ~V is read as 2.0, and one with no WRAP there as unwrapped.
 - Header text is passed on as bytes, in whatever encoding it has.
 
 Header lines
-- The mnemonic ends at the first dot. If there's none, or a colon comes before it, it ends after the first word or at that colon. But a curve's may have a colon, as in `GR:2.API : Gamma ray`, if it's one word and another colon follows the dot.
+- An item's name ends at the first dot. If there's none, or a colon comes before it, it ends after the first word or at that colon. But a curve's may have a colon, as in `GR:2.API : Gamma ray`, if it's one word and another colon follows the dot.
 - After VERS, WRAP, STRT, STOP, STEP or NULL, a number may follow a space, `:`, `=`, `,` or `;` in place of the dot, or just its own sign, as in `NULL-999.25`. So may WRAP's YES or NO.
 - The number of a STRT, STOP or STEP may touch its dot, or a unit of letters, as in `STRT.M1670.0`.
 - A value ends at the last colon that follows a space, or else at the last that isn't between a digit and two more, as in 12:30. For a curve, and for VERS, WRAP, STRT, STOP, STEP and NULL, it ends at the first colon outside the unit.
@@ -37,64 +37,55 @@ Header lines
 
 The marker
 - NULL, or NULL VALUE, counts in ~V, ~W or ~P. It's one number, or one word such as NaN. A blank one declares nothing. Anything else is refused, as are two that differ, and a number whose exponent is beyond ±2^55.
-- If NULL's value isn't a number, one that stands for its unit or its description is the marker, and any other digit there gets the file refused. But if the value is NaN, in either case, the description makes no difference, even if it has a colon.
-- Another line there whose first letters are the word NULL and that has a digit, such as `"NULL" -9999`, `1 NULL. -9999` or `NULL_GR. -9999`, gets the file refused, unless its value is the marker.
-- A NULL in ~O, in an unknown section or before the first title declares nothing. If its value is a number other than the marker, the file is refused. So it is if a line there begins with the word NULL and has just one number besides the marker, as in `Null value = -9999`, and some reading has that value.
-- In such a remark, a point just before a number's digits is its own, unless it follows a letter or another point, or the number has a later point.
-- A number matches it only if their values are exactly equal. So with -999.25 declared, -999.2500 is a gap, and -999.2 is a measurement.
-- A row whose depth is the marker is refused, even if it fits the step.
+- If NULL's value isn't a number, one that stands for its unit or its description is the marker, and any other digit there gets the file refused. The description of NaN is ignored, even if it has a colon.
+- Another line in ~V, ~W or ~P whose first letters are the word NULL and that has a digit, such as `"NULL" -9999`, `1 NULL. -9999` or `NULL_GR. -9999`, gets the file refused, unless its value is the marker.
+- A NULL in ~O, in an unknown section or before the first title declares nothing. If its value is a number other than the marker, the file is refused. So it is if a line there begins with the word NULL and has just one number besides the marker, as in `Null value = -9999`, and some reading has that value. A point just before that number's digits is its own, unless it follows a letter or another point, or the number has a later point.
 - A file with no NULL is refused if it holds -999.25. Otherwise it's read with no gaps, that's reported, and the clean file declares -999.25.
 
 Rows
-- The first curve is the depth. A depth may have 15 digits before the point and 22 after it, and a file that would need more is refused. A reading may have any number.
+- A depth may have 15 digits before the point and 22 after it, and a file that would need more is refused. A reading may have any number.
+- A row whose depth is the marker is refused, even if it fits the step.
 - Rows at one depth are all kept, in the file's order, and the repeat is reported. So a written depth can equal the one before it, and the step is then 0.
-- A value that's neither a number nor the marker is refused, such as `*****`, `2,5` or an undeclared `NaN`.
 - Numbers that touch, as in `12.5-999.25`, are taken apart if the second has a point.
 - A wrapped row ends at the end of a line. If the first depth is alone on its line, every depth has to be.
 - A wrapped file whose depths both rise and fall is refused, unless each row is one line, or a lone depth followed by a line of several readings.
-- If the first STEP in ~W is a number other than 0, two rows that are neighbors in the file are *in step* when their distance is from half to one and a half times it, ends included, and are a *jump* when it's more. Signs are ignored, and nothing is rounded. If some neighbors are in step and the first row of some jump takes more than one line, the file is refused at the earliest such row.
-- A file with no space or line end after its last reading is refused if that reading has the marker's sign and begins like it, as -99 and -9.99 do for -999.25.
-- Such a file is also refused, at its last row, if the first STOP in ~W is a number other than that row's depth. A gap counts as a reading here, but the depth of a log with no other curve doesn't.
-- A STEP or STOP in ~V or ~P never gets a file refused, even if ~W has none, since it may be a tool's setting.
-- Of those three problems, a cut marker comes first, then lost lines, and then a cut reading.
-- Joined rows, which README.md describes, come after every other problem, and are refused at the first row. A STOP that's missing or isn't a number isn't the last row's depth, and a single row has no neighbor in step.
-- The number that begins a row's later line may be the marker. If it has over 22 places, it's in step when the numbers of 22 places on both sides of it are.
+- Depths that are exactly half or one and a half steps apart are in step. Signs are ignored, nothing is rounded, and neighbors are taken in the file's order.
+- A last reading *begins like* the marker if it has the marker's sign and its first digits, as -99 and -9.99 do for -999.25.
+- When a file stops short of its STOP, a gap counts as its last reading, but the depth of a log with no other curve doesn't.
+- For joined rows, a STOP that's missing or isn't a number isn't the last row's depth, and a single row has no neighbor in step. The number that begins a row's later line may be the marker. If it has over 22 places, it's in step when the numbers of 22 places on both sides of it are.
+- Four problems come after all others, in this order: a cut marker, at the last row; lost lines, at the earliest row that shows them; a cut reading, at the last row; and joined rows, at the first row.
 
 Findings
-- STRT, STOP and STEP are compared exactly with the rows in the file's own order, so a log that runs upward should declare a negative step. One that's missing or isn't a number is reported too. The step isn't checked if there's only one row.
-- Each of them in ~W, ~V or ~P is checked, and the first of each name that disagrees is reported.
+- STRT, STOP and STEP are compared exactly with the rows in the file's own order, so a log that runs upward should declare a negative step. Each of them in ~W, ~V or ~P is checked, and the first of each name that disagrees or isn't a number is reported.
 - Any of them in another unit than the depth curve's is reported, and nothing is converted.
-- Under another marker, such as -9999 or UNKNOWN, a reading of exactly -999.25 is a measurement. One finding says that it may be an undeclared marker, at the first such row in the file.
 
 The clean file
-- It's unwrapped, with CR LF. Depths and readings keep their spelling, even an exponent, and each gap is written as the declared marker.
+- Its lines end with CR LF.
 - A marker is written as its digits and an exponent, such as -99925E-2, if that saves over 64 characters. Otherwise its spare zeros, repeated in each gap, could fill the loader's memory.
-- The step is 0 for a single row, and for depths that were rounded unevenly, such as 0.15, 0.30, 0.46.
-- STRT, STOP, STEP and NULL come first in ~W, with standard descriptions. The range has the depth curve's unit. If that curve has none, it gets the first that a declared start, stop or step has, in ~W if there is one.
-- Other items, ~O and unknown sections are kept, and text before the first section goes in ~O. Comment lines and a DLM in ~V are dropped. A VERS or WRAP outside ~V is ignored, and kept like any other item.
-- A STRT, STOP or STEP in ~V or ~P stays in its section, with `ORIG_` in front of its name.
-- Any other header line that begins with the word STEP and has a digit, such as `STEP SIZE.M 0.5 :` or a step in ~O, gets `ORIG_` in front. Curves and titles keep their names.
+- The step is 0 for a single row.
+- STRT, STOP, STEP and NULL come first in ~W, with standard descriptions, in place of all the items there that have those names. The range has the depth curve's unit. If that curve has none, it gets the first that a declared start, stop or step has, in ~W if there is one.
+- Text before the first section goes in ~O, and unknown sections follow that. Comment lines and a DLM in ~V are dropped, and the header's other lines are kept.
 - A colon in a description becomes a semicolon, since other readers end the value at a line's last colon.
+- A header line other than a curve gets `ORIG_` in front, and stays in its section, for any of three reasons. The last two apply only when a marker of another value is chosen.
+  1. It could pass for the range. That is a STRT, STOP or STEP in ~V or ~P, or any other line but a title that begins with the word STEP and has a digit, such as `STEP SIZE.M 0.5 :`.
+  2. It begins with the word NULL, isn't a title, and gives the old marker. It does that if any number in it has that value, even in a description. A dot just before a number may be its point or not, so `.5` gives both 0.5 and 5. A marker that's a word has to be a whole word, in either case, other than the NULL that begins the line.
+  3. It would get the written file refused, as `Null was -999.25 in run 10` would if -999.25 is chosen and some reading is 10. A title like that gets `ORIG_` after its `~`, so it reads back as ~O.
 
 A chosen marker
-- It's refused if a depth or a reading of the log has its value, in any spelling. The problem has the first such row in the file, and the first such value in it. Rows that salvage dropped don't count.
+- If a depth or a reading has its value, the problem has the first such row in the file, and the first such value in it. Rows that salvage dropped don't count, here or for `ORIG_`.
 - The old marker of a file with no NULL is -999.25.
-- A line *gives* the old marker if any number in it has that value, even in a description. A dot just before a number may be its point or not, so `.5` gives both 0.5 and 5. A marker that's a word has to be a whole word, in either case, other than the NULL that begins the line.
-- An item that's renamed as a start, stop or step still gets the chosen marker if its value was the old one. So does one such as `NULLS`, which doesn't begin with the word NULL.
-- A second item named NULL in ~W is dropped, as in any clean file, and not renamed.
+- If the two markers differ in value, an item in ~V, ~W or ~P whose whole value is a number equal to the old marker gets the chosen one, even if it's renamed. The written range doesn't, and nor does a line that gets `ORIG_` for giving the old marker.
 - The loader takes whatever follows `--null` as the marker, even `--salvage`.
 
 Salvage
-- A file that ordinary reading accepts gives the same log, with no losses. A refusal gives the problem that ordinary reading gives.
-- A reading that's neither a number nor the marker is *unreadable*, whatever its bytes. It becomes a gap if its row is kept.
 - A row is dropped if it has too few or too many values, a zero byte, a depth that would be refused, or readings that are all unreadable, or if the file stops in it and would be refused as cut off. In an unwrapped file, each line is a row.
 - A wrapped file whose values add up to rows that look joined is refused, whatever else is wrong with it. Rows that would be dropped count too.
 - A wrapped file that would be accepted but for unreadable readings has its rows rebuilt as usual. Any other is cut into *pieces*. One begins at each line with a whole row's count of values, and at each line of one value whose next line has several. Lines above the first piece are dropped, and aren't a piece.
-- A piece is a row, but is also dropped if the piece before it is exactly one value short, if the next piece's first value isn't a depth in step with its own, or if it's the last and its depth isn't the first STOP in ~W.
+- A piece is a row, but is also dropped if the piece before it is exactly one value short, if the next piece's first value isn't a depth in step with its own, or if it's the last and its depth isn't STOP.
 - A row's *layout* is the count of values on each of its lines. Say that the last row's begins with a lone depth and a line of several readings, and every row would have it but for one lost run of lines. Then a piece with another layout is dropped. So is one whose depth stands where the piece before it lacks a lone reading, unless it's exactly one STEP before the next piece.
 - A file that's cut into pieces is refused if no neighboring pieces are in step, or if the first line whose first value is a number begins no piece. If every piece is kept whole, there are no losses, though ordinary reading refuses the file.
-- The refusals about the header, sections, rows outside ~A and a doubtful or undeclared marker stay. Only the readings of kept rows count for them, and an unreadable one isn't -999.25. A file with no row left is refused.
-- Losses are in the file's order. Dropped lines with no kept row between them are one loss, and blank lines and comments aren't counted in it.
+- Only the readings of kept rows can get a file refused for a doubtful or undeclared marker, and an unreadable one isn't -999.25. A file with no row left is refused, as is one with rows outside ~A.
+- Dropped lines with no kept row between them are one loss, and blank lines and comments aren't counted in it.
 - A loss's message counts values as a problem does, from the depth. It shows a backslash, or a byte that isn't printable ASCII, in hex, as in `\xb0`.
 - A loss spells a depth as the file does, or as a plain decimal if that saves over 64 characters. Otherwise its spare zeros, repeated for each unreadable reading, could fill the loader's memory.
-- The curves, findings, range and step come from the kept rows alone. If anything was lost, the clean file's ~O ends with a line such as `SALVAGED: unreadable readings 2, dropped lines 0`. The log's header stays as the file declared it.
+- The clean file has a SALVAGED line only if something was lost.
