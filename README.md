@@ -23,7 +23,7 @@ Here is a small log:
     100.5 -999.25 2.2
     101.0 30 2.3
 
-A line that begins with `~` is a *title*, and its first letter names the section below it. Everything outside ~A is the *header*.
+A line that begins with `~` is a *title*, and its first letter names the section below it. Everything outside ~A is the *header*, and a line that begins with `#` is a comment.
 
 - ~V gives the version of LAS.
 - ~W describes the well. Its STRT, STOP and STEP declare the *range*, which is the first depth, the last depth and the distance between neighboring depths. A STEP of 0 says that the distance varies.
@@ -66,7 +66,7 @@ After the same finding, that prints:
 
 ## Call it from C
 
-hosts/c/las_load.c is a whole loader to start from, and out/las.h describes each type.
+hosts/c/las_load.c is a whole loader to start from, and out/las.h describes each type. The next two sections explain salvage and choosing a marker.
 
 | Call | Returns | Free it with |
 |-|-|-|
@@ -92,7 +92,7 @@ Running out of memory aborts the process, unless you call the `las_try_` forms, 
 
 ## Salvage a damaged file
 
-To *salvage* a file is to keep its sound rows, even though ordinary reading refuses it. A reading that is neither a number nor the marker is *unreadable*, and becomes a gap. A bad row is dropped. Each of those is reported as a *loss*. A good file is read as usual, with no losses.
+To *salvage* a file is to keep its sound rows, even though ordinary reading refuses it. A reading that is neither a number nor the marker is *unreadable*, and becomes a gap. A bad row is dropped, such as one that lacks a value or has a zero byte in it. Each of those is reported as a *loss*. A good file is read as usual, with no losses.
 
     out/las_load --salvage samples/damaged.las GR
 
